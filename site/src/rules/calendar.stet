@@ -1,0 +1,141 @@
+// A calendar, and the way from a day's number to its date and back.
+import json { Json }
+import ./cycle { Cycle }
+import ./year { Month, Year }
+
+must only panic explicitly
+
+// This many days is nearly three trillion of our years, and leaves an Int room for every sum here.
+pub const last_day = 999_999_999_999_999
+
+// A number of days from today, which is the first day of Year 1.
+pub type Day = Int where 0 <= it <= last_day
+pub type YearNumber = Int where 1 <= it <= last_day + 1
+pub type Days = Int where 1 <= it <= 99, "Choose from 1 to 99 days."
+
+pub data Date { year: YearNumber, month: Month, day: Int }
+
+// In each year of the cycle, `days` more days follow the ordinary month `after`.
+pub data Leap is Json { cycle: Cycle, after: Size, days: Days }
+
+// Extra days lengthen the month that they follow, and an extra month has its own name.
+pub data Calendar is Json {
+  months: List<Days>,
+  extra_days: Leap? = none,
+  extra_month: Leap? = none,
+}
+  where 1 <= months.size <= year.max_months
+    and fits(extra_days, months.size)
+    and fits(extra_month, months.size)
+
+fn fits(leap: Leap?, month_count: Size) -> Bool {
+  if leap is some(rule) { rule.after < month_count } else { true }
+}
+
+// Counts the days that a rule adds to one year.
+fn added_in(leap: Leap?, number: Size) -> Int {
+  if leap is some(rule) and rule.cycle.has(number) { rule.days } else { 0 }
+}
+
+// Counts the days that a rule has added by the end of a year.
+fn added_through(leap: Leap?, number: Size) -> Int {
+  proved require number <= last_day + 1
+  claim 0 <= result <= 99 * number
+
+  if leap is some(rule) { rule.days * rule.cycle.count_through(number) } else { 0 }
+}
+
+pub fn Calendar.year(self, number: YearNumber) -> Year {
+  claim result.size()
+    == @months.sum() + added_in(@extra_days, number) + added_in(@extra_month, number)
+
+  var lengths: List<year.Length> = @months.map(days => days)
+  if @extra_days is some(leap) and leap.cycle.has(number) { lengths[leap.after] += leap.days }
+  if @extra_month is some(leap) and leap.cycle.has(number) {
+    return Year { lengths, extra_at: leap.after + 1, extra_length: u8(leap.days) }
+  }
+
+  Year { lengths }
+}
+
+// Counts the days in the first `count` years.
+pub fn Calendar.days_in_years(self, count: Size) -> Int {
+  proved require count <= last_day + 1
+  claim count <= result <= 1386 * count
+
+  count * @months.sum() + added_through(@extra_days, count) + added_through(@extra_month, count)
+}
+
+// Counts the days from today to a date, if the calendar has that date.
+pub fn Calendar.day_of(self, date: Date) -> Int? {
+  claim (result is not none) == (1 <= date.day <= @year(date.year).length_of(date.month))
+
+  offset = try @year(date.year).offset_of(date.month, date.day)
+  @days_in_years(date.year - 1) + offset
+}
+
+pub fn Calendar.date_of(self, day: Day) -> Date {
+  // Every day has a date that exists, and that date leads back to the day.
+  claim @day_of(result) == day
+  claim never panics
+  claim terminates
+
+  number = @year_of(day)
+  proof years_follow_on(self, number)
+  (month, day_of_month) = @year(number).locate(day - @days_in_years(number - 1))
+  Date { year: number, month, day: day_of_month }
+}
+
+// Halving takes at most 50 steps, and needs no average year, which wouldn't be a whole number.
+fn Calendar.year_of(self, day: Day) -> YearNumber {
+  claim @days_in_years(result - 1) <= day < @days_in_years(result)
+
+  var ended: Size = 0, unfinished: Size = day + 1
+  while unfinished - ended > 1 {
+    invariant ended < unfinished <= day + 1
+    invariant @days_in_years(ended) <= day < @days_in_years(unfinished)
+
+    middle = (ended + unfinished) / 2
+    if @days_in_years(middle) <= day { ended = middle } else { unfinished = middle }
+  }
+
+  unfinished
+}
+
+// Each year begins on the day after the one before it ends.
+pub proof fn years_follow_on(calendar: Calendar, number: YearNumber) {
+  claim calendar.days_in_years(number)
+    == calendar.days_in_years(number - 1) + calendar.year(number).size()
+
+  if calendar.extra_days is some(leap) { cycle.count_follows_the_rule(leap.cycle, number) }
+  if calendar.extra_month is some(leap) { cycle.count_follows_the_rule(leap.cycle, number) }
+}
+
+pub proof fn years_are_in_order(calendar: Calendar, earlier: Size, later: Size) {
+  require earlier <= later <= last_day + 1
+  claim calendar.days_in_years(earlier) <= calendar.days_in_years(later)
+
+  if earlier < later {
+    years_follow_on(calendar, later)
+    years_are_in_order(calendar, earlier, later - 1)
+  }
+}
+
+// No day has two dates: any date that leads to a day is the one that the day leads to.
+pub proof fn a_day_has_one_date(calendar: Calendar, date: Date, day: Day) {
+  require calendar.day_of(date) == day
+  claim calendar.date_of(day) == date
+
+  named = calendar.date_of(day)
+  years_follow_on(calendar, date.year)
+  years_follow_on(calendar, named.year)
+  if date.year < named.year { years_are_in_order(calendar, date.year, named.year - 1) }
+  if named.year < date.year { years_are_in_order(calendar, named.year, date.year - 1) }
+  year.dates_differ_in_offset(
+    calendar.year(date.year),
+    date.month,
+    date.day,
+    named.month,
+    named.day,
+  )
+}

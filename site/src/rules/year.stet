@@ -1,0 +1,80 @@
+// The months of one year, and where each of its days falls.
+import json { Json }
+
+must only panic explicitly
+
+pub const max_months = 12
+
+// The ordinary months are numbered from 0. The extra one keeps its name wherever a calendar puts
+// it.
+pub type Month = ordinary(Size) | extra
+pub Month is Json
+
+// A month may grow by 99 days in a leap year.
+pub type Length = Int where 1 <= it <= 198
+
+// The extra month follows `extra_at` ordinary ones. In a year that has none, its length is 0.
+pub data Year { lengths: List<Length>, extra_at: Size = 0, extra_length: u8 = 0 }
+  where 1 <= lengths.size <= max_months and extra_at <= lengths.size
+
+pub fn Year.size(self) -> Int { @lengths.sum() + @extra_length }
+
+// This is 0 for a month that the year doesn't have.
+pub fn Year.length_of(self, month: Month) -> Int {
+  match month {
+    :ordinary(index) => if index < @lengths.size { @lengths[index] } else { 0 }
+    :extra => @extra_length
+  }
+}
+
+// Counts the days of the year that come before a date, if the year has that date.
+pub fn Year.offset_of(self, month: Month, day: Int) -> Int? {
+  claim (result is not none) == (1 <= day <= @length_of(month))
+  claim if result is some(offset) { 0 <= offset < @size() }
+
+  if day < 1 or day > @length_of(month) { return none }
+  start = match month {
+    :ordinary(index) => @lengths[..index].sum() + if index >= @extra_at { @extra_length } else { 0 }
+    :extra => @lengths[..@extra_at].sum()
+  }
+
+  start + day - 1
+}
+
+// Finds the month and the day that come `offset` days into the year.
+pub fn Year.locate(self, offset: Int) -> (Month, Int) {
+  proved require 0 <= offset < @size()
+  claim @offset_of(result.0, result.1) == offset
+
+  extra_start = @lengths[..@extra_at].sum()
+  if extra_start <= offset < extra_start + @extra_length {
+    return (:extra, offset - extra_start + 1)
+  }
+
+  var left = if offset < extra_start { offset } else { offset - @extra_length }
+  for index, length in @lengths {
+    if left < length { return (:ordinary(index), left + 1) }
+    left -= length
+  }
+
+  panic("the months add up to the year")
+}
+
+// Lists the year's months in their order.
+pub fn Year.months(self) -> List<Month> {
+  var months = List.filled_by(@lengths.size, index => Month.ordinary(index))
+  if @extra_length > 0 { months.insert(@extra_at, :extra) }
+  months
+}
+
+pub proof fn dates_differ_in_offset(
+  year: Year,
+  month: Month,
+  day: Int,
+  other: Month,
+  other_day: Int,
+) {
+  require year.offset_of(month, day) is not none
+  require year.offset_of(month, day) == year.offset_of(other, other_day)
+  claim month == other and day == other_day
+}
