@@ -139,3 +139,46 @@ pub proof fn a_day_has_one_date(calendar: Calendar, date: Date, day: Day) {
     named.day,
   )
 }
+
+// Two calendars that are written differently can't hide it for longer than the longest period.
+pub proof fn years_fix_the_calendar(one: Calendar, other: Calendar) {
+  require every number in 1..=cycle.longest_period { one.year(number) == other.year(number) }
+  claim one == other
+
+  prove one.year(1) == other.year(1)
+  prove one.months == other.months
+
+  if one.extra_days is some(leap) { same_leaps_in(one, other, leap.cycle.period) }
+  if other.extra_days is some(leap) { same_leaps_in(one, other, leap.cycle.period) }
+  if one.extra_month is some(leap) { same_leaps_in(one, other, leap.cycle.period) }
+  if other.extra_month is some(leap) { same_leaps_in(one, other, leap.cycle.period) }
+  if one.extra_days is some(leap) and other.extra_days is some(other_leap) {
+    prove every number in 1..=cycle.longest_period {
+      leap.cycle.has(number) == other_leap.cycle.has(number)
+    } by {
+      same_leaps_in(one, other, number)
+    }
+
+    cycle.leap_years_fix_the_cycle(leap.cycle, other_leap.cycle)
+  }
+
+  if one.extra_month is some(leap) and other.extra_month is some(other_leap) {
+    prove every number in 1..=cycle.longest_period {
+      leap.cycle.has(number) == other_leap.cycle.has(number)
+    } by {
+      same_leaps_in(one, other, number)
+    }
+
+    cycle.leap_years_fix_the_cycle(leap.cycle, other_leap.cycle)
+  }
+}
+
+spec fn addition(leap: Leap?, number: Size) -> (Size, Days)? {
+  if leap is some(rule) and rule.cycle.has(number) { (rule.after, rule.days) } else { none }
+}
+
+proof fn same_leaps_in(one: Calendar, other: Calendar, number: YearNumber) {
+  require one.months == other.months and one.year(number) == other.year(number)
+  claim addition(one.extra_days, number) == addition(other.extra_days, number)
+  claim addition(one.extra_month, number) == addition(other.extra_month, number)
+}

@@ -41,3 +41,18 @@ pub proof fn count_follows_the_rule(cycle: Cycle, year: Size) {
   claim cycle.count_through(year)
     == cycle.count_through(year - 1) + if cycle.has(year) { 1 } else { 0 }
 }
+
+// There's only one way to write a given run of leap years, and it shows by the longest period.
+pub proof fn leap_years_fix_the_cycle(one: Cycle, other: Cycle) {
+  require every year in 1..=longest_period { one.has(year) == other.has(year) }
+  claim one == other
+
+  prove one.has(one.period) and other.has(other.period)
+  prove one.period == other.period
+
+  if one.skip is some(skip) { prove not one.has(skip) and not other.has(skip) }
+  if other.skip is some(skip) { prove not other.has(skip) and not one.has(skip) }
+  prove one.skip == other.skip
+  if one.keep is some(keep) { prove one.has(keep) and other.has(keep) }
+  if other.keep is some(keep) { prove other.has(keep) and one.has(keep) }
+}

@@ -35,6 +35,9 @@ pub fn first_parting(one: Calendar, other: Calendar) -> Day? {
 
 // Counts the years before the first whose months differ.
 fn years_alike(one: Calendar, other: Calendar) -> Size {
+  proved require one != other
+  claim never panics
+  claim one.year(result + 1) != other.year(result + 1)
   claim result < cycle.longest_period
   claim every number in 1..=result { one.year(number) == other.year(number) }
 
@@ -42,6 +45,7 @@ fn years_alike(one: Calendar, other: Calendar) -> Size {
     if one.year(number) != other.year(number) { return number - 1 }
   }
 
+  proof calendar.years_fix_the_calendar(one, other)
   panic("different months show in Year 1, and a different rule by the end of its longest period")
 }
 
