@@ -1,0 +1,50 @@
+// The wolf at his table, what he's saying, and the way to speak to him.
+import ../play
+import ../question
+import ../words
+import ./scene { Scene }
+
+pub view Den() {
+  <section class="den" aria-label="The wolf">
+    <div class="clearing">
+      <div class="speech" role="status"><Speech/></div>
+      <Scene wolf={play.wolf} mood={:cheerful}/>
+    </div>
+    <div class="parchment"><AskForm/></div>
+  </section>
+}
+
+view Speech() {
+  if play.latest_reply is some(heard) {
+    <p>
+      if heard.day == 0 {
+        "Today? Why, it's the"
+      } else {
+        "In {words.days(heard.day)}? That will be the"
+      }
+    </p>
+    <p class="headline">{words.date(play.wolf, heard.date)}</p>
+  } else {
+    <p>"I made up a calendar this morning! Ask me about any day to come. Today is the"</p>
+    <p class="headline">{words.date(play.wolf, play.secret.calendar.date_of(0))}</p>
+  }
+}
+
+view AskForm() {
+  <form on.submit={question.submit()}>
+    <label for="question">"What day is it, Wolf, in…"</label>
+    <div class="entry">
+      <input
+        id="question"
+        inputmode="numeric"
+        autocomplete="off"
+        placeholder="40"
+        value={question.typed}
+        on.input={question.retype(value)}
+      />
+      <span>"days?"</span>
+      <button class="primary">"Ask"</button>
+    </div>
+    if question.problem is some(problem) { <p class="danger" role="alert">{problem}</p> }
+  </form>
+}
