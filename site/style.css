@@ -41,6 +41,17 @@ p { margin: 0 }
 
 .parchment h2 { font-size: 1.3rem }
 
+/* A month has the same color in the sheet and on the wheel. */
+.month-0 { --month-color: #9cc3e0 }
+.month-1 { --month-color: #a9d1a4 }
+.month-2 { --month-color: #e9b48f }
+.month-3 { --month-color: #c4b0e0 }
+.month-4 { --month-color: #8fcfc6 }
+.month-5 { --month-color: #e8abc0 }
+.month-6 { --month-color: #c9c497 }
+.extra_days { --month-color: #c2362a }
+.extra_month { --month-color: #f5c531 }
+
 @media (prefers-reduced-motion: reduce) {
   *, ::before, ::after { animation: none !important; transition: none !important }
 }

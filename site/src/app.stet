@@ -1,4 +1,5 @@
 import ./views/den { Den }
+import ./views/editor { Editor }
 
 view Page() {
   <div class="page light">
@@ -7,6 +8,7 @@ view Page() {
     </header>
     <main>
       <Den/>
+      <Editor/>
     </main>
   </div>
 }

@@ -4,6 +4,7 @@ import ./rules/calendar { Day }
 import ./rules/game { Game }
 import ./rules/notebook
 import ./rules/puzzle { Puzzle }
+import ./rules/sheet { Change }
 
 live saved = storage.slot("wolf", Game(:cub, 1))
 
@@ -11,6 +12,7 @@ pub live current = @saved.value
 pub live wolf = @current.wolf
 pub live number = @current.number
 pub live secret = Puzzle(@wolf, @number)
+pub live guess = @current.sheet.calendar()
 
 pub live latest_move = @current.latest
 
@@ -21,3 +23,5 @@ pub live latest_reply = if @latest_move is some(move) {
 }
 
 pub fn ask(day: Day) { @saved.change(it => it.make(:asked(day))) }
+
+pub fn change_sheet(change: Change) { @saved.change(it => it.change_sheet(change)) }

@@ -1,0 +1,37 @@
+.fields { display: grid; gap: 0.8rem }
+
+fieldset { display: grid; gap: 0.4rem; min-width: 0; margin: 0; padding: 0; border: 0 }
+
+legend { margin-bottom: 0.3rem; padding: 0; font: 700 1.05rem var(--font-heading) }
+
+label { gap: 0.15rem; font-weight: 400 }
+
+input, select { min-width: 0; padding-inline: 0.45rem; background-color: var(--background) }
+
+input { padding-right: 0.1rem; font-variant-numeric: tabular-nums }
+
+input:invalid { border-color: var(--destructive); background-color: var(--destructive-soft) }
+
+.months { grid-template-columns: repeat(4, minmax(0, 1fr)); gap: 0.4rem 0.5rem }
+
+.months span::before, .rule legend::before {
+  content: "";
+  display: inline-block;
+  width: 0.65rem;
+  height: 0.65rem;
+  margin-right: 0.3rem;
+  border-radius: 50%;
+  background: var(--month-color);
+}
+
+.clause { display: flex; align-items: center; gap: 0.4rem; white-space: nowrap }
+
+.clause input { width: 4rem }
+
+.clause select { flex: 1; padding-right: 1.6rem }
+
+.periods { display: grid; grid-template-columns: repeat(3, minmax(0, 1fr)); gap: 0.5rem }
+
+.reading { font-size: 0.82rem }
+
+.reading:not(.danger) { color: var(--faded-ink) }
