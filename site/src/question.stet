@@ -1,9 +1,27 @@
 // The question that's being put together, before it's asked.
 import ./play
+import ./rules/calendar { Date, Day, YearNumber }
+import ./rules/year { Month }
 import ./words
 
 pub var typed = ""
 pub var problem: Text? = none
+
+pub live day = words.read_days(@typed)
+
+// The player's own date for the question, or for the wolf's last answer while there's no question.
+pub live aim = play.guess.date_of(@day else play.latest_reply?.day else 0)
+
+// Asks about the middle of a month, so that a calendar which is a little off still hits it. If the
+// year doesn't have that month, its first will do.
+pub fn aim_at(number: YearNumber, wanted: Month) {
+  shown = play.guess.year(number)
+  month = if shown.length_of(wanted) > 0 { wanted } else { Month.ordinary(0) }
+  date = Date { year: number, month, day: shown.length_of(month).ceil_div(2) }
+  if play.guess.day_of(date) is some(days) and Day.of(days) is not none {
+    retype(days.with_commas())
+  }
+}
 
 pub fn retype(text: Str) {
   @typed = text
@@ -11,11 +29,11 @@ pub fn retype(text: Str) {
 }
 
 pub fn submit() {
-  day = words.read_days(@typed) else {
+  days = @day else {
     @problem = words.days_problem(@typed)
     return
   }
 
-  play.ask(day)
+  play.ask(days)
   retype("")
 }

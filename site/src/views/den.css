@@ -45,3 +45,9 @@ form > label { font: 700 1.2rem var(--font-heading) }
 .entry input { flex: 1; min-width: 0; font-size: 1.15rem; font-variant-numeric: tabular-nums }
 
 .entry span { font: 700 1.2rem var(--font-heading) }
+
+.aim { display: grid; gap: 0.25rem; color: var(--faded-ink) }
+
+.aim input, .aim select { flex: 1; width: 0; font-size: inherit }
+
+input, select { background-color: var(--background) }

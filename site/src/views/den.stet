@@ -47,4 +47,41 @@ view AskForm() {
     </div>
     if question.problem is some(problem) { <p class="danger" role="alert">{problem}</p> }
   </form>
+  <Aim/>
+}
+
+// Saves the player from counting the days to a month that they want to ask about.
+view Aim() {
+  live date = question.aim
+  live months = play.guess.year(@date.year).months()
+
+  <div class="aim">
+    <p>
+      if question.day is none {
+        "Or aim by your calendar, at"
+      } else {
+        "By your calendar, that's the {words.ordinal(@date.day)} of"
+      }
+    </p>
+    <div class="entry">
+      <select
+        aria-label="Month to ask about"
+        value={@months.find(@date.month) else 0}
+        on.change={question.aim_at(@date.year, @months[value])}
+      >
+        for index, month in @months key index {
+          <option value={index}>{play.wolf.name_of(month)}</option>
+        }
+      </select>
+      "in Year"
+      <input
+        type="number"
+        min="1"
+        aria-label="Year to ask about"
+        value={@date.year}
+        on.input={question.aim_at(value, @date.month)}
+        on.keydown.enter={question.submit()}
+      />
+    </div>
+  </div>
 }

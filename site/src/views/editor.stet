@@ -4,10 +4,12 @@ import ../rules/cycle { Period }
 import ../rules/sheet { Rule, RuleKind }
 import ../rules/wolf { Depth }
 import ../words
+import ./wheel { Wheel }
 
 pub view Editor() {
   <section class="parchment" aria-labelledby="calendar-title">
     <h2 id="calendar-title">"Your calendar"</h2>
+    <Wheel/>
     // Half-typed text mustn't carry over to another game.
     <div class="fields" key="{play.wolf.name} {play.number}">
       <Months/>
@@ -31,6 +33,7 @@ view Months() {
           type="number"
           min="1"
           max="99"
+          aria-label="Days in {play.wolf.name_of(:ordinary(index))}"
           value={days}
           on.input={play.change_sheet(:month(index, value))}
         />

@@ -5,13 +5,13 @@ with test_tabs
 test "the sheet says what its rule means, and is kept through a reload" {
   tab = open_tab("/")
   expect tab.texts(css(".reading")) == ["Not in use until you say how often."]
-  tab.type("Nibble", "31")
+  tab.type("Days in Nibble", "31")
   tab.type("Extra days: every", "7")
   tab.type("Extra days: which month", "Snooze")
   expect tab.texts(css(".reading")) == ["In years 7, 14…"]
 
   tab.reload()
-  expect ["Yip", "Nibble", "Extra days: every", "Extra days: which month"].map(
+  expect ["Days in Yip", "Days in Nibble", "Extra days: every", "Extra days: which month"].map(
     field => tab.value(field)
   ) == ["30", "31", "7", "3"]
 
@@ -23,9 +23,9 @@ test "the sheet says what its rule means, and is kept through a reload" {
 test "a length that no month can have gives way to the last one that it could" {
   tab = open_tab("/")
   (typed, kept) = each(("0", "30"), ("", "30"), ("100", "10"))
-  tab.type("Yip", typed)
-  tab.focus("Nibble")
-  expect tab.value("Yip") == kept
+  tab.type("Days in Yip", typed)
+  tab.focus("Days in Nibble")
+  expect tab.value("Days in Yip") == kept
   tab.reload()
-  expect tab.value("Yip") == kept
+  expect tab.value("Days in Yip") == kept
 }

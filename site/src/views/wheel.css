@@ -1,0 +1,21 @@
+svg { display: block; width: 100%; max-width: 13.5rem; margin: -0.9rem auto -0.5rem }
+
+g { cursor: pointer }
+
+g:hover .rim { stroke-width: 40 }
+
+.rim { fill: none; stroke: var(--month-color); stroke-width: 34; transition: stroke-width 0.15s }
+
+.face { fill: #fffcf4; stroke: var(--rule-line) }
+
+.hand { fill: var(--ink); transition: rotate 0.5s }
+
+text { fill: var(--ink); text-anchor: middle }
+
+.name { font: 700 12px var(--font-heading) }
+
+.caption { fill: var(--faded-ink); font-size: 13px }
+
+.number { font: 700 27px var(--font-heading) }
+
+.number.long { font-size: 12px }
