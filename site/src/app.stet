@@ -1,5 +1,6 @@
 import ./views/den { Den }
 import ./views/editor { Editor }
+import ./views/notes { Notebook }
 
 view Page() {
   <div class="page light">
@@ -8,6 +9,7 @@ view Page() {
     </header>
     <main>
       <Den/>
+      <Notebook/>
       <Editor/>
     </main>
   </div>

@@ -9,6 +9,12 @@ pub fn ask(tab: BrowserTab, days: Str) {
   tab.click("Ask")
 }
 
+pub fn fill_cub_months(tab: BrowserTab) {
+  for (name, days) in [("Yip", "35"), ("Nibble", "31"), ("Pounce", "33"), ("Snooze", "29")] {
+    tab.type("Days in {name}", days)
+  }
+}
+
 pub fn speech(tab: BrowserTab) -> Text { tab.texts(css(".speech p")).join(" ") }
 
 test "the wolf names the date for near and distant days" {

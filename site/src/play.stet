@@ -14,7 +14,13 @@ pub live number = @current.number
 pub live secret = Puzzle(@wolf, @number)
 pub live guess = @current.sheet.calendar()
 
+// With these apart from the game, the wolf's replies aren't worked out again as the sheet is
+// edited.
+live moves = @current.moves
 pub live latest_move = @current.latest
+
+live heard = notebook.replies(@secret.calendar, @moves)
+pub live notes = @heard.map(answer => notebook.compare(answer, @guess))
 
 pub live latest_reply = if @latest_move is some(move) {
   notebook.reply(@secret.calendar, move)

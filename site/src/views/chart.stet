@@ -1,0 +1,97 @@
+// The drift of each answer, against how far ahead it is. Both axes go up in powers of ten, so that
+// next month and the next million years can be seen together.
+import ../rules/notebook { Note }
+import ../words
+
+const left = 44.0
+const width = 376.0
+const zero = 86.0
+const half_height = 72.0
+
+// Dates that the player's calendar lacks have no drift, so they get a lane of their own.
+const missing_lane = 178.0
+
+// An axis reaches to a power of ten, and is nearly linear below `knee`.
+data Axis { powers: Int, knee: F64 }
+
+fn Axis.covering(amounts: [Int], least_powers: Int, knee: F64) -> Axis {
+  largest = amounts.map(amount => amount.abs()).max() else 0
+  var powers = least_powers
+  while 10.pow(powers) < largest { powers += 1 }
+  Axis { powers, knee }
+}
+
+// Gives a place from -1 to 1.
+fn Axis.place(self, amount: Int) -> F64 {
+  share = (1.0 + F64(amount.abs()) / @knee).ln() / (1.0 + F64(10.pow(@powers)) / @knee).ln()
+  if amount < 0 { -share } else { share }
+}
+
+// Picks at most `limit` powers to label, counting down from the largest.
+fn Axis.ticks(self, lowest: Int, limit: Int) -> List<Int> {
+  step = (@powers - lowest + 1).ceil_div(limit)
+  List.filled_by((@powers - lowest) / step + 1, i => @powers - i * step)
+}
+
+fn power_label(power: Int) -> Text {
+  if power < 15 { "{10.pow(power % 3)}{["", "k", "M", "B", "T"][power / 3]}" } else { "1e{power}" }
+}
+
+fn x_of(across: Axis, day: Int) -> F64 { (left + width * across.place(day)).round() }
+
+fn y_of(up: Axis, drift: Int?) -> F64 {
+  if drift is some(days) { (zero - half_height * up.place(days)).round() } else { missing_lane }
+}
+
+pub view DriftChart(notes: [Note], latest: Int?) {
+  live across = Axis.covering(notes.map(note => note.day), 5, 20.0)
+  live up = Axis.covering(notes.filter_map(note => note.drift), 2, 0.5)
+  live trail = notes
+    .filter(note => note.drift is not none)
+    .map(note => "{x_of(@across, note.day)},{y_of(@up, note.drift)}")
+
+  <svg
+    viewBox="0 0 440 222"
+    role="img"
+    aria-label="A chart of the drift, whose figures are in the table below"
+  >
+    <Grid across={@across} up={@up}/>
+    <polyline class="trail" points={@trail.join(" ")}/>
+    for note in notes key note.day {
+      <g
+        class="dot"
+        class.agrees={note.agrees()}
+        class.missing={note.drift is none}
+        style.translate="{x_of(@across, note.day)}px {y_of(@up, note.drift)}px"
+      >
+        <title>"In {words.days(note.day)}: {words.drift(note)}"</title>
+        if note.day == latest { <circle class="halo" r="10"/> }
+        <circle class="mark" r="5"/>
+      </g>
+    }
+  </svg>
+}
+
+view Grid(across: Axis, up: Axis) {
+  <rect class="short" x={left} y="6" width={width + 12.0} height={zero - 6.0}/>
+  <rect class="over" x={left} y={zero} width={width + 12.0} height={zero - 6.0}/>
+  for power in across.ticks(2, 7) {
+    x = x_of(across, 10.pow(power))
+    <line class="grid" x1={x} x2={x} y1="6" y2="188"/>
+    <text class="across" x={x} y="202">{power_label(power)}</text>
+  }
+  for power in up.ticks(0, 4) {
+    for sign in [1, -1] {
+      y = y_of(up, sign * 10.pow(power))
+      <line class="grid" x1={left} x2={left + width + 12.0} y1={y} y2={y}/>
+      <text class="up" x={left - 8.0} y={y + 4.0}>{power_label(power)}</text>
+    }
+  }
+  <line class="zero" x1={left} x2={left + width + 12.0} y1={zero} y2={zero}/>
+  <text class="up" x={left - 8.0} y={zero + 4.0}>"0"</text>
+  <text class="across" x={left} y="202">"today"</text>
+  <text class="across" x={left + width / 2.0} y="218">"days from now"</text>
+  <text class="region" x={left + 6.0} y="27">"days short"</text>
+  <text class="region" x={left + 6.0} y="153">"days over"</text>
+  <text class="region" x={left + 6.0} y={missing_lane + 4.0}>"no such date"</text>
+}

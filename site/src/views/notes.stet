@@ -1,0 +1,74 @@
+// The notebook, which sets each of the wolf's answers beside the player's calendar.
+import fields
+import extra/data_table
+import ../play
+import ../rules/notebook { Note }
+import ../rules/wolf { Wolf }
+import ../words
+import ./chart { DriftChart }
+
+pub view Notebook() {
+  <section class="parchment" aria-labelledby="notebook-title">
+    <header>
+      <h2 id="notebook-title">"The drift"</h2>
+      if not play.notes.is_empty() {
+        <p class="tally" class.success={play.notes.all(note => note.agrees())}>
+          "Your calendar fits {play.notes.count(note => note.agrees())} of {words.counted(play.notes.size, "answer")}"
+        </p>
+      }
+    </header>
+    <DriftChart notes={play.notes} latest={play.latest_reply?.day}/>
+    if play.notes.is_empty() {
+      <p class="nothing">
+        "Each answer will be written here, beside what your calendar says. Change your calendar until every dot lies on the line."
+      </p>
+    } else {
+      <NoteTable/>
+    }
+  </section>
+}
+
+data Line { day: Int, theirs: Text, ours: Text, drift: Int?, verdict: Text, pace: Text? }
+Line is fields.Fields
+
+fn line(wolf: Wolf, note: Note) -> Line {
+  Line {
+    day: note.day,
+    theirs: words.date(wolf, note.theirs),
+    ours: words.date(wolf, note.ours),
+    drift: note.drift,
+    verdict: words.drift(note),
+    pace: note.pace().map(pace => words.pace(pace)),
+  }
+}
+
+view NoteTable() {
+  live columns = [
+    data_table.column("day", "In days", cell_class: "wrap"),
+    data_table.column("theirs", "The wolf says", sortable: false, cell_class: "wrap"),
+    data_table.column("drift", "You are", cell_class: "wrap"),
+  ]
+  live lines = play.notes.map(note => line(play.wolf, note))
+  live table =
+    data_table.table(@lines, row => "{row.day}", @columns, default_sort: "day", is_paged: false)
+
+  <data_table.Table table={@table} label="The wolf's answers" cards={false} class="answers">
+    view cell(row, field) {
+      match field {
+        "day" => <span class="day" class.latest={row.day == play.latest_reply?.day}>
+          {row.day.with_commas()}
+        </span>
+        "theirs" => {
+          <span class="theirs">{row.theirs}</span>
+          if row.drift != 0 { <small class="ours">"Yours: {row.ours}"</small> }
+        }
+        else => {
+          <span class="drift" class.success={row.drift == 0} class.danger={row.drift != 0}>
+            {row.verdict}
+          </span>
+          if row.pace is some(pace) { <small class="pace">{pace}</small> }
+        }
+      }
+    }
+  </data_table.Table>
+}

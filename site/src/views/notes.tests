@@ -1,0 +1,50 @@
+import test_tabs { css, open_tab }
+import ../app { ask, fill_cub_months }
+
+with test_tabs
+
+test "the notebook compares each answer with the calendar as it is now" {
+  tab = open_tab("/")
+  for days in ["89,700", "40", "34", "40"] { ask(tab, days) }
+  expect tab.texts(css(".day")) == ["34", "40", "89,700"]
+  expect tab.texts(css(".theirs"))
+    == ["35th of Yip, Year 1", "6th of Nibble, Year 1", "1st of Yip, Year 701"]
+  expect tab.texts(css(".ours")) == [
+    "Yours: 5th of Nibble, Year 1",
+    "Yours: 11th of Nibble, Year 1",
+    "Yours: 1st of Pounce, Year 748",
+  ]
+  expect tab.texts(css(".drift")) == ["No such date", "5 days short", "5,700 days short"]
+  expect tab.texts(css(".pace")) == ["8.14 days a year"]
+  expect tab.texts(css(".latest")) == ["40"]
+
+  fill_cub_months(tab)
+  expect tab.texts(css(".drift")) == ["Agrees", "Agrees", "100 days short"]
+  expect tab.texts(css(".pace")) == ["1 day in 7 years"]
+  expect tab.texts(css(".tally")) == ["Your calendar fits 2 of 3 answers"]
+
+  tab.type("Extra days: every", "5")
+  expect tab.texts(css(".drift")) == ["Agrees", "Agrees", "40 days over"]
+}
+
+test "the chart puts a dot above, on or below the line, or in the lane for missing dates" {
+  tab = open_tab("/")
+  expect tab.count(css(".dot")) == 0
+  for days in ["0", "100", "100,000"] { ask(tab, days) }
+  fill_cub_months(tab)
+
+  // The last answer is in Year 781, after 111 extra days, so the axis reaches to 1,000. That puts
+  // it 72 * ln(223) / ln(2001) = 51 above the line, and day 100 is 376 * ln(6) / ln(5001) = 79
+  // across.
+  expect tab.attribute(css(".trail"), "points") == "44,86 123,86 420,35"
+  expect tab.count(css(".dot.agrees")) == 2
+
+  // A rule for every 6 years has added 130 by then, and 72 * ln(39) / ln(201) is 50.
+  tab.type("Extra days: every", "6")
+  expect tab.attribute(css(".trail"), "points") == "44,86 123,86 420,136"
+
+  tab.type("Days in Snooze", "1")
+  expect tab.attribute(css(".dot.missing:has(circle:only-of-type)"), "style")
+      ?.contains("123px 178px")
+    == true
+}
