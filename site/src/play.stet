@@ -31,3 +31,5 @@ pub live latest_reply = if @latest_move is some(move) {
 pub fn ask(day: Day) { @saved.change(it => it.make(:asked(day))) }
 
 pub fn change_sheet(change: Change) { @saved.change(it => it.change_sheet(change)) }
+
+pub fn show_calendar() { @saved.change(it => it.make(:showed(it.sheet.calendar()))) }

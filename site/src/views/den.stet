@@ -3,31 +3,17 @@ import ../play
 import ../question
 import ../words
 import ./scene { Scene }
+import ./speech { Speech }
 
 pub view Den() {
   <section class="den" aria-label="The wolf">
     <div class="clearing">
-      <div class="speech" role="status"><Speech/></div>
-      <Scene wolf={play.wolf} mood={:cheerful}/>
+      <Speech/>
+      // A new key starts the jaw moving again.
+      <Scene key={play.latest_reply?.day} wolf={play.wolf} mood={:cheerful}/>
     </div>
     <div class="parchment"><AskForm/></div>
   </section>
-}
-
-view Speech() {
-  if play.latest_reply is some(heard) {
-    <p>
-      if heard.day == 0 {
-        "Today? Why, it's the"
-      } else {
-        "In {words.days(heard.day)}? That will be the"
-      }
-    </p>
-    <p class="headline">{words.date(play.wolf, heard.date)}</p>
-  } else {
-    <p>"I made up a calendar this morning! Ask me about any day to come. Today is the"</p>
-    <p class="headline">{words.date(play.wolf, play.secret.calendar.date_of(0))}</p>
-  }
 }
 
 view AskForm() {

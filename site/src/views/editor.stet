@@ -4,6 +4,7 @@ import ../rules/cycle { Period }
 import ../rules/sheet { Rule, RuleKind }
 import ../rules/wolf { Depth }
 import ../words
+import ./showing { ShowButton }
 import ./wheel { Wheel }
 
 pub view Editor() {
@@ -20,6 +21,7 @@ pub view Editor() {
         <RuleFields kind={:extra_month} depth={play.wolf.extra_month}/>
       }
     </div>
+    <ShowButton/>
   </section>
 }
 

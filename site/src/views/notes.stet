@@ -6,6 +6,7 @@ import ../rules/notebook { Note }
 import ../rules/wolf { Wolf }
 import ../words
 import ./chart { DriftChart }
+import ./showing { Parting }
 
 pub view Notebook() {
   <section class="parchment" aria-labelledby="notebook-title">
@@ -17,6 +18,11 @@ pub view Notebook() {
         </p>
       }
     </header>
+    if play.latest_move is some(:showed(shown))
+        and shown == play.guess
+        and play.latest_reply is some(heard) {
+      <Parting shown={shown} day={heard.day}/>
+    }
     <DriftChart notes={play.notes} latest={play.latest_reply?.day}/>
     if play.notes.is_empty() {
       <p class="nothing">

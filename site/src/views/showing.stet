@@ -1,0 +1,43 @@
+// Showing the wolf a calendar, and the day on which it parts from the wolf's own.
+import ../play
+import ../rules/calendar { Calendar, Day }
+import ../rules/game
+import ../words
+
+pub view ShowButton() {
+  <div class="offer">
+    <button disabled={play.current.sheet.has_misfit()} on.click={play.show_calendar()}>
+      "Show it to the wolf"
+    </button>
+    <small>
+      if play.current.sheet.has_misfit() {
+        "Mend the exception that's left out first."
+      } else {
+        "Counts as {game.showing_cost} questions. You'll hear the first day that's wrong."
+      }
+    </small>
+  </div>
+}
+
+// Draws the two calendars as tracks, which run together up to the day before and then fork.
+pub view Parting(shown: Calendar, day: Day) {
+  theirs = words.date(play.wolf, play.secret.calendar.date_of(day))
+  ours = words.date(play.wolf, shown.date_of(day))
+
+  // Every calendar starts on the same date, so there's always a day before.
+  before = words.date(play.wolf, shown.date_of(day - 1))
+
+  <figure class="parting">
+    <figcaption>"The calendars part in " <strong>{words.days(day)}</strong></figcaption>
+    <p class="both"><small>"The day before, in both"</small> <span>{before}</span></p>
+    <svg viewBox="0 0 40 80" aria-hidden="true">
+      <path d="M0 40H8C24 40 18 19 34 19" stroke="#2f7d4f"/>
+      <path d="M0 40H8C24 40 18 61 34 61" stroke="#b23a2e"/>
+      <circle cx="6" cy="40" r="5" fill="#2c2418"/>
+      <circle cx="34" cy="19" r="5" fill="#2f7d4f"/>
+      <circle cx="34" cy="61" r="5" fill="#b23a2e"/>
+    </svg>
+    <p class="theirs"><small>"The wolf's"</small> <span>{theirs}</span></p>
+    <p class="ours"><small>"Yours"</small> <span>{ours}</span></p>
+  </figure>
+}

@@ -1,0 +1,32 @@
+// What the wolf is saying.
+import ../play
+import ../words
+
+pub view Speech() {
+  live said = remark()
+
+  <div class="speech" role="status">
+    <p>{@said.0}</p>
+    <p class="headline">{@said.1}</p>
+  </div>
+}
+
+// Gives the words that lead up to a headline, and the headline.
+fn remark() -> (Text, Text) {
+  heard = play.latest_reply else {
+    if play.latest_move is not none {
+      return ("Grr. I can't find a day wrong with that.", "It's my calendar exactly!")
+    }
+
+    today = words.date(play.wolf, play.secret.calendar.date_of(0))
+    return ("I made up a calendar this morning! Ask me about any day to come. Today is the", today)
+  }
+
+  lead = match play.latest_move {
+    some(:showed(_)) => "Ha! That first goes wrong in {words.days(heard.day)}, on the"
+    _ if heard.day == 0 => "Today? Why, it's the"
+    else => "In {words.days(heard.day)}? That will be the"
+  }
+
+  (lead, words.date(play.wolf, heard.date))
+}
