@@ -18,7 +18,7 @@
 
 html, body { background: var(--night) }
 
-h1, h2, h3 { margin: 0; letter-spacing: 0 }
+h1, h2, h3 { margin: 0; font-family: var(--font-heading); font-weight: 700; letter-spacing: 0 }
 
 p { margin: 0 }
 

@@ -80,7 +80,7 @@ view Grid(across: Axis, up: Axis) {
     <line class="grid" x1={x} x2={x} y1="6" y2="188"/>
     <text class="across" x={x} y="202">{power_label(power)}</text>
   }
-  for power in up.ticks(0, 4) {
+  for power in up.ticks(1, 3) {
     for sign in [1, -1] {
       y = y_of(up, sign * 10.pow(power))
       <line class="grid" x1={left} x2={left + width + 12.0} y1={y} y2={y}/>

@@ -4,7 +4,7 @@ fieldset { display: grid; gap: 0.4rem; min-width: 0; margin: 0; padding: 0; bord
 
 legend { margin-bottom: 0.3rem; padding: 0; font: 700 1.05rem var(--font-heading) }
 
-label { gap: 0.15rem; font-weight: 400 }
+label { display: flex; flex-direction: column; align-items: stretch; gap: 0.15rem; font-weight: 400 }
 
 input, select { min-width: 0; padding-inline: 0.45rem; background-color: var(--background) }
 
@@ -13,6 +13,8 @@ input { padding-right: 0.1rem; font-variant-numeric: tabular-nums }
 input:invalid { border-color: var(--destructive); background-color: var(--destructive-soft) }
 
 .months { grid-template-columns: repeat(4, minmax(0, 1fr)); gap: 0.4rem 0.5rem }
+
+.months label { white-space: nowrap }
 
 .months span::before, .rule legend::before {
   content: "";

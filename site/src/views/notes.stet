@@ -49,14 +49,21 @@ fn line(wolf: Wolf, note: Note) -> Line {
 }
 
 view NoteTable() {
+  var query = data_table.Query { page_size: 100 }
   live columns = [
-    data_table.column("day", "In days", cell_class: "wrap"),
+    data_table.column("day", "In days"),
     data_table.column("theirs", "The wolf says", sortable: false, cell_class: "wrap"),
-    data_table.column("drift", "You are", cell_class: "wrap"),
+    data_table.column("drift", "You are"),
   ]
   live lines = play.notes.map(note => line(play.wolf, note))
-  live table =
-    data_table.table(@lines, row => "{row.day}", @columns, default_sort: "day", is_paged: false)
+  live table = data_table.table(
+    @lines,
+    row => "{row.day}",
+    @columns,
+    @query,
+    default_sort: "day",
+    on.query: @query = value,
+  )
 
   <data_table.Table table={@table} label="The wolf's answers" cards={false} class="answers">
     view cell(row, field) {
@@ -77,4 +84,5 @@ view NoteTable() {
       }
     }
   </data_table.Table>
+  if @table.page_count > 1 { <data_table.Footer table={@table}/> }
 }
