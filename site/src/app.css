@@ -21,3 +21,5 @@ main {
   align-items: start;
   gap: 1rem;
 }
+
+.column { display: flex; flex-direction: column; gap: 1rem; min-width: 0 }

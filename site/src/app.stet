@@ -1,6 +1,9 @@
+import widgets/dialog
+import ./play
 import ./views/den { Den }
 import ./views/editor { Editor }
 import ./views/notes { Notebook }
+import ./views/verdict { Reveal }
 
 view Page() {
   <div class="page light">
@@ -9,8 +12,12 @@ view Page() {
     </header>
     <main>
       <Den/>
-      <Notebook/>
+      <div class="column">
+        if play.current.is_over() { <Reveal/> }
+        <Notebook/>
+      </div>
       <Editor/>
     </main>
+    <dialog.ConfirmDialog/>
   </div>
 }

@@ -20,7 +20,7 @@ live moves = @current.moves
 pub live latest_move = @current.latest
 
 live heard = notebook.replies(@secret.calendar, @moves)
-pub live notes = @heard.map(answer => notebook.compare(answer, @guess))
+pub live notes = @heard.map(reply => notebook.compare(reply, @guess))
 
 pub live latest_reply = if @latest_move is some(move) {
   notebook.reply(@secret.calendar, move)
@@ -33,3 +33,7 @@ pub fn ask(day: Day) { @saved.change(it => it.make(:asked(day))) }
 pub fn change_sheet(change: Change) { @saved.change(it => it.change_sheet(change)) }
 
 pub fn show_calendar() { @saved.change(it => it.make(:showed(it.sheet.calendar()))) }
+
+pub fn break_seal() { @saved.change(it => it.break_seal()) }
+
+pub fn answer(days_left: Day) { @saved.change(it => it.answer(days_left)) }

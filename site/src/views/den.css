@@ -9,18 +9,15 @@
   background: linear-gradient(#222a55, #3a4684 70%, #6a6aa0);
 }
 
-form { display: grid; gap: 0.5rem }
+/* The question and the final answer are forms of the same shape. */
+.den :global(form) { display: grid; gap: 0.5rem }
 
-form > label { font: 700 1.2rem var(--font-heading) }
+.den :global(form > label), .entry span { font: 700 1.2rem var(--font-heading) }
 
-.entry { display: flex; align-items: center; gap: 0.6rem }
+.den :global(.entry) { display: flex; align-items: center; gap: 0.6rem }
 
-.entry input { flex: 1; min-width: 0; font-size: 1.15rem; font-variant-numeric: tabular-nums }
+.den :global(.entry > :is(input, select)) { flex: 1; width: 0; background-color: var(--background) }
 
-.entry span { font: 700 1.2rem var(--font-heading) }
+.den :global(form input) { font-size: 1.15rem; font-variant-numeric: tabular-nums }
 
 .aim { display: grid; gap: 0.25rem; color: var(--faded-ink) }
-
-.aim input, .aim select { flex: 1; width: 0; font-size: inherit }
-
-input, select { background-color: var(--background) }

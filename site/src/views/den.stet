@@ -2,17 +2,37 @@
 import ../play
 import ../question
 import ../words
+import ./invitation { AnswerForm, Envelope }
+import ./portrait { Mood }
 import ./scene { Scene }
 import ./speech { Speech }
+import ./verdict { Verdict }
 
 pub view Den() {
+  live mood: Mood = if play.current.is_won() {
+    :foiled
+  } else if play.current.is_over() {
+    :delighted
+  } else {
+    :cheerful
+  }
+
   <section class="den" aria-label="The wolf">
     <div class="clearing">
       <Speech/>
       // A new key starts the jaw moving again.
-      <Scene key={play.latest_reply?.day} wolf={play.wolf} mood={:cheerful}/>
+      <Scene key={play.latest_reply?.day} wolf={play.wolf} mood={@mood}/>
     </div>
-    <div class="parchment"><AskForm/></div>
+    <div class="parchment">
+      match play.current.stage {
+        :asking => {
+          <AskForm/>
+          <Envelope/>
+        }
+        :invited => <AnswerForm key="{play.wolf.name} {play.number}"/>
+        :answered(days) => <Verdict answer={days}/>
+      }
+    </div>
   </section>
 }
 

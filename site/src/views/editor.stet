@@ -21,7 +21,7 @@ pub view Editor() {
         <RuleFields kind={:extra_month} depth={play.wolf.extra_month}/>
       }
     </div>
-    <ShowButton/>
+    if play.current.stage == :asking { <ShowButton/> }
   </section>
 }
 

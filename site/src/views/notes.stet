@@ -18,7 +18,8 @@ pub view Notebook() {
         </p>
       }
     </header>
-    if play.latest_move is some(:showed(shown))
+    if not play.current.is_over()
+        and play.latest_move is some(:showed(shown))
         and shown == play.guess
         and play.latest_reply is some(heard) {
       <Parting shown={shown} day={heard.day}/>

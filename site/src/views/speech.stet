@@ -13,6 +13,16 @@ pub view Speech() {
 
 // Gives the words that lead up to a headline, and the headline.
 fn remark() -> (Text, Text) {
+  feast = words.date(play.wolf, play.secret.feast)
+  match play.current.stage {
+    :asking => last_reply()
+    :invited => ("No more questions, I've a sauce to make. Do bring the sheep on the", feast)
+    :answered(_) if play.current.is_won() => ("It's the {feast}, and…", "Where is everybody?")
+    :answered(_) => ("It's the {feast}, and that means…", "Dinner time!")
+  }
+}
+
+fn last_reply() -> (Text, Text) {
   heard = play.latest_reply else {
     if play.latest_move is not none {
       return ("Grr. I can't find a day wrong with that.", "It's my calendar exactly!")

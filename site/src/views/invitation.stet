@@ -1,0 +1,84 @@
+// The sealed invitation to the great dinner, and the one answer that the player gives to it.
+import widgets/dialog
+import ../play
+import ../words
+
+action open_invitation() {
+  skip if running
+
+  (wolf, number) = (play.wolf, play.number)
+  is_sure = await dialog.confirm(
+    "Break the seal?",
+    detail: "You'll learn the date of the dinner, but the wolf will take no more questions.",
+    accept: "Break it",
+    decline: "Not yet",
+  )
+
+  // Another tab may have put a different game on the table meanwhile.
+  if is_sure and (wolf, number) == (play.wolf, play.number) { play.break_seal() }
+}
+
+pub view Envelope() {
+  <div class="envelope">
+    <svg viewBox="0 0 64 46" aria-hidden="true">
+      <rect x="1" y="1" width="62" height="44" rx="4" fill="#fffcf4" stroke="#b9a67c"/>
+      <path d="M2 3L32 27 62 3M2 43L24 21M62 43L40 21" fill="none" stroke="#b9a67c"/>
+      <circle cx="32" cy="26" r="11" fill="#b23a2e"/>
+      <g fill="#f3c9b8">
+        <ellipse cx="32" cy="29" rx="4" ry="3.2"/>
+        <circle cx="26.5" cy="25" r="1.7"/>
+        <circle cx="30" cy="21.8" r="1.7"/>
+        <circle cx="34" cy="21.8" r="1.7"/>
+        <circle cx="37.5" cy="25" r="1.7"/>
+      </g>
+    </svg>
+    <p>"Sure of your calendar? The date of the dinner is inside."</p>
+    <button on.click={open_invitation()}>"Break the seal"</button>
+  </div>
+}
+
+pub view AnswerForm() {
+  var typed = ""
+  var problem: Text? = none
+  live counted = play.guess.day_of(play.secret.feast)
+
+  fn retype(text: Str) {
+    @typed = text
+    @problem = none
+  }
+
+  fn submit() {
+    if words.read_days(@typed) is some(days) {
+      play.answer(days)
+    } else {
+      @problem = words.days_problem(@typed)
+    }
+  }
+
+  <form on.submit={submit()}>
+    <label for="answer">"How many days until the dinner?"</label>
+    if @counted is some(days) {
+      <p class="count">
+        <span>"By your calendar, it's {words.days(days)}."</span>
+        <button type="button" class="small" on.click={retype(days.with_commas())}>
+          "Use that"
+        </button>
+      </p>
+    } else {
+      <p class="count danger">"Your calendar has no such date, and the wolf's does."</p>
+    }
+    <div class="entry">
+      <input
+        id="answer"
+        inputmode="numeric"
+        autocomplete="off"
+        autofocus
+        value={@typed}
+        on.input={retype(value)}
+      />
+      <button class="primary">"Tell the sheep"</button>
+    </div>
+    if @problem is some(message) { <p class="danger" role="alert">{message}</p> }
+    <small>"You have one answer. You can still change your calendar first."</small>
+  </form>
+}

@@ -1,0 +1,68 @@
+// How the game ended, with the wolf's calendar laid open.
+import icons { Icon }
+import ../play
+import ../rules/calendar { Day, Leap }
+import ../rules/game
+import ../rules/parting { first_parting }
+import ../words
+import ./showing { Parting }
+
+pub view Verdict(answer: Day) {
+  live truth = play.secret.days_left
+
+  <div class="verdict" id="verdict" tabindex="-1" autofocus>
+    if play.current.is_won() {
+      <h2>"The sheep are elsewhere!"</h2>
+      <p>"The dinner is in {words.days(@truth)}, just as you said."</p>
+      <p class="score">
+        <Bells count={game.bells(play.wolf, play.current.questions())}/>
+        "{words.counted(play.current.questions(), "question")}, against a par of {play.wolf.par}"
+      </p>
+    } else {
+      <h2>"Run, sheep, run!"</h2>
+      <p>
+        "The dinner is in {words.days(@truth)}. You said {answer.with_commas()}, which is "
+        "{words.days((answer - @truth).abs())} too {if answer < @truth { "early" } else { "late" }}."
+      </p>
+    }
+  </div>
+}
+
+pub view Bells(count: Int) {
+  <span class="bells" role="img" aria-label="{count} of 3 bells">
+    for bell in 0..3 {
+      <span class.earned={bell < count}><Icon name={icons.bell}/></span>
+    }
+  </span>
+}
+
+pub view Reveal() {
+  live secret = play.secret.calendar
+  live lengths = List.filled_by(
+    @secret.months.size,
+    i => "{play.wolf.name_of(:ordinary(i))} {@secret.months[i]}",
+  )
+
+  <section class="parchment reveal" aria-labelledby="reveal-title">
+    <h2 id="reveal-title">"The wolf's calendar"</h2>
+    <ul>
+      <li>"{@lengths.join(", ")}."</li>
+      if @secret.extra_days is some(leap) {
+        <li>"{month_before(leap)} gains {words.days(leap.days)} {words.how_often(leap.cycle)}."</li>
+      }
+      if @secret.extra_month is some(leap) {
+        <li>
+          "{play.wolf.name_of(:extra)}, of {words.days(leap.days)}, follows {month_before(leap)} "
+          "{words.how_often(leap.cycle)}."
+        </li>
+      }
+    </ul>
+    if first_parting(@secret, play.guess) is some(day) {
+      <Parting shown={play.guess} day={day}/>
+    } else {
+      <p class="success">"Yours is the same, on every day for ever."</p>
+    }
+  </section>
+}
+
+fn month_before(leap: Leap) -> Text { play.wolf.name_of(:ordinary(leap.after)) }

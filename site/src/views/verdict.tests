@@ -1,0 +1,86 @@
+// The feast is 958 years of 128 days, 136 extra days and then 123 more from today: 122,883 in all.
+import test_tabs { BrowserTab, css, open_tab, role }
+import ../app { ask, fill_cub_months, speech }
+
+with test_tabs
+
+pub fn break_seal(tab: BrowserTab) {
+  tab.click("Break the seal")
+  tab.click("Break it")
+}
+
+pub fn tell_the_sheep(tab: BrowserTab, days: Str) {
+  tab.type(css("#answer"), days)
+  tab.click("Tell the sheep")
+}
+
+test "the right calendar counts the days, and saves the sheep" {
+  tab = open_tab("/")
+  ask(tab, "40")
+  fill_cub_months(tab)
+  tab.type("Extra days: every", "7")
+  tab.type("Extra days: which month", "Snooze")
+  tab.click("Show it to the wolf")
+  break_seal(tab)
+  expect speech(tab).ends_with("25th of Snooze, Year 959")
+  tab.click("Use that")
+  tab.click("Tell the sheep")
+  expect tab.texts(css(".verdict p"))
+    == ["The dinner is in 122,883 days, just as you said.", "4 questions, against a par of 10"]
+  expect tab.is_visible(role(:img, "3 of 3 bells")) and tab.count(css(".sheep")) == 0
+  expect tab.texts(css(".reveal li"))
+    == ["Yip 35, Nibble 31, Pounce 33, Snooze 29.", "Snooze gains 1 day every 7 years."]
+  expect tab.is_visible("Yours is the same, on every day for ever.")
+}
+
+test "one day out loses, and shows where the calendar went wrong" {
+  tab = open_tab("/")
+  fill_cub_months(tab)
+  tab.type("Extra days: every", "7")
+  break_seal(tab)
+  tab.click("Use that")
+  tab.click("Tell the sheep")
+  tab.reload()
+  expect tab.texts(css(".verdict p"))
+    == ["The dinner is in 122,883 days. You said 122,884, which is 1 day too late."]
+  expect tab.texts(css(".parting strong")) == ["803 days"]
+  expect tab.count(css(".sheep")) == 4 and tab.is_disabled("Days in Yip")
+}
+
+test "the feast is a secret until the seal is broken, and then there are no more questions" {
+  tab = open_tab("/")
+  tab.click("Break the seal")
+  tab.click("Not yet")
+  expect tab.is_visible("Ask") and tab.is_visible("Show it to the wolf")
+  expect not tab.screen().contains("959")
+
+  break_seal(tab)
+  tab.reload()
+  expect tab.screen().contains("959")
+  expect not tab.is_visible("Ask") and not tab.is_visible("Show it to the wolf")
+}
+
+test "a blank answer isn't the one answer, and the calendar can still be mended" {
+  tab = open_tab("/")
+  break_seal(tab)
+  tab.click("Tell the sheep")
+  expect tab.count(role(:alert)) == 1 and tab.count(css(".verdict")) == 0
+
+  tab.type("Days in Snooze", "24")
+  expect tab.texts(css(".count")) == ["Your calendar has no such date, and the wolf's does."]
+  tell_the_sheep(tab, "122,000")
+  expect tab.has_text(css(".verdict"), "which is 883 days too early.")
+}
+
+test "two tabs play the same game" {
+  (first, second) = (open_tab("/"), open_tab("/"))
+  ask(first, "40")
+  ask(second, "70")
+  expect first.texts(css(".day")) == ["40", "70"]
+
+  second.click("Break the seal")
+  break_seal(first)
+  tell_the_sheep(first, "5")
+  second.click("Break it")
+  expect second.is_visible("Run, sheep, run!") and first.is_visible("Run, sheep, run!")
+}
