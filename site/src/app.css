@@ -1,25 +1,16 @@
-.page {
-  max-width: 92rem;
-  margin: 0 auto;
-  padding: 0.9rem 1.25rem 2rem;
-  background: none;
-}
+.page { max-width: 92rem; margin: 0 auto; padding: 0.8rem 1.25rem 1.5rem; background: none }
 
-header {
-  display: flex;
-  flex-wrap: wrap;
-  align-items: center;
-  gap: 0.6rem 1.25rem;
-  margin-bottom: 0.9rem;
-}
+main :global([role=tabpanel]) { padding: 0 }
 
-h1 { margin-right: auto; color: var(--moonlight); font-size: 1.85rem; font-style: italic }
-
-main {
+.board {
   display: grid;
-  grid-template-columns: minmax(0, 10fr) minmax(0, 12fr) minmax(0, 10fr);
+  grid-template: "asking studying building" / minmax(0, 10fr) minmax(0, 12fr) minmax(0, 10fr);
   align-items: start;
   gap: 1rem;
 }
 
 .column { display: flex; flex-direction: column; gap: 1rem; min-width: 0 }
+
+.asking { grid-area: asking }
+.studying { grid-area: studying }
+.building { grid-area: building }

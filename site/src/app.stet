@@ -1,23 +1,30 @@
 import widgets/dialog
+import widgets/tabs
 import ./play
 import ./views/den { Den }
 import ./views/editor { Editor }
+import ./views/masthead { Masthead }
 import ./views/notes { Notebook }
 import ./views/verdict { Reveal }
 
 view Page() {
   <div class="page light">
-    <header>
-      <h1>"What Day Is It, Wolf"</h1>
-    </header>
+    <Masthead/>
     <main>
-      <Den/>
-      <div class="column">
-        if play.current.is_over() { <Reveal/> }
-        <Notebook/>
-      </div>
-      <Editor/>
+      // The key keeps half-typed text from carrying over to another game.
+      <tabs.Panel id="wolves"><Board key="{play.wolf.name} {play.number}"/></tabs.Panel>
     </main>
     <dialog.ConfirmDialog/>
+  </div>
+}
+
+view Board() {
+  <div class="board">
+    <div class="column asking"><Den/></div>
+    <div class="column studying">
+      if play.current.is_over() { <Reveal/> }
+      <Notebook/>
+    </div>
+    <div class="column building"><Editor/></div>
   </div>
 }

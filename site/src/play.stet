@@ -1,14 +1,16 @@
 // The game that's on the table, which is saved in the browser at every move.
 import storage
 import ./rules/calendar { Day }
-import ./rules/game { Game }
 import ./rules/notebook
-import ./rules/puzzle { Puzzle }
+import ./rules/progress { Progress }
+import ./rules/puzzle { Puzzle, PuzzleNumber }
 import ./rules/sheet { Change }
+import ./rules/wolf { Wolf }
 
-live saved = storage.slot("wolf", Game(:cub, 1))
+live saved = storage.slot("wolf", Progress {})
 
-pub live current = @saved.value
+pub live progress = @saved.value
+pub live current = @progress.current
 pub live wolf = @current.wolf
 pub live number = @current.number
 pub live secret = Puzzle(@wolf, @number)
@@ -28,12 +30,21 @@ pub live latest_reply = if @latest_move is some(move) {
   none
 }
 
-pub fn ask(day: Day) { @saved.change(it => it.make(:asked(day))) }
+pub fn ask(day: Day) { @saved.change(it => it.current.make(:asked(day))) }
 
-pub fn change_sheet(change: Change) { @saved.change(it => it.change_sheet(change)) }
+pub fn change_sheet(change: Change) { @saved.change(it => it.current.change_sheet(change)) }
 
-pub fn show_calendar() { @saved.change(it => it.make(:showed(it.sheet.calendar()))) }
+pub fn show_calendar() {
+  @saved.change(it => it.current.make(:showed(it.current.sheet.calendar())))
+}
 
-pub fn break_seal() { @saved.change(it => it.break_seal()) }
+pub fn break_seal() { @saved.change(it => it.current.break_seal()) }
 
 pub fn answer(days_left: Day) { @saved.change(it => it.answer(days_left)) }
+
+pub fn visit(other: Wolf) { @saved.change(it => it.visit(other)) }
+
+pub fn start(chosen: PuzzleNumber) { @saved.change(it => it.start(chosen)) }
+
+// Picks any number but the current one.
+pub fn fresh_number() -> PuzzleNumber { (@number + Random.below(9998)) % 9999 + 1 }

@@ -28,6 +28,12 @@ pub fn retype(text: Str) {
   @problem = none
 }
 
+task clear_for_each_game {
+  restart on play.wolf, play.number
+
+  retype("")
+}
+
 pub fn submit() {
   days = @day else {
     @problem = words.days_problem(@typed)

@@ -4,10 +4,11 @@
 
 .clearing {
   overflow: hidden;
-  padding-top: 0.9rem;
   border-radius: 14px 14px 0 0;
   background: linear-gradient(#222a55, #3a4684 70%, #6a6aa0);
 }
+
+.score { display: flex; justify-content: space-between; padding: 0.5rem 1.1rem; color: #dfe3f7; font-size: 0.88rem }
 
 /* The question and the final answer are forms of the same shape. */
 .den :global(form) { display: grid; gap: 0.5rem }

@@ -19,6 +19,10 @@ pub view Den() {
 
   <section class="den" aria-label="The wolf">
     <div class="clearing">
+      <p class="score">
+        <span>"Calendar No. {play.number}"</span>
+        <span>"{words.counted(play.current.questions(), "question")} · par {play.wolf.par}"</span>
+      </p>
       <Speech/>
       // A new key starts the jaw moving again.
       <Scene key={play.latest_reply?.day} wolf={play.wolf} mood={@mood}/>
@@ -29,7 +33,7 @@ pub view Den() {
           <AskForm/>
           <Envelope/>
         }
-        :invited => <AnswerForm key="{play.wolf.name} {play.number}"/>
+        :invited => <AnswerForm/>
         :answered(days) => <Verdict answer={days}/>
       }
     </div>

@@ -11,8 +11,7 @@ pub view Editor() {
   <section class="parchment" aria-labelledby="calendar-title">
     <h2 id="calendar-title">"Your calendar"</h2>
     <Wheel/>
-    // Half-typed text mustn't carry over to another game.
-    <div class="fields" key="{play.wolf.name} {play.number}">
+    <div class="fields">
       <Months/>
       if play.wolf.extra_days != :absent {
         <RuleFields kind={:extra_days} depth={play.wolf.extra_days}/>

@@ -2,6 +2,8 @@
 
 .score { display: flex; align-items: center; gap: 0.6rem; --bell-size: 1.7rem }
 
+.onward { display: flex; flex-wrap: wrap; gap: 0.5rem; margin-top: 0.3rem }
+
 .bells { display: inline-flex; color: #a99f8a; font-size: var(--bell-size, 0.8rem); line-height: 1 }
 
 .bells :global(svg) { width: 1em; height: 1em }

@@ -25,6 +25,20 @@ pub view Verdict(answer: Day) {
         "{words.days((answer - @truth).abs())} too {if answer < @truth { "early" } else { "late" }}."
       </p>
     }
+    <Onward/>
+  </div>
+}
+
+view Onward() {
+  live next = if play.current.is_won() { play.wolf.next() } else { none }
+
+  <div class="onward">
+    if @next is some(wolf) {
+      <button class="primary" on.click={play.visit(wolf)}>"Meet {wolf.title}"</button>
+    }
+    <button class.primary={@next is none} on.click={play.start(play.fresh_number())}>
+      "Play another calendar"
+    </button>
   </div>
 }
 

@@ -27,10 +27,14 @@ test "the right calendar counts the days, and saves the sheep" {
   tab.click("Tell the sheep")
   expect tab.texts(css(".verdict p"))
     == ["The dinner is in 122,883 days, just as you said.", "4 questions, against a par of 10"]
-  expect tab.is_visible(role(:img, "3 of 3 bells")) and tab.count(css(".sheep")) == 0
+  expect tab.count(css(".verdict .earned")) == 3 and tab.count(css(".sheep")) == 0
   expect tab.texts(css(".reveal li"))
     == ["Yip 35, Nibble 31, Pounce 33, Snooze 29.", "Snooze gains 1 day every 7 years."]
   expect tab.is_visible("Yours is the same, on every day for ever.")
+
+  tab.click("Meet Old Grizzle")
+  expect speech(tab).ends_with("1st of Sleet, Year 1")
+  expect tab.count(css("[role=tab]:first-of-type .earned")) == 3 and tab.count(css(".earned")) == 3
 }
 
 test "one day out loses, and shows where the calendar went wrong" {
@@ -45,6 +49,10 @@ test "one day out loses, and shows where the calendar went wrong" {
     == ["The dinner is in 122,883 days. You said 122,884, which is 1 day too late."]
   expect tab.texts(css(".parting strong")) == ["803 days"]
   expect tab.count(css(".sheep")) == 4 and tab.is_disabled("Days in Yip")
+
+  tab.click("Play another calendar")
+  expect tab.value("Days in Yip") == "30" and not tab.is_visible("Calendar No. 1")
+  expect tab.count(css(".earned")) == 0
 }
 
 test "the feast is a secret until the seal is broken, and then there are no more questions" {

@@ -1,0 +1,74 @@
+import test_tabs { BrowserTab, css, open_tab }
+import ../app { ask, speech }
+import ./verdict { break_seal }
+
+with test_tabs
+
+pub fn visit(tab: BrowserTab, place: Int) { tab.click(css("[role=tab]:nth-of-type({place})")) }
+
+test "each wolf keeps its own game, and a half-typed question is left behind" {
+  tab = open_tab("/")
+  ask(tab, "40")
+  tab.click("Show it to the wolf")
+  tab.type(css("#question"), "12")
+  visit(tab, 3)
+  expect tab.texts(css(".score span")) == ["Calendar No. 1", "0 questions · par 18"]
+  expect tab.value(css("#question")) == "" and tab.count(css(".day")) == 0
+  expect tab.texts(css(".rule legend")) == ["Extra month: Pudding"]
+
+  visit(tab, 1)
+  expect tab.texts(css(".score span")) == ["Calendar No. 1", "4 questions · par 10"]
+  expect tab.texts(css(".day")) == ["30", "40"]
+}
+
+test "a calendar is chosen by its number, and canceling loses nothing" {
+  tab = open_tab("/")
+  ask(tab, "40")
+  tab.click("New calendar")
+  tab.click("Cancel")
+  expect tab.texts(css(".day")) == ["40"]
+
+  tab.click("New calendar")
+  tab.type(css("dialog input"), each("0", ""))
+  tab.click("Start")
+  expect tab.is_visible("Calendar No. 1")
+  tab.type(css("dialog input"), "2")
+  tab.click("Start")
+  expect tab.is_visible("Calendar No. 2") and tab.count(css(".day")) == 0
+
+  // The cub's second calendar begins with a month of 20 days.
+  ask(tab, "40")
+  expect speech(tab).ends_with("21st of Nibble, Year 1")
+}
+
+test "Grandmother's calendar can be built, with both rules and every exception" {
+  tab = open_tab("/")
+  visit(tab, 4)
+  names = ["Bonnet", "Basket", "Thicket", "Latch", "Quilt", "Whisker", "Supper"]
+  for index, days in [24, 27, 36, 42, 26, 18, 19] { tab.type("Days in {names[index]}", "{days}") }
+  tab.type("Extra month: how many days", "13")
+  tab.type("Extra month: which month", "Latch")
+  tab.type("Extra month: every", "6")
+  tab.type("Extra month: except every", "24")
+  tab.type("Extra days: every", "8")
+  tab.type("Extra days: except every", "60")
+  expect tab.is_visible("60 is left out, since it isn't a larger multiple of 8.")
+  expect tab.is_disabled("Show it to the wolf")
+
+  tab.type("Extra days: except every", "64")
+  tab.click("Show it to the wolf")
+  expect speech(tab).ends_with("25th of Bonnet, Year 256")
+  tab.type("Extra days: unless every", "256")
+  expect tab.is_visible("In years 8, 16… but not 64, 128… yet still 256, 512…")
+
+  // The feast follows 749 years of 192 days, 84 extra days, 93 extra months, and 171 days more.
+  break_seal(tab)
+  tab.click("Use that")
+  expect tab.value(css("#answer")) == "145,272"
+  tab.click("Tell the sheep")
+  expect tab.is_visible("The sheep are elsewhere!")
+  expect tab.texts(css(".reveal li"))[1..] == [
+    "Bonnet gains 1 day every 8 years, except every 64, unless it's every 256.",
+    "Slumber, of 13 days, follows Latch every 6 years, except every 24.",
+  ]
+}
