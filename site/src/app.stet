@@ -3,6 +3,7 @@ import widgets/tabs
 import ./play
 import ./views/den { Den }
 import ./views/editor { Editor }
+import ./views/ewe { Ewe }
 import ./views/masthead { Masthead }
 import ./views/notes { Notebook }
 import ./views/verdict { Reveal }
@@ -23,6 +24,7 @@ view Board() {
     <div class="column asking"><Den/></div>
     <div class="column studying">
       if play.current.is_over() { <Reveal/> }
+      if play.current.stage == :asking { <Ewe/> }
       <Notebook/>
     </div>
     <div class="column building"><Editor/></div>

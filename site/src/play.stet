@@ -21,7 +21,7 @@ pub live guess = @current.sheet.calendar()
 live moves = @current.moves
 pub live latest_move = @current.latest
 
-live heard = notebook.replies(@secret.calendar, @moves)
+pub live heard = notebook.replies(@secret.calendar, @moves)
 pub live notes = @heard.map(reply => notebook.compare(reply, @guess))
 
 pub live latest_reply = if @latest_move is some(move) {

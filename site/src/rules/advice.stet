@@ -1,0 +1,125 @@
+// What the old ewe would do next. She reads the notebook, and never sees the wolf's calendar.
+import ./calendar { Calendar, Date, Day }
+import ./notebook { Heard, Note, compare }
+import ./year { Month }
+
+// Every wolf's exceptions have come round many times by this day.
+const far_day = 1_000_000
+
+pub type Advice =
+  | measure(month: Size, day: Day)
+  | measure_year(day: Day)
+  | lengthen(date: Date)
+  | resize(first: Size, last: Size, drift: Int)
+  | look_far(day: Day)
+  | narrow(right: Date, wrong: Date, day: Day)
+  | slipped(after: Date, drift: Int)
+  | missing(date: Date)
+  | misplaced(date: Date)
+  | try_leap(date: Date, day: Day)
+  | all_fit
+
+// The question that the advice suggests, if it has one.
+pub fn Advice.question(self) -> Day? {
+  match self {
+    :measure(_, day)
+      | :measure_year(day)
+      | :look_far(day)
+      | :narrow(_, _, day)
+      | :try_leap(_, day) => day
+    else => none
+  }
+}
+
+// The answers have to be in order, nearest first.
+pub fn advise(heard: [Heard], guess: Calendar) -> Advice {
+  plain = Calendar { months: guess.months }
+  about_months(heard, plain) else about_drift(heard, guess) else about_untried(heard, guess)
+}
+
+// No wolf has a leap in the first two years, so those show the months alone.
+fn about_months(heard: [Heard], plain: Calendar) -> Advice? {
+  early = heard.filter(answer => answer.date.year <= 2)
+  if first_slip(early, plain) is some((right, wrong)) {
+    drift = wrong.drift else return :lengthen(wrong.theirs)
+    (first, next) = (index_of(right.date.month), index_of(wrong.theirs.month))
+    if wrong.theirs.year == right.date.year { return :resize(first, next - 1, drift) }
+
+    // Past the new year, the first months have come round again, and are only clear of blame if
+    // they've been measured.
+    if is_measured(early, next) { return :resize(first, plain.months.size - 1, drift) }
+    return :narrow(right.date, wrong.theirs, (right.day + wrong.day) / 2)
+  }
+
+  for index in 1..plain.months.size {
+    if not is_measured(early, index) {
+      return :measure(index, plain.months[..index].sum() + plain.months[index] / 2)
+    }
+  }
+
+  if early.any(answer => answer.date.year == 2) { return none }
+  :measure_year(plain.months.sum() + plain.months[0] / 2)
+}
+
+// Says whether it's known on which day of the year a month starts.
+fn is_measured(heard: [Heard], index: Size) -> Bool {
+  index == 0 or heard.any(answer => answer.date.year == 1 and answer.date.month == :ordinary(index))
+}
+
+fn index_of(month: Month) -> Size {
+  :ordinary(index) = month else panic("there's no extra month in the first two years")
+  index
+}
+
+// Finds the first answer that a calendar gets wrong, and the one before it. Today is always right.
+fn first_slip(heard: [Heard], guess: Calendar) -> (Heard, Note)? {
+  var right = Heard { day: 0, date: guess.date_of(0) }
+  for answer in heard {
+    note = compare(answer, guess)
+    if not note.agrees() { return (right, note) }
+    right = answer
+  }
+
+  none
+}
+
+fn about_drift(heard: [Heard], guess: Calendar) -> Advice? {
+  (right, wrong) = try first_slip(heard, guess)
+  drift = wrong.drift else return :missing(wrong.theirs)
+
+  // The player's calendar is still in its first leap, and the wolf's has moved on.
+  if drift < 0 and first_leaps(guess).has(wrong.ours) { return :misplaced(wrong.ours) }
+
+  // The month after the right answer is as close as the two need to be.
+  month_length = guess.year(right.date.year).length_of(right.date.month)
+  next_month = right.day - right.date.day + 1 + month_length
+  if wrong.day == right.day + 1 or wrong.day - drift - wrong.theirs.day + 1 == next_month {
+    return :slipped(right.date, drift)
+  }
+
+  // Most leaps come early, so creep up on a distant answer rather than jump halfway to it.
+  :narrow(right.date, wrong.theirs, min((right.day + wrong.day) / 2, 3 * right.day))
+}
+
+// With every answer agreeing, what's left is to try the parts that no answer has touched.
+fn about_untried(heard: [Heard], guess: Calendar) -> Advice {
+  if heard.all(answer => answer.day < far_day) { return :look_far(far_day) }
+  date = first_leaps(guess).first_where(date => heard.all(answer => answer.date != date))
+    else return :all_fit
+  :try_leap(date, guess.day_of(date) else panic("a cycle's first year is a leap year"))
+}
+
+// Lists the last day that each rule adds in its first leap year.
+fn first_leaps(guess: Calendar) -> List<Date> {
+  var dates = List<Date>()
+  if guess.extra_days is some(leap) {
+    day = guess.months[leap.after] + leap.days
+    dates.push(Date { year: leap.cycle.period, month: :ordinary(leap.after), day })
+  }
+
+  if guess.extra_month is some(leap) {
+    dates.push(Date { year: leap.cycle.period, month: :extra, day: leap.days })
+  }
+
+  dates
+}

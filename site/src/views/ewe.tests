@@ -1,0 +1,38 @@
+import test_tabs { css, open_tab }
+import ./masthead { visit }
+
+with test_tabs
+
+test "the ewe leads a newcomer through the cub's calendar" {
+  tab = open_tab("/")
+  for (day, hint, month, days) in [
+    ("45", "Your Yip needs 5 more days.", "Yip", "35"),
+    ("80", "Your Nibble needs 1 more day.", "Nibble", "31"),
+    ("111", "Your Pounce needs 3 more days.", "Pounce", "33"),
+    ("146", "Your Snooze needs 1 fewer day.", "Snooze", "29"),
+  ] {
+    tab.click("Ask about day {day}")
+    expect tab.texts(css(".hint")) == [hint]
+    tab.type("Days in {month}", days)
+  }
+
+  tab.click("Ask about day 1,000,000")
+  expect tab.texts(css(".pace")) == ["1 day in 7 years"]
+  tab.type("Extra days: every", "7")
+  tab.click("Ask about day 803")
+  expect tab.has_text(css(".hint"), "has moved on by your 36th of Yip, Year 7")
+  tab.type("Extra days: which month", "Snooze")
+  tab.click("Ask about day 896")
+  expect tab.has_text(css(".hint"), "I can't find a hole in it")
+  expect tab.is_visible("7 questions · par 10")
+}
+
+test "with the other wolves, she waits to be asked" {
+  tab = open_tab("/")
+  visit(tab, 2)
+  expect tab.count(css(".hint")) == 0
+  tab.click("Ask the old ewe")
+  expect tab.has_text(css(".hint"), "Any date in Gristle of Year 1 will tell you how long Sleet is")
+  tab.click("Hush, ewe")
+  expect tab.count(css(".hint")) == 0
+}
