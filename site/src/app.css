@@ -14,3 +14,22 @@ main :global([role=tabpanel]) { padding: 0 }
 .asking { grid-area: asking }
 .studying { grid-area: studying }
 .building { grid-area: building }
+
+/* With three columns, the notebook may scroll on past the wolf and the sheet. */
+@media (min-width: 1100px) and (min-height: 720px) {
+  .asking { position: sticky; top: 0.75rem }
+}
+
+@media (min-width: 1100px) and (min-height: 860px) {
+  .building { position: sticky; top: 0.75rem }
+}
+
+@media (max-width: 1099px) {
+  .board { grid-template: "asking studying" auto "building studying" 1fr / minmax(0, 10fr) minmax(0, 11fr) }
+}
+
+@media (max-width: 759px) {
+  .page { padding-inline: 0.6rem }
+
+  .board { grid-template: "asking" "studying" "building" / minmax(0, 1fr) }
+}

@@ -84,6 +84,7 @@ view Aim() {
         }
       </select>
       "in Year"
+      // allow(form-timing): a whole number that's half typed is still a whole number.
       <input
         type="number"
         min="1"

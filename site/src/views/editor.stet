@@ -30,6 +30,7 @@ view Months() {
     for index, days in play.current.sheet.months key index {
       <label>
         <span class="month-{index}">{play.wolf.name_of(:ordinary(index))}</span>
+        // allow(form-timing): a whole number that's half typed is still a whole number.
         <input
           type="number"
           min="1"
@@ -54,6 +55,7 @@ view RuleFields(kind: RuleKind, depth: Depth) {
       if kind == :extra_days { {@title} } else { "{@title}: {play.wolf.name_of(:extra)}" }
     </legend>
     <p class="clause">
+      // allow(form-timing): a whole number that's half typed is still a whole number.
       <input
         type="number"
         min="1"
@@ -114,6 +116,7 @@ view PeriodField(rule: Str, lead: Str, years: Period?, on.fill: Period?) {
   <label>
     <span>{lead}</span>
     <span class="clause">
+      // allow(form-timing): a whole number that's half typed is still a whole number.
       <input
         type="number"
         min="2"

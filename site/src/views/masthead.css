@@ -38,3 +38,11 @@ header :global(:focus-visible) { outline-color: #f5c531 }
 .help { display: grid; gap: 0.7rem }
 
 .help button { justify-self: end }
+
+@media (max-width: 1099px) {
+  .wolves { order: 1; width: 100% }
+}
+
+@media (max-width: 759px) {
+  .wolves :global([role=tab]) { padding-inline: 0.2rem; font-size: 0.85rem }
+}

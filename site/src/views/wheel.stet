@@ -63,7 +63,8 @@ view Rim(arc: Arc, shown: Year) {
   middle = angle(shown, arc.start, length: arc.length)
   name = play.wolf.name_of(arc.month)
 
-  <g on.click={question.aim_at(question.aim.year, arc.month)}>
+  // A click is a shortcut for the select under the question, which the keyboard can reach.
+  <g role="presentation" on.click={question.aim_at(question.aim.year, arc.month)}>
     <circle
       class="rim {arc.color()}"
       r={radius}
