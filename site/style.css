@@ -26,6 +26,8 @@ p { margin: 0 }
   --background: #fffcf4;
   --card: var(--parchment);
   --muted: #f1e6ca;
+  --secondary: #e9dab4;
+  --accent: #dfcc9d;
   --border: var(--rule-line);
   --muted-foreground: var(--faded-ink);
   display: flex;

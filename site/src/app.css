@@ -16,12 +16,15 @@ main :global([role=tabpanel]) { padding: 0 }
 .building { grid-area: building }
 
 /* With three columns, the notebook may scroll on past the wolf and the sheet. */
-@media (min-width: 1100px) and (min-height: 720px) {
-  .asking { position: sticky; top: 0.75rem }
-}
-
-@media (min-width: 1100px) and (min-height: 860px) {
-  .building { position: sticky; top: 0.75rem }
+@media (min-width: 1100px) {
+  .asking, .building {
+    position: sticky;
+    top: 0.5rem;
+    max-height: calc(100dvh - 1rem);
+    overflow-y: auto;
+    border-radius: 14px;
+    scrollbar-width: thin;
+  }
 }
 
 @media (max-width: 1099px) {

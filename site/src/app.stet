@@ -25,7 +25,7 @@ view Board() {
     <div class="column studying">
       if play.current.is_over() { <Reveal/> }
       if play.current.stage == :asking { <Ewe/> }
-      <Notebook/>
+      if play.current.stage == :asking or not play.notes.is_empty() { <Notebook/> }
     </div>
     <div class="column building"><Editor/></div>
   </div>

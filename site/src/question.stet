@@ -9,8 +9,17 @@ pub var problem: Text? = none
 
 pub live day = words.read_days(@typed)
 
-// The player's own date for the question, or for the wolf's last answer while there's no question.
-pub live aim = play.guess.date_of(@day else play.latest_reply?.day else 0)
+// The day that's on the player's mind is the feast if it's known, or else the question, or else
+// the wolf's last answer.
+live day_in_mind = if play.current.stage == :asking {
+  @day else play.latest_reply?.day
+} else {
+  Day.of(
+    play.guess.day_of(play.secret.feast) else play.guess.days_in_years(play.secret.feast.year - 1)
+  )
+}
+
+pub live aim = play.guess.date_of(@day_in_mind else 0)
 
 // Asks about the middle of a month, so that a calendar which is a little off still hits it. If the
 // year doesn't have that month, its first will do.

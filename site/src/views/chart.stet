@@ -93,5 +93,5 @@ view Grid(across: Axis, up: Axis) {
   <text class="across" x={left + width / 2.0} y="218">"days from now"</text>
   <text class="region" x={left + 6.0} y="27">"days short"</text>
   <text class="region" x={left + 6.0} y="153">"days over"</text>
-  <text class="region" x={left + 6.0} y={missing_lane + 4.0}>"no such date"</text>
+  <text class="region lane" x={left + width - 16.0} y={missing_lane + 4.0}>"no such date"</text>
 }

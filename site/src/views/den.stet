@@ -48,7 +48,7 @@ view AskForm() {
         id="question"
         inputmode="numeric"
         autocomplete="off"
-        placeholder="40"
+        placeholder="say, 40"
         value={question.typed}
         on.input={question.retype(value)}
       />

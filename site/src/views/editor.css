@@ -37,3 +37,6 @@ input:invalid { border-color: var(--destructive); background-color: var(--destru
 .reading { font-size: 0.82rem }
 
 .reading:not(.danger) { color: var(--faded-ink) }
+
+/* The sheet is still there to be read once the game is over. */
+:is(input, select):disabled { opacity: 1; color: var(--ink); background-color: transparent }

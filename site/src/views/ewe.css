@@ -1,4 +1,4 @@
-aside.parchment { display: grid; grid-template-columns: 3.6rem 1fr; gap: 0.45rem 0.75rem; padding-block: 0.75rem; background: #dfe8d4 }
+aside.parchment { display: grid; grid-template-columns: 3.6rem 1fr; gap: 0.45rem 0.75rem; padding-block: 0.75rem; background: #dfe8d4; --secondary: #bfd3ac; --accent: #b0c89a }
 
 svg { grid-row: span 2; align-self: center; overflow: visible }
 

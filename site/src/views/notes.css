@@ -1,12 +1,28 @@
 header { display: flex; flex-wrap: wrap; align-items: baseline; justify-content: space-between; gap: 0 1rem }
 
-.tally:not(.success), .nothing, small { color: var(--faded-ink) }
+.tally:not(.success), small { color: var(--faded-ink) }
 
-.nothing { padding: 0.5rem 2rem 1rem; text-align: center; text-wrap: balance }
+.steps { display: grid; gap: 0.3rem; margin: 0; padding-left: 1.4rem }
 
-.answers { --row-background: var(--parchment) }
+.steps li::marker { color: #9c2b20; font: 700 1.1rem var(--font-heading) }
 
-.answers :global(:is(td, th)) { padding: 0.35rem 0.5rem }
+.newest { margin-block: -0.4rem }
+
+.newest::before {
+  content: "";
+  display: inline-block;
+  width: 0.7rem;
+  height: 0.7rem;
+  margin-right: 0.4rem;
+  border-radius: 50%;
+  background: #f5c531;
+}
+
+.answers { margin-inline: -0.5rem; --row-background: var(--parchment) }
+
+.answers :global(:is(td, th)) { height: auto; padding: 0.3rem 0.5rem }
+
+.answers :global(td:nth-child(2)) { width: 100%; min-width: 0 }
 
 .answers :global(tr:has(.latest)) { --row-background: #fbe6a8 }
 
@@ -17,3 +33,19 @@ header { display: flex; flex-wrap: wrap; align-items: baseline; justify-content:
 .drift { font-weight: 600 }
 
 small { display: block }
+
+/* Only a number in the billions has to wrap, so that it can't crowd out the dates. */
+.day, .drift, .pace { display: block; width: max-content; margin-left: auto; white-space: normal; overflow-wrap: anywhere }
+
+.day { max-width: 11.5ch }
+
+.drift, .pace { max-width: 8.6rem }
+
+/* On a phone the sheet is below the notebook, which mustn't push it out of reach. */
+@media (max-width: 759px) {
+  .answers { max-height: 19rem }
+
+  .day { max-width: 8ch }
+
+  .drift, .pace { max-width: 6rem }
+}

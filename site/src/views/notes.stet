@@ -24,11 +24,21 @@ pub view Notebook() {
         and play.latest_reply is some(heard) {
       <Parting shown={shown} day={heard.day}/>
     }
+    if play.notes.first_where(note => note.day == play.latest_reply?.day) is some(note) {
+      <p class="newest">
+        "Last answer: {words.drift(note).lower_ascii()}"
+        if note.pace() is some(pace) { ", which is {words.pace(pace)}" }
+      </p>
+    }
     <DriftChart notes={play.notes} latest={play.latest_reply?.day}/>
     if play.notes.is_empty() {
-      <p class="nothing">
-        "Each answer will be written here, beside what your calendar says. Change your calendar until every dot lies on the line."
-      </p>
+      <ol class="steps">
+        <li>"Ask the wolf the date, near and far. Each answer is a dot."</li>
+        <li>"Change your calendar until every dot lies on the green line."</li>
+        <li>
+          "Open the invitation to a dinner centuries away, and tell the sheep exactly how many days they have."
+        </li>
+      </ol>
     } else {
       <NoteTable/>
     }

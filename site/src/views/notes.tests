@@ -17,6 +17,7 @@ test "the notebook compares each answer with the calendar as it is now" {
   expect tab.texts(css(".drift")) == ["No such date", "5 days short", "5,700 days short"]
   expect tab.texts(css(".pace")) == ["8.14 days a year"]
   expect tab.texts(css(".latest")) == ["40"]
+  expect tab.texts(css(".newest")) == ["Last answer: 5 days short"]
 
   fill_cub_months(tab)
   expect tab.texts(css(".drift")) == ["Agrees", "Agrees", "100 days short"]

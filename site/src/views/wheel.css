@@ -2,9 +2,9 @@ svg { display: block; width: 100%; max-width: 13.5rem; margin: -0.9rem auto -0.5
 
 g { cursor: pointer }
 
-g:hover .rim { stroke-width: 40 }
+g:hover .rim { filter: brightness(1.07) }
 
-.rim { fill: none; stroke: var(--month-color); stroke-width: 34; transition: stroke-width 0.15s }
+.rim { fill: var(--month-color) }
 
 .face { fill: #fffcf4; stroke: var(--rule-line) }
 

@@ -5,7 +5,9 @@ import ../rules/calendar { Calendar, Date }
 import ../rules/year { Month, Year }
 import ../words
 
-const radius = 84
+const inner_radius = 67.0
+const outer_radius = 103.0
+const name_radius = 85
 
 // A stretch of the rim, measured in days.
 data Arc { month: Month, start: Int, length: Int, is_leap: Bool = false }
@@ -43,6 +45,20 @@ fn angle_of(shown: Year, date: Date) -> F64 {
   angle(shown, shown.offset_of(date.month, date.day) else panic("the date is from this year"))
 }
 
+fn point(radius: F64, degrees: F64) -> Text {
+  radians = degrees.to_radians()
+  "{(radius * radians.sin()).to_fixed(1)} {(-radius * radians.cos()).to_fixed(1)}"
+}
+
+fn outline(shown: Year, arc: Arc) -> Text {
+  from = angle(shown, arc.start, length: 0)
+  to = angle(shown, arc.start + arc.length, length: 0)
+  is_large = if to - from > 180.0 { 1 } else { 0 }
+  outer = "A{outer_radius} {outer_radius} 0 {is_large} 1 {point(outer_radius, to)}"
+  inner = "A{inner_radius} {inner_radius} 0 {is_large} 0 {point(inner_radius, from)}"
+  "M{point(outer_radius, from)}{outer}L{point(inner_radius, to)}{inner}Z"
+}
+
 pub view Wheel() {
   live date = question.aim
   live shown = play.guess.year(@date.year)
@@ -65,20 +81,13 @@ view Rim(arc: Arc, shown: Year) {
 
   // A click is a shortcut for the select under the question, which the keyboard can reach.
   <g role="presentation" on.click={question.aim_at(question.aim.year, arc.month)}>
-    <circle
-      class="rim {arc.color()}"
-      r={radius}
-      transform="rotate(-90)"
-      pathLength={shown.size()}
-      stroke-dasharray="{arc.length} {shown.size()}"
-      stroke-dashoffset={-arc.start}
-    />
+    <path class="rim {arc.color()}" d={outline(shown, arc)}/>
     // A name needs about a 75th of the rim for each letter, and is turned over on the lower half.
     if not arc.is_leap and arc.length * 75 >= name.size * shown.size() {
       <text
         class="name"
         y="4"
-        transform="rotate({middle}) translate(0 {-radius}) rotate({if 90.0 < middle < 270.0 { 180 } else { 0 }})"
+        transform="rotate({middle}) translate(0 {-name_radius}) rotate({if 90.0 < middle < 270.0 { 180 } else { 0 }})"
       >
         {name}
       </text>

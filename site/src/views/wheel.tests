@@ -1,10 +1,17 @@
 import test_tabs { BrowserTab, css, open_tab }
+import ./masthead { visit }
+import ./verdict { break_seal }
 
 with test_tabs
 
-fn rim(tab: BrowserTab, class: Str) -> (Text?, Text?) {
-  arc = css(".rim.{class}")
-  (tab.attribute(arc, "stroke-dashoffset"), tab.attribute(arc, "stroke-dasharray"))
+// Reads the days at which an arc starts and ends back from its outer corners.
+fn rim(tab: BrowserTab, class: Str, year_length: F64) -> List<F64> {
+  path = tab.attribute(css(".rim.{class}"), "d") else panic("an arc is a path")
+  numbers = path.replace("M", "").replace("A", " ").replace("L", " ").words().list()
+  [0, 7].map(at => {
+    (x, y) = (numbers[at].to_float() else 0.0, numbers[at + 1].to_float() else 0.0)
+    ((180.0 + (-x).atan2(y).to_degrees()) / 360.0 * year_length).round()
+  })
 }
 
 test "the wheel shows the year that the question falls in, with its extra days" {
@@ -18,9 +25,9 @@ test "the wheel shows the year that the question falls in, with its extra days" 
 
   tab.type(css("#question"), "272")
   expect tab.texts(css("svg .number")) == ["3"] and tab.texts(css("svg .size")) == ["112 days"]
-  expect rim(tab, "month-1") == ("-20", "30 112")
-  expect rim(tab, "extra_days") == ("-50", "2 112")
-  expect rim(tab, "month-2") == ("-52", "30 112")
+  expect rim(tab, "month-1", 112.0) == [20.0, 50.0]
+  expect rim(tab, "extra_days", 112.0) == [50.0, 52.0]
+  expect rim(tab, "month-2", 112.0) == [52.0, 82.0]
 
   // Day 272 is the 53rd of its year, and the middle of that is 52.5 / 112 of a turn.
   expect tab.attribute(css(".hand"), "style")?.contains("168.75deg") == true
@@ -35,4 +42,24 @@ test "aiming counts the days to the middle of a month" {
   expect tab.value(css("#question")) == "12,074"
   tab.click(css("svg .name", text: "Yip"))
   expect tab.value(css("#question")) == "12,014"
+}
+
+test "an extra month is on the wheel and in the list in its own years only" {
+  tab = open_tab("/")
+  visit(tab, 3)
+  tab.type("Extra month: every", "3")
+  tab.type("Extra month: which month", "Parsley")
+  tab.type("Year to ask about", "3")
+  expect rim(tab, "extra_month", 190.0) == [60.0, 70.0]
+  tab.type("Month to ask about", "Pudding")
+  expect tab.value(css("#question")) == "424"
+
+  tab.type("Year to ask about", "4")
+  expect tab.count(css(".rim.extra_month")) == 0 and tab.value(css("#question")) == "564"
+}
+
+test "the wheel turns to the feast once its date is known" {
+  tab = open_tab("/")
+  break_seal(tab)
+  expect tab.texts(css("svg .number")) == ["959"]
 }
