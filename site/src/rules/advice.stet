@@ -6,6 +6,9 @@ import ./year { Month }
 // Every wolf's exceptions have come round many times by this day.
 const far_day = 1_000_000
 
+// No wolf has a month as long as this.
+const long_month = 45
+
 pub type Advice =
   | measure(month: Size, day: Day)
   | measure_year(day: Day)
@@ -52,13 +55,18 @@ fn about_months(heard: [Heard], plain: Calendar) -> Advice? {
   }
 
   for index in 1..plain.months.size {
-    if not is_measured(early, index) {
-      return :measure(index, plain.months[..index].sum() + plain.months[index] / 2)
-    }
+    if not is_measured(early, index) { return :measure(index, day_after(plain, index - 1)) }
   }
 
   if early.any(answer => answer.date.year == 2) { return none }
-  :measure_year(plain.months.sum() + plain.months[0] / 2)
+  :measure_year(day_after(plain, plain.months.size - 1))
+}
+
+// Aims at the middle of the next month. A wild guess at either length is reined in, or the answer
+// could land beyond Year 2 and teach nothing.
+fn day_after(plain: Calendar, index: Size) -> Day {
+  next = plain.months[(index + 1) % plain.months.size]
+  plain.months[..index].sum() + min(plain.months[index], long_month) + min(next, long_month) / 2
 }
 
 // Says whether it's known on which day of the year a month starts.

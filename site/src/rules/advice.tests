@@ -26,6 +26,10 @@ test "she doesn't blame one month for a drift of over a year" {
   expect advice_after(plain, [120], Calendar { months: [30, 30, 30] }).question() == 60
 }
 
+test "a wild guess doesn't send her past Year 2" {
+  expect advice_after(plain, [30], Calendar { months: [20, 99, 99] }) == :measure(2, 87)
+}
+
 test "she looks far, closes in on a leap, and tries it out" {
   secret = with_leap(4, 1)
   months: List<Day> = [40, 75, 100]
@@ -73,9 +77,11 @@ test "she never suggests a question that's been asked" (
   wolf: Wolf,
   number: PuzzleNumber,
   small: SmallCalendar,
+  last_month: Days?,
 ) {
   secret = Puzzle(wolf, number).calendar
-  guess = Calendar { ..small.build(), months: secret.months }
+  var guess = Calendar { ..small.build(), months: secret.months }
+  if last_month is some(days) { guess.months[wolf.month_count() - 1] = days }
   var asked = List<Day>()
   while advice_after(secret, asked, guess).question() is some(day) {
     expect not asked.has(day)
