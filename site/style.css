@@ -41,7 +41,9 @@ p { margin: 0 }
   box-shadow: 0 6px 24px #0006;
 }
 
-.parchment h2 { font-size: 1.3rem }
+dialog { background: var(--parchment); color: var(--ink); --secondary: #e9dab4; --accent: #dfcc9d }
+
+.parchment h2, dialog h2 { font-size: 1.3rem }
 
 /* A month has the same color in the sheet and on the wheel. */
 .month-0 { --month-color: #9cc3e0 }

@@ -40,3 +40,27 @@ test "a question that isn't a number of days is explained, and kept to be mended
   ask(tab, "3")
   expect tab.count(role(:alert)) == 0 and tab.value(css("#question")) == ""
 }
+
+test "the page fits a phone, even with the longest answer" {
+  tab = open_tab("/")
+  tab.resize(360, 740)
+  tab.click(css("[role=tab]:last-of-type"))
+  ask(tab, "999,999,999,999,999")
+  tab.click("Show it to the wolf")
+  expect not tab.overflows_horizontally(css("html"))
+  expect not tab.overflows_horizontally(css(".answers"))
+}
+
+test "a damaged save gives a fresh game" {
+  tab = open_tab("/")
+  ask(tab, "40")
+  saved = tab.stored(:local, "wolf") else panic("the question was saved")
+  tab.store(:local, "wolf", each("\{", saved.replace("[30,30,30,30]", "[30,30,30,30,30]")))
+  tab.reload()
+  expect tab.is_visible("0 questions · par 10")
+}
+
+test "no run of clicks and typing makes the page panic" {
+  set_time_limit(120s)
+  open_tab("/").run_random_steps(80)
+}

@@ -17,7 +17,7 @@ pub view Ewe() {
   // A newcomer gets her help unasked, and after that it's a spoiler.
   var is_listening = play.wolf == :cub
 
-  <aside class="parchment" aria-label="The old ewe">
+  <aside class="parchment" aria-label="The old ewe" tabindex="-1">
     <svg viewBox="-20 -32 52 36" aria-hidden="true"><g transform="scale(-1 1)"><Sheep/></g></svg>
     if @is_listening {
       <Hint on.close={@is_listening = false}/>
@@ -31,7 +31,7 @@ pub view Ewe() {
 view Hint(on.close) {
   live next = advice.advise(play.heard, play.guess)
 
-  <p class="hint">{say(@next)}</p>
+  <p class="hint" aria-live="polite">{say(@next)}</p>
   <div>
     if @next.question() is some(day) {
       <button class="small" on.click={play.ask(day)}>"Ask about day {day.with_commas()}"</button>

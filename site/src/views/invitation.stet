@@ -15,7 +15,10 @@ action open_invitation() {
   )
 
   // Another tab may have put a different game on the table meanwhile.
-  if is_sure and (wolf, number) == (play.wolf, play.number) { play.break_seal() }
+  if is_sure and (wolf, number) == (play.wolf, play.number) {
+    play.break_seal()
+    Window.focus("answer")
+  }
 }
 
 pub view Envelope() {
@@ -50,6 +53,7 @@ pub view AnswerForm() {
   fn submit() {
     if words.read_days(@typed) is some(days) {
       play.answer(days)
+      Window.focus("verdict")
     } else {
       @problem = words.days_problem(@typed)
     }
@@ -72,7 +76,6 @@ pub view AnswerForm() {
         id="answer"
         inputmode="numeric"
         autocomplete="off"
-        autofocus
         value={@typed}
         on.input={retype(value)}
       />

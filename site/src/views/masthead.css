@@ -29,7 +29,7 @@ hgroup p { margin: 0; color: var(--mist) }
 
 .tools { display: flex; gap: 0.5rem }
 
-.tools button { border-color: #4a5486; background: none; color: #e4e7f7 }
+.tools button { background: none; color: #e4e7f7 }
 
 .tools button:hover { background: #fff1 }
 
@@ -45,4 +45,6 @@ header :global(:focus-visible) { outline-color: #f5c531 }
 
 @media (max-width: 759px) {
   .wolves :global([role=tab]) { padding-inline: 0.2rem; font-size: 0.85rem }
+
+  .tools { margin-left: -0.7rem }
 }

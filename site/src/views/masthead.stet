@@ -74,7 +74,7 @@ view Help(on.close) {
       </p>
       <p>
         <strong>"Ask near to measure the months. "</strong>
-        "If day 40 is the 6th of the second month, then the first has 35 days."
+        "If day 40 is the 13th of the second month, then the first has 28 days."
       </p>
       <p>
         <strong>"Ask far to find the leaps. "</strong>

@@ -32,7 +32,7 @@ header { display: flex; flex-wrap: wrap; align-items: baseline; justify-content:
 
 .drift { font-weight: 600 }
 
-small { display: block }
+small, .theirs { display: block; text-wrap: balance; overflow-wrap: anywhere }
 
 /* Only a number in the billions has to wrap, so that it can't crowd out the dates. */
 .day, .drift, .pace { display: block; width: max-content; margin-left: auto; white-space: normal; overflow-wrap: anywhere }
@@ -43,9 +43,11 @@ small { display: block }
 
 /* On a phone the sheet is below the notebook, which mustn't push it out of reach. */
 @media (max-width: 759px) {
-  .answers { max-height: 19rem }
+  .answers { max-height: 20.5rem; border: 1px solid var(--rule-line); border-radius: var(--radius) }
+
+  .theirs { font-size: 0.92rem }
 
   .day { max-width: 8ch }
 
-  .drift, .pace { max-width: 6rem }
+  .drift, .pace { max-width: 5.6rem }
 }

@@ -80,7 +80,10 @@ view NoteTable() {
     view cell(row, field) {
       match field {
         "day" => <span class="day" class.latest={row.day == play.latest_reply?.day}>
-          {row.day.with_commas()}
+          for index, group in row.day.with_commas().split(',').list() key index {
+            if index > 0 { "," <wbr/> }
+            {group}
+          }
         </span>
         "theirs" => {
           <span class="theirs">{row.theirs}</span>

@@ -10,7 +10,7 @@ import ./showing { Parting }
 pub view Verdict(answer: Day) {
   live truth = play.secret.days_left
 
-  <div class="verdict" id="verdict" tabindex="-1" autofocus>
+  <div class="verdict" id="verdict" tabindex="-1">
     if play.current.is_won() {
       <h2>"The sheep are elsewhere!"</h2>
       <p>"The dinner is in {words.days(@truth)}, just as you said."</p>

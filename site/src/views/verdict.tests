@@ -92,3 +92,16 @@ test "two tabs play the same game" {
   second.click("Break it")
   expect second.is_visible("Run, sheep, run!") and first.is_visible("Run, sheep, run!")
 }
+
+test "the focus follows the game, but looking in on another wolf doesn't move it" {
+  tab = open_tab("/")
+  break_seal(tab)
+  expect tab.is_focused(css("#answer"))
+  tell_the_sheep(tab, "5")
+  expect tab.is_focused(css("#verdict"))
+
+  cub = css("[role=tab]:first-of-type")
+  tab.press_in(cub, "right")
+  tab.press("left")
+  expect tab.is_focused(cub) and tab.is_visible("Run, sheep, run!")
+}
