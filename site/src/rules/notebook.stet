@@ -20,13 +20,18 @@ pub fn reply(secret: Calendar, move: Move) -> Heard? {
   Heard { day, date: secret.date_of(day) }
 }
 
-// Lists each day once, nearest first.
+// Lists each day once, nearest first. A parting also vouches for the day before it, which keeps the
+// ewe from looking for the trouble any earlier.
 pub fn replies(secret: Calendar, moves: [Move]) -> List<Heard> {
-  var heard = List<Heard>()
+  var days = Set<Day>()
   for move in moves {
-    if reply(secret, move) is some(answer) and not heard.has(answer) { heard.push(answer) }
+    answer = reply(secret, move) else continue
+    days.add(answer.day)
+    if move is :showed(_) { days.add(answer.day - 1) }
   }
 
+  var heard = List<Heard>()
+  for day in days { heard.push(Heard { day, date: secret.date_of(day) }) }
   heard.sorted_by(answer => answer.day)
 }
 

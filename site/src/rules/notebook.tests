@@ -33,7 +33,7 @@ test "a day that's both asked and shown is noted once" {
     :asked(30),
     :showed(sample),
   ]
-  expect replies(sample, moves).map(heard => heard.day) == [30, 90]
+  expect replies(sample, moves).map(heard => heard.day) == [29, 30, 90]
 }
 
 test "the shortest and the longest years can be compared on the furthest day" (

@@ -56,7 +56,7 @@ fn say(next: Advice) -> Text {
     :narrow(_, wrong, _) if wrong.year == 2 =>
       "Too many months have gone by to say which is wrong. Ask about a nearer day."
     :narrow(right, wrong, _) => "You're right in {month_and_year(right)}, and wrong by {month_and_year(wrong)}. The drift's pace hints at how often leaps come, or you can ask in between."
-    :slipped(after, drift) => "At the end of {month_and_year(after)}, the wolf has {amount(drift)} than you. What's special about that year?"
+    :slipped(after, drift) => "At the end of {month_and_year(after)}, the wolf has {amount(drift)} than you. Are your leaps in the right years, and the right month?"
     :missing(date) =>
       "The wolf has a {words.date(wolf, date)}, and you don't. What's special about that year?"
     :misplaced(date) => "The wolf has moved on by your {words.date(wolf, date)}. Is that leap in the right month, and the right year?"

@@ -1,4 +1,5 @@
 import test_tabs { css, open_tab }
+import ../app { fill_cub_months }
 import ./masthead { visit }
 
 with test_tabs
@@ -35,4 +36,16 @@ test "with the other wolves, she waits to be asked" {
   expect tab.has_text(css(".hint"), "Any date in Gristle of Year 1 will tell you how long Sleet is")
   tab.click("Hush, ewe")
   expect tab.count(css(".hint")) == 0
+}
+
+test "after a showing, she points to the parting and asks for nothing before it" {
+  tab = open_tab("/")
+  fill_cub_months(tab)
+  for day in [50, 82, 113, 145] { tab.click("Ask about day {day}") }
+  tab.type("Extra days: every", "5")
+  tab.type("Extra days: how many days", "2")
+  tab.click("Show it to the wolf")
+  expect tab.texts(css(".hint")) == [
+    "At the end of Yip of Year 5, the wolf has 2 fewer days than you. Are your leaps in the right years, and the right month?",
+  ]
 }

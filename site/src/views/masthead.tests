@@ -18,7 +18,7 @@ test "each wolf keeps its own game, and a half-typed question is left behind" {
 
   visit(tab, 1)
   expect tab.texts(css(".score span")) == ["Calendar No. 1", "4 questions · par 10"]
-  expect tab.texts(css(".day")) == ["30", "40"]
+  expect tab.texts(css(".day")) == ["29", "30", "40"]
 }
 
 test "a calendar is chosen by its number, and canceling loses nothing" {

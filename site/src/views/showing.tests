@@ -10,9 +10,9 @@ test "a wrong calendar is shown its first wrong day, until it's right" {
   expect tab.texts(css(".parting span"))
     == ["30th of Yip, Year 1", "31st of Yip, Year 1", "1st of Nibble, Year 1"]
 
-  // The picture was of the calendar as it stood, but the notebook keeps the day.
+  // The picture was of the calendar as it stood, but the notebook keeps its two days.
   fill_cub_months(tab)
-  expect tab.count(css(".parting")) == 0 and tab.texts(css(".day")) == ["30"]
+  expect tab.count(css(".parting")) == 0 and tab.texts(css(".day")) == ["29", "30"]
 
   tab.type("Extra days: every", "7")
   tab.click("Show it to the wolf")
@@ -23,5 +23,6 @@ test "a wrong calendar is shown its first wrong day, until it's right" {
   tab.type("Extra days: which month", "Snooze")
   tab.click("Show it to the wolf")
   expect speech(tab).ends_with("It's my calendar exactly!")
-  expect tab.count(css(".parting")) == 0 and tab.texts(css(".drift")) == ["Agrees", "Agrees"]
+  expect tab.count(css(".parting")) == 0
+    and tab.texts(css(".drift")) == List.filled(4, Text("Agrees"))
 }
