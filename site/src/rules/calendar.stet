@@ -93,6 +93,8 @@ fn Calendar.year_of(self, day: Day) -> YearNumber {
   var ended: Size = 0, unfinished: Size = day + 1
   while unfinished - ended > 1 {
     invariant ended < unfinished <= day + 1
+
+    // Year `ended` is over by that day, and year `unfinished` isn't.
     invariant @days_in_years(ended) <= day < @days_in_years(unfinished)
 
     middle = (ended + unfinished) / 2
@@ -153,22 +155,10 @@ pub proof fn years_fix_the_calendar(one: Calendar, other: Calendar) {
   if one.extra_month is some(leap) { same_leaps_in(one, other, leap.cycle.period) }
   if other.extra_month is some(leap) { same_leaps_in(one, other, leap.cycle.period) }
   if one.extra_days is some(leap) and other.extra_days is some(other_leap) {
-    prove every number in 1..=cycle.longest_period {
-      leap.cycle.has(number) == other_leap.cycle.has(number)
-    } by {
-      same_leaps_in(one, other, number)
-    }
-
     cycle.leap_years_fix_the_cycle(leap.cycle, other_leap.cycle)
   }
 
   if one.extra_month is some(leap) and other.extra_month is some(other_leap) {
-    prove every number in 1..=cycle.longest_period {
-      leap.cycle.has(number) == other_leap.cycle.has(number)
-    } by {
-      same_leaps_in(one, other, number)
-    }
-
     cycle.leap_years_fix_the_cycle(leap.cycle, other_leap.cycle)
   }
 }

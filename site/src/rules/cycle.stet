@@ -52,7 +52,6 @@ pub proof fn leap_years_fix_the_cycle(one: Cycle, other: Cycle) {
 
   if one.skip is some(skip) { prove not one.has(skip) and not other.has(skip) }
   if other.skip is some(skip) { prove not other.has(skip) and not one.has(skip) }
-  prove one.skip == other.skip
   if one.keep is some(keep) { prove one.has(keep) and other.has(keep) }
   if other.keep is some(keep) { prove other.has(keep) and one.has(keep) }
 }

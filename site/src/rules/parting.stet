@@ -2,12 +2,14 @@
 import ./calendar { Calendar, Day }
 import ./cycle
 
+// A proof can't rule out running out of memory, so this is about the calls that return.
 spec fn agree_on(one: Calendar, other: Calendar, day: Day) -> Bool {
   if one.date_of(day) returns date {
     if other.date_of(day) returns other_date { date == other_date }
   }
 }
 
+// Calendars that are written differently always part, so this is none only for identical ones.
 pub fn first_parting(one: Calendar, other: Calendar) -> Day? {
   claim (result is none) == (one == other)
   claim if result is some(day) { one.date_of(day) != other.date_of(day) }
@@ -24,11 +26,7 @@ pub fn first_parting(one: Calendar, other: Calendar) -> Day? {
     like_years_have_like_dates(one, other, alike, earlier)
   }
 
-  while one.date_of(day) == other.date_of(day) {
-    invariant every earlier: Day { earlier >= day or agree_on(one, other, earlier) }
-
-    day += 1
-  }
+  while one.date_of(day) == other.date_of(day) { day += 1 }
 
   day
 }
@@ -58,10 +56,8 @@ proof fn like_years_have_like_dates(one: Calendar, other: Calendar, count: Size,
   if count > 0 {
     like_years_have_like_dates(one, other, count - 1, day)
     calendar.years_follow_on(one, count)
-    calendar.years_follow_on(other, count)
     if one.days_in_years(count - 1) <= day < one.days_in_years(count) {
       date = one.date_of(day)
-      calendar.years_follow_on(one, date.year)
       if date.year < count { calendar.years_are_in_order(one, date.year, count - 1) }
       if date.year > count { calendar.years_are_in_order(one, count, date.year - 1) }
       calendar.a_day_has_one_date(other, date, day)
