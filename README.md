@@ -47,7 +47,7 @@ These are proved, for every calendar that a wolf or a player can have:
 - **The parting that's found is the first.** The two calendars differ on that day, and agree on every
   day before it. Only an identical calendar is said to have none, and any other has a wrong year.
   That the search through that year's days then ends is only tested.
-- **A note says "Agrees" exactly when the two dates are the same.**
+- **An answer's drift is zero exactly when the two dates are the same.**
 - **A game runs one way.** Once the seal is broken a question changes nothing, and an answer can't
   be changed. A win never replaces a better score.
 

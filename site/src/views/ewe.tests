@@ -1,5 +1,5 @@
 import test_tabs { css, open_tab }
-import ../app { fill_cub_months }
+import ../app { ask, fill_cub_months }
 import ./masthead { visit }
 
 with test_tabs
@@ -48,4 +48,11 @@ test "after a showing, she points to the parting and asks for nothing before it"
   expect tab.texts(css(".hint")) == [
     "At the end of Yip of Year 5, the wolf has 2 fewer days than you. Are your leaps in the right years, and the right month?",
   ]
+}
+
+test "when several months could be to blame, she names the first and the last" {
+  tab = open_tab("/")
+  ask(tab, "110")
+  expect tab.texts(css(".hint"))
+    == ["Between them, your months from Yip to Pounce need 9 more days."]
 }

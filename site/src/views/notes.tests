@@ -39,6 +39,9 @@ test "the chart puts a dot above, on or below the line, or in the lane for missi
   // across.
   expect tab.attribute(css(".trail"), "points") == "44,86 123,86 420,35"
   expect tab.count(css(".dot.agrees")) == 2
+  expect tab.texts(css("text.across"))[..4] == ["100k", "10k", "1k", "100"]
+  expect tab.texts(css("text.up")) == ["1k", "1k", "100", "100", "10", "10", "0"]
+  expect tab.texts(css(".newest")) == ["Last answer: 111 days short, which is 1 day in 7.03 years"]
 
   // A rule for every 6 years has added 130 by then, and 72 * ln(39) / ln(201) is 50.
   tab.type("Extra days: every", "6")

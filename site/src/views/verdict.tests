@@ -37,6 +37,19 @@ test "the right calendar counts the days, and saves the sheep" {
   expect tab.count(css("[role=tab]:first-of-type .earned")) == 3 and tab.count(css(".earned")) == 3
 }
 
+test "showings count against the bells, though they fill little of the notebook" {
+  tab = open_tab("/")
+  for days in ["1", "2", "3", "4"] {
+    tab.type("Days in Snooze", days)
+    tab.click("Show it to the wolf")
+  }
+
+  break_seal(tab)
+  tell_the_sheep(tab, "122883")
+  expect tab.has_text(css(".verdict"), "12 questions, against a par of 10")
+  expect tab.count(css(".verdict .earned")) == 2 and tab.count(css("[role=tab] .earned")) == 2
+}
+
 test "one day out loses, and shows where the calendar went wrong" {
   tab = open_tab("/")
   fill_cub_months(tab)
@@ -48,7 +61,7 @@ test "one day out loses, and shows where the calendar went wrong" {
   expect tab.texts(css(".verdict p"))
     == ["The dinner is in 122,883 days. You said 122,884, which is 1 day too late."]
   expect tab.texts(css(".parting strong")) == ["803 days"]
-  expect tab.count(css(".sheep")) == 4 and tab.is_disabled("Days in Yip")
+  expect tab.count(css(".delighted .sheep")) == 4 and tab.is_disabled("Days in Yip")
 
   tab.click("Play another calendar")
   expect tab.value("Days in Yip") == "30" and not tab.is_visible("Calendar No. 1")
