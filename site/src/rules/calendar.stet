@@ -1,6 +1,6 @@
 // A calendar, and the way from a day's number to its date and back.
 import json { Json }
-import ./cycle { Cycle }
+import ./cycle { Cycle, is_leap_year }
 import ./year { Month, Year }
 
 must only panic explicitly
@@ -32,6 +32,42 @@ fn fits(leap: Leap?, month_count: Size) -> Bool {
   if leap is some(rule) { rule.after < month_count } else { true }
 }
 
+// What a calendar means, a day at a time. These three share no code with the arithmetic below.
+spec fn is_due(leap: Leap, number: Int, month: Month) -> Bool {
+  is_leap_year(leap.cycle, number) and month == :ordinary(leap.after)
+}
+
+spec fn days_in(calendar: Calendar, number: Int, month: Month) -> Int {
+  :ordinary(index) = month else {
+    leap = calendar.extra_month else return 0
+    return if is_leap_year(leap.cycle, number) { leap.days } else { 0 }
+  }
+
+  if index >= calendar.months.size { return 0 }
+  calendar.months[index]
+    + if calendar.extra_days is some(leap) and is_due(leap, number, month) { leap.days } else { 0 }
+}
+
+spec fn day_after(calendar: Calendar, today: Date) -> Date {
+  require today.year <= last_day
+
+  if today.day < days_in(calendar, today.year, today.month) {
+    return Date { ..today, day: today.day + 1 }
+  }
+
+  if calendar.extra_month is some(leap) and is_due(leap, today.year, today.month) {
+    return Date { year: today.year, month: :extra, day: 1 }
+  }
+
+  // After the extra month, the ordinary ones go on from where they left off.
+  last = if today.month is :ordinary(index) { index } else { calendar.extra_month?.after else 0 }
+  if last + 1 < calendar.months.size {
+    return Date { year: today.year, month: :ordinary(last + 1), day: 1 }
+  }
+
+  Date { year: today.year + 1, month: :ordinary(0), day: 1 }
+}
+
 // Counts the days that a rule adds to one year.
 fn added_in(leap: Leap?, number: Size) -> Int {
   if leap is some(rule) and rule.cycle.has(number) { rule.days } else { 0 }
@@ -48,6 +84,11 @@ fn added_through(leap: Leap?, number: Size) -> Int {
 pub fn Calendar.year(self, number: YearNumber) -> Year {
   claim result.size()
     == @months.sum() + added_in(@extra_days, number) + added_in(@extra_month, number)
+  claim result.lengths.size == @months.size
+  claim every month: Month { result.length_of(month) == days_in(self, number, month) }
+  claim if @extra_month is some(leap) and is_leap_year(leap.cycle, number) {
+    result.extra_at == leap.after + 1
+  }
 
   var lengths: List<year.Length> = @months.map(days => days)
   if @extra_days is some(leap) and leap.cycle.has(number) { lengths[leap.after] += leap.days }
@@ -69,6 +110,7 @@ pub fn Calendar.days_in_years(self, count: Size) -> Int {
 // Counts the days from today to a date, if the calendar has that date.
 pub fn Calendar.day_of(self, date: Date) -> Int? {
   claim (result is not none) == (1 <= date.day <= @year(date.year).length_of(date.month))
+  claim (result is not none) == (1 <= date.day <= days_in(self, date.year, date.month))
 
   offset = try @year(date.year).offset_of(date.month, date.day)
   @days_in_years(date.year - 1) + offset
@@ -140,6 +182,24 @@ pub proof fn a_day_has_one_date(calendar: Calendar, date: Date, day: Day) {
     named.month,
     named.day,
   )
+}
+
+// These two fix the date of every day, and so the order of the months and the place of each leap.
+pub proof fn today_is_the_first_day(calendar: Calendar) {
+  claim calendar.date_of(0) == Date { year: 1, month: :ordinary(0), day: 1 }
+
+  a_day_has_one_date(calendar, Date { year: 1, month: :ordinary(0), day: 1 }, 0)
+}
+
+pub proof fn each_date_follows_the_last(calendar: Calendar, day: Day) {
+  require day < last_day
+  claim calendar.date_of(day + 1) == day_after(calendar, calendar.date_of(day))
+
+  today = calendar.date_of(day)
+  years_follow_on(calendar, today.year)
+  tomorrow = day_after(calendar, today)
+  prove calendar.day_of(tomorrow) == day + 1
+  a_day_has_one_date(calendar, tomorrow, day + 1)
 }
 
 // Two calendars that are written differently can't hide it for longer than the longest period.

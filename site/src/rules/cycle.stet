@@ -19,7 +19,16 @@ pub fn is_exception_to(exception: Period?, rule: Period?) -> Bool {
   rule is some(commoner) and rarer > commoner and rarer % commoner == 0
 }
 
+// The rule as a player is told it, in which the rarest part that fits a year decides.
+pub spec fn is_leap_year(cycle: Cycle, year: Int) -> Bool {
+  if cycle.keep is some(keep) and year % keep == 0 { return true }
+  if cycle.skip is some(skip) and year % skip == 0 { return false }
+  year % cycle.period == 0
+}
+
 pub fn Cycle.has(self, year: Size) -> Bool {
+  claim result == is_leap_year(self, year)
+
   divides(@keep, year) or (year % @period == 0 and not divides(@skip, year))
 }
 

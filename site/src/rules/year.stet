@@ -62,6 +62,18 @@ pub fn Year.locate(self, offset: Int) -> (Month, Int) {
 
 // Lists the year's months in their order.
 pub fn Year.months(self) -> List<Month> {
+  claim result.size == @lengths.size + if @extra_length > 0 { 1 } else { 0 }
+  claim every place, month in result {
+    month
+      == if @extra_length == 0 or place < @extra_at {
+        Month.ordinary(place)
+      } else if place == @extra_at {
+        Month.extra
+      } else {
+        Month.ordinary(place - 1)
+      }
+  }
+
   var months = List.filled_by(@lengths.size, index => Month.ordinary(index))
   if @extra_length > 0 { months.insert(@extra_at, :extra) }
   months
