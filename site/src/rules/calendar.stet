@@ -86,9 +86,12 @@ pub fn Calendar.year(self, number: YearNumber) -> Year {
     == @months.sum() + added_in(@extra_days, number) + added_in(@extra_month, number)
   claim result.lengths.size == @months.size
   claim every month: Month { result.length_of(month) == days_in(self, number, month) }
-  claim if @extra_month is some(leap) and is_leap_year(leap.cycle, number) {
-    result.extra_at == leap.after + 1
-  }
+  claim result.extra_at
+    == if @extra_month is some(leap) and is_leap_year(leap.cycle, number) {
+      leap.after + 1
+    } else {
+      0
+    }
 
   var lengths: List<year.Length> = @months.map(days => days)
   if @extra_days is some(leap) and leap.cycle.has(number) { lengths[leap.after] += leap.days }

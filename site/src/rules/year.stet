@@ -90,3 +90,22 @@ pub proof fn dates_differ_in_offset(
   require year.offset_of(month, day) == year.offset_of(other, other_day)
   claim month == other and day == other_day
 }
+
+pub proof fn months_fix_the_year(one: Year, other: Year) {
+  require every month: Month { one.length_of(month) == other.length_of(month) }
+  require every month: Month { one.offset_of(month, 1) == other.offset_of(month, 1) }
+  require one.extra_length > 0 or one.extra_at == other.extra_at
+  claim one == other
+
+  prove one.length_of(:extra) == other.length_of(:extra)
+
+  shorter = Month.ordinary(min(one.lengths.size, other.lengths.size))
+  prove one.length_of(shorter) == other.length_of(shorter)
+  prove every index in 0..one.lengths.size { one.lengths[index] == other.lengths[index] } by {
+    prove one.length_of(:ordinary(index)) == other.length_of(:ordinary(index))
+  }
+
+  prove one.lengths == other.lengths
+  first = Month.ordinary(min(one.extra_at, other.extra_at))
+  prove one.offset_of(first, 1) == other.offset_of(first, 1)
+}
