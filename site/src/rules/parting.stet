@@ -4,7 +4,7 @@ import ./cycle
 import ./year { Month, Year }
 
 // A proof can't rule out running out of memory, so this is about the calls that return.
-spec fn agree_on(one: Calendar, other: Calendar, day: Day) -> Bool {
+pub spec fn agree_on(one: Calendar, other: Calendar, day: Day) -> Bool {
   if one.date_of(day) returns date {
     if other.date_of(day) returns other_date { date == other_date }
   }
@@ -15,7 +15,7 @@ pub fn first_parting(one: Calendar, other: Calendar) -> Day? {
   claim never panics
   claim terminates
   claim (result is none) == (one == other)
-  claim if result is some(day) { one.date_of(day) != other.date_of(day) }
+  claim if result is some(day) { day >= 1 and one.date_of(day) != other.date_of(day) }
   claim if result is some(day) {
     every earlier: Day { earlier >= day or agree_on(one, other, earlier) }
   }
@@ -44,6 +44,8 @@ pub fn first_parting(one: Calendar, other: Calendar) -> Day? {
     day += 1
   }
 
+  proof calendar.today_is_the_first_day(one)
+  proof calendar.today_is_the_first_day(other)
   day
 }
 

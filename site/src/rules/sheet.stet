@@ -35,6 +35,19 @@ pub fn Sheet.new(month_count: Size) -> Sheet {
 pub fn Sheet.apply(edit self, change: Change) {
   claim @months.size == old @months.size
 
+  // A change is written down as it's given, and the rest of the sheet is left alone.
+  claim every index, days in @months {
+    days
+      == if change is :month(changed, typed) and changed == index {
+        typed
+      } else {
+        (old @months)[index]
+      }
+  }
+
+  claim @extra_days == if change is :rule(:extra_days, rule) { rule } else { old @extra_days }
+  claim @extra_month == if change is :rule(:extra_month, rule) { rule } else { old @extra_month }
+
   match change {
     :month(index, days) => @months[index] = days
     :rule(:extra_days, rule) => @extra_days = rule
@@ -46,9 +59,33 @@ pub fn Sheet.rule(self, kind: RuleKind) -> Rule {
   if kind == :extra_days { @extra_days } else { @extra_month }
 }
 
+// Says that a leap is a rule as it was written, with nothing left out.
+spec fn is_whole(leap: Leap?, rule: Rule) -> Bool {
+  leap?.cycle.period == rule.period
+    and leap?.cycle.skip == rule.skip
+    and leap?.cycle.keep == rule.keep
+}
+
+// Says that a leap has its rule's length, place and period, and no exception but the rule's own.
+spec fn is_drawn_from(leap: Leap?, rule: Rule) -> Bool {
+  used = leap else return rule.period is none
+  used.days == rule.days
+    and used.after == rule.after
+    and used.cycle.period == rule.period
+    and (used.cycle.skip is none or used.cycle.skip == rule.skip)
+    and (used.cycle.keep is none or used.cycle.keep == rule.keep)
+}
+
 // An exception that doesn't fit is left out, so that there's always a calendar to compare.
 pub fn Sheet.calendar(self) -> Calendar {
+  claim never panics
   claim result.months == @months
+  claim is_drawn_from(result.extra_days, @extra_days)
+  claim is_drawn_from(result.extra_month, @extra_month)
+
+  // Nothing is left out without a warning, and there's no warning otherwise.
+  claim @has_misfit()
+    == not (is_whole(result.extra_days, @extra_days) and is_whole(result.extra_month, @extra_month))
 
   Calendar { months: @months, extra_days: @extra_days.leap(), extra_month: @extra_month.leap() }
 }
@@ -57,7 +94,18 @@ pub fn Sheet.has_misfit(self) -> Bool {
   @extra_days.misfit() is not none or @extra_month.misfit() is not none
 }
 
+spec fn is_larger_multiple(number: Period?, of: Period?) -> Bool {
+  number is some(large) and of is some(small) and large > small and large % small == 0
+}
+
 pub fn Rule.leap(self) -> Leap? {
+  claim is_drawn_from(result, self)
+
+  // An exception is used just if it's a larger multiple of the line above it, and that line is
+  // used.
+  claim (result?.cycle.skip is not none) == is_larger_multiple(@skip, @period)
+  claim (result?.cycle.keep is not none) == is_larger_multiple(@keep, result?.cycle.skip)
+
   period = try @period
   skip = if is_exception_to(@skip, period) { @skip } else { none }
   keep = if is_exception_to(@keep, skip) { @keep } else { none }
@@ -68,6 +116,8 @@ pub fn Rule.leap(self) -> Leap? {
 pub data Misfit { exception: Period, rule: Period? }
 
 pub fn Rule.misfit(self) -> Misfit? {
+  claim (result is none) == is_whole(@leap(), self)
+
   if @skip is some(skip) and not is_exception_to(skip, @period) {
     return Misfit { exception: skip, rule: @period }
   }
