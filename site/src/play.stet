@@ -34,9 +34,7 @@ pub fn ask(day: Day) { @saved.change(it => it.current.make(:asked(day))) }
 
 pub fn change_sheet(change: Change) { @saved.change(it => it.current.change_sheet(change)) }
 
-pub fn show_calendar() {
-  @saved.change(it => it.current.make(:showed(it.current.sheet.calendar())))
-}
+pub fn show_calendar() { @saved.change(it => it.current.show_sheet()) }
 
 pub fn break_seal() { @saved.change(it => it.current.break_seal()) }
 

@@ -2,7 +2,7 @@
 import json { Json }
 import ./calendar { Calendar, Day }
 import ./puzzle { Puzzle, PuzzleNumber }
-import ./sheet { Change, Sheet }
+import ./sheet { Change, Sheet, is_changed_by }
 import ./wolf { Wolf }
 
 // Showing a calendar tells the player far more than a question does.
@@ -26,9 +26,31 @@ pub type Game {
 }
   claim @sheet.months.size == @wolf.month_count()
 
+  // These bind every change to a game, including any that's added later.
+  claim every method { @wolf == old @wolf and @number == old @number }
+  claim every method {
+    if old @stage != :asking {
+      @stage != :asking and @moves == old @moves and @latest == old @latest
+    }
+  }
+  claim every method {
+    if old @stage is :answered(_) { identical(self, old self) }
+  }
+
+  // No question is ever struck off, and the wolf only speaks to one that's been counted.
+  claim every method {
+    @moves == old @moves or (@latest is some(move) and @moves == old @moves + [move])
+  }
+  claim every method {
+    @latest == old @latest or (@latest is some(move) and @moves.has(move))
+  }
+
 pub Game is Json
 
 pub fn Game.new(wolf: Wolf, number: PuzzleNumber) -> Game {
+  claim result.wolf == wolf and result.number == number
+  claim result.stage == :asking and result.moves.is_empty() and result.latest is none
+
   Game { wolf, number, sheet: Sheet(wolf.month_count()) }
 }
 
@@ -36,7 +58,12 @@ fn Move.cost(self) -> Int {
   if self is :asked(_) { 1 } else { showing_cost }
 }
 
-pub fn Game.questions(self) -> Int { @moves.sum(move => move.cost()) }
+pub fn Game.questions(self) -> Int {
+  claim result
+    == @moves.count(move => move is :asked(_)) + 3 * @moves.count(move => move is :showed(_))
+
+  @moves.sum(move => move.cost())
+}
 
 pub fn Game.make(edit self, move: Move) {
   spec is_new = old @stage == :asking and not (old @moves).has(move)
@@ -44,6 +71,7 @@ pub fn Game.make(edit self, move: Move) {
   // The wolf says nothing once the seal is broken, and doesn't charge for repeating himself.
   claim if old @stage != :asking { identical(self, old self) }
   claim @moves == if is_new { old @moves + [move] } else { old @moves }
+  claim if old @stage == :asking { @latest == move }
   claim identical(self, Game { ..old self, moves: @moves, latest: @latest })
 
   if @stage != :asking { return }
@@ -51,9 +79,17 @@ pub fn Game.make(edit self, move: Move) {
   @latest = move
 }
 
+pub fn Game.show_sheet(edit self) {
+  claim if old @stage == :asking { @latest == :showed(@sheet.calendar()) }
+  claim identical(self, Game { ..old self, moves: @moves, latest: @latest })
+
+  @make(:showed(@sheet.calendar()))
+}
+
 // The calendar is frozen by the answer, since the verdict is about the one that was in use.
 pub fn Game.change_sheet(edit self, change: Change) {
   claim if old @is_over() { identical(self, old self) }
+  claim if not old @is_over() { is_changed_by(old @sheet, change, @sheet) }
   claim identical(self, Game { ..old self, sheet: @sheet })
 
   if not @is_over() { @sheet.apply(change) }
@@ -61,6 +97,7 @@ pub fn Game.change_sheet(edit self, change: Change) {
 
 pub fn Game.break_seal(edit self) {
   claim @stage == if old @stage == :asking { Stage.invited } else { old @stage }
+  claim identical(self, Game { ..old self, stage: @stage })
 
   if @stage == :asking { @stage = :invited }
 }
@@ -68,17 +105,37 @@ pub fn Game.break_seal(edit self) {
 pub fn Game.answer(edit self, days_left: Day) {
   // There's one answer, which can't be taken back.
   claim @stage == if old @stage == :invited { Stage.answered(days_left) } else { old @stage }
+  claim identical(self, Game { ..old self, stage: @stage })
 
   if @stage == :invited { @stage = :answered(days_left) }
 }
 
-pub fn Game.is_over(self) -> Bool { @stage is :answered(_) }
+pub fn Game.is_over(self) -> Bool {
+  claim result == (@stage != :asking and @stage != :invited)
+
+  @stage is :answered(_)
+}
 
 pub fn Game.puzzle(self) -> Puzzle { Puzzle(@wolf, @number) }
 
-pub fn Game.is_won(self) -> Bool { @stage is :answered(day) and @puzzle().is_feast(day) }
+pub fn Game.is_won(self) -> Bool {
+  // One answer wins: the day for which this game's wolf would name this game's feast.
+  claim if @stage is :answered(day) {
+    if Puzzle(@wolf, @number) returns secret {
+      result == (secret.calendar.day_of(secret.feast) == day)
+        and if secret.calendar.date_of(day) returns date { result == (date == secret.feast) }
+    }
+  } else {
+    not result
+  }
+
+  @stage is :answered(day) and @puzzle().is_feast(day)
+}
 
 // A win earns one bell, a second within twice the par, and a third within the par.
 pub fn bells(wolf: Wolf, questions: Int) -> Int {
+  claim 1 <= result <= 3
+  claim (result >= 2) == (questions <= 2 * wolf.par) and (result == 3) == (questions <= wolf.par)
+
   if questions <= wolf.par { 3 } else if questions <= 2 * wolf.par { 2 } else { 1 }
 }

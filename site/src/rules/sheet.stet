@@ -32,21 +32,26 @@ pub fn Sheet.new(month_count: Size) -> Sheet {
   }
 }
 
+// Says that a change has been written down as it was given, and the rest of the sheet left alone.
+pub spec fn is_changed_by(before: Sheet, change: Change, after: Sheet) -> Bool {
+  after.months.size == before.months.size
+    and every index, days in after.months {
+      days
+        == if change is :month(changed, typed) and changed == index {
+          typed
+        } else {
+          before.months[index]
+        }
+    }
+    and after.extra_days
+      == (if change is :rule(:extra_days, rule) { rule } else { before.extra_days })
+    and after.extra_month
+      == (if change is :rule(:extra_month, rule) { rule } else { before.extra_month })
+}
+
 pub fn Sheet.apply(edit self, change: Change) {
   claim @months.size == old @months.size
-
-  // A change is written down as it's given, and the rest of the sheet is left alone.
-  claim every index, days in @months {
-    days
-      == if change is :month(changed, typed) and changed == index {
-        typed
-      } else {
-        (old @months)[index]
-      }
-  }
-
-  claim @extra_days == if change is :rule(:extra_days, rule) { rule } else { old @extra_days }
-  claim @extra_month == if change is :rule(:extra_month, rule) { rule } else { old @extra_month }
+  claim is_changed_by(old self, change, self)
 
   match change {
     :month(index, days) => @months[index] = days
