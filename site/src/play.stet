@@ -7,7 +7,7 @@ import ./rules/puzzle { Puzzle, PuzzleNumber }
 import ./rules/sheet { Change }
 import ./rules/wolf { Wolf }
 
-live saved = storage.slot("wolf", Progress {})
+live saved = storage.slot("wolf", Progress())
 
 pub live progress = @saved.value
 pub live current = @progress.current

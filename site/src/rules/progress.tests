@@ -26,3 +26,10 @@ test "each wolf's game waits as it was left" (visits: List<Wolf>) {
 
   expect json.try_decode<Progress>(json.encode(progress)) == progress
 }
+
+test "a second game with one wolf doesn't take the place of the one on the table" {
+  var progress = Progress { current: Game(:cub, 2), waiting: [Game(:cub, 1)] }
+  progress.visit(:grizzle)
+  progress.visit(:cub)
+  expect progress.current.number == 2
+}
