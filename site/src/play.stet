@@ -30,19 +30,26 @@ pub live latest_reply = if @latest_move is some(move) {
   none
 }
 
-pub fn ask(day: Day) { @saved.change(it => it.current.make(:asked(day))) }
+// A tab that's been asleep may still show a game that another has put away. What's done there
+// mustn't land on the game that took its place, so it's dropped, and the tab catches up.
+fn change_shown(change: pure fn(edit Progress)) {
+  shown = (@wolf, @number)
+  @saved.change(it => if (it.current.wolf, it.current.number) == shown { change(edit it) })
+}
 
-pub fn change_sheet(change: Change) { @saved.change(it => it.current.change_sheet(change)) }
+pub fn ask(day: Day) { change_shown(it => it.current.make(:asked(day))) }
 
-pub fn show_calendar() { @saved.change(it => it.current.show_sheet()) }
+pub fn change_sheet(change: Change) { change_shown(it => it.current.change_sheet(change)) }
 
-pub fn break_seal() { @saved.change(it => it.current.break_seal()) }
+pub fn show_calendar() { change_shown(it => it.current.show_sheet()) }
 
-pub fn answer(days_left: Day) { @saved.change(it => it.answer(days_left)) }
+pub fn break_seal() { change_shown(it => it.current.break_seal()) }
+
+pub fn answer(days_left: Day) { change_shown(it => it.answer(days_left)) }
+
+pub fn start(chosen: PuzzleNumber) { change_shown(it => it.start(chosen)) }
 
 pub fn visit(other: Wolf) { @saved.change(it => it.visit(other)) }
-
-pub fn start(chosen: PuzzleNumber) { @saved.change(it => it.start(chosen)) }
 
 // Picks any number but the current one.
 pub fn fresh_number() -> PuzzleNumber { (@number + Random.below(9998)) % 9999 + 1 }

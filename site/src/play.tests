@@ -15,8 +15,10 @@ fn open_save(save: Str, browser: Str = "tab") -> BrowserTab {
   tab
 }
 
+fn save_of(game: Game) -> Text { `{"current":` + json.encode(game) + "}" }
+
 pub fn open_game(game: Game, browser: Str = "tab") -> BrowserTab {
-  open_save(`{"current":` + json.encode(game) + "}", browser: browser)
+  open_save(save_of(game), browser: browser)
 }
 
 // The first version of the page wrote this, partway through a game with the Cub.
@@ -52,4 +54,55 @@ test "the page invents the same puzzles as the rules' tests do" {
   expect speech(tab).ends_with("on the {words.date(opponent, puzzle.feast)}")
   tell_the_sheep(tab, "{puzzle.days_left}")
   expect tab.has_text(css(".verdict"), "in {words.days(puzzle.days_left)}, just as you said.")
+}
+
+// Gives a tab that shows one game, and has slept through another being put on the table.
+fn sleep_through(shown: Game, newer: Game) -> BrowserTab {
+  tab = open_game(shown)
+  tab.store(:local, "wolf", save_of(newer), is_heard: false)
+  tab
+}
+
+fn saved_game(tab: BrowserTab) -> Game? {
+  json.try_decode<Progress>(try tab.stored(:local, "wolf"))?.current
+}
+
+test "a tab that's fallen behind doesn't spend another game's one answer" {
+  var shown = Game(:cub, 1), newer = each(Game(:grizzle, 1), Game(:cub, 2))
+  shown.break_seal()
+  newer.break_seal()
+  tab = sleep_through(shown, newer)
+  tell_the_sheep(tab, "122,883")
+  expect saved_game(tab) == newer
+  expect speech(tab).ends_with(words.date(newer.wolf, newer.puzzle().feast))
+}
+
+type Deed = ask | show | change_sheet | break_seal | start_afresh
+
+test "a tab that's fallen behind catches up, and leaves the other game alone" {
+  var newer = Game(:grizzle, 5)
+  newer.make(:asked(70))
+  tab = sleep_through(Game(:cub, 1), newer)
+  match each(Deed.all) {
+    :ask => app.ask(tab, "40")
+    :show => tab.click("Show it to the wolf")
+    :change_sheet => tab.type("Days in Yip", "7")
+    :break_seal => verdict.break_seal(tab)
+    :start_afresh => {
+      tab.click("New calendar")
+      tab.click("Start")
+    }
+  }
+
+  expect saved_game(tab) == newer
+  expect tab.texts(css(".score span")) == ["Calendar No. 5", "1 question · par 16"]
+}
+
+test "a yes to breaking one seal doesn't break another's" {
+  tab = open_game(Game(:cub, 1))
+  newer = each(Game(:grizzle, 1), Game(:cub, 2))
+  tab.click("Break the seal")
+  tab.store(:local, "wolf", save_of(newer))
+  tab.click("Break it")
+  expect saved_game(tab) == newer
 }
