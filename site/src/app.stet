@@ -1,12 +1,24 @@
 import widgets/dialog
 import widgets/tabs
 import ./play
+import ./rules/game { Game }
+import ./rules/progress { Progress }
+import ./rules/puzzle { Puzzle }
 import ./views/den { Den }
 import ./views/editor { Editor }
 import ./views/ewe { Ewe }
 import ./views/masthead { Masthead }
 import ./views/notes { Notebook }
 import ./views/verdict { Reveal }
+
+// The page can only learn of the feast through the functions that keep it sealed.
+claim never uses Puzzle.new except [puzzle.calendar_of, Game.feast, Game.days_left, Game.is_won]
+
+// The seal is only broken once the player has said yes to that.
+claim before Game.break_seal(_) { dialog.confirm returned true }
+
+// An answer can't go around the records.
+claim never uses Game.answer except [Progress.answer]
 
 view Page() {
   <div class="page light">

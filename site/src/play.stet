@@ -3,7 +3,7 @@ import storage
 import ./rules/calendar { Day }
 import ./rules/notebook
 import ./rules/progress { Progress }
-import ./rules/puzzle { Puzzle, PuzzleNumber }
+import ./rules/puzzle { PuzzleNumber }
 import ./rules/sheet { Change }
 import ./rules/wolf { Wolf }
 
@@ -13,7 +13,8 @@ pub live progress = @saved.value
 pub live current = @progress.current
 pub live wolf = @current.wolf
 pub live number = @current.number
-pub live secret = Puzzle(@wolf, @number)
+pub live secret = puzzle.calendar_of(@wolf, @number)
+pub live feast = @current.feast()
 pub live guess = @current.sheet.calendar()
 
 // With these apart from the game, the wolf's replies aren't worked out again as the sheet is
@@ -21,11 +22,11 @@ pub live guess = @current.sheet.calendar()
 live moves = @current.moves
 pub live latest_move = @current.latest
 
-pub live heard = notebook.replies(@secret.calendar, @moves)
+pub live heard = notebook.replies(@secret, @moves)
 pub live notes = @heard.map(reply => notebook.compare(reply, @guess))
 
 pub live latest_reply = if @latest_move is some(move) {
-  notebook.reply(@secret.calendar, move)
+  notebook.reply(@secret, move)
 } else {
   none
 }

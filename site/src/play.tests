@@ -47,13 +47,13 @@ test "a game that the first version saved goes on, with the same answers and the
 test "the page invents the same puzzles as the rules' tests do" {
   // The Countess's No. 3 and Grandmother's No. 11 have their feasts in the extra month.
   (opponent, chosen) = (each(Wolf.all), each(3, 11, 9999))
-  puzzle = Puzzle(opponent, chosen)
+  expected = puzzle.Puzzle(opponent, chosen)
   var game = Game(opponent, chosen)
   game.break_seal()
   tab = open_game(game)
-  expect speech(tab).ends_with("on the {words.date(opponent, puzzle.feast)}")
-  tell_the_sheep(tab, "{puzzle.days_left}")
-  expect tab.has_text(css(".verdict"), "in {words.days(puzzle.days_left)}, just as you said.")
+  expect speech(tab).ends_with("on the {words.date(opponent, expected.feast)}")
+  tell_the_sheep(tab, "{expected.days_left}")
+  expect tab.has_text(css(".verdict"), "in {words.days(expected.days_left)}, just as you said.")
 }
 
 // Gives a tab that shows one game, and has slept through another being put on the table.
@@ -105,4 +105,52 @@ test "a yes to breaking one seal doesn't break another's" {
   tab.store(:local, "wolf", save_of(newer))
   tab.click("Break it")
   expect saved_game(tab) == newer
+}
+
+// All that a player can read on the page or measure on its drawings, but for the calendar's number.
+fn sights(tab: BrowserTab, chosen: PuzzleNumber) -> List<Text> {
+  [
+    tab.title(),
+    tab.screen().replace("Calendar No. {chosen}", ""),
+    tab.attribute(css(".hand"), "style") else "",
+    tab.attribute(css(".rim.month-0"), "d") else "",
+    tab.attribute(css(".trail"), "points") else "",
+    "{tab.count(css("body *"))} elements",
+  ]
+}
+
+// Plays two calendars side by side, with questions and a showing that get the same answers from
+// both. Until their seals are broken, any difference between the pages is a leak.
+fn expect_no_leak(opponent: Wolf, one: PuzzleNumber, other: PuzzleNumber, questions: [Str]) {
+  tabs = [open_game(Game(opponent, one)), open_game(Game(opponent, other), browser: "other")]
+  rule = if opponent.extra_days == :absent { "Extra month" } else { "Extra days" }
+  for step in 0..6 + questions.size {
+    for tab in tabs {
+      match step {
+        0 => if opponent != :cub { tab.click("Ask the old ewe") }
+        1 => tab.type("Days in {opponent.name_of(:ordinary(0))}", "9")
+        2 => tab.type("{rule}: every", "5")
+        3 => tab.click("Show it to the wolf")
+        4 => tab.type("Year to ask about", "500")
+        _ if step - 5 < questions.size => app.ask(tab, questions[step - 5])
+        else => tab.click("Break the seal")
+      }
+    }
+
+    expect sights(tabs[0], one) == sights(tabs[1], other)
+  }
+
+  for tab in tabs { tab.click("Break it") }
+  expect sights(tabs[0], one) != sights(tabs[1], other)
+}
+
+test "no question, even about the feast's own day, tells apart two feasts in one calendar" {
+  (one, other) = (puzzle.Puzzle(:cub, 2412), puzzle.Puzzle(:cub, 3595))
+  expect one.calendar == other.calendar and one.feast != other.feast
+  expect_no_leak(:cub, 2412, 3595, ["40", "{one.days_left}", "{other.days_left}", "1,000,000"])
+}
+
+// No wolf has a month of under 18 days, so all of a wolf's calendars agree on these.
+test "the page tells no more of a calendar or its feast than the wolf has said" {
+  expect_no_leak(each(Wolf.all), 1001, 9999, ["3", "17"])
 }

@@ -11,12 +11,10 @@ pub live day = words.read_days(@typed)
 
 // The day that's on the player's mind is the feast if it's known, or else the question, or else
 // the wolf's last answer.
-live day_in_mind = if play.current.stage == :asking {
-  @day else play.latest_reply?.day
+live day_in_mind = if play.feast is some(feast) {
+  Day.of(play.guess.day_of(feast) else play.guess.days_in_years(feast.year - 1))
 } else {
-  Day.of(
-    play.guess.day_of(play.secret.feast) else play.guess.days_in_years(play.secret.feast.year - 1)
-  )
+  @day else play.latest_reply?.day
 }
 
 pub live aim = play.guess.date_of(@day_in_mind else 0)

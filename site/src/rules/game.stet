@@ -1,6 +1,6 @@
 // One game: the questions, then the invitation, and then a single answer.
 import json { Json }
-import ./calendar { Calendar, Day }
+import ./calendar { Calendar, Date, Day }
 import ./puzzle { Puzzle, PuzzleNumber }
 import ./sheet { Change, Sheet, is_changed_by }
 import ./wolf { Wolf }
@@ -117,6 +117,23 @@ pub fn Game.is_over(self) -> Bool {
 }
 
 pub fn Game.puzzle(self) -> Puzzle { Puzzle(@wolf, @number) }
+
+// The date on the invitation, which is sealed while the wolf takes questions.
+pub fn Game.feast(self) -> Date? {
+  claim (result is none) == (@stage == :asking)
+  claim if result is some(date) { date == Puzzle(@wolf, @number).feast }
+
+  if @stage == :asking { none } else { @puzzle().feast }
+}
+
+// The right answer, which is told once the player has given theirs.
+pub fn Game.days_left(self) -> Day? {
+  claim (result is not none) == (@stage is :answered(_))
+  claim if result is some(days) { days == Puzzle(@wolf, @number).days_left }
+  claim if @stage is :answered(day) { @is_won() == (result == day) }
+
+  if @is_over() { @puzzle().days_left } else { none }
+}
 
 pub fn Game.is_won(self) -> Bool {
   // One answer wins: the day for which this game's wolf would name this game's feast.

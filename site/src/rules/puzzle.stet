@@ -20,11 +20,20 @@ pub type Puzzle {
   claim 400 <= @feast.year <= 999
 
 pub fn Puzzle.new(wolf: Wolf, number: PuzzleNumber) -> Puzzle {
+  claim never panics
+
   var rng = random.stream(number, Int(wolf))
   secret = invent_calendar(edit rng, wolf)
   feast = pick_feast(edit rng, secret)
   days_left = secret.day_of(feast) else panic("the feast was picked from its year's own days")
   Puzzle { calendar: secret, feast, days_left }
+}
+
+// This is all of a puzzle that the wolf needs in order to answer questions.
+pub fn calendar_of(wolf: Wolf, number: PuzzleNumber) -> Calendar {
+  claim result == Puzzle(wolf, number).calendar
+
+  Puzzle(wolf, number).calendar
 }
 
 pub fn Puzzle.is_feast(self, day: Day) -> Bool {

@@ -45,6 +45,7 @@ pub fn Year.offset_of(self, month: Month, day: Int) -> Int? {
 pub fn Year.locate(self, offset: Int) -> (Month, Int) {
   proved require 0 <= offset < @size()
   claim @offset_of(result.0, result.1) == offset
+  claim never panics
 
   extra_start = @lengths[..@extra_at].sum()
   if extra_start <= offset < extra_start + @extra_length {

@@ -43,7 +43,7 @@ pub view Envelope() {
 pub view AnswerForm() {
   var typed = ""
   var problem: Text? = none
-  live counted = play.guess.day_of(play.secret.feast)
+  live counted = if play.feast is some(feast) { play.guess.day_of(feast) } else { none }
 
   fn retype(text: Str) {
     @typed = text

@@ -21,7 +21,7 @@ pub view ShowButton() {
 
 // Draws the two calendars as tracks, which run together up to the day before and then fork.
 pub view Parting(shown: Calendar, day: Day) {
-  theirs = words.date(play.wolf, play.secret.calendar.date_of(day))
+  theirs = words.date(play.wolf, play.secret.date_of(day))
   ours = words.date(play.wolf, shown.date_of(day))
 
   // Every calendar starts on the same date, so there's always a day before.

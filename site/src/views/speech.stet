@@ -13,12 +13,14 @@ pub view Speech() {
 
 // Gives the words that lead up to a headline, and the headline.
 fn remark() -> (Text, Text) {
-  feast = words.date(play.wolf, play.secret.feast)
-  match play.current.stage {
-    :asking => last_reply()
-    :invited => ("No more questions, I've a sauce to make. Do bring the sheep on the", feast)
-    :answered(_) if play.current.is_won() => ("It's the {feast}, and…", "Where is everybody?")
-    :answered(_) => ("It's the {feast}, and that means…", "Dinner time!")
+  date = play.feast else return last_reply()
+  feast = words.date(play.wolf, date)
+  if play.current.is_won() {
+    ("It's the {feast}, and…", "Where is everybody?")
+  } else if play.current.is_over() {
+    ("It's the {feast}, and that means…", "Dinner time!")
+  } else {
+    ("No more questions, I've a sauce to make. Do bring the sheep on the", feast)
   }
 }
 
@@ -28,7 +30,7 @@ fn last_reply() -> (Text, Text) {
       return ("Grr. I can't find a day wrong with that.", "It's my calendar exactly!")
     }
 
-    today = words.date(play.wolf, play.secret.calendar.date_of(0))
+    today = words.date(play.wolf, play.secret.date_of(0))
     return ("I made up a calendar this morning! Ask me about any day to come. Today is the", today)
   }
 

@@ -8,12 +8,12 @@ import ../words
 import ./showing { Parting }
 
 pub view Verdict(answer: Day) {
-  live truth = play.secret.days_left
+  truth = play.current.days_left() else return
 
   <div class="verdict" id="verdict" tabindex="-1">
     if play.current.is_won() {
       <h2>"The sheep are elsewhere!"</h2>
-      <p>"The dinner is in {words.days(@truth)}, just as you said."</p>
+      <p>"The dinner is in {words.days(truth)}, just as you said."</p>
       <p class="score">
         <Bells count={game.bells(play.wolf, play.current.questions())}/>
         "{words.counted(play.current.questions(), "question")}, against a par of {play.wolf.par}"
@@ -21,8 +21,8 @@ pub view Verdict(answer: Day) {
     } else {
       <h2>"Run, sheep, run!"</h2>
       <p>
-        "The dinner is in {words.days(@truth)}. You said {answer.with_commas()}, which is "
-        "{words.days((answer - @truth).abs())} too {if answer < @truth { "early" } else { "late" }}."
+        "The dinner is in {words.days(truth)}. You said {answer.with_commas()}, which is "
+        "{words.days((answer - truth).abs())} too {if answer < truth { "early" } else { "late" }}."
       </p>
     }
     <Onward/>
@@ -51,7 +51,7 @@ pub view Bells(count: Int) {
 }
 
 pub view Reveal() {
-  live secret = play.secret.calendar
+  live secret = play.secret
   live lengths = List.filled_by(
     @secret.months.size,
     i => "{play.wolf.name_of(:ordinary(i))} {@secret.months[i]}",
