@@ -11,8 +11,9 @@ import ./views/masthead { Masthead }
 import ./views/notes { Notebook }
 import ./views/verdict { Reveal }
 
-// The page can only learn of the feast through the functions that keep it sealed.
-claim never uses Puzzle.new except [puzzle.calendar_of, Game.feast, Game.days_left, Game.is_won]
+// The page can only learn of a puzzle through the wolf's replies, and the functions that keep the
+// rest sealed until its time.
+claim never uses Puzzle.new except [play.secret, Game.feast, Game.solution, Game.is_won]
 
 // The seal is only broken once the player has said yes to that.
 claim before Game.break_seal(_) { dialog.confirm returned true }
@@ -35,7 +36,7 @@ view Board() {
   <div class="board">
     <div class="column asking"><Den/></div>
     <div class="column studying">
-      if play.current.is_over() { <Reveal/> }
+      if play.solution is some(solved) { <Reveal secret={solved.calendar}/> }
       if play.current.stage == :asking { <Ewe/> }
       if play.current.stage == :asking or not play.notes.is_empty() { <Notebook/> }
     </div>

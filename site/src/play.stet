@@ -13,9 +13,12 @@ pub live progress = @saved.value
 pub live current = @progress.current
 pub live wolf = @current.wolf
 pub live number = @current.number
-pub live secret = puzzle.calendar_of(@wolf, @number)
 pub live feast = @current.feast()
+pub live solution = @current.solution()
 pub live guess = @current.sheet.calendar()
+
+// This is private, so until the game is over, a view can only know what the wolf has said.
+live secret = puzzle.calendar_of(@wolf, @number)
 
 // With these apart from the game, the wolf's replies aren't worked out again as the sheet is
 // edited.

@@ -1,6 +1,7 @@
 import json
 import test_tabs { BrowserTab, css, open_blank_tab }
 import ./app { speech }
+import ./rules/calendar { Date }
 import ./rules/game { Game }
 import ./views/masthead
 import ./views/verdict { tell_the_sheep }
@@ -48,9 +49,10 @@ test "the page invents the same puzzles as the rules' tests do" {
   // The Countess's No. 3 and Grandmother's No. 11 have their feasts in the extra month.
   (opponent, chosen) = (each(Wolf.all), each(3, 11, 9999))
   expected = puzzle.Puzzle(opponent, chosen)
-  var game = Game(opponent, chosen)
-  game.break_seal()
-  tab = open_game(game)
+  tab = open_game(Game(opponent, chosen))
+  app.ask(tab, "{expected.days_left}")
+  expect speech(tab).ends_with("be the {words.date(opponent, expected.feast)}")
+  verdict.break_seal(tab)
   expect speech(tab).ends_with("on the {words.date(opponent, expected.feast)}")
   tell_the_sheep(tab, "{expected.days_left}")
   expect tab.has_text(css(".verdict"), "in {words.days(expected.days_left)}, just as you said.")
@@ -109,14 +111,13 @@ test "a yes to breaking one seal doesn't break another's" {
 
 // All that a player can read on the page or measure on its drawings, but for the calendar's number.
 fn sights(tab: BrowserTab, chosen: PuzzleNumber) -> List<Text> {
-  [
-    tab.title(),
-    tab.screen().replace("Calendar No. {chosen}", ""),
-    tab.attribute(css(".hand"), "style") else "",
-    tab.attribute(css(".rim.month-0"), "d") else "",
-    tab.attribute(css(".trail"), "points") else "",
-    "{tab.count(css("body *"))} elements",
-  ]
+  var seen: List<Text> = [tab.title(), tab.screen().replace("Calendar No. {chosen}", "")]
+  seen.push("{tab.count(css("body *"))} elements")
+  for (part, name) in [(".hand", "style"), (".rim.month-0", "d"), (".trail", "points")] {
+    if tab.count(css(part)) > 0 { seen.push(tab.attribute(css(part), name) else "") }
+  }
+
+  seen
 }
 
 // Plays two calendars side by side, with questions and a showing that get the same answers from
@@ -145,6 +146,7 @@ fn expect_no_leak(opponent: Wolf, one: PuzzleNumber, other: PuzzleNumber, questi
 }
 
 test "no question, even about the feast's own day, tells apart two feasts in one calendar" {
+  set_time_limit(120s)
   (one, other) = (puzzle.Puzzle(:cub, 2412), puzzle.Puzzle(:cub, 3595))
   expect one.calendar == other.calendar and one.feast != other.feast
   expect_no_leak(:cub, 2412, 3595, ["40", "{one.days_left}", "{other.days_left}", "1,000,000"])
@@ -152,5 +154,39 @@ test "no question, even about the feast's own day, tells apart two feasts in one
 
 // No wolf has a month of under 18 days, so all of a wolf's calendars agree on these.
 test "the page tells no more of a calendar or its feast than the wolf has said" {
+  set_time_limit(120s)
   expect_no_leak(each(Wolf.all), 1001, 9999, ["3", "17"])
+}
+
+// Finds two of a wolf's calendars whose feasts have the same date, but not the same count of days.
+fn with_one_feast(opponent: Wolf) -> (PuzzleNumber, PuzzleNumber) {
+  var seen = Map<Date, (PuzzleNumber, Day)>()
+  for later in 1..=9999 {
+    found = puzzle.Puzzle(opponent, later)
+    if seen.get(found.feast) is some((earlier, days)) and days != found.days_left {
+      return (earlier, later)
+    }
+
+    seen[found.feast] = (later, found.days_left)
+  }
+
+  panic("there are too few dates for every feast to have its own")
+}
+
+test "the invitation tells the feast's date, and nothing of the calendar or the answer" {
+  set_time_limit(120s)
+  opponent = each(Wolf.all)
+  (one, other) = with_one_feast(opponent)
+  tabs = [open_game(Game(opponent, one)), open_game(Game(opponent, other), browser: "other")]
+  for tab in tabs { verdict.break_seal(tab) }
+  expect sights(tabs[0], one) == sights(tabs[1], other)
+
+  // Months this long have every date, so the player's own count is offered.
+  for tab in tabs {
+    for name in opponent.month_names() { tab.type("Days in {name}", "50") }
+  }
+
+  expect sights(tabs[0], one) == sights(tabs[1], other)
+  for tab in tabs { tell_the_sheep(tab, "5") }
+  expect sights(tabs[0], one) != sights(tabs[1], other)
 }

@@ -126,13 +126,13 @@ pub fn Game.feast(self) -> Date? {
   if @stage == :asking { none } else { @puzzle().feast }
 }
 
-// The right answer, which is told once the player has given theirs.
-pub fn Game.days_left(self) -> Day? {
+// The wolf's calendar and the right answer, which are told once the player has given theirs.
+pub fn Game.solution(self) -> Puzzle? {
   claim (result is not none) == (@stage is :answered(_))
-  claim if result is some(days) { days == Puzzle(@wolf, @number).days_left }
-  claim if @stage is :answered(day) { @is_won() == (result == day) }
+  claim if result is some(solved) { solved == Puzzle(@wolf, @number) }
+  claim if @stage is :answered(day) { @is_won() == (result?.days_left == day) }
 
-  if @is_over() { @puzzle().days_left } else { none }
+  if @is_over() { @puzzle() } else { none }
 }
 
 pub fn Game.is_won(self) -> Bool {

@@ -22,7 +22,7 @@ pub view Notebook() {
         and play.latest_move is some(:showed(shown))
         and shown == play.guess
         and play.latest_reply is some(heard) {
-      <Parting shown={shown} day={heard.day}/>
+      <Parting shown={shown} heard={heard}/>
     }
     if play.notes.first_where(note => note.day == play.latest_reply?.day) is some(note) {
       <p class="newest">

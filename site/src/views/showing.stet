@@ -1,7 +1,8 @@
 // Showing the wolf a calendar, and the day on which it parts from the wolf's own.
 import ../play
-import ../rules/calendar { Calendar, Day }
+import ../rules/calendar { Calendar }
 import ../rules/game
+import ../rules/notebook { Heard }
 import ../words
 
 pub view ShowButton() {
@@ -20,8 +21,9 @@ pub view ShowButton() {
 }
 
 // Draws the two calendars as tracks, which run together up to the day before and then fork.
-pub view Parting(shown: Calendar, day: Day) {
-  theirs = words.date(play.wolf, play.secret.date_of(day))
+pub view Parting(shown: Calendar, heard: Heard) {
+  day = heard.day
+  theirs = words.date(play.wolf, heard.date)
   ours = words.date(play.wolf, shown.date_of(day))
 
   // Every calendar starts on the same date, so there's always a day before.

@@ -30,7 +30,8 @@ fn last_reply() -> (Text, Text) {
       return ("Grr. I can't find a day wrong with that.", "It's my calendar exactly!")
     }
 
-    today = words.date(play.wolf, play.secret.date_of(0))
+    // Every calendar starts on the same date.
+    today = words.date(play.wolf, play.guess.date_of(0))
     return ("I made up a calendar this morning! Ask me about any day to come. Today is the", today)
   }
 

@@ -1,14 +1,14 @@
 // How the game ended, with the wolf's calendar laid open.
 import icons { Icon }
 import ../play
-import ../rules/calendar { Day, Leap }
+import ../rules/calendar { Calendar, Day, Leap }
 import ../rules/game
-import ../rules/parting { first_parting }
+import ../rules/notebook
 import ../words
 import ./showing { Parting }
 
 pub view Verdict(answer: Day) {
-  truth = play.current.days_left() else return
+  truth = play.solution?.days_left else return
 
   <div class="verdict" id="verdict" tabindex="-1">
     if play.current.is_won() {
@@ -50,29 +50,26 @@ pub view Bells(count: Int) {
   </span>
 }
 
-pub view Reveal() {
-  live secret = play.secret
-  live lengths = List.filled_by(
-    @secret.months.size,
-    i => "{play.wolf.name_of(:ordinary(i))} {@secret.months[i]}",
-  )
+pub view Reveal(secret: Calendar) {
+  live lengths =
+    List.filled_by(secret.months.size, i => "{play.wolf.name_of(:ordinary(i))} {secret.months[i]}")
 
   <section class="parchment reveal" aria-labelledby="reveal-title">
     <h2 id="reveal-title">"The wolf's calendar"</h2>
     <ul>
       <li>"{@lengths.join(", ")}."</li>
-      if @secret.extra_days is some(leap) {
+      if secret.extra_days is some(leap) {
         <li>"{month_before(leap)} gains {words.days(leap.days)} {words.how_often(leap.cycle)}."</li>
       }
-      if @secret.extra_month is some(leap) {
+      if secret.extra_month is some(leap) {
         <li>
           "{play.wolf.name_of(:extra)}, of {words.days(leap.days)}, follows {month_before(leap)} "
           "{words.how_often(leap.cycle)}."
         </li>
       }
     </ul>
-    if first_parting(@secret, play.guess) is some(day) {
-      <Parting shown={play.guess} day={day}/>
+    if notebook.reply(secret, :showed(play.guess)) is some(heard) {
+      <Parting shown={play.guess} heard={heard}/>
     } else {
       <p class="success">"Yours is the same, on every day for ever."</p>
     }
