@@ -1,5 +1,7 @@
 import test_tabs { css, open_tab }
 import ../app { ask, fill_cub_months }
+import ../play { open_game }
+import ../rules/game { Game }
 
 with test_tabs
 
@@ -51,4 +53,24 @@ test "the chart puts a dot above, on or below the line, or in the lane for missi
   expect tab.attribute(css(".dot.missing:has(circle:only-of-type)"), "style")
       ?.contains("123px 178px")
     == true
+}
+
+test "only the answers that the calendar gets wrong are marked, and given the player's own date" {
+  tab = open_tab("/")
+  ask(tab, "10")
+  expect tab.count(css(".tally.success")) == 1
+  ask(tab, "40")
+  expect tab.count(css(".tally.success")) == 0
+  expect tab.texts(css(".drift.success")) == ["Agrees"]
+  expect tab.texts(css(".drift.danger")) == ["5 days short"]
+  expect tab.texts(css(".ours")) == ["Yours: 11th of Nibble, Year 1"]
+}
+
+test "the answers past the first hundred are on a second page" {
+  var game = Game(:cub, 1)
+  for day in 0..=100 { game.make(:asked(day)) }
+  tab = open_game(game)
+  expect tab.count(css(".day")) == 100
+  tab.click("Next page")
+  expect tab.texts(css(".day")) == ["100"]
 }

@@ -63,3 +63,32 @@ test "the wheel turns to the feast once its date is known" {
   break_seal(tab)
   expect tab.texts(css("svg .number")) == ["959"]
 }
+
+test "the wheel stays on the feast's year when the player's calendar lacks its date" {
+  tab = open_tab("/")
+  break_seal(tab)
+  tab.type("Days in Snooze", "24")
+  expect tab.texts(css("svg .number")) == ["959"]
+}
+
+test "the aim follows what's typed, stays on the last answer, and asks on Enter" {
+  tab = open_tab("/")
+  tab.type(css("#question"), "311")
+  expect tab.texts(css(".aim p")) == ["By your calendar, that's the 12th of"]
+  expect tab.value("Month to ask about") == "2" and tab.value("Year to ask about") == "3"
+
+  tab.press_in("Year to ask about", "enter")
+  expect tab.texts(css(".day")) == ["311"] and tab.value(css("#question")) == ""
+  expect tab.value("Month to ask about") == "2" and tab.texts(css("svg .number")) == ["3"]
+}
+
+test "a month of over half the year goes the long way round, with its name in the middle" {
+  tab = open_tab("/")
+  for name in ["Nibble", "Pounce", "Snooze"] { tab.type("Days in {name}", "6") }
+
+  // Yip has 30 days of 48, so it takes 225 degrees. The fourth number of an arc picks the long way.
+  expect tab.attribute(css(".rim.month-0"), "d")?.contains("A103 103 0 1 1") == true
+  expect tab.attribute(css(".rim.month-1"), "d")?.contains("A103 103 0 0 1") == true
+  expect tab.attribute(css("svg .name", text: "Yip"), "transform")?.starts_with("rotate(112.5)")
+    == true
+}
