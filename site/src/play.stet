@@ -55,5 +55,4 @@ pub fn start(chosen: PuzzleNumber) { change_shown(it => it.start(chosen)) }
 
 pub fn visit(other: Wolf) { @saved.change(it => it.visit(other)) }
 
-// Picks any number but the current one.
-pub fn fresh_number() -> PuzzleNumber { (@number + Random.below(9998)) % 9999 + 1 }
+pub fn fresh_number() -> PuzzleNumber { puzzle.another_number(@number) }

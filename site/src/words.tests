@@ -6,7 +6,7 @@ test "ordinals" {
 test "paces" {
   expect pace(:years_a_day(700)) == "1 day in 7 years"
   expect pace(:years_a_day(123_405)) == "1 day in 1,234.05 years"
-  expect pace(:days_a_year(100)) == "1 day a year"
+  expect pace(each(Pace.days_a_year(100), Pace.years_a_day(100))) == "1 day a year"
   expect pace(:days_a_year(171)) == "1.71 days a year"
 }
 
@@ -18,4 +18,9 @@ test "what isn't a whole number of days is refused" {
   expect read_days(each("", " ", "-1", "1.5", "1,5", "1,", ",100", "1e6", "soon")) is none
   expect read_days(each("1,000,000,000,000,000", "99999999999999999999999")) is none
   expect read_days("12 500") == 12_500
+}
+
+test "only a number that's too long is blamed for its length" {
+  expect days_problem(each("1,5", "123,456,789,012,34", "")).starts_with("Give a whole number")
+  expect days_problem("1,000,000,000,000,000").ends_with("Keep it to 15 digits.")
 }

@@ -24,6 +24,9 @@ test "the pace is in whichever unit makes it at least one" {
   expect note_on(5878, Calendar { months: sample.months }).pace() == :days_a_year(264)
   expect note_on(5878, sample).pace() is none
   expect note_on(80, Calendar { months: [30, 30, 30] }).pace() is none
+
+  // Day 158 begins Year 3, which is the first to have a pace.
+  expect note_on(158, Calendar { months: [30, 30, 30] }).pace() == :days_a_year(1100)
 }
 
 test "a day that's both asked and shown is noted once" {

@@ -1,4 +1,6 @@
 import test_tabs { css, open_tab }
+import ./masthead { visit }
+import ./verdict { break_seal, tell_the_sheep }
 
 with test_tabs
 
@@ -28,4 +30,38 @@ test "a length that no month can have gives way to the last one that it could" {
   expect tab.value("Days in Yip") == kept
   tab.reload()
   expect tab.value("Days in Yip") == kept
+}
+
+test "each wolf has its own par, and just the lines that its rules need" {
+  (place, par, lines) = each(
+    (1, 10, "every"),
+    (2, 16, "every, except every"),
+    (3, 18, "every, except every"),
+    (4, 36, "every, except every, unless every, every, except every"),
+  )
+  tab = open_tab("/")
+  visit(tab, place)
+  expect tab.is_visible("0 questions · par {par}")
+  expect tab.texts(css(".periods label > span:first-child")).join(", ") == lines
+}
+
+test "each rule shows its own length, and says where it goes" {
+  tab = open_tab("/")
+  visit(tab, 4)
+  expect tab.value("Extra days: how many days") == "1"
+  expect tab.value("Extra month: how many days") == "10"
+  expect tab.texts(css("p.clause > span")) == ["day at the end of", "days long, after"]
+
+  tab.type("Extra month: except every", "12")
+  expect tab.texts(css(".extra_month .reading"))
+    == ["12 is left out until the line above it is filled in."]
+}
+
+test "the whole sheet can be changed until the answer is given, and none of it after" {
+  tab = open_tab("/")
+  field = each("Days in Yip", "Extra days: every")
+  break_seal(tab)
+  expect tab.is_enabled(field)
+  tell_the_sheep(tab, "5")
+  expect tab.is_disabled(field)
 }

@@ -1,4 +1,4 @@
-import test_tabs { css, open_tab }
+import test_tabs { BrowserTab, css, open_tab }
 import ../app { ask, fill_cub_months }
 import ./masthead { visit }
 
@@ -55,4 +55,39 @@ test "when several months could be to blame, she names the first and the last" {
   ask(tab, "110")
   expect tab.texts(css(".hint"))
     == ["Between them, your months from Yip to Pounce need 9 more days."]
+}
+
+fn hint(tab: BrowserTab) -> Text { tab.texts(css(".hint")).join(" ") }
+
+test "she says how long a month must be when the wolf names a day past its end" {
+  tab = open_tab("/")
+  ask(tab, "33")
+  expect hint(tab) == "Your Yip is too short. The wolf's has at least 34 days."
+}
+
+test "she names the dates that bound a leap, the leap that's missing, and the one to try" {
+  tab = open_tab("/")
+  fill_cub_months(tab)
+  for days in ["50", "82", "113", "145", "1,000"] { ask(tab, days) }
+  expect hint(tab).starts_with("You're right in Yip of Year 2, and wrong by Snooze of Year 8.")
+
+  tab.type("Extra days: every", "7")
+  tab.type("Extra days: which month", "Snooze")
+  ask(tab, "1,000,000")
+  expect hint(tab).ends_with("See if there's really a 30th of Snooze, Year 7.")
+
+  ask(tab, "896")
+  tab.type("Extra days: every", "")
+  expect hint(tab).starts_with("The wolf has a 30th of Snooze, Year 7, and you don't.")
+}
+
+test "she warns of each wolf's own tricks" {
+  (place, warned) = each(
+    (2, "Old Grizzle adds up to three days"),
+    (3, "The Countess adds a whole month"),
+    (4, "Grandmother adds both days and a month"),
+  )
+  tab = open_tab("/")
+  visit(tab, place)
+  expect tab.has_text(css("aside"), warned)
 }

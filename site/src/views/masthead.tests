@@ -1,6 +1,6 @@
 import test_tabs { BrowserTab, css, open_tab }
 import ../app { ask, speech }
-import ./verdict { break_seal }
+import ./verdict { break_seal, tell_the_sheep }
 
 with test_tabs
 
@@ -71,4 +71,27 @@ test "Grandmother's calendar can be built, with both rules and every exception" 
     "Bonnet gains 1 day every 8 years, except every 64, unless it's every 256.",
     "Slumber, of 13 days, follows Latch every 6 years, except every 24.",
   ]
+}
+
+test "a new calendar warns of the notes that it throws away, and drops a half-typed question" {
+  tab = open_tab("/")
+  tab.type(css("#question"), "12")
+  tab.click("New calendar")
+  expect tab.has_text(css("dialog"), "Your notes on No. 1 will be thrown away.")
+  tab.click("Start")
+  expect tab.value(css("#question")) == ""
+
+  break_seal(tab)
+  tell_the_sheep(tab, "5")
+  tab.click("New calendar")
+  expect not tab.has_text(css("dialog"), "thrown away")
+}
+
+test "the price of a showing is told as it's charged" {
+  tab = open_tab("/")
+  expect tab.has_text(css(".offer"), "Counts as 3 questions.")
+  tab.click("Show it to the wolf")
+  expect tab.is_visible("3 questions · par 10")
+  tab.click("How to play")
+  expect tab.has_text(css("dialog"), "counts as 3 questions,")
 }

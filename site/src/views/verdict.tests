@@ -118,3 +118,41 @@ test "the focus follows the game, but looking in on another wolf doesn't move it
   tab.press("left")
   expect tab.is_focused(cub) and tab.is_visible("Run, sheep, run!")
 }
+
+fn build_cub_calendar(tab: BrowserTab) {
+  fill_cub_months(tab)
+  tab.type("Extra days: every", "7")
+  tab.type("Extra days: which month", "Snooze")
+}
+
+test "a wrong number loses, even with the right calendar, and every part of the page says so" {
+  (said, error) = each(("0", "122,883 days too early"), ("122,882", "1 day too early"))
+  tab = open_tab("/")
+  build_cub_calendar(tab)
+  break_seal(tab)
+  tell_the_sheep(tab, said)
+  expect tab.texts(css(".verdict p"))
+    == ["The dinner is in 122,883 days. You said {said}, which is {error}."]
+  expect speech(tab) == "It's the 25th of Snooze, Year 959, and that means… Dinner time!"
+  expect tab.texts(css(".onward button")) == ["Play another calendar"]
+  expect tab.count(css(".earned")) == 0
+}
+
+test "the right number wins, and the wrong calendar behind it is shown its parting, once" {
+  tab = open_tab("/")
+  tab.click("Show it to the wolf")
+  break_seal(tab)
+  expect tab.count(css(".reveal")) == 0
+
+  // By the player's calendar, the feast follows 958 years of 120 days, and 114 days more.
+  expect tab.texts(css(".count span")) == ["By your calendar, it's 115,074 days."]
+  tell_the_sheep(tab, "122,883")
+  expect speech(tab) == "It's the 25th of Snooze, Year 959, and… Where is everybody?"
+  expect tab.name_of(css(".verdict .bells")) == "3 of 3 bells"
+  expect tab.count(css(".parting")) == 1
+  expect tab.texts(css(".reveal .parting p")) == [
+    "The day before, in both 30th of Yip, Year 1",
+    "The wolf's 31st of Yip, Year 1",
+    "Yours 1st of Nibble, Year 1",
+  ]
+}
