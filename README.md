@@ -37,28 +37,65 @@ three bells. The games and the bells are saved in the browser.
 
 ## The rules that it keeps
 
-These are proved, for every calendar that a wolf or a player can have:
+### Proved
 
-- **Every day has exactly one date, and that date leads back to it.** The date exists, no other date
-  leads to that day, and each year starts as the last one ends. All of this is in whole numbers, and
-  none of it overflows. Only the drawings use floating point.
-- **The feast is on a date that exists,** from Year 400 to 999, and the one winning answer is the day
-  for which the wolf would name that date.
-- **The parting that's found is the first.** The two calendars differ on that day, and agree on every
-  day before it. Only an identical calendar is said to have none, and any other has a wrong year.
-  That the search through that year's days then ends is only tested.
-- **An answer's drift is zero exactly when the two dates are the same.**
-- **A game runs one way.** Once the seal is broken a question changes nothing, and an answer can't
-  be changed. A win never replaces a better score.
+These hold for every calendar that a wolf or a player can have.
 
-These are only tested:
+- **Every day has exactly one date, and that date leads back to it.** The date exists, and no other
+  date leads to that day. All of this is in whole numbers, and none of it overflows.
+- **The dates run in order.** Day 0 is the first of the first month of Year 1, and each day's date
+  is the one after the last. Extra days lengthen their own month, and an extra month follows its
+  own, in just the years that their cycles and exceptions give.
+- **The feast is on a date that exists,** from Year 400 to 999, and inventing a puzzle never panics.
+- **A game is won by one answer alone:** the day for which its wolf would name the feast's date.
+- **The wolf never lies.** He answers a question with that day's date. He answers a wrong calendar
+  with a day on which the two differ, and they agree on every day before it. The search for that day
+  always ends, and only his own calendar is said to have none.
+- **The calendar that's shown is the one on the sheet.** It has the sheet's months, and each rule's
+  length, place and period. An exception is left out only if it isn't a larger multiple of a line
+  above it that's in use, and the sheet counts as having a misfit exactly then.
+- **The notebook has just what was paid for:** each day that was asked, and each parting with the
+  day before it, once each and in order. A drift is the number of days by which the player's calendar
+  reaches the wolf's date too soon, and is zero exactly when the two dates are the same.
+- **A game runs one way.** No question is ever struck off, there are none once the seal is broken,
+  and nothing in a game changes once it's answered. A question counts as one, a showing as three,
+  and a repeat as nothing. The page only breaks a seal after a yes in a dialog.
+- **Only a win sets a record.** It's that game's count, against that game's wolf, and never replaces
+  a better one. A record earns three bells within par, two within twice that, and otherwise one.
+- **Each wolf's game waits unchanged** while the player visits another, or starts afresh with another.
+- **A game gives out its feast only once the seal is broken, and its solution only once it's
+  answered.** The compiler refuses any other way from the page to a puzzle, except for one private
+  value in play.stet, from which the wolf's replies are worked out.
 
-- That the months come in their order, and leaps in the right years and places. The calendar is
-  compared with a plain model that writes out every date, and with our own.
-- That all 39,996 puzzles can be made, and are as their wolves describe them.
-- The size and pace of a drift, the count of questions, the bells, and the ewe's advice.
-- All that the page shows and saves. Page tests play whole games, and read back the dates, the
-  notebook, the chart and the wheel.
+### Where the proofs stop
+
+- They're about the files in rules/. That play.stet passes those the right game, and that the views
+  show what comes back, is only tested.
+- They take it that memory doesn't run out, and that pages behave as Stet's experimental model says.
+- They don't stop a cheat. A puzzle is worked out in the browser from its number, and a save can be
+  edited by hand.
+
+### Checked as it runs
+
+- A save is checked as it's read, and one that breaks the limits of a calendar, a sheet or a game
+  gives a fresh start. Its records and its list of questions are taken on trust.
+- Arithmetic and indexes that aren't proved safe, as in the ewe's advice and the drawings, panic
+  rather than go wrong.
+
+### Only tested
+
+- That all 39,996 puzzles are as their wolves describe them, and that each number still gives the
+  calendar and the feast that it always has. A dozen are compared with the page's own JavaScript.
+- That nothing on the page gives a secret away. Pairs of puzzles that have given the same answers
+  are played side by side, before and after the seal is broken, and their text, their fields and the
+  main parts of their drawings have to be the same.
+- That a tab which still shows a game that another has put away changes nothing, and catches up.
+- The pace of a drift, the pars, the ewe's advice, and how typed numbers are read.
+- All that the page shows and saves. Page tests play whole games, go on from a save that the first
+  version wrote, and read back the dates, the notebook, the chart and the wheel.
+
+The calendar and the parting are also compared with a plain model that writes out every date, and
+the calendar with our own.
 
 ## The code
 
@@ -67,13 +104,15 @@ These are only tested:
 | rules/cycle, year, calendar, parting | The calendar's arithmetic, and its proofs |
 | rules/wolf, puzzle | The wolves, and how a calendar is invented from its number |
 | rules/sheet, game, progress | The player's calendar, one game, and all that's saved |
-| rules/notebook, advice | The drift, and the ewe's reasoning |
+| rules/notebook, advice | The wolf's replies, the drift, and the ewe's reasoning |
 | play, question | The page's state |
+| app | The page's layout, and the claims about what any part of it may call |
 | words | Dates and drifts in English |
 | views/ | Each part of the page, with its styles and its tests |
 
 A saved game keeps just its puzzle's number, so a change to how puzzles are invented would change
-the games that people have under way.
+the games that people have under way. The fingerprints in rules/puzzle.tests catch that, and mustn't
+be recorded afresh.
 
 The page uses Stet's look, dialogs, tabs, icons and data table. It leaves out toasts, since the wolf
 does the talking, and tooltips, since all that's in the chart is in the table too. It leaves out
