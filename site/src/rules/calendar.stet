@@ -199,10 +199,29 @@ pub proof fn each_date_follows_the_last(calendar: Calendar, day: Day) {
   claim calendar.date_of(day + 1) == day_after(calendar, calendar.date_of(day))
 
   today = calendar.date_of(day)
-  years_follow_on(calendar, today.year)
+  next_date_is_a_day_later(calendar, today, day)
+  a_day_has_one_date(calendar, day_after(calendar, today), day + 1)
+}
+
+proof fn next_date_is_a_day_later(calendar: Calendar, today: Date, day: Day) {
+  require today.year <= last_day and calendar.day_of(today) == day
+  claim calendar.day_of(day_after(calendar, today)) == day + 1
+
   tomorrow = day_after(calendar, today)
-  prove calendar.day_of(tomorrow) == day + 1
-  a_day_has_one_date(calendar, tomorrow, day + 1)
+  this_year = calendar.year(today.year)
+  offset = day - calendar.days_in_years(today.year - 1)
+
+  // Taking the new year apart from the other days keeps this proof quick.
+  if tomorrow.year == today.year {
+    prove this_year.offset_of(tomorrow.month, tomorrow.day) == offset + 1 by {
+      cases today.month == :extra
+      cases tomorrow.month == :extra
+    }
+  } else {
+    prove this_year.size() == offset + 1
+    prove calendar.year(tomorrow.year).offset_of(tomorrow.month, tomorrow.day) == 0
+    years_follow_on(calendar, today.year)
+  }
 }
 
 // Two calendars that are written differently can't hide it for longer than the longest period.
