@@ -137,8 +137,6 @@ fn Calendar.year_of(self, day: Day) -> YearNumber {
 
   var ended: Size = 0, unfinished: Size = day + 1
   while unfinished - ended > 1 {
-    invariant ended < unfinished <= day + 1
-
     // Year `ended` is over by that day, and year `unfinished` isn't.
     invariant @days_in_years(ended) <= day < @days_in_years(unfinished)
 
@@ -190,8 +188,6 @@ pub proof fn a_day_has_one_date(calendar: Calendar, date: Date, day: Day) {
 // These two fix the date of every day, and so the order of the months and the place of each leap.
 pub proof fn today_is_the_first_day(calendar: Calendar) {
   claim calendar.date_of(0) == Date { year: 1, month: :ordinary(0), day: 1 }
-
-  a_day_has_one_date(calendar, Date { year: 1, month: :ordinary(0), day: 1 }, 0)
 }
 
 pub proof fn each_date_follows_the_last(calendar: Calendar, day: Day) {

@@ -65,8 +65,6 @@ pub fn replies(secret: Calendar, moves: [Move]) -> List<Heard> {
 
   var heard = List<Heard>()
   for day in days {
-    invariant every answer in heard { secret.day_of(answer.date) == answer.day }
-    invariant heard.all_distinct(answer => answer.day)
     invariant every noted: Day {
       heard.count(answer => answer.day == noted)
         == if days.has(noted) and not _rest.has(noted) { 1 } else { 0 }

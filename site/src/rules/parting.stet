@@ -36,6 +36,8 @@ pub fn first_parting(one: Calendar, other: Calendar) -> Day? {
   spec last = one.days_in_years(alike + 1)
   while one.date_of(day) == other.date_of(day) {
     invariant first <= day <= last
+
+    // No parting has been passed over.
     invariant every earlier: Day { earlier >= day or agree_on(one, other, earlier) }
     invariant were_compared(one, other, first, day - 1)
     decreases last - day
@@ -144,8 +146,5 @@ proof fn date_carries_over(one: Calendar, other: Calendar, number: YearNumber, d
     and one.days_in_years(number - 1) <= day <= one.days_in_years(number)
   claim other.day_of(date) == one.day_of(date)
 
-  if one.day_of(date) is some(day) {
-    calendar.a_day_has_one_date(one, date, day)
-    prove other.date_of(day) == date
-  }
+  if one.day_of(date) is some(day) { calendar.a_day_has_one_date(one, date, day) }
 }
