@@ -3,6 +3,7 @@ import test_tabs { BrowserTab, css, open_blank_tab }
 import ./app { speech }
 import ./rules/calendar { Date }
 import ./rules/game { Game }
+import ./rules/sheet { Rule }
 import ./views/masthead
 import ./views/verdict { tell_the_sheep }
 import ./words
@@ -107,6 +108,34 @@ test "a yes to breaking one seal doesn't break another's" {
   tab.store(:local, "wolf", save_of(newer))
   tab.click("Break it")
   expect saved_game(tab) == newer
+}
+
+test "a tab that's fallen behind doesn't wipe out a rule that another has filled in" {
+  var newer = Game(:cub, 1)
+  newer.change_sheet(:rule(:extra_days, Rule { days: 1, after: 3, period: 7 }))
+  tab = sleep_through(Game(:cub, 1), newer)
+  tab.type("Extra days: how many days", "2")
+  expect tab.value("Extra days: every") == "7" and tab.value("Extra days: which month") == "3"
+}
+
+test "a tab that shows a lost game doesn't throw away a second try at its calendar" {
+  var lost = Game(:cub, 1), second_try = Game(:cub, 1)
+  lost.break_seal()
+  lost.answer(5)
+  second_try.make(:asked(40))
+  tab = sleep_through(lost, second_try)
+  tab.click("Play another calendar")
+  expect saved_game(tab) == second_try
+}
+
+test "a yes to breaking a seal doesn't break that of a second try at the calendar" {
+  var first_try = Game(:cub, 1)
+  first_try.make(:asked(40))
+  tab = open_game(first_try)
+  tab.click("Break the seal")
+  tab.store(:local, "wolf", save_of(Game(:cub, 1)))
+  tab.click("Break it")
+  expect saved_game(tab) == Game(:cub, 1)
 }
 
 // All that a player can read on the page or measure on its drawings, but for the calendar's number.
