@@ -138,6 +138,69 @@ test "a yes to breaking a seal doesn't break that of a second try at the calenda
   expect saved_game(tab) == Game(:cub, 1)
 }
 
+// With so few numbers to choose from, a new calendar is often a second try at the last one.
+type Few = Int where 2 <= it <= 3
+
+type Step = ask(Few) | show | set_month(Few) | set_period(Few) | break_seal | answer | start(Few)
+
+fn after_steps(take played: Progress, steps: [Step]) -> Progress {
+  for step in steps {
+    rule = played.current.sheet.extra_days
+    match step {
+      :ask(days) => played.current.make(:asked(days))
+      :show => played.current.show_sheet()
+      :set_month(days) => played.current.change_sheet(:month(0, days))
+      :set_period(period) =>
+        played.current.change_sheet(:rule(:extra_days, Rule { ..rule, period }))
+      :break_seal => played.current.break_seal()
+      :answer => played.answer(5)
+      :start(chosen) => played.start(chosen)
+    }
+  }
+
+  played
+}
+
+// Returns false if the page doesn't offer that step.
+fn take_step(tab: BrowserTab, step: Step) -> Bool {
+  is_asking = tab.is_visible("Ask")
+  is_over = tab.is_disabled("Days in Yip")
+  match step {
+    :ask(days) if is_asking => app.ask(tab, "{days}")
+    :show if is_asking => tab.click("Show it to the wolf")
+    :set_month(days) if not is_over => tab.type("Days in Yip", "{days}")
+    :set_period(years) if not is_over => tab.type("Extra days: every", "{years}")
+    :break_seal if is_asking => verdict.break_seal(tab)
+    :answer if tab.is_visible("Tell the sheep") => tell_the_sheep(tab, "5")
+    :start(chosen) => {
+      tab.click("New calendar")
+      tab.type(css("dialog input"), "{chosen}")
+      tab.click("Start")
+    }
+    else => return false
+  }
+
+  true
+}
+
+test "a step is taken on the game as the player saw it, or not at all" (
+  seen_steps: List<Step>,
+  missed_steps: List<Step>,
+  step: Step,
+) {
+  set_time_limit(120s)
+  seen = after_steps(Progress(), [Step.start(2)] + seen_steps)
+  newer = after_steps(seen, missed_steps)
+  tab = open_save(json.encode(seen))
+  tab.store(:local, "wolf", json.encode(newer), is_heard: false)
+  if not take_step(tab, step) { return }
+
+  expected = if newer.current == seen.current { after_steps(newer, [step]) } else { newer }
+  expect tab.stored(:local, "wolf") == json.encode(expected)
+  expect tab.value("Days in Yip") == "{expected.current.sheet.months[0]}"
+  expect tab.is_visible("{words.counted(expected.current.questions(), "question")} · par 10")
+}
+
 // All that a player can read on the page or measure on its drawings, but for the calendar's number.
 fn sights(tab: BrowserTab, chosen: PuzzleNumber) -> List<Text> {
   var seen: List<Text> = [tab.title(), tab.screen().replace("Calendar No. {chosen}", "")]
