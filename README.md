@@ -89,7 +89,8 @@ These hold for every calendar that a wolf or a player can have.
 - That nothing on the page gives a secret away. Pairs of puzzles that have given the same answers
   are played side by side, before and after the seal is broken, and their text, their fields and the
   main parts of their drawings have to be the same.
-- That a tab which still shows a game that another has put away changes nothing, and catches up.
+- That a tab which still shows a game that another has changed or put away changes nothing in it,
+  and catches up. The step that was tried there is dropped, and has to be taken again.
 - The pace of a drift, the pars, the ewe's advice, and how typed numbers are read.
 - All that the page shows and saves. Page tests play whole games, go on from a save that the first
   version wrote, and read back the dates, the notebook, the chart and the wheel.

@@ -34,14 +34,19 @@ pub live latest_reply = if @latest_move is some(move) {
   none
 }
 
-// A tab that's been asleep may still show a game that another has put away. What's done there
-// mustn't land on the game that took its place, so it's dropped, and the tab catches up.
-fn change_shown(change: pure fn(edit Progress)) {
-  shown = (@wolf, @number)
-  @saved.change(it => if (it.current.wolf, it.current.number) == shown { change(edit it) })
+// A tab that's been asleep may still show a game that another has changed or put away. What's done
+// there mustn't land on a game that the player hasn't seen, so it's dropped and the tab catches up.
+// Returns false in that case.
+fn change_shown(change: pure fn(edit Progress)) -> ignorable Bool {
+  shown = @current
+  @saved.change(it => {
+    is_shown = it.current == shown
+    if is_shown { change(edit it) }
+    is_shown
+  })
 }
 
-pub fn ask(day: Day) { change_shown(it => it.current.make(:asked(day))) }
+pub fn ask(day: Day) -> ignorable Bool { change_shown(it => it.current.make(:asked(day))) }
 
 pub fn change_sheet(change: Change) { change_shown(it => it.current.change_sheet(change)) }
 

@@ -138,6 +138,25 @@ test "a yes to breaking a seal doesn't break that of a second try at the calenda
   expect saved_game(tab) == Game(:cub, 1)
 }
 
+test "a question that's dropped is left in its field, to be asked again" {
+  var newer = Game(:cub, 1)
+  newer.make(:asked(70))
+  tab = sleep_through(Game(:cub, 1), newer)
+  app.ask(tab, "40")
+  expect tab.texts(css(".day")) == ["70"]
+  tab.click("Ask")
+  expect tab.texts(css(".day")) == ["40", "70"]
+}
+
+test "a game that can't be saved isn't mistaken for one that's fallen behind" {
+  tab = open_game(Game(:cub, 1))
+  tab.set_storage_full(true)
+  for days in ["40", "70"] { app.ask(tab, days) }
+  verdict.break_seal(tab)
+  tell_the_sheep(tab, "122,883")
+  expect tab.has_text(css(".verdict"), "2 questions, against a par of 10")
+}
+
 // With so few numbers to choose from, a new calendar is often a second try at the last one.
 type Few = Int where 2 <= it <= 3
 

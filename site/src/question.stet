@@ -47,6 +47,5 @@ pub fn submit() {
     return
   }
 
-  play.ask(days)
-  retype("")
+  if play.ask(days) { retype("") }
 }

@@ -6,7 +6,7 @@ import ../words
 action open_invitation() {
   skip if running
 
-  (wolf, number) = (play.wolf, play.number)
+  shown = play.current
   is_sure = await dialog.confirm(
     "Break the seal?",
     detail: "You'll learn the date of the dinner, but the wolf will take no more questions.",
@@ -14,8 +14,8 @@ action open_invitation() {
     decline: "Not yet",
   )
 
-  // Another tab may have put a different game on the table meanwhile.
-  if is_sure and (wolf, number) == (play.wolf, play.number) {
+  // Another tab may have changed the game meanwhile, or put a different one on the table.
+  if is_sure and play.current == shown {
     play.break_seal()
     Window.focus("answer")
   }
