@@ -1,5 +1,8 @@
 import test_tabs { BrowserTab, css, open_tab }
 import ../app { ask, fill_cub_months }
+import ../play { open_game }
+import ../rules/game { Game }
+import ../rules/sheet { Rule }
 import ./masthead { visit }
 
 with test_tabs
@@ -79,6 +82,30 @@ test "she names the dates that bound a leap, the leap that's missing, and the on
   ask(tab, "896")
   tab.type("Extra days: every", "")
   expect hint(tab).starts_with("The wolf has a 30th of Snooze, Year 7, and you don't.")
+}
+
+// The Countess's last calendar has 15 days of Pudding after Sorrel, every 7 years.
+test "she doesn't blame the end of a month for an extra month that's in the wrong place" {
+  var game = Game(:countess, 9999), day = 0
+  for index, days in [35, 21, 23, 38, 34, 26] {
+    game.change_sheet(:month(index, days))
+    day += days
+    game.make(:asked(day))
+  }
+
+  game.change_sheet(:rule(:extra_month, Rule { days: 15, after: 2, period: 7, skip: 42 }))
+  game.show_sheet()
+  tab = open_game(game)
+  tab.click("Ask the old ewe")
+  expect hint(tab).starts_with("Between Sorrel of Year 7 and Pudding, the wolf has 44 fewer days")
+}
+
+test "she doesn't blame months that are right for a leap in Year 2" {
+  tab = open_tab("/")
+  fill_cub_months(tab)
+  for days in ["50", "82", "113", "240"] { ask(tab, days) }
+  tab.type("Extra days: every", "2")
+  expect hint(tab).starts_with("You're right in Snooze of Year 1, and wrong by Snooze of Year 2.")
 }
 
 test "she warns of each wolf's own tricks" {
