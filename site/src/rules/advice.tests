@@ -1,5 +1,6 @@
 import ./calendar { Days, Leap, SmallCalendar }
 import ./cycle { Cycle }
+import ./game { Move }
 import ./notebook { replies }
 import ./puzzle { Puzzle, PuzzleNumber }
 import ./wolf { Wolf }
@@ -86,5 +87,71 @@ test "she never suggests a question that's been asked" (
   while advice_after(secret, asked, guess).question() is some(day) {
     expect not asked.has(day)
     asked.push(day)
+  }
+}
+
+// Counts a month's days in some year, with those of any extra month that follows it.
+fn days_to_next(calendar: Calendar, date: Date) -> Int {
+  shown = calendar.year(date.year)
+  is_followed = date.month is :ordinary(index) and shown.extra_at == index + 1
+  shown.length_of(date.month) + if is_followed { shown.length_of(:extra) } else { 0 }
+}
+
+// Judges what she tells the player against the calendar that she never sees.
+fn is_true(told: Advice, secret: Calendar, guess: Calendar) -> Bool {
+  match told {
+    :lengthen(date) =>
+      guess.months[index_of(date.month)] < date.day <= secret.months[index_of(date.month)]
+    :resize(first, last, drift) =>
+      drift != 0 and secret.months[first..=last].sum() - guess.months[first..=last].sum() == drift
+    :narrow(_, wrong, _) if wrong.year == 2 => guess.months != secret.months
+    :narrow(right, wrong, _) =>
+      guess.day_of(right) == secret.day_of(right) and guess.day_of(wrong) != secret.day_of(wrong)
+    :slipped(after, drift) =>
+      drift != 0 and days_to_next(secret, after) - days_to_next(guess, after) == drift
+    :missing(date) => secret.day_of(date) is not none and guess.day_of(date) is none
+    :misplaced(date) => secret.date_of(guess.day_of(date) else return false) != date
+    :look_far(_) | :try_leap(_, _) | :all_fit => guess.months == secret.months
+    :measure(_, _) | :measure_year(_) => true
+  }
+}
+
+type ShortPeriod = Int where 2 <= it <= 10
+
+type Mistake = left_out | place(u8) | length(Days) | period(ShortPeriod) | no_exception
+
+fn with_mistake(leap: Leap?, mistake: Mistake?, month_count: Size) -> Leap? {
+  rule = try leap
+  match mistake else return rule {
+    :left_out => none
+    :place(after) => Leap { ..rule, after: Int(after) % month_count }
+    :length(days) => Leap { ..rule, days }
+    :period(period) => Leap { ..rule, cycle: Cycle { period } }
+    :no_exception => Leap { ..rule, cycle: Cycle { period: rule.cycle.period } }
+  }
+}
+
+test "all that she says of a calendar that's nearly right is true" (
+  number: PuzzleNumber,
+  last_month: Days?,
+  days_mistake: Mistake?,
+  month_mistake: Mistake?,
+  is_shown: Bool,
+) {
+  wolf = each(Wolf.all)
+  secret = Puzzle(wolf, number).calendar
+  var guess = Calendar {
+    months: secret.months,
+    extra_days: with_mistake(secret.extra_days, days_mistake, wolf.month_count()),
+    extra_month: with_mistake(secret.extra_month, month_mistake, wolf.month_count()),
+  }
+
+  if last_month is some(days) { guess.months[wolf.month_count() - 1] = days }
+
+  var moves: List<Move> = if is_shown { [:showed(guess)] } else { [] }
+  loop {
+    told = advise(replies(secret, moves), guess)
+    expect is_true(told, secret, guess)
+    moves.push(:asked(told.question() else break))
   }
 }
