@@ -14,9 +14,11 @@ pub type Advice =
   | measure_year(day: Day)
   | lengthen(date: Date)
   | resize(first: Size, last: Size, drift: Int)
+  | look_nearer(day: Day)
   | look_far(day: Day)
   | narrow(right: Date, wrong: Date, day: Day)
   | slipped(after: Date, drift: Int)
+  | gap(right: Date, wrong: Date, drift: Int)
   | missing(date: Date)
   | misplaced(date: Date)
   | try_leap(date: Date, day: Day)
@@ -27,6 +29,7 @@ pub fn Advice.question(self) -> Day? {
   match self {
     :measure(_, day)
       | :measure_year(day)
+      | :look_nearer(day)
       | :look_far(day)
       | :narrow(_, _, day)
       | :try_leap(_, day) => day
@@ -51,7 +54,7 @@ fn about_months(heard: [Heard], plain: Calendar) -> Advice? {
     // Past the new year, the first months have come round again, and are only clear of blame if
     // they've been measured.
     if is_measured(early, next) { return :resize(first, plain.months.size - 1, drift) }
-    return :narrow(right.date, wrong.theirs, (right.day + wrong.day) / 2)
+    return :look_nearer((right.day + wrong.day) / 2)
   }
 
   for index in 1..plain.months.size {
@@ -102,6 +105,11 @@ fn about_drift(heard: [Heard], guess: Calendar) -> Advice? {
   month_length = guess.year(right.date.year).length_of(right.date.month)
   next_month = right.day - right.date.day + 1 + month_length
   if wrong.day == right.day + 1 or wrong.day - drift - wrong.theirs.day + 1 == next_month {
+    // An extra month may be elsewhere in the wolf's year, with whole months between the two dates.
+    if right.date.month == :extra or wrong.theirs.month == :extra {
+      return :gap(right.date, wrong.theirs, drift)
+    }
+
     return :slipped(right.date, drift)
   }
 

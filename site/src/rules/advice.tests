@@ -52,8 +52,7 @@ fn follow_her(secret: Calendar) -> (List<Days>, Int) {
   var asked = List<Day>()
   for _ in 0..100 {
     match advice_after(secret, asked, guess) {
-      :measure(_, day) | :measure_year(day) => asked.push(day)
-      :narrow(_, wrong, day) if wrong.year == 2 => asked.push(day)
+      :measure(_, day) | :measure_year(day) | :look_nearer(day) => asked.push(day)
       :lengthen(date) => guess.months[index_of(date.month)] = date.day
       :resize(_, last, drift) => guess.months[last] += drift
       else => break
@@ -97,6 +96,12 @@ fn days_to_next(calendar: Calendar, date: Date) -> Int {
   shown.length_of(date.month) + if is_followed { shown.length_of(:extra) } else { 0 }
 }
 
+fn days_between(calendar: Calendar, earlier: Date, later: Date) -> Int {
+  (some(from), some(to)) = (calendar.day_of(earlier), calendar.day_of(later))
+    else panic("she only measures between dates that both calendars have")
+  to - from
+}
+
 // Judges what she tells the player against the calendar that she never sees.
 fn is_true(told: Advice, secret: Calendar, guess: Calendar) -> Bool {
   match told {
@@ -104,11 +109,13 @@ fn is_true(told: Advice, secret: Calendar, guess: Calendar) -> Bool {
       guess.months[index_of(date.month)] < date.day <= secret.months[index_of(date.month)]
     :resize(first, last, drift) =>
       drift != 0 and secret.months[first..=last].sum() - guess.months[first..=last].sum() == drift
-    :narrow(_, wrong, _) if wrong.year == 2 => guess.months != secret.months
+    :look_nearer(_) => guess.months != secret.months
     :narrow(right, wrong, _) =>
       guess.day_of(right) == secret.day_of(right) and guess.day_of(wrong) != secret.day_of(wrong)
     :slipped(after, drift) =>
       drift != 0 and days_to_next(secret, after) - days_to_next(guess, after) == drift
+    :gap(right, wrong, drift) =>
+      drift != 0 and days_between(secret, right, wrong) - days_between(guess, right, wrong) == drift
     :missing(date) => secret.day_of(date) is not none and guess.day_of(date) is none
     :misplaced(date) => secret.date_of(guess.day_of(date) else return false) != date
     :look_far(_) | :try_leap(_, _) | :all_fit => guess.months == secret.months

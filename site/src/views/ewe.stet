@@ -53,10 +53,10 @@ fn say(next: Advice) -> Text {
       "Between them, your months from {name(first)} to {name(last)} need {amount(drift)}."
     :look_far(_) =>
       "It all fits so far, but small errors take centuries to show. Ask about a distant day."
-    :narrow(_, wrong, _) if wrong.year == 2 =>
-      "Too many months have gone by to say which is wrong. Ask about a nearer day."
+    :look_nearer(_) => "Too many months have gone by to say which is wrong. Ask about a nearer day."
     :narrow(right, wrong, _) => "You're right in {month_and_year(right)}, and wrong by {month_and_year(wrong)}. The drift's pace hints at how often leaps come, or you can ask in between."
     :slipped(after, drift) => "At the end of {month_and_year(after)}, the wolf has {amount(drift)} than you. Are your leaps in the right years, and the right month?"
+    :gap(right, wrong, drift) => "Between {month_and_year(right)} and {wolf.name_of(wrong.month)}, the wolf has {amount(drift)} than you. Are your leaps in the right place, and of the right length?"
     :missing(date) =>
       "The wolf has a {words.date(wolf, date)}, and you don't. What's special about that year?"
     :misplaced(date) => "The wolf has moved on by your {words.date(wolf, date)}. Is that leap in the right month, and the right year?"

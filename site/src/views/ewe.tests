@@ -108,6 +108,13 @@ test "she doesn't blame months that are right for a leap in Year 2" {
   expect hint(tab).starts_with("You're right in Snooze of Year 1, and wrong by Snooze of Year 2.")
 }
 
+test "when an answer overshoots the year, she asks for a nearer one" {
+  tab = open_tab("/")
+  ask(tab, "170")
+  expect hint(tab).starts_with("Too many months have gone by")
+    and tab.is_visible("Ask about day 85")
+}
+
 test "she warns of each wolf's own tricks" {
   (place, warned) = each(
     (2, "Old Grizzle adds up to three days"),
