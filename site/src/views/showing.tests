@@ -26,3 +26,17 @@ test "a wrong calendar is shown its first wrong day, until it's right" {
   expect tab.count(css(".parting")) == 0
     and tab.texts(css(".drift")) == List.filled(4, Text("Agrees"))
 }
+
+test "the wolf doesn't vouch for a calendar that's been changed since he saw it" {
+  tab = open_tab("/")
+  fill_cub_months(tab)
+  tab.type("Extra days: every", "7")
+  tab.type("Extra days: which month", "Snooze")
+  tab.click("Show it to the wolf")
+  tab.type("Days in Yip", "36")
+  tab.reload()
+  expect speech(tab) == "The one you showed me was just like mine, but… You've changed it since!"
+
+  tab.type("Days in Yip", "35")
+  expect speech(tab).ends_with("It's my calendar exactly!")
+}
