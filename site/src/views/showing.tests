@@ -1,5 +1,9 @@
 import test_tabs { css, open_tab }
 import ../app { fill_cub_months, speech }
+import ../play { open_game }
+import ../rules/game { Game }
+import ../rules/parting { first_parting }
+import ../rules/sheet { Rule }
 
 with test_tabs
 
@@ -39,4 +43,34 @@ test "the wolf doesn't vouch for a calendar that's been changed since he saw it"
 
   tab.type("Days in Yip", "35")
   expect speech(tab).ends_with("It's my calendar exactly!")
+}
+
+type Step = show | ask | set_yip(is_right: Bool) | set_leap(is_right: Bool)
+
+test "whenever the wolf judges the calendar on the sheet, he's right" (steps: List<Step>) {
+  set_time_limit(120s)
+  var played = Game(:cub, 1)
+  for index, days in [35, 31, 33, 29] { played.change_sheet(:month(index, days)) }
+  for step in [Step.set_leap(true), Step.show] + steps {
+    match step {
+      :show => played.show_sheet()
+      :ask => played.make(:asked(40))
+      :set_yip(is_right) => played.change_sheet(:month(0, if is_right { 35 } else { 36 }))
+      :set_leap(is_right) => {
+        rule = Rule { days: 1, after: 3, period: if is_right { 7 } else { 6 } }
+        played.change_sheet(:rule(:extra_days, rule))
+      }
+    }
+  }
+
+  said = speech(open_game(played))
+  parted = first_parting(played.puzzle().calendar, played.sheet.calendar())
+  is_praised = said.ends_with("It's my calendar exactly!")
+  is_faulted = said.starts_with("Ha! That first goes wrong")
+  if is_praised { expect parted is none }
+  if is_faulted {
+    expect parted is some(day) and said.contains(" in {words.days(day)},")
+  }
+
+  if steps.last() == :show { expect is_praised or is_faulted }
 }
