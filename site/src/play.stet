@@ -34,6 +34,9 @@ pub live latest_reply = if @latest_move is some(move) {
   none
 }
 
+// Whether the wolf's last reply is about the calendar that's on the sheet now.
+pub live is_sheet_judged = @latest_move == :showed(@guess)
+
 // A tab that's been asleep may still show a game that another has changed or put away. What's done
 // there mustn't land on a game that the player hasn't seen, so it's dropped and the tab catches up.
 // Returns false in that case.

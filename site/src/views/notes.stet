@@ -18,11 +18,8 @@ pub view Notebook() {
         </p>
       }
     </header>
-    if not play.current.is_over()
-        and play.latest_move is some(:showed(shown))
-        and shown == play.guess
-        and play.latest_reply is some(heard) {
-      <Parting shown={shown} heard={heard}/>
+    if not play.current.is_over() and play.is_sheet_judged and play.latest_reply is some(heard) {
+      <Parting shown={play.guess} heard={heard}/>
     }
     if play.notes.first_where(note => note.day == play.latest_reply?.day) is some(note) {
       <p class="newest">

@@ -17,6 +17,7 @@ test "a wrong calendar is shown its first wrong day, until it's right" {
   // The picture was of the calendar as it stood, but the notebook keeps its two days.
   fill_cub_months(tab)
   expect tab.count(css(".parting")) == 0 and tab.texts(css(".day")) == ["29", "30"]
+  expect speech(tab) == "The one you showed me went wrong in 30 days, on the 31st of Yip, Year 1"
 
   tab.type("Extra days: every", "7")
   tab.click("Show it to the wolf")

@@ -26,8 +26,12 @@ fn remark() -> (Text, Text) {
 
 fn last_reply() -> (Text, Text) {
   heard = play.latest_reply else {
-    if play.latest_move is not none {
+    if play.is_sheet_judged {
       return ("Grr. I can't find a day wrong with that.", "It's my calendar exactly!")
+    }
+
+    if play.latest_move is not none {
+      return ("The one you showed me was just like mine, but…", "You've changed it since!")
     }
 
     // Every calendar starts on the same date.
@@ -36,7 +40,8 @@ fn last_reply() -> (Text, Text) {
   }
 
   lead = match play.latest_move {
-    some(:showed(_)) => "Ha! That first goes wrong in {words.days(heard.day)}, on the"
+    _ if play.is_sheet_judged => "Ha! That first goes wrong in {words.days(heard.day)}, on the"
+    some(:showed(_)) => "The one you showed me went wrong in {words.days(heard.day)}, on the"
     _ if heard.day == 0 => "Today? Why, it's the"
     else => "In {words.days(heard.day)}? That will be the"
   }
