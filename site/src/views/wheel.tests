@@ -1,4 +1,4 @@
-import test_tabs { BrowserTab, css, open_tab }
+import test_tabs { BrowserTab, css, open_tab, role }
 import ./masthead { visit }
 import ./verdict { break_seal }
 
@@ -56,6 +56,33 @@ test "an extra month is on the wheel and in the list in its own years only" {
 
   tab.type("Year to ask about", "4")
   expect tab.count(css(".rim.extra_month")) == 0 and tab.value(css("#question")) == "564"
+}
+
+// On the way to 12, the year is 1, which has no extra month.
+test "the aim stays on an extra month while its year is typed" {
+  tab = open_tab("/")
+  visit(tab, 3)
+  tab.type("Extra month: every", "6")
+  tab.type("Year to ask about", "6")
+  tab.type("Month to ask about", "Pudding")
+  tab.type("Year to ask about", "12")
+
+  // That's 11 years of 180 days, one Pudding of 10, Sorrel's 30, and 4 days more.
+  expect tab.value(css("#question")) == "2,024"
+}
+
+test "Enter on a year that doesn't exist doesn't ask about the one before it" {
+  tab = open_tab("/")
+  tab.type("Year to ask about", "5")
+  tab.type("Year to ask about", each("0", ""))
+  tab.press("enter")
+  expect tab.is_visible("0 questions · par 10")
+}
+
+test "a year that's too far to ask about isn't cut short without a word" {
+  tab = open_tab("/")
+  tab.type("Year to ask about", "9000000000000")
+  expect tab.texts(role(:alert)) == ["Even a wolf runs out of sun. Aim at a nearer year."]
 }
 
 test "the wheel turns to the feast once its date is known" {
