@@ -1,4 +1,7 @@
 import test_tabs { BrowserTab, css, open_tab, role }
+import ../play { open_game }
+import ../rules/game { Game }
+import ../rules/sheet { Rule }
 import ./masthead { visit }
 import ./verdict { break_seal }
 
@@ -69,6 +72,28 @@ test "the aim stays on an extra month while its year is typed" {
 
   // That's 11 years of 180 days, one Pudding of 10, Sorrel's 30, and 4 days more.
   expect tab.value(css("#question")) == "2,024"
+}
+
+type ShortPeriod = Int where 2 <= it <= 9
+
+test "the question is about the month and the year that were entered" (
+  period: ShortPeriod,
+  leaps: u8,
+  is_extra: Bool,
+) {
+  set_time_limit(120s)
+  var played = Game(:countess, 1)
+  played.change_sheet(:rule(:extra_month, Rule { days: 10, after: 1, period }))
+  (month, number) =
+    (if is_extra { Month.extra } else { Month.ordinary(4) }, period * (Int(leaps) + 1))
+
+  tab = open_game(played)
+  tab.type("Year to ask about", "{period}")
+  tab.type("Month to ask about", played.wolf.name_of(month))
+  tab.type("Year to ask about", "{number}")
+  day = words.read_days(tab.value(css("#question"))) else panic("aiming fills in the question")
+  asked = played.sheet.calendar().date_of(day)
+  expect asked.year == number and asked.month == month
 }
 
 test "Enter on a year that doesn't exist doesn't ask about the one before it" {
