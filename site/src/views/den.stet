@@ -76,22 +76,22 @@ view Aim() {
     <div class="entry">
       <select
         aria-label="Month to ask about"
-        value={@months.find(@date.month) else 0}
-        on.change={question.aim_at(@date.year, @months[value])}
+        value={@months.find(@date.month) else panic("the date is from this year")}
+        on.change={question.aim_at_month(@months[value])}
       >
         for index, month in @months key index {
           <option value={index}>{play.wolf.name_of(month)}</option>
         }
       </select>
       "in Year"
-      // allow(form-timing): a whole number that's half typed is still a whole number.
+      // allow(form-timing): a half-typed year only moves the aim, which keeps its month.
       <input
         type="number"
         min="1"
         aria-label="Year to ask about"
         value={@date.year}
-        on.input={question.aim_at(value, @date.month)}
-        on.keydown.enter={question.submit()}
+        on.input={question.aim_at_year(value)}
+        on.keydown.enter={if value.to_int() == @date.year { question.submit() }}
       />
     </div>
   </div>

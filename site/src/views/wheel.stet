@@ -80,7 +80,7 @@ view Rim(arc: Arc, shown: Year) {
   name = play.wolf.name_of(arc.month)
 
   // A click is a shortcut for the select under the question, which the keyboard can reach.
-  <g role="presentation" on.click={question.aim_at(question.aim.year, arc.month)}>
+  <g role="presentation" on.click={question.aim_at_month(arc.month)}>
     <path class="rim {arc.color()}" d={outline(shown, arc)}/>
     // A name needs about a 75th of the rim for each letter, and is turned over on the lower half.
     if not arc.is_leap and arc.length * 75 >= name.size * shown.size() {

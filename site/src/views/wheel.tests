@@ -74,6 +74,14 @@ test "the aim stays on an extra month while its year is typed" {
   expect tab.value(css("#question")) == "2,024"
 }
 
+test "typing a number of days lets go of the month that was aimed at" {
+  tab = open_tab("/")
+  tab.type("Month to ask about", "Snooze")
+  tab.type(css("#question"), "40")
+  tab.type("Year to ask about", "2")
+  expect tab.value(css("#question")) == "164"
+}
+
 type ShortPeriod = Int where 2 <= it <= 9
 
 test "the question is about the month and the year that were entered" (
