@@ -1,4 +1,4 @@
-import test_tabs { css, open_tab }
+import test_tabs { BrowserTab, css, open_tab }
 import ../app { fill_cub_months, speech }
 import ../play { open_game }
 import ../rules/game { Game }
@@ -44,6 +44,18 @@ test "the wolf doesn't vouch for a calendar that's been changed since he saw it"
 
   tab.type("Days in Yip", "35")
   expect speech(tab).ends_with("It's my calendar exactly!")
+}
+
+fn is_reply_in_sight(tab: BrowserTab, height: Int) -> Bool {
+  tab.bounding_boxes(css(".speech p"))
+    .all(box => box.y >= 0.0 and box.y + box.height <= F64(height))
+}
+
+test "on a phone, the wolf's reply to a showing is in sight" {
+  tab = open_tab("/")
+  tab.resize(390, 800)
+  tab.click("Show it to the wolf")
+  expect is_reply_in_sight(tab, 800)
 }
 
 type Step = show | ask | set_yip(is_right: Bool) | set_leap(is_right: Bool)
