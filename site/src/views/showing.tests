@@ -58,6 +58,17 @@ test "on a phone, the wolf's reply to a showing is in sight" {
   expect is_reply_in_sight(tab, 800)
 }
 
+test "in each layout, the reply to a showing is in sight, however long the notebook is" {
+  set_time_limit(120s)
+  (width, height) = each((360, 640), (844, 390), (820, 1000), (1280, 500))
+  var played = Game(:grandmother, 1)
+  for day in 0..each(0, 40) { played.make(:asked(day)) }
+  tab = open_game(played)
+  tab.resize(width, height)
+  tab.click("Show it to the wolf")
+  expect is_reply_in_sight(tab, height)
+}
+
 type Step = show | ask | set_yip(is_right: Bool) | set_leap(is_right: Bool)
 
 test "whenever the wolf judges the calendar on the sheet, he's right" (steps: List<Step>) {
