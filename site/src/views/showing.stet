@@ -5,9 +5,16 @@ import ../rules/game
 import ../rules/notebook { Heard }
 import ../words
 
+fn show() {
+  play.show_calendar()
+
+  // On a narrow page, the wolf is a long way above the button.
+  Window.scroll_into_view("speech")
+}
+
 pub view ShowButton() {
   <div class="offer">
-    <button disabled={play.current.sheet.has_misfit()} on.click={play.show_calendar()}>
+    <button disabled={play.current.sheet.has_misfit()} on.click={show()}>
       "Show it to the wolf"
     </button>
     <small>

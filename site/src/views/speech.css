@@ -10,6 +10,7 @@
   color: var(--ink);
   text-align: center;
   overflow-wrap: anywhere;
+  scroll-margin-top: 2.5rem;
 }
 
 .speech::after {

@@ -5,7 +5,7 @@ import ../words
 pub view Speech() {
   live said = remark()
 
-  <div class="speech" role="status">
+  <div class="speech" id="speech" role="status">
     <p>{@said.0}</p>
     <p class="headline">{@said.1}</p>
   </div>
