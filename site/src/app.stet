@@ -21,6 +21,9 @@ claim before Game.break_seal(_) { dialog.confirm returned true }
 // An answer can't go around the records.
 claim never uses Game.answer except [Progress.answer]
 
+// Nor can it be tried on a copy of the game, which would give up the solution.
+claim never uses Progress.answer except [play.answer]
+
 view Page() {
   <div class="page light">
     <Masthead/>

@@ -37,9 +37,14 @@ pub type Game {
     if old @stage is :answered(_) { identical(self, old self) }
   }
 
-  // No question is ever struck off, and the wolf only speaks to one that's been counted.
+  // There's one way into each stage, so nothing skips the seal or goes around the records.
+  claim every method except [break_seal, answer] { @stage == old @stage }
+
+  // No question is ever struck off or counted twice, and the wolf only speaks to one that's been
+  // counted.
   claim every method {
-    @moves == old @moves or (@latest is some(move) and @moves == old @moves + [move])
+    @moves == old @moves
+      or (@latest is some(move) and not (old @moves).has(move) and @moves == old @moves + [move])
   }
   claim every method {
     @latest == old @latest or (@latest is some(move) and @moves.has(move))
