@@ -11,6 +11,18 @@ remain until the great dinner, so that the sheep can be elsewhere.
 It's written in Stet, whose pages are experimental. It needs Node 22.15 or later to build, and has
 only been tried in Chromium.
 
+## Questions for the owner
+
+- **Should a calendar that's been seen still earn bells?** Today a player can lose, read the answer,
+  start the same number again and win three bells with no questions. Starting again before the
+  answer clears the count too. The save could list the numbers tried, and give bells for first tries.
+- **Should a typo in the sheet stop a showing?** The sheet follows each key, so a month typed as 100
+  falls back to 10, with a notice. If the next click is on "Show it to the wolf", that calendar is
+  shown and costs three questions. The field could stay red, and hold up the showing, instead.
+- **Should a save that can't be read be mentioned, or partly kept?** Today one bad value starts all
+  four games and the bells afresh, without a word. The old text is kept under the key `wolf.unread`.
+- **Is 15 digits enough for "any number of days"?** More would need numbers of any size throughout.
+
 ## How to play
 
 1. **Ask** about near days to measure the months, and far ones to find the leaps. Type a number of
@@ -31,8 +43,7 @@ three bells. The games and the bells are saved in the browser.
 - "Any number of days" stops at 15 digits, which is nearly three trillion of our years.
 - The feast's date is sealed until the questions end. Otherwise a player could home in on it in a
   few questions, and would never need a calendar.
-- Questions are unlimited. A showing counts as three, and a repeat is free. The pars are a judgment,
-  and nothing stops a player from replaying a calendar that they've seen.
+- Questions are unlimited. A showing counts as three, and a repeat is free. The pars are a judgment.
 - A win depends on the number alone. If the calendar behind it was wrong, its parting is still shown.
 
 ## The rules that it keeps
@@ -64,8 +75,8 @@ These hold for every calendar that a wolf or a player can have.
   a better one. A record earns three bells within par, two within twice that, and otherwise one.
 - **Each wolf's game waits unchanged** while the player visits another, or starts afresh with another.
 - **A game gives out its feast only once the seal is broken, and its solution only once it's
-  answered.** The compiler refuses any other way from the page to a puzzle, except for one private
-  value in play.stet, from which the wolf's replies are worked out.
+  answered.** The compiler refuses a view that works out a puzzle itself, or tries an answer on a
+  copy of the game. The wolf's replies come from one private value in play.stet.
 
 ### Where the proofs stop
 
@@ -73,7 +84,8 @@ These hold for every calendar that a wolf or a player can have.
   show what comes back, is only tested.
 - They take it that memory doesn't run out, and that pages behave as Stet's experimental model says.
 - They don't stop a cheat. A puzzle is worked out in the browser from its number, and a save can be
-  edited by hand.
+  edited by hand. Nor do they stop code that reads a made-up game from JSON, and asks it for its
+  solution.
 
 ### Checked as it runs
 
@@ -91,7 +103,9 @@ These hold for every calendar that a wolf or a player can have.
   main parts of their drawings have to be the same.
 - That a tab which still shows a game that another has changed or put away changes nothing in it,
   and catches up. The step that was tried there is dropped, and has to be taken again.
-- The pace of a drift, the pars, the ewe's advice, and how typed numbers are read.
+- That what the ewe says of a nearly right calendar is true of the wolf's, and that the wolf only
+  praises or faults the calendar on the sheet while it's the one that he was shown.
+- The pace of a drift, the pars, where the aim points, and how typed numbers are read.
 - All that the page shows and saves. Page tests play whole games, go on from a save that the first
   version wrote, and read back the dates, the notebook, the chart and the wheel.
 
