@@ -207,7 +207,6 @@ test "a step is taken on the game as the player saw it, or not at all" (
   missed_steps: List<Step>,
   step: Step,
 ) {
-  set_time_limit(120s)
   seen = after_steps(Progress(), [Step.start(2)] + seen_steps)
   newer = after_steps(seen, missed_steps)
   tab = open_save(json.encode(seen))

@@ -59,7 +59,6 @@ test "on a phone, the wolf's reply to a showing is in sight" {
 }
 
 test "in each layout, the reply to a showing is in sight, however long the notebook is" {
-  set_time_limit(120s)
   (width, height) = each((360, 640), (844, 390), (820, 1000), (1280, 500))
   var played = Game(:grandmother, 1)
   for day in 0..each(0, 40) { played.make(:asked(day)) }
@@ -72,7 +71,6 @@ test "in each layout, the reply to a showing is in sight, however long the noteb
 type Step = show | ask | set_yip(is_right: Bool) | set_leap(is_right: Bool)
 
 test "whenever the wolf judges the calendar on the sheet, he's right" (steps: List<Step>) {
-  set_time_limit(120s)
   var played = Game(:cub, 1)
   for index, days in [35, 31, 33, 29] { played.change_sheet(:month(index, days)) }
   for step in [Step.set_leap(true), Step.show] + steps {

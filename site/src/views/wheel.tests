@@ -89,7 +89,6 @@ test "the question is about the month and the year that were entered" (
   leaps: u8,
   is_extra: Bool,
 ) {
-  set_time_limit(120s)
   var played = Game(:countess, 1)
   played.change_sheet(:rule(:extra_month, Rule { days: 10, after: 1, period }))
   (month, number) =
