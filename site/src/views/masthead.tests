@@ -95,3 +95,9 @@ test "the price of a showing is told as it's charged" {
   tab.click("How to play")
   expect tab.has_text(css("dialog"), "counts as 3 questions,")
 }
+
+pub fn start_number(tab: BrowserTab, number: Str) {
+  tab.click("New calendar")
+  tab.type(css("dialog input"), number)
+  tab.click("Start")
+}

@@ -1,6 +1,7 @@
 // The feast is 958 years of 128 days, 136 extra days and then 123 more from today: 122,883 in all.
 import test_tabs { BrowserTab, css, open_tab, role }
 import ../app { ask, fill_cub_months, speech }
+import ./masthead { start_number }
 
 with test_tabs
 
@@ -155,4 +156,16 @@ test "the right number wins, and the wrong calendar behind it is shown its parti
     "The wolf's 31st of Yip, Year 1",
     "Yours 1st of Nibble, Year 1",
   ]
+}
+
+test "an answer that was read off a lost game earns no bells" {
+  tab = open_tab("/")
+  break_seal(tab)
+  tell_the_sheep(tab, "5")
+  start_number(tab, "1")
+  tab.reload()
+  break_seal(tab)
+  tell_the_sheep(tab, "122,883")
+  expect tab.is_visible("The sheep are elsewhere!")
+  expect tab.count(css(".earned")) == 0
 }
