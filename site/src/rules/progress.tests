@@ -33,3 +33,54 @@ test "a second game with one wolf doesn't take the place of the one on the table
   progress.visit(:cub)
   expect progress.current.number == 2
 }
+
+// With so few calendars, a game is often at one that's been played before.
+type Few = Int where 1 <= it <= 3
+
+type Step =
+  | ask(times: u8)
+  | show
+  | change_sheet
+  | break_seal
+  | finish(is_right: Bool)
+  | start(Few)
+  | visit(is_cub: Bool)
+  | reload
+
+fn take_step(edit progress: Progress, step: Step) {
+  match step {
+    :ask(times) => for day in 0..=Int(times) % 25 { progress.current.make(:asked(day)) }
+    :show => progress.current.show_sheet()
+    :change_sheet => progress.current.change_sheet(:month(0, 35))
+    :break_seal => progress.current.break_seal()
+    :finish(is_right) => {
+      progress.current.break_seal()
+      progress.answer(if is_right { progress.current.puzzle().days_left } else { 5 })
+    }
+    :start(number) => progress.start(number)
+    :visit(is_cub) => progress.visit(if is_cub { :cub } else { :grizzle })
+    :reload => progress = json.try_decode<Progress>(json.encode(progress)) else panic("it reads")
+  }
+}
+
+test "the bells are those of the best first try, whatever else is played" (steps: List<Step>) {
+  var progress = Progress(), earned = Map<Wolf, Int>()
+
+  // A game is known by the turn at which it was started.
+  var started = Map<Wolf, Int>(), first_tries = Map<(Wolf, Int), Int>()
+  for turn, step in steps {
+    take_step(edit progress, step)
+    played = progress.current
+    if step is :start(_) { started[played.wolf] = turn }
+    this_try = started.get(played.wolf) else -1
+    if step is :ask(_) | :show | :break_seal | :finish(_) {
+      first_try = first_tries.get_or_insert((played.wolf, played.number), this_try)
+      if first_try == this_try and played.is_won() {
+        best = earned.get(played.wolf) else 0
+        earned[played.wolf] = max(best, game.bells(played.wolf, played.questions()))
+      }
+    }
+
+    for wolf in Wolf.all { expect progress.bells(wolf) == (earned.get(wolf) else 0) }
+  }
+}
