@@ -13,9 +13,6 @@ only been tried in Chromium.
 
 ## Questions for the owner
 
-- **Should a calendar that's been seen still earn bells?** Today a player can lose, read the answer,
-  start the same number again and win three bells with no questions. Starting again before the
-  answer clears the count too. The save could list the numbers tried, and give bells for first tries.
 - **Should a typo in the sheet stop a showing?** The sheet follows each key, so a month typed as 100
   falls back to 10, with a notice. If the next click is on "Show it to the wolf", that calendar is
   shown and costs three questions. The field could stay red, and hold up the showing, instead.
@@ -35,6 +32,11 @@ only been tried in Chromium.
 There are four wolves, from the Cub with one leap day to Grandmother, who has extra days, an extra
 month and exceptions to her exceptions. Each has 9,999 numbered calendars. A win within par earns
 three bells. The games and the bells are saved in the browser.
+
+Only a first try earns bells. A calendar, which is a wolf and a number, is *met* once you've asked
+about it, made a showing or broken its seal, and the page remembers that for good. Starting it again
+gives a practice game, which sets no record. The games in an older save go on as first tries, and
+count as met by the same rule.
 
 ## What the brief left open
 
@@ -71,8 +73,11 @@ These hold for every calendar that a wolf or a player can have.
 - **A game runs one way.** No question is ever struck off, there are none once the seal is broken,
   and nothing in a game changes once it's answered. A question counts as one, a showing as three,
   and a repeat as nothing. The page only breaks a seal after a yes in a dialog.
-- **Only a win sets a record.** It's that game's count, against that game's wolf, and never replaces
-  a better one. A record earns three bells within par, two within twice that, and otherwise one.
+- **Only a win at a first try sets a record.** It's that game's count, against that game's wolf, and
+  never replaces a better one. A record earns three bells within par, two within twice that, and
+  otherwise one.
+- **A calendar that's been met stays met,** and a new game is practice exactly when its calendar has
+  been. Visiting another wolf, or playing there, changes neither a first try nor a practice game.
 - **Each wolf's game waits unchanged** while the player visits another, or starts afresh with another.
 - **A game gives out its feast only once the seal is broken, and its solution only once it's
   answered.** The compiler refuses a view that works out a puzzle itself, or tries an answer on a

@@ -13,6 +13,7 @@ pub live progress = @saved.value
 pub live current = @progress.current
 pub live wolf = @current.wolf
 pub live number = @current.number
+pub live is_practice = @progress.is_practice()
 pub live feast = @current.feast()
 pub live solution = @current.solution()
 pub live guess = @current.sheet.calendar()
@@ -41,21 +42,21 @@ pub live is_sheet_judged = @latest_move == :showed(@guess)
 // there mustn't land on a game that the player hasn't seen, so it's dropped and the tab catches up.
 // Returns false in that case.
 fn change_shown(change: pure fn(edit Progress)) -> ignorable Bool {
-  shown = @current
+  (shown, was_practice) = (@current, @is_practice)
   @saved.change(it => {
-    is_shown = it.current == shown
+    is_shown = it.current == shown and it.is_practice() == was_practice
     if is_shown { change(edit it) }
     is_shown
   })
 }
 
-pub fn ask(day: Day) -> ignorable Bool { change_shown(it => it.current.make(:asked(day))) }
+pub fn ask(day: Day) -> ignorable Bool { change_shown(it => it.ask(day)) }
 
-pub fn change_sheet(change: Change) { change_shown(it => it.current.change_sheet(change)) }
+pub fn change_sheet(change: Change) { change_shown(it => it.change_sheet(change)) }
 
-pub fn show_calendar() { change_shown(it => it.current.show_sheet()) }
+pub fn show_calendar() { change_shown(it => it.show_sheet()) }
 
-pub fn break_seal() { change_shown(it => it.current.break_seal()) }
+pub fn break_seal() { change_shown(it => it.break_seal()) }
 
 pub fn answer(days_left: Day) { change_shown(it => it.answer(days_left)) }
 

@@ -45,6 +45,32 @@ test "a game that the first version saved goes on, with the same answers and the
   expect tab.count(css("[role=tab] .earned")) == 3
 }
 
+// This was written before the page remembered which calendars had been met.
+const save_with_record = `{"current":{"wolf":"cub","number":1,"sheet":{"months":[30,30,30,30],`
+  + `"extra_days":{"days":1,"after":0},"extra_month":{"days":10,"after":0}},`
+  + `"moves":[{"asked":40}],"latest":{"asked":40},"stage":"asking"},"waiting":[],`
+  + `"fewest_questions":[["cub",15]]}`
+
+test "an older save keeps its bells, and its game goes on as a first try" {
+  tab = open_save(save_with_record)
+  expect tab.count(css("[role=tab] .earned")) == 2 and not tab.is_visible("Practice")
+  verdict.break_seal(tab)
+  tell_the_sheep(tab, "122,883")
+  expect tab.count(css("[role=tab] .earned")) == 3
+  masthead.start_number(tab, "1")
+  expect tab.count(css("[role=tab] .earned")) == 3 and tab.is_visible("Practice")
+}
+
+test "an older save's games count as met if they were begun, whether or not they were waiting" {
+  tab = open_save(first_save)
+  masthead.start_number(tab, "1")
+  expect not tab.is_visible("Practice")
+  masthead.visit(tab, 1)
+  expect not tab.is_visible("Practice")
+  masthead.start_number(tab, "1")
+  expect tab.is_visible("Practice")
+}
+
 // The fingerprints in puzzle.tests are taken from native code, and the page runs as JavaScript.
 test "the page invents the same puzzles as the rules' tests do" {
   // The Countess's No. 3 and Grandmother's No. 11 have their feasts in the extra month.
@@ -138,6 +164,16 @@ test "a yes to breaking a seal doesn't break that of a second try at the calenda
   expect saved_game(tab) == Game(:cub, 1)
 }
 
+test "a step that's meant for a first try isn't taken on a practice game that looks the same" {
+  tab = open_game(Game(:cub, 2))
+  practice = json.encode(after_steps(Progress(), [:start(2), :show, :start(2)]))
+  is_heard = each(true, false)
+  tab.click("Break the seal")
+  tab.store(:local, "wolf", practice, is_heard: is_heard)
+  tab.click("Break it")
+  expect tab.stored(:local, "wolf") == practice and tab.is_visible("Practice")
+}
+
 test "a question that's dropped is left in its field, to be asked again" {
   var newer = Game(:cub, 1)
   newer.make(:asked(70))
@@ -166,12 +202,11 @@ fn after_steps(take played: Progress, steps: [Step]) -> Progress {
   for step in steps {
     rule = played.current.sheet.extra_days
     match step {
-      :ask(days) => played.current.make(:asked(days))
-      :show => played.current.show_sheet()
-      :set_month(days) => played.current.change_sheet(:month(0, days))
-      :set_period(period) =>
-        played.current.change_sheet(:rule(:extra_days, Rule { ..rule, period }))
-      :break_seal => played.current.break_seal()
+      :ask(days) => played.ask(days)
+      :show => played.show_sheet()
+      :set_month(days) => played.change_sheet(:month(0, days))
+      :set_period(period) => played.change_sheet(:rule(:extra_days, Rule { ..rule, period }))
+      :break_seal => played.break_seal()
       :answer => played.answer(5)
       :start(chosen) => played.start(chosen)
     }
@@ -191,11 +226,7 @@ fn take_step(tab: BrowserTab, step: Step) -> Bool {
     :set_period(years) if not is_over => tab.type("Extra days: every", "{years}")
     :break_seal if is_asking => verdict.break_seal(tab)
     :answer if tab.is_visible("Tell the sheep") => tell_the_sheep(tab, "5")
-    :start(chosen) => {
-      tab.click("New calendar")
-      tab.type(css("dialog input"), "{chosen}")
-      tab.click("Start")
-    }
+    :start(chosen) => masthead.start_number(tab, "{chosen}")
     else => return false
   }
 
@@ -213,7 +244,8 @@ test "a step is taken on the game as the player saw it, or not at all" (
   tab.store(:local, "wolf", json.encode(newer), is_heard: false)
   if not take_step(tab, step) { return }
 
-  expected = if newer.current == seen.current { after_steps(newer, [step]) } else { newer }
+  is_same = newer.current == seen.current and newer.is_practice() == seen.is_practice()
+  expected = if is_same { after_steps(newer, [step]) } else { newer }
   expect tab.stored(:local, "wolf") == json.encode(expected)
   expect tab.value("Days in Yip") == "{expected.current.sheet.months[0]}"
   expect tab.is_visible("{words.counted(expected.current.questions(), "question")} · par 10")

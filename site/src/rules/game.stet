@@ -121,6 +121,13 @@ pub fn Game.is_over(self) -> Bool {
   @stage is :answered(_)
 }
 
+// Whether the player has asked a question, made a showing or broken the seal.
+pub fn Game.is_begun(self) -> Bool {
+  claim result == (@questions() > 0 or @stage != :asking)
+
+  not @moves.is_empty() or @stage != :asking
+}
+
 pub fn Game.puzzle(self) -> Puzzle { Puzzle(@wolf, @number) }
 
 // The date on the invitation, which is sealed while the wolf takes questions.

@@ -1,17 +1,34 @@
-// All that's saved: a game with each wolf, and the player's best against each.
+// All that's saved: a game with each wolf, the player's best against each, and the calendars that
+// they've met.
 import json { Json }
 import ./calendar { Day }
 import ./game { Game, Stage }
 import ./puzzle { PuzzleNumber }
+import ./sheet { Change }
 import ./wolf { Wolf }
 
 pub type Progress {
-  pub current: Game = Game(:cub, 1),
+  pub readonly current: Game = Game(:cub, 1),
   waiting: List<Game> = [],
   fewest_questions: Map<Wolf, Int> = Map(),
+
+  // The numbers of the games that were begun, and have since been put away.
+  put_away: Map<Wolf, Set<PuzzleNumber>> = Map(),
 }
   // Nothing but an answer touches the records, including any change that's added later.
   claim every method except [answer] { identical(@fewest_questions, old @fewest_questions) }
+
+  // A calendar that's been met is remembered for good.
+  claim every method {
+    every wolf: Wolf {
+      every number: PuzzleNumber {
+        has_met(self, wolf, number) or not has_met(old self, wolf, number)
+      }
+    }
+  }
+
+  // A game stays a first try, or stays practice, until another is started in its place.
+  claim every method except [start] { identical(@put_away, old @put_away) }
 
 pub Progress is Json
 
@@ -25,6 +42,25 @@ pub fn Progress.new() -> Progress {
 spec fn game_with(progress: Progress, wolf: Wolf) -> Game? {
   if progress.current.wolf == wolf { return progress.current }
   progress.waiting.first_where(other => other.wolf == wolf)
+}
+
+fn Progress.has_put_away(self, wolf: Wolf, number: PuzzleNumber) -> Bool {
+  @put_away.get(wolf) is some(numbers) and numbers.has(number)
+}
+
+// A calendar is met by the first game that's begun at it.
+spec fn has_met(progress: Progress, wolf: Wolf, number: PuzzleNumber) -> Bool {
+  progress.has_put_away(wolf, number)
+    or (game_with(progress, wolf) is some(kept) and kept.number == number and kept.is_begun())
+}
+
+pub fn Progress.is_practice(self) -> Bool { @has_put_away(@current.wolf, @current.number) }
+
+// Whether it would be practice to start this number, with the wolf who's at the table.
+pub fn Progress.would_be_practice(self, number: PuzzleNumber) -> Bool {
+  claim result == has_met(self, @current.wolf, number)
+
+  @has_put_away(@current.wolf, number) or (number == @current.number and @current.is_begun())
 }
 
 // The game that's left behind waits for the player to come back.
@@ -48,8 +84,32 @@ pub fn Progress.start(edit self, number: PuzzleNumber) {
   claim @current == Game(old @current.wolf, number)
   claim identical(@waiting, old @waiting)
 
+  // It's practice just if its calendar has been met. No other wolf's game becomes practice, and
+  // starting meets nothing.
+  claim @is_practice() == has_met(old self, @current.wolf, number)
+  claim every wolf: Wolf {
+    wolf == @current.wolf or @put_away.get(wolf) == (old @put_away).get(wolf)
+  }
+
+  claim every other: PuzzleNumber {
+    has_met(self, @current.wolf, other) == has_met(old self, @current.wolf, other)
+  }
+
+  if @current.is_begun() {
+    @put_away.get_or_insert(@current.wolf, Set()).add(@current.number)
+  }
+
   @current = Game(@current.wolf, number)
 }
+
+// Other files play through these, so that none can swap a game for a fresh one and go unremembered.
+pub fn Progress.ask(edit self, day: Day) { @current.make(:asked(day)) }
+
+pub fn Progress.change_sheet(edit self, change: Change) { @current.change_sheet(change) }
+
+pub fn Progress.show_sheet(edit self) { @current.show_sheet() }
+
+pub fn Progress.break_seal(edit self) { @current.break_seal() }
 
 pub fn Progress.answer(edit self, days_left: Day) {
   // A record is never lost, or replaced by a worse one.
@@ -57,15 +117,17 @@ pub fn Progress.answer(edit self, days_left: Day) {
     @fewest_questions.get(wolf) is some(now) and now <= fewest
   }
 
-  // Only a win sets a record, which is against that game's wolf and is that game's count.
+  // Only a first try's win sets a record, which is against that game's wolf and is that game's
+  // count.
   claim every wolf: Wolf {
     @fewest_questions.get(wolf) == (old @fewest_questions).get(wolf)
       or (@current.is_won()
+        and not @is_practice()
         and wolf == @current.wolf
         and @fewest_questions.get(wolf) == @current.questions())
   }
 
-  claim if @current.is_won() {
+  claim if @current.is_won() and not @is_practice() {
     @fewest_questions.get(@current.wolf) is some(fewest) and fewest <= @current.questions()
   }
 
@@ -76,7 +138,7 @@ pub fn Progress.answer(edit self, days_left: Day) {
   claim identical(@waiting, old @waiting)
 
   @current.answer(days_left)
-  if not @current.is_won() { return }
+  if not @current.is_won() or @is_practice() { return }
   questions = @current.questions()
   @fewest_questions[@current.wolf] =
     min(questions, @fewest_questions.get(@current.wolf) else questions)
@@ -95,4 +157,21 @@ pub fn Progress.bells(self, wolf: Wolf) -> Int {
   claim if @fewest_questions.get(wolf) is some(fewest) { result == game.bells(wolf, fewest) }
 
   if @fewest_questions.get(wolf) is some(questions) { game.bells(wolf, questions) } else { 0 }
+}
+
+// Starts a game's calendar, plays as far as that game has got, and answers.
+fn after_playing(take progress: Progress, played: Game, days_left: Day) -> Progress {
+  progress.visit(played.wolf)
+  progress.start(played.number)
+  progress.current = played
+  progress.answer(days_left)
+  progress
+}
+
+// However a calendar was met, no later game at it changes the bells.
+pub proof fn a_replay_earns_nothing(before: Progress, replay: Game, days_left: Day) {
+  require has_met(before, replay.wolf, replay.number)
+  claim if after_playing(before, replay, days_left) returns later {
+    every wolf: Wolf { later.bells(wolf) == before.bells(wolf) }
+  }
 }

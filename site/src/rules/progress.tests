@@ -1,7 +1,7 @@
 fn play_through(edit progress: Progress, questions: Int, error: Int) {
-  progress.start(7)
-  for day in 0..questions { progress.current.make(:asked(day)) }
-  progress.current.break_seal()
+  progress.start(progress.current.number + 1)
+  for day in 0..questions { progress.ask(day) }
+  progress.break_seal()
   progress.answer(progress.current.puzzle().days_left + error)
 }
 
@@ -21,7 +21,7 @@ test "each wolf's game waits as it was left" (visits: List<Wolf>) {
   for turn, wolf in visits {
     progress.visit(wolf)
     expect progress.current.questions() == visits[..turn].count(earlier => earlier == wolf)
-    progress.current.make(:asked(turn))
+    progress.ask(turn)
   }
 
   expect json.try_decode<Progress>(json.encode(progress)) == progress
@@ -49,12 +49,12 @@ type Step =
 
 fn take_step(edit progress: Progress, step: Step) {
   match step {
-    :ask(times) => for day in 0..=Int(times) % 25 { progress.current.make(:asked(day)) }
-    :show => progress.current.show_sheet()
-    :change_sheet => progress.current.change_sheet(:month(0, 35))
-    :break_seal => progress.current.break_seal()
+    :ask(times) => for day in 0..=Int(times) % 25 { progress.ask(day) }
+    :show => progress.show_sheet()
+    :change_sheet => progress.change_sheet(:month(0, 35))
+    :break_seal => progress.break_seal()
     :finish(is_right) => {
-      progress.current.break_seal()
+      progress.break_seal()
       progress.answer(if is_right { progress.current.puzzle().days_left } else { 5 })
     }
     :start(number) => progress.start(number)
@@ -81,6 +81,8 @@ test "the bells are those of the best first try, whatever else is played" (steps
       }
     }
 
+    first = first_tries.get((played.wolf, played.number)) else this_try
+    expect progress.is_practice() == (first != this_try)
     for wolf in Wolf.all { expect progress.bells(wolf) == (earned.get(wolf) else 0) }
   }
 }

@@ -8,7 +8,9 @@
   background: linear-gradient(#222a55, #3a4684 70%, #6a6aa0);
 }
 
-.score { display: flex; justify-content: space-between; padding: 0.5rem 1.1rem; color: #dfe3f7; font-size: 0.88rem }
+.score { display: flex; flex-wrap: wrap; justify-content: space-between; gap: 0 0.5rem; padding: 0.5rem 1.1rem; color: #dfe3f7; font-size: 0.88rem }
+
+.practice { padding: 0.05rem 0.4rem; border-radius: 6px; background: var(--moonlight); color: var(--ink) }
 
 /* The question and the final answer are forms of the same shape. */
 .den :global(form) { display: grid; gap: 0.5rem }

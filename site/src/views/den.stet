@@ -20,7 +20,10 @@ pub view Den() {
   <section class="den" aria-label="The wolf">
     <div class="clearing">
       <p class="score">
-        <span>"Calendar No. {play.number}"</span>
+        <span>
+          "Calendar No. {play.number}"
+          if play.is_practice { " " <strong class="practice">"Practice"</strong> }
+        </span>
         <span>"{words.counted(play.current.questions(), "question")} · par {play.wolf.par}"</span>
       </p>
       <Speech/>

@@ -6,7 +6,7 @@ import ../words
 action open_invitation() {
   skip if running
 
-  shown = play.current
+  shown = (play.current, play.is_practice)
   is_sure = await dialog.confirm(
     "Break the seal?",
     detail: "You'll learn the date of the dinner, but the wolf will take no more questions.",
@@ -15,7 +15,7 @@ action open_invitation() {
   )
 
   // Another tab may have changed the game meanwhile, or put a different one on the table.
-  if is_sure and play.current == shown {
+  if is_sure and (play.current, play.is_practice) == shown {
     play.break_seal()
     Window.focus("answer")
   }

@@ -54,6 +54,11 @@ view NewCalendar(on.close) {
         <input inputmode="numeric" required value={edit @chosen}/>
         <small>"A friend who picks the same wolf and number gets the same calendar."</small>
       </label>
+      if @chosen is some(number) and play.progress.would_be_practice(number) {
+        <p class="danger" role="alert">
+          "You've met No. {number} before, so it would be practice, and earn no bells."
+        </p>
+      }
       if not play.current.is_over() {
         <p>"Your notes on No. {play.number} will be thrown away."</p>
       }
@@ -89,7 +94,7 @@ view Help(on.close) {
         "You learn the dinner's date, the questions end, and you have one answer."
       </p>
       <p>
-        "Ask as much as you like. A win within par earns three bells, and within twice the par, two. Showing the wolf your calendar counts as {game.showing_cost} questions, and repeating yourself is free."
+        "Ask as much as you like. A win within par earns three bells, and within twice the par, two. Showing the wolf your calendar counts as {game.showing_cost} questions, and repeating yourself is free. Only your first try at a calendar earns bells, and any other is practice."
       </p>
       <button class="primary" on.click={on.close()}>"Got it"</button>
     </div>

@@ -101,3 +101,48 @@ pub fn start_number(tab: BrowserTab, number: Str) {
   tab.type(css("dialog input"), number)
   tab.click("Start")
 }
+
+test "only a calendar that's been met is practice, and only with its own wolf" {
+  tab = open_tab("/")
+  ask(tab, "100")
+  expect speech(tab).ends_with("2nd of Snooze, Year 1")
+  start_number(tab, "2")
+  start_number(tab, "1")
+  expect tab.is_visible("Calendar No. 1 Practice")
+  visit(tab, 2)
+  expect tab.is_visible("Calendar No. 1") and not tab.is_visible("Practice")
+  visit(tab, 1)
+  expect tab.is_visible("Practice")
+
+  start_number(tab, "2")
+  expect tab.is_visible("Calendar No. 2") and not tab.is_visible("Practice")
+  break_seal(tab)
+  tell_the_sheep(tab, "99,143")
+  expect tab.count(css(".verdict .earned")) == 3 and tab.count(css("[role=tab] .earned")) == 3
+  expect not tab.has_text(css(".verdict"), "practice")
+}
+
+test "the dialog warns of practice once there's been a question, a showing or a broken seal" {
+  tab = open_tab("/")
+  tab.type("Days in Yip", "35")
+  tab.click("New calendar")
+  tab.type(css("dialog input"), "1")
+  expect not tab.has_text(css("dialog"), "practice")
+  tab.click("Cancel")
+
+  match each(0..4) {
+    0 => ask(tab, "40")
+    1 => tab.click("Show it to the wolf")
+    2 => break_seal(tab)
+    else => {
+      break_seal(tab)
+      tell_the_sheep(tab, "5")
+    }
+  }
+
+  tab.click("New calendar")
+  tab.type(css("dialog input"), "1")
+  expect tab.has_text(css("dialog"), "You've met No. 1 before, so it would be practice")
+  tab.type(css("dialog input"), "12")
+  expect not tab.has_text(css("dialog"), "practice")
+}

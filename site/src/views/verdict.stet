@@ -15,9 +15,16 @@ pub view Verdict(answer: Day) {
       <h2>"The sheep are elsewhere!"</h2>
       <p>"The dinner is in {words.days(truth)}, just as you said."</p>
       <p class="score">
-        <Bells count={game.bells(play.wolf, play.current.questions())}/>
+        if not play.is_practice {
+          <Bells count={game.bells(play.wolf, play.current.questions())}/>
+        }
         "{words.counted(play.current.questions(), "question")}, against a par of {play.wolf.par}"
       </p>
+      if play.is_practice {
+        <p>
+          "This was practice, since you'd met this calendar before. Only a first try earns bells."
+        </p>
+      }
     } else {
       <h2>"Run, sheep, run!"</h2>
       <p>

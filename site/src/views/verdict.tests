@@ -164,8 +164,10 @@ test "an answer that was read off a lost game earns no bells" {
   tell_the_sheep(tab, "5")
   start_number(tab, "1")
   tab.reload()
+  expect tab.is_visible("Calendar No. 1 Practice")
   break_seal(tab)
   tell_the_sheep(tab, "122,883")
   expect tab.is_visible("The sheep are elsewhere!")
-  expect tab.count(css(".earned")) == 0
+  expect tab.count(css(".earned")) == 0 and tab.count(css(".verdict .bells")) == 0
+  expect tab.has_text(css(".verdict"), "This was practice, since you'd met this calendar before.")
 }
