@@ -78,6 +78,8 @@ These hold for every calendar that a wolf or a player can have.
   otherwise one.
 - **A calendar that's been met stays met,** and a new game is practice exactly when its calendar has
   been. Visiting another wolf, or playing there, changes neither a first try nor a practice game.
+- **The number that's offered next** is never the one on the table, and hasn't been met unless all
+  of that wolf's others have.
 - **Each wolf's game waits unchanged** while the player visits another, or starts afresh with another.
 - **A game gives out its feast only once the seal is broken, and its solution only once it's
   answered.** The compiler refuses a view that works out a puzzle itself, or tries an answer on a

@@ -64,4 +64,4 @@ pub fn start(chosen: PuzzleNumber) { change_shown(it => it.start(chosen)) }
 
 pub fn visit(other: Wolf) { @saved.change(it => it.visit(other)) }
 
-pub fn fresh_number() -> PuzzleNumber { puzzle.another_number(@number) }
+pub fn fresh_number() -> PuzzleNumber { @progress.another_number() }

@@ -3,6 +3,7 @@ import test_tabs { BrowserTab, css, open_blank_tab }
 import ./app { speech }
 import ./rules/calendar { Date }
 import ./rules/game { Game }
+import ./rules/progress { having_met_all_but }
 import ./rules/sheet { Rule }
 import ./views/masthead
 import ./views/verdict { tell_the_sheep }
@@ -69,6 +70,22 @@ test "an older save's games count as met if they were begun, whether or not they
   expect not tab.is_visible("Practice")
   masthead.start_number(tab, "1")
   expect tab.is_visible("Practice")
+}
+
+test "the page offers the one calendar that hasn't been met" {
+  var played = having_met_all_but([4321])
+  played.break_seal()
+  played.answer(5)
+  tab = open_save(json.encode(played))
+  tab.click("New calendar")
+  expect tab.value(css("dialog input")) == "4321" and not tab.has_text(css("dialog"), "practice")
+  tab.click("Cancel")
+  tab.click("Play another calendar")
+  expect tab.is_visible("Calendar No. 4321")
+
+  app.ask(tab, "40")
+  tab.click("New calendar")
+  expect tab.has_text(css("dialog"), "practice")
 }
 
 // The fingerprints in puzzle.tests are taken from native code, and the page runs as JavaScript.

@@ -63,6 +63,22 @@ pub fn Progress.would_be_practice(self, number: PuzzleNumber) -> Bool {
   @has_put_away(@current.wolf, number) or (number == @current.number and @current.is_begun())
 }
 
+// Picks any number but the current one, from those that haven't been met if there are any.
+pub fn Progress.another_number(self) -> PuzzleNumber {
+  claim result != @current.number
+  claim every other: PuzzleNumber {
+    other == @current.number
+      or has_met(self, @current.wolf, other)
+      or not has_met(self, @current.wolf, result)
+  }
+
+  numbers = List.filled_by(9999, i => PuzzleNumber(i + 1))
+  prove every other: PuzzleNumber { numbers[other - 1] == other }  // No number is left out.
+  unmet = numbers.filter(number => number != @current.number and not @would_be_practice(number))
+  if unmet.is_empty() { return (@current.number + Random.below(9998)) % 9999 + 1 }
+  unmet[Random.below(unmet.size)]
+}
+
 // The game that's left behind waits for the player to come back.
 pub fn Progress.visit(edit self, wolf: Wolf) {
   claim @current.wolf == wolf

@@ -86,3 +86,25 @@ test "the bells are those of the best first try, whatever else is played" (steps
     for wolf in Wolf.all { expect progress.bells(wolf) == (earned.get(wolf) else 0) }
   }
 }
+
+// Gives the progress of a player who has met all of the Cub's calendars but a few, and is at No. 1.
+pub fn having_met_all_but(unmet: [Int]) -> Progress {
+  var progress = Progress()
+  for number in reverse 1..=9999 {
+    progress.start(number)
+    if not unmet.has(number) { progress.ask(40) }
+  }
+
+  progress
+}
+
+test "another number is one of the last that haven't been met, and never the current one" {
+  progress = having_met_all_but([1, 2, 9999])
+  expect Set.of(List.filled_by(40, _ => Int(progress.another_number()))).keys().sorted()
+    == [2, 9999]
+}
+
+test "there's still another number once they've all been met" {
+  progress = having_met_all_but(each(List<Int>(), [1]))
+  expect progress.another_number() != 1
+}

@@ -6,13 +6,6 @@ import ./wolf { Depth, Wolf }
 
 pub type PuzzleNumber = Int where 1 <= it <= 9999, "Choose a number from 1 to 9,999."
 
-// Picks any number but the current one.
-pub fn another_number(current: PuzzleNumber) -> PuzzleNumber {
-  claim result != current
-
-  (current + Random.below(9998)) % 9999 + 1
-}
-
 // Every exception has come up at least once by the earliest feast.
 const earliest_feast = 400
 const latest_feast = 999
