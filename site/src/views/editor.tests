@@ -1,4 +1,5 @@
 import test_tabs { css, open_tab }
+import ../app { fill_cub_months }
 import ./masthead { visit }
 import ./verdict { break_seal, tell_the_sheep }
 
@@ -64,4 +65,32 @@ test "the whole sheet can be changed until the answer is given, and none of it a
   expect tab.is_enabled(field)
   tell_the_sheep(tab, "5")
   expect tab.is_disabled(field)
+}
+
+test "a typo stays in its field, and can't be shown to the wolf" {
+  tab = open_tab("/")
+  typed = each("100", "", "0", "3.5")
+  tab.type("Days in Yip", typed)
+  tab.focus("Days in Nibble")
+  expect tab.value("Days in Yip") == typed
+  expect tab.is_disabled("Show it to the wolf") and tab.is_visible("0 questions · par 10")
+
+  tab.type("Days in Yip", "35")
+  tab.click("Show it to the wolf")
+  expect tab.is_visible("3 questions · par 10")
+  expect tab.texts(css(".parting strong")) == ["65 days"]
+  expect tab.texts(css(".parting .theirs span")) == ["31st of Nibble, Year 1"]
+}
+
+test "the days to the feast aren't counted while there's a typo" {
+  tab = open_tab("/")
+  fill_cub_months(tab)
+  tab.type("Extra days: which month", "Snooze")
+  tab.type("Extra days: every", "7")
+  break_seal(tab)
+  expect tab.is_visible("By your calendar, it's 122,883 days.")
+  tab.type("Extra days: every", "10000")
+  expect not tab.screen().contains("By your calendar, it's") and not tab.is_visible("Use that")
+  tab.type("Extra days: every", "7")
+  expect tab.is_visible("By your calendar, it's 122,883 days.") and tab.is_visible("Use that")
 }
