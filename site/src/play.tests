@@ -109,7 +109,7 @@ fn sleep_through(shown: Game, newer: Game) -> BrowserTab {
   tab
 }
 
-fn saved_game(tab: BrowserTab) -> Game? {
+pub fn saved_game(tab: BrowserTab) -> Game? {
   json.try_decode<Progress>(try tab.stored(:local, "wolf"))?.current
 }
 

@@ -1,5 +1,8 @@
-import test_tabs { css, open_tab }
+import test_tabs { BrowserTab, css, open_tab }
 import ../app { fill_cub_months }
+import ../play { open_game, saved_game }
+import ../rules/calendar { Calendar }
+import ../rules/game { Game }
 import ./masthead { visit }
 import ./verdict { break_seal, tell_the_sheep }
 
@@ -93,4 +96,81 @@ test "the days to the feast aren't counted while there's a typo" {
   expect not tab.screen().contains("By your calendar, it's") and not tab.is_visible("Use that")
   tab.type("Extra days: every", "7")
   expect tab.is_visible("By your calendar, it's 122,883 days.") and tab.is_visible("Use that")
+}
+
+// Grandmother's sheet has every kind of field.
+table Blank | label: Str                   | least: Int | most: Int {
+  bonnet    | "Days in Bonnet"             | 1          | 99
+  supper    | "Days in Supper"             | 1          | 99
+  days      | "Extra days: how many days"  | 1          | 99
+  period    | "Extra days: every"          | 2          | 9999
+  skip      | "Extra days: except every"   | 2          | 9999
+  keep      | "Extra days: unless every"   | 2          | 9999
+  month     | "Extra month: how many days" | 1          | 99
+  often     | "Extra month: every"         | 2          | 9999
+  but       | "Extra month: except every"  | 2          | 9999
+}
+
+type Entry =
+  | blank
+  | small(u8)
+  | near_limit(is_over: Bool)
+  | near_least(is_under: Bool)
+  | mangled(u8)
+
+fn spell(blank: Blank, entry: Entry) -> Text {
+  match entry {
+    :blank => ""
+    :small(number) => "{number}"
+    :near_limit(is_over) => "{blank.most + if is_over { 1 } else { 0 }}"
+    :near_least(is_under) => "{blank.least - if is_under { 1 } else { 0 }}"
+    :mangled(kind) => ["3.5", "-4", "4-", "4e", "1e1", "4x", "3,5"][kind % 7]
+  }
+}
+
+fn is_mistaken(tab: BrowserTab, blank: Blank) -> Bool {
+  text = tab.value(blank.label)
+  if text == "" { return blank.least == 1 }
+  not (text.parse_digits(10) is some(number) and blank.least <= number <= blank.most)
+}
+
+fn number_in(shown: Calendar, blank: Blank) -> Int? {
+  match blank {
+    :bonnet => shown.months[0]
+    :supper => shown.months[6]
+    :days => shown.extra_days?.days
+    :period => shown.extra_days?.cycle.period
+    :skip => shown.extra_days?.cycle.skip
+    :keep => shown.extra_days?.cycle.keep
+    :month => shown.extra_month?.days
+    :often => shown.extra_month?.cycle.period
+    :but => shown.extra_month?.cycle.skip
+  }
+}
+
+test "the wolf is shown just what was typed in the fields, or nothing" (
+  entries: List<(Blank, Entry)>,
+) {
+  tab = open_game(Game(:grandmother, 1))
+  var typed = Map.of(Blank.all, blank => (blank, tab.value(blank.label)))
+  for (blank, entry) in [(Blank.period, Entry.small(3)), (Blank.often, Entry.small(3))] + entries {
+    typed[blank] = spell(blank, entry)
+    tab.type(blank.label, spell(blank, entry))
+  }
+
+  tab.focus(css("#question"))
+  for blank, text in typed { expect tab.value(blank.label) == text }
+  can_show =
+    not Blank.all.any(blank => is_mistaken(tab, blank)) and not tab.screen().contains("is left out")
+  expect tab.is_enabled("Show it to the wolf") == can_show
+  if not can_show { return }
+
+  tab.click("Show it to the wolf")
+  some(:showed(shown)) = saved_game(tab)?.latest else panic("the showing was saved")
+  for blank, text in typed {
+    // A rule that has no period isn't in use, whatever its length.
+    is_unused =
+      (blank == :days and typed.get(:period) == "") or (blank == :month and typed.get(:often) == "")
+    expect number_in(shown, blank) == if is_unused { none } else { text.to_int() }
+  }
 }
