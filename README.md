@@ -13,9 +13,6 @@ only been tried in Chromium.
 
 ## Questions for the owner
 
-- **Should a typo in the sheet stop a showing?** The sheet follows each key, so a month typed as 100
-  falls back to 10, with a notice. If the next click is on "Show it to the wolf", that calendar is
-  shown and costs three questions. The field could stay red, and hold up the showing, instead.
 - **Should a save that can't be read be mentioned, or partly kept?** Today one bad value starts all
   four games and the bells afresh, without a word. The old text is kept under the key `wolf.unread`.
 - **Is 15 digits enough for "any number of days"?** More would need numbers of any size throughout.
@@ -37,6 +34,11 @@ Only a first try earns bells. A calendar, which is a wolf and a number, is *met*
 about it, made a showing or broken its seal, and the page remembers that for good. Starting it again
 gives a practice game, which sets no record. The games in an older save go on as first tries, and
 count as met by the same rule.
+
+A length is from 1 to 99 days, and a period is blank or from 2 to 9,999 years. A field that holds
+anything else keeps it and is marked, and until it's mended there's no showing and no count of the
+days to the feast. The sheet follows each key, so all else goes by the field's last good value,
+which is 10 if you typed 100. A reload, the final answer or a change of game puts that back in the field.
 
 ## What the brief left open
 
@@ -98,6 +100,7 @@ These hold for every calendar that a wolf or a player can have.
 
 - A save is checked as it's read, and one that breaks the limits of a calendar, a sheet or a game
   gives a fresh start. Its records and its list of questions are taken on trust.
+- A showing is refused while a field is marked, and the compiler allows no other way to make one.
 - Arithmetic and indexes that aren't proved safe, as in the ewe's advice and the drawings, panic
   rather than go wrong.
 
@@ -112,6 +115,7 @@ These hold for every calendar that a wolf or a player can have.
   and catches up. The step that was tried there is dropped, and has to be taken again.
 - That what the ewe says of a nearly right calendar is true of the wolf's, and that the wolf only
   praises or faults the calendar on the sheet while it's the one that he was shown.
+- That a field is marked just when it has a typo, and that the wolf is shown what the fields read.
 - The pace of a drift, the pars, where the aim points, and how typed numbers are read.
 - All that the page shows and saves. Page tests play whole games, go on from a save that the first
   version wrote, and read back the dates, the notebook, the chart and the wheel.
@@ -128,6 +132,7 @@ the calendar with our own.
 | rules/sheet, game, progress | The player's calendar, one game, and all that's saved |
 | rules/notebook, advice | The wolf's replies, the drift, and the ewe's reasoning |
 | play, question | The page's state |
+| draft | What's typed in the sheet's fields, and which of it is a typo |
 | app | The page's layout, and the claims about what any part of it may call |
 | words | Dates and drifts in English |
 | views/ | Each part of the page, with its styles and its tests |

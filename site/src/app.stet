@@ -24,6 +24,9 @@ claim never uses Game.answer except [Progress.answer]
 // Nor can it be tried on a copy of the game, which would give up the solution.
 claim never uses Progress.answer except [play.answer]
 
+// A showing can't go around the check for typos.
+claim never uses Game.make except [Progress.ask, play.show_calendar]
+
 view Page() {
   <div class="page light">
     <Masthead/>

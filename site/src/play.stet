@@ -1,10 +1,11 @@
 // The game that's on the table, which is saved in the browser at every move.
 import storage
+import ./draft { Draft, Field }
 import ./rules/calendar { Day }
 import ./rules/notebook
 import ./rules/progress { Progress }
 import ./rules/puzzle { PuzzleNumber }
-import ./rules/sheet { Change }
+import ./rules/sheet { Rule, RuleKind }
 import ./rules/wolf { Wolf }
 
 live saved = storage.slot("wolf", Progress())
@@ -17,6 +18,16 @@ pub live is_practice = @progress.is_practice()
 pub live feast = @current.feast()
 pub live solution = @current.solution()
 pub live guess = @current.sheet.calendar()
+
+// A typo is no part of the game, so it isn't saved.
+pub var entries = Draft {}
+pub live has_typo = @entries.has_typo(@current.sheet)
+
+task drop_typos {
+  restart on @wolf, @number, @current.is_over()
+
+  @entries = Draft {}
+}
 
 // This is private, so until the game is over, a view can only know what the wolf has said.
 live secret = puzzle.calendar_of(@wolf, @number)
@@ -36,7 +47,7 @@ pub live latest_reply = if @latest_move is some(move) {
 }
 
 // Whether the wolf's last reply is about the calendar that's on the sheet now.
-pub live is_sheet_judged = @latest_move == :showed(@guess)
+pub live is_sheet_judged = @latest_move == :showed(@guess) and not @has_typo
 
 // A tab that's been asleep may still show a game that another has changed or put away. What's done
 // there mustn't land on a game that the player hasn't seen, so it's dropped and the tab catches up.
@@ -52,15 +63,28 @@ fn change_shown(change: pure fn(edit Progress)) -> ignorable Bool {
 
 pub fn ask(day: Day) -> ignorable Bool { change_shown(it => it.ask(day)) }
 
-pub fn change_sheet(change: Change) { change_shown(it => it.change_sheet(change)) }
+pub fn type_in(field: Field, text: Str) {
+  @entries.typed[field] = text
+  change = field.change_for(@current.sheet, text) else return
+  change_shown(it => it.change_sheet(change))
+}
 
-pub fn show_calendar() { change_shown(it => it.show_sheet()) }
+pub fn place_rule(kind: RuleKind, after: Size) {
+  rule = Rule { ..@current.sheet.rule(kind), after }
+  change_shown(it => it.change_sheet(:rule(kind, rule)))
+}
+
+pub fn show_calendar() {
+  if not @has_typo { change_shown(it => it.show_sheet()) }
+}
 
 pub fn break_seal() { change_shown(it => it.break_seal()) }
 
 pub fn answer(days_left: Day) { change_shown(it => it.answer(days_left)) }
 
-pub fn start(chosen: PuzzleNumber) { change_shown(it => it.start(chosen)) }
+pub fn start(chosen: PuzzleNumber) {
+  if change_shown(it => it.start(chosen)) { @entries = Draft {} }
+}
 
 pub fn visit(other: Wolf) { @saved.change(it => it.visit(other)) }
 

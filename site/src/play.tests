@@ -4,7 +4,6 @@ import ./app { speech }
 import ./rules/calendar { Date }
 import ./rules/game { Game }
 import ./rules/progress { having_met_all_but }
-import ./rules/sheet { Rule }
 import ./views/masthead
 import ./views/verdict { tell_the_sheep }
 import ./words

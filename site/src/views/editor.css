@@ -8,11 +8,13 @@ label { display: flex; flex-direction: column; align-items: stretch; gap: 0.15re
 
 input, select { min-width: 0; padding-inline: 0.45rem; background-color: var(--background) }
 
-input { padding-right: 0.1rem; font-variant-numeric: tabular-nums }
+input { font-variant-numeric: tabular-nums }
 
-input:invalid { border-color: var(--destructive); background-color: var(--destructive-soft) }
+input[aria-invalid=true] { border-color: var(--destructive); background-color: var(--destructive-soft) }
 
 .months { grid-template-columns: repeat(4, minmax(0, 1fr)); gap: 0.4rem 0.5rem }
+
+.months .reading { grid-column: 1 / -1 }
 
 .months label { white-space: nowrap }
 

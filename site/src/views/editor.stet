@@ -1,7 +1,7 @@
 // The sheet on which the player builds a calendar.
+import ../draft { Field }
 import ../play
-import ../rules/cycle { Period }
-import ../rules/sheet { Rule, RuleKind }
+import ../rules/sheet { RuleKind }
 import ../rules/wolf { Depth }
 import ../words
 import ./showing { ShowButton }
@@ -27,19 +27,14 @@ pub view Editor() {
 view Months() {
   <fieldset class="months" disabled={play.current.is_over()}>
     <legend>"Days in each month"</legend>
-    for index, days in play.current.sheet.months key index {
+    for index, name in play.wolf.month_names() key index {
       <label>
-        <span class="month-{index}">{play.wolf.name_of(:ordinary(index))}</span>
-        // allow(form-timing): a whole number that's half typed is still a whole number.
-        <input
-          type="number"
-          min="1"
-          max="99"
-          aria-label="Days in {play.wolf.name_of(:ordinary(index))}"
-          value={days}
-          on.input={play.change_sheet(:month(index, value))}
-        />
+        <span class="month-{index}">{name}</span>
+        <NumberField field={:month(index)} label="Days in {name}"/>
       </label>
+    }
+    for index, name in play.wolf.month_names() key index {
+      <Limits field={:month(index)} subject={name}/>
     }
   </fieldset>
 }
@@ -47,23 +42,14 @@ view Months() {
 view RuleFields(kind: RuleKind, depth: Depth) {
   live rule = play.current.sheet.rule(kind)
   live title = if kind == :extra_days { "Extra days" } else { "Extra month" }
-
-  fn save(changed: Rule) { play.change_sheet(:rule(kind, changed)) }
+  live periods = period_fields(kind, depth)
 
   <fieldset class="rule {kind.name}" disabled={play.current.is_over()}>
     <legend>
       if kind == :extra_days { {@title} } else { "{@title}: {play.wolf.name_of(:extra)}" }
     </legend>
     <p class="clause">
-      // allow(form-timing): a whole number that's half typed is still a whole number.
-      <input
-        type="number"
-        min="1"
-        max="99"
-        aria-label="{@title}: how many days"
-        value={@rule.days}
-        on.input={save(Rule { ..@rule, days: value })}
-      />
+      <NumberField field={:length(kind)} label="{@title}: how many days"/>
       <span>
         if @rule.days == 1 { "day " } else { "days " }
         if kind == :extra_days { "at the end of" } else { "long, after" }
@@ -71,38 +57,28 @@ view RuleFields(kind: RuleKind, depth: Depth) {
       <select
         aria-label="{@title}: which month"
         value={@rule.after}
-        on.change={save(Rule { ..@rule, after: value })}
+        on.change={play.place_rule(kind, value)}
       >
         for index, name in play.wolf.month_names() key index {
           <option value={index}>{name}</option>
         }
       </select>
     </p>
+    <Limits field={:length(kind)} subject="The length"/>
     <div class="periods">
-      <PeriodField
-        rule={@title}
-        lead="every"
-        years={@rule.period}
-        on.fill={save(Rule { ..@rule, period: value })}
-      />
-      if depth is :with_skip | :with_keep {
-        <PeriodField
-          rule={@title}
-          lead="except every"
-          years={@rule.skip}
-          on.fill={save(Rule { ..@rule, skip: value })}
-        />
-      }
-      if depth == :with_keep {
-        <PeriodField
-          rule={@title}
-          lead="unless every"
-          years={@rule.keep}
-          on.fill={save(Rule { ..@rule, keep: value })}
-        />
+      for (field, lead) in @periods key field {
+        <label>
+          <span>{lead}</span>
+          <span class="clause">
+            <NumberField field={field} label="{@title}: {lead}" placeholder="?"/>
+            "years"
+          </span>
+        </label>
       }
     </div>
-    if @rule.misfit() is some(misfit) {
+    if @periods.any(((field, _)) => is_marked(field)) {
+      for (field, lead) in @periods key field { <Limits field={field} subject="“{lead}”"/> }
+    } else if @rule.misfit() is some(misfit) {
       <p class="reading danger">{words.misfit(misfit)}</p>
     } else if @rule.leap() is some(leap) {
       <p class="reading">{words.leap_years(leap.cycle)}</p>
@@ -112,21 +88,55 @@ view RuleFields(kind: RuleKind, depth: Depth) {
   </fieldset>
 }
 
-view PeriodField(rule: Str, lead: Str, years: Period?, on.fill: Period?) {
-  <label>
-    <span>{lead}</span>
-    <span class="clause">
-      // allow(form-timing): a whole number that's half typed is still a whole number.
-      <input
-        type="number"
-        min="2"
-        max="9999"
-        placeholder="?"
-        aria-label="{rule}: {lead}"
-        value={years}
-        on.input={on.fill(value)}
-      />
-      "years"
-    </span>
-  </label>
+fn period_fields(kind: RuleKind, depth: Depth) -> List<(Field, Text)> {
+  var fields: List<(Field, Text)> = [(:period(kind), "every")]
+  if depth is :with_skip | :with_keep { fields.push((:skip(kind), "except every")) }
+  if depth == :with_keep { fields.push((:keep(kind), "unless every")) }
+  fields
+}
+
+fn is_marked(field: Field) -> Bool { play.entries.is_marked(play.current.sheet, field) }
+
+fn limits_id(field: Field) -> HtmlName {
+  match field {
+    :month(index) => "limits-{index}"
+    :length(kind) => "limits-{kind.name}"
+    :period(kind) => "limits-{kind.name}-period"
+    :skip(kind) => "limits-{kind.name}-skip"
+    :keep(kind) => "limits-{kind.name}-keep"
+  }
+}
+
+// This holds text, since a browser's number field drops some keys, and calls "4-" a blank.
+view NumberField(field: Field, label: Str, placeholder: Str? = none) {
+  live text = play.entries.text(play.current.sheet, field)
+
+  fn step(by: Int) {
+    (least, most) = field.limits()
+    number = if words.read_days(@text) is some(typed) { typed + by } else { least }
+    play.type_in(field, "{number.clamp(least, most)}")
+  }
+
+  <input
+    inputmode="numeric"
+    autocomplete="off"
+    placeholder={placeholder}
+    aria-label={label}
+    aria-invalid={is_marked(field)}
+    aria-describedby={if is_marked(field) { limits_id(field) } else { none }}
+    value={@text}
+    on.input={play.type_in(field, value)}
+    on.keydown.up.prevent={step(1)}
+    on.keydown.down.prevent={step(-1)}
+  />
+}
+
+view Limits(field: Field, subject: Str) {
+  (least, most) = field.limits()
+
+  if is_marked(field) {
+    <p class="reading danger" id={limits_id(field)}>
+      "{subject} needs a whole number from {least} to {most.with_commas()}."
+    </p>
+  }
 }

@@ -1,9 +1,10 @@
-import test_tabs { BrowserTab, css, open_tab }
-import ../app { fill_cub_months }
+import test_tabs { css, open_tab }
+import ../app { ask, fill_cub_months }
 import ../play { open_game, saved_game }
 import ../rules/calendar { Calendar }
 import ../rules/game { Game }
-import ./masthead { visit }
+import ../rules/sheet { Rule }
+import ./masthead { start_number, visit }
 import ./verdict { break_seal, tell_the_sheep }
 
 with test_tabs
@@ -26,14 +27,14 @@ test "the sheet says what its rule means, and is kept through a reload" {
 }
 
 // The sheet follows each key, so "100" has been 10 on the way.
-test "a length that no month can have gives way to the last one that it could" {
+test "after a reload, a length that no month can have gives way to the last one that it could" {
   tab = open_tab("/")
   (typed, kept) = each(("0", "30"), ("", "30"), ("100", "10"))
   tab.type("Days in Yip", typed)
   tab.focus("Days in Nibble")
-  expect tab.value("Days in Yip") == kept
+  expect tab.value("Days in Yip") == typed
   tab.reload()
-  expect tab.value("Days in Yip") == kept
+  expect tab.value("Days in Yip") == kept and tab.is_enabled("Show it to the wolf")
 }
 
 test "each wolf has its own par, and just the lines that its rules need" {
@@ -76,6 +77,9 @@ test "a typo stays in its field, and can't be shown to the wolf" {
   tab.type("Days in Yip", typed)
   tab.focus("Days in Nibble")
   expect tab.value("Days in Yip") == typed
+  expect tab.attribute("Days in Yip", "aria-invalid") == "true"
+  expect tab.texts(css(".months .reading")) == ["Yip needs a whole number from 1 to 99."]
+  expect tab.texts(css(".offer small")) == ["Mend what's marked in red first."]
   expect tab.is_disabled("Show it to the wolf") and tab.is_visible("0 questions · par 10")
 
   tab.type("Days in Yip", "35")
@@ -94,8 +98,65 @@ test "the days to the feast aren't counted while there's a typo" {
   expect tab.is_visible("By your calendar, it's 122,883 days.")
   tab.type("Extra days: every", "10000")
   expect not tab.screen().contains("By your calendar, it's") and not tab.is_visible("Use that")
+  expect tab.has_text(css(".count"), "until you mend what's marked in red.")
+  expect tab.texts(css(".reading")) == ["“every” needs a whole number from 2 to 9,999."]
   tab.type("Extra days: every", "7")
   expect tab.is_visible("By your calendar, it's 122,883 days.") and tab.is_visible("Use that")
+}
+
+test "a typo holds up no other step, and goes once the answer is given" {
+  tab = open_tab("/")
+  tab.type("Days in Yip", "100")
+  ask(tab, "40")
+  break_seal(tab)
+  expect tab.texts(css(".day")) == ["40"] and tab.value("Days in Yip") == "100"
+  tell_the_sheep(tab, "122,883")
+  expect tab.is_visible("The sheep are elsewhere!")
+  expect tab.value("Days in Yip") == "10" and tab.count(css("[aria-invalid=true]")) == 0
+}
+
+test "a typo doesn't follow the player to another game" {
+  tab = open_tab("/")
+  visit(tab, 4)
+  tab.type("Days in Supper", "100")
+  match each(0..3) {
+    0 => visit(tab, 1)
+    1 => start_number(tab, "1")
+    else => start_number(tab, "2")
+  }
+
+  expect tab.count(css("[aria-invalid=true]")) == 0 and tab.is_enabled("Show it to the wolf")
+}
+
+test "a field follows another tab's change, unless it's marked" {
+  (first, second) = (open_tab("/"), open_tab("/"))
+  first.type("Days in Yip", "35")
+  first.type("Days in Nibble", "x")
+  for name in ["Yip", "Nibble"] { second.type("Days in {name}", "20") }
+  expect first.value("Days in Yip") == "20" and first.value("Days in Nibble") == "x"
+  expect first.is_disabled("Show it to the wolf") and second.is_enabled("Show it to the wolf")
+}
+
+test "a number keeps its spelling while it's in use" {
+  tab = open_tab("/")
+  (typed, reading) = each(("05", "In years 5, 10…"), ("1,000", "In years 1000, 2000…"))
+  tab.type("Extra days: every", typed)
+  expect tab.value("Extra days: every") == typed and tab.texts(css(".reading")) == [reading]
+}
+
+test "the arrow keys step a number, as far as its limits" {
+  (field, typed, key, stepped) = each(
+    ("Days in Yip", "30", "up", "31"),
+    ("Days in Yip", "30", "down", "29"),
+    ("Days in Yip", "99", "up", "99"),
+    ("Extra days: every", "2", "down", "2"),
+    ("Extra days: every", "", "up", "2"),
+  )
+  tab = open_tab("/")
+  tab.type(field, typed)
+  tab.press(key)
+  tab.reload()
+  expect tab.value(field) == stepped
 }
 
 // Grandmother's sheet has every kind of field.
@@ -118,6 +179,8 @@ type Entry =
   | near_least(is_under: Bool)
   | mangled(u8)
 
+type Entries = List<(Blank, Entry)> where it.size <= 4
+
 fn spell(blank: Blank, entry: Entry) -> Text {
   match entry {
     :blank => ""
@@ -128,8 +191,7 @@ fn spell(blank: Blank, entry: Entry) -> Text {
   }
 }
 
-fn is_mistaken(tab: BrowserTab, blank: Blank) -> Bool {
-  text = tab.value(blank.label)
+fn is_mistaken(blank: Blank, text: Str) -> Bool {
   if text == "" { return blank.least == 1 }
   not (text.parse_digits(10) is some(number) and blank.least <= number <= blank.most)
 }
@@ -148,29 +210,40 @@ fn number_in(shown: Calendar, blank: Blank) -> Int? {
   }
 }
 
-test "the wolf is shown just what was typed in the fields, or nothing" (
-  entries: List<(Blank, Entry)>,
-) {
-  tab = open_game(Game(:grandmother, 1))
-  var typed = Map.of(Blank.all, blank => (blank, tab.value(blank.label)))
-  for (blank, entry) in [(Blank.period, Entry.small(3)), (Blank.often, Entry.small(3))] + entries {
+test "the wolf is shown just what was typed in the fields, or nothing" (entries: Entries) {
+  var played = Game(:grandmother, 1)
+  for kind in RuleKind.all {
+    played.change_sheet(:rule(kind, Rule { days: 1, period: 3 }))
+  }
+
+  tab = open_game(played)
+  var typed = Map<Blank, Text>()
+  for (blank, entry) in entries {
     typed[blank] = spell(blank, entry)
     tab.type(blank.label, spell(blank, entry))
   }
 
   tab.focus(css("#question"))
-  for blank, text in typed { expect tab.value(blank.label) == text }
-  can_show =
-    not Blank.all.any(blank => is_mistaken(tab, blank)) and not tab.screen().contains("is left out")
+  for blank, text in typed {
+    expect tab.value(blank.label) == text
+    if is_mistaken(blank, text) {
+      limits = tab.attribute(blank.label, "aria-describedby") else panic("a mark is explained")
+      expect tab.has_text(css("#{limits}"), "from {blank.least} to {blank.most.with_commas()}.")
+    }
+  }
+
+  mistakes = typed.count((blank, text) => is_mistaken(blank, text))
+  expect tab.count(css("[aria-invalid=true]")) == mistakes
+  can_show = mistakes == 0 and not tab.screen().contains("is left out")
   expect tab.is_enabled("Show it to the wolf") == can_show
   if not can_show { return }
 
   tab.click("Show it to the wolf")
   some(:showed(shown)) = saved_game(tab)?.latest else panic("the showing was saved")
-  for blank, text in typed {
+  for blank in Blank.all {
     // A rule that has no period isn't in use, whatever its length.
     is_unused =
       (blank == :days and typed.get(:period) == "") or (blank == :month and typed.get(:often) == "")
-    expect number_in(shown, blank) == if is_unused { none } else { text.to_int() }
+    expect number_in(shown, blank) == if is_unused { none } else { tab.value(blank.label).to_int() }
   }
 }

@@ -61,7 +61,11 @@ pub view AnswerForm() {
 
   <form on.submit={submit()}>
     <label for="answer">"How many days until the dinner?"</label>
-    if @counted is some(days) {
+    if play.has_typo {
+      <p class="count danger">
+        "Your calendar can't count the days until you mend what's marked in red."
+      </p>
+    } else if @counted is some(days) {
       <p class="count">
         <span>"By your calendar, it's {words.days(days)}."</span>
         <button type="button" class="small" on.click={retype(days.with_commas())}>

@@ -44,6 +44,10 @@ test "the wolf doesn't vouch for a calendar that's been changed since he saw it"
 
   tab.type("Days in Yip", "35")
   expect speech(tab).ends_with("It's my calendar exactly!")
+
+  // This leaves 35 in use, but it isn't what the player can read.
+  tab.type("Days in Yip", "350")
+  expect speech(tab).ends_with("You've changed it since!")
 }
 
 fn is_reply_in_sight(tab: BrowserTab, height: Int) -> Bool {

@@ -1,0 +1,62 @@
+// What's been typed in the sheet's fields, some of which may be no use to the sheet.
+import ./rules/calendar { Days }
+import ./rules/cycle { Period }
+import ./rules/sheet { Change, Rule, RuleKind, Sheet }
+import ./words
+
+pub type Field = month(Size) | length(RuleKind) | period(RuleKind) | skip(RuleKind) | keep(RuleKind)
+
+pub fn Field.limits(self) -> (Int, Int) {
+  if self is :month(_) | :length(_) { (1, 99) } else { (2, cycle.longest_period) }
+}
+
+fn Field.number_on(self, sheet: Sheet) -> Int? {
+  match self {
+    :month(index) => sheet.months[index]
+    :length(kind) => sheet.rule(kind).days
+    :period(kind) => sheet.rule(kind).period
+    :skip(kind) => sheet.rule(kind).skip
+    :keep(kind) => sheet.rule(kind).keep
+  }
+}
+
+// Gives the change that some text in this field asks for, or none if it's a typo.
+pub fn Field.change_for(self, sheet: Sheet, text: Str) -> Change? {
+  match self {
+    :month(index) => :month(index, try read_length(text))
+    :length(kind) => :rule(kind, Rule { ..sheet.rule(kind), days: try read_length(text) })
+    :period(kind) => :rule(kind, Rule { ..sheet.rule(kind), period: try read_period(text) })
+    :skip(kind) => :rule(kind, Rule { ..sheet.rule(kind), skip: try read_period(text) })
+    :keep(kind) => :rule(kind, Rule { ..sheet.rule(kind), keep: try read_period(text) })
+  }
+}
+
+fn read_length(text: Str) -> Days? { Days.of(try words.read_days(text)) }
+
+// A period may be left blank, which is some(none).
+fn read_period(text: Str) -> Period?? {
+  if text.is_blank() { return some(none) }
+  some(some(try Period.of(try words.read_days(text))))
+}
+
+pub data Draft { typed: Map<Field, Text> = Map() }
+
+pub fn Draft.is_marked(self, sheet: Sheet, field: Field) -> Bool {
+  @typed.get(field) is some(text) and field.change_for(sheet, text) is none
+}
+
+pub fn Draft.has_typo(self, sheet: Sheet) -> Bool {
+  @typed.any((field, _) => @is_marked(sheet, field))
+}
+
+// A field that isn't marked always reads as the sheet does, even once another tab has changed that.
+// It keeps its own spelling if it can, so that "05" can be on the way from 105 to 205.
+pub fn Draft.text(self, sheet: Sheet, field: Field) -> Text {
+  in_use = field.number_on(sheet)
+  if @typed.get(field) is some(text)
+      and (@is_marked(sheet, field) or words.read_days(text) == in_use) {
+    return text
+  }
+
+  if in_use is some(number) { "{number}" } else { "" }
+}
