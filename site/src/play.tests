@@ -87,6 +87,28 @@ test "the page offers the one calendar that hasn't been met" {
   expect tab.has_text(css("dialog"), "practice")
 }
 
+const unread_notice = "Your saved games and bells couldn't be read, so you're starting afresh."
+
+test "a save that can't be read gives a fresh start, and says so" {
+  damaged = save_with_record.replace("[30,30,", "[30,0,")
+  tab = open_save(damaged)
+  expect tab.is_visible("0 questions · par 10") and tab.count(css(".earned")) == 0
+  expect tab.is_visible(unread_notice)
+  tab.click("Dismiss")
+  expect not tab.is_visible(unread_notice)
+
+  app.ask(tab, "100")
+  tab.reload()
+  expect tab.texts(css(".day")) == ["100"] and not tab.is_visible(unread_notice)
+  expect tab.stored(:local, "wolf.unread") == damaged
+}
+
+test "a first visit has no notice of a lost save" {
+  tab = open_blank_tab()
+  tab.visit("/")
+  expect tab.is_visible("0 questions · par 10") and not tab.is_visible(unread_notice)
+}
+
 // The fingerprints in puzzle.tests are taken from native code, and the page runs as JavaScript.
 test "the page invents the same puzzles as the rules' tests do" {
   // The Countess's No. 3 and Grandmother's No. 11 have their feasts in the extra month.
