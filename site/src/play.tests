@@ -1,5 +1,5 @@
 import json
-import test_tabs { BrowserTab, css, open_blank_tab }
+import test_tabs { BrowserTab, css, open_blank_tab, wait }
 import ./app { speech }
 import ./rules/calendar { Date }
 import ./rules/game { Game }
@@ -107,6 +107,32 @@ test "a first visit has no notice of a lost save" {
   tab = open_blank_tab()
   tab.visit("/")
   expect tab.is_visible("0 questions · par 10") and not tab.is_visible(unread_notice)
+}
+
+type Arrival = on_opening | from_another_tab | while_asleep
+
+test "however a save is damaged, the player is told just when it's been set aside" (
+  at: u16,
+  slip: Few?,
+  arrival: Arrival,
+) {
+  // The save is cut short there, or has one byte changed.
+  place = Int(at) % first_save.size
+  damaged = first_save[..place]
+    + if slip is some(digit) { "{digit}{first_save[place + 1..]}" } else { "" }
+  tab = open_save(if arrival == :on_opening { damaged } else { first_save })
+  if arrival != :on_opening {
+    tab.store(:local, "wolf", damaged, is_heard: arrival == :from_another_tab)
+  }
+
+  // The first step may only catch up, and the notice has to outlast a save.
+  for days in ["4", "5"] { app.ask(tab, days) }
+  wait(1h)
+  is_lost = json.try_decode<Progress>(damaged) is none
+  expect tab.screen().split_text(unread_notice).list().size - 1 == if is_lost { 1 } else { 0 }
+  if is_lost {
+    expect tab.stored(:local, "wolf.unread") == damaged and tab.count(css(".earned")) == 0
+  }
 }
 
 // The fingerprints in puzzle.tests are taken from native code, and the page runs as JavaScript.
