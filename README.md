@@ -11,12 +11,6 @@ remain until the great dinner, so that the sheep can be elsewhere.
 It's written in Stet, whose pages are experimental. It needs Node 22.15 or later to build, and has
 only been tried in Chromium.
 
-## Questions for the owner
-
-- **Should a save that can't be read be mentioned, or partly kept?** Today one bad value starts all
-  four games and the bells afresh, without a word. The old text is kept under the key `wolf.unread`.
-- **Is 15 digits enough for "any number of days"?** More would need numbers of any size throughout.
-
 ## How to play
 
 1. **Ask** about near days to measure the months, and far ones to find the leaps. Type a number of
@@ -98,8 +92,10 @@ These hold for every calendar that a wolf or a player can have.
 
 ### Checked as it runs
 
-- A save is checked as it's read, and one that breaks the limits of a calendar, a sheet or a game
-  gives a fresh start. Its records and its list of questions are taken on trust.
+- A save is checked as the page opens, and one that breaks the limits of a calendar, a sheet or a game
+  gives a fresh start, with a notice that stays until it's dismissed. Nothing is salvaged, and the
+  next move puts the old text aside, under the key `wolf.unread`. A save's records, and its lists of
+  questions and of calendars that were met, are taken on trust.
 - A showing is refused while a field is marked, and the compiler allows no other way to make one.
 - Arithmetic and indexes that aren't proved safe, as in the ewe's advice and the drawings, panic
   rather than go wrong.
@@ -141,6 +137,6 @@ A saved game keeps just its puzzle's number, so a change to how puzzles are inve
 the games that people have under way. The fingerprints in rules/puzzle.tests catch that, and mustn't
 be recorded afresh.
 
-The page uses Stet's look, dialogs, tabs, icons and data table. It leaves out toasts, since the wolf
-does the talking, and tooltips, since all that's in the chart is in the table too. It leaves out
-undo, since a question can't be unasked and the sheet is a few plain fields.
+The page uses Stet's look, dialogs, tabs, toasts, icons and data table. It leaves out tooltips,
+since all that's in the chart is in the table too, and undo, since a question can't be unasked and
+the sheet is a few plain fields.

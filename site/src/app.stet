@@ -1,5 +1,6 @@
 import widgets/dialog
 import widgets/tabs
+import widgets/toasts
 import ./play
 import ./rules/game { Game }
 import ./rules/progress { Progress }
@@ -35,6 +36,7 @@ view Page() {
       <tabs.Panel id="wolves"><Board key="{play.wolf.name} {play.number}"/></tabs.Panel>
     </main>
     <dialog.ConfirmDialog/>
+    <toasts.ToastList/>
   </div>
 }
 

@@ -1,5 +1,6 @@
 // The game that's on the table, which is saved in the browser at every move.
 import storage
+import widgets/toasts
 import ./draft { Draft, Field }
 import ./rules/calendar { Day }
 import ./rules/notebook
@@ -9,6 +10,16 @@ import ./rules/sheet { Rule, RuleKind }
 import ./rules/wolf { Wolf }
 
 live saved = storage.slot("wolf", Progress())
+
+// This only runs as the page opens. A tab that's already open keeps the games that it has.
+task report_unreadable_save {
+  if not @saved.is_unreadable { return }
+  toasts.show(
+    "Your saved games and bells couldn't be read, so you're starting afresh.",
+    kind: :warning,
+    duration: 0s,
+  )
+}
 
 pub live progress = @saved.value
 pub live current = @progress.current

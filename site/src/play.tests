@@ -111,7 +111,7 @@ test "a first visit has no notice of a lost save" {
 
 type Arrival = on_opening | from_another_tab | while_asleep
 
-test "however a save is damaged, the player is told just when it's been set aside" (
+test "however a save is damaged, the player is told just when the bells are gone" (
   at: u16,
   slip: Few?,
   arrival: Arrival,
@@ -128,10 +128,12 @@ test "however a save is damaged, the player is told just when it's been set asid
   // The first step may only catch up, and the notice has to outlast a save.
   for days in ["4", "5"] { app.ask(tab, days) }
   wait(1h)
-  is_lost = json.try_decode<Progress>(damaged) is none
-  expect tab.screen().split_text(unread_notice).list().size - 1 == if is_lost { 1 } else { 0 }
-  if is_lost {
-    expect tab.stored(:local, "wolf.unread") == damaged and tab.count(css(".earned")) == 0
+  is_unreadable = json.try_decode<Progress>(damaged) is none
+  is_lost = is_unreadable and arrival == :on_opening
+  expect tab.count(css(".toast"), showing: unread_notice) == if is_lost { 1 } else { 0 }
+  if is_unreadable {
+    expect tab.stored(:local, "wolf.unread") == damaged
+    expect tab.count(css(".earned")) == if is_lost { 0 } else { 2 }
   }
 }
 
