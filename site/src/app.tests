@@ -41,6 +41,15 @@ test "a question that isn't a number of days is explained, and kept to be mended
   expect tab.count(role(:alert)) == 0 and tab.value(css("#question")) == ""
 }
 
+test "a question whose first group of digits is amiss is refused, and costs nothing" {
+  tab = open_tab("/")
+  ask(tab, each("0,500", "1234,500"))
+  expect tab.texts(role(:alert)) == ["Give a whole number of days, such as 40 or 12,500."]
+  expect tab.is_visible("0 questions · par 10")
+  ask(tab, "1,000")
+  expect speech(tab).ends_with("the 5th of Snooze, Year 8")
+}
+
 test "the page fits a phone, even with the longest answer" {
   tab = open_tab("/")
   tab.resize(360, 740)

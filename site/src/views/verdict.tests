@@ -171,3 +171,11 @@ test "an answer that was read off a lost game earns no bells" {
   expect tab.count(css(".earned")) == 0 and tab.count(css(".verdict .bells")) == 0
   expect tab.has_text(css(".verdict"), "This was practice, since you'd met this calendar before.")
 }
+
+test "an answer whose first group of digits is amiss isn't the one answer" {
+  tab = open_tab("/")
+  break_seal(tab)
+  tell_the_sheep(tab, each("0,500", "0122,883"))
+  expect tab.texts(role(:alert)) == ["Give a whole number of days, such as 40 or 12,500."]
+  expect tab.count(css(".verdict")) == 0
+}
