@@ -24,3 +24,21 @@ test "only a number that's too long is blamed for its length" {
   expect days_problem(each("1,5", "123,456,789,012,34", "")).starts_with("Give a whole number")
   expect days_problem("1,000,000,000,000,000").ends_with("Keep it to 15 digits.")
 }
+
+type Group = Int where 0 <= it <= 1200
+type Width = Int where 1 <= it <= 4
+
+test "grouped digits are read just if that's how their number is written" (
+  first: (Group, Width),
+  second: (Group, Width),
+  third: (Group, Width)?,
+  is_spaced: Bool,
+) {
+  var groups: List<(Group, Width)> = [first, second]
+  if third is some(group) { groups.push(group) }
+  digits = groups.map(((group, width)) => group.zero_pad(width))
+  number = digits.join("").to_int() else panic("those are all digits")
+  is_well_written = digits.join(",") == number.with_commas()
+  expect read_days(digits.join(if is_spaced { " " } else { "," }))
+    == if is_well_written { Day.of(number) } else { none }
+}
