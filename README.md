@@ -38,7 +38,8 @@ which is 10 if you typed 100. A reload, the final answer or a change of game put
 
 - Today is day 0, and the first day of Year 1. A leap comes in the years that its period divides,
   and each exception is a larger multiple of the period before it, as with our 4, 100 and 400.
-- "Any number of days" stops at 15 digits, which is nearly three trillion of our years.
+- "Any number of days" stops at 15 digits, which is nearly three trillion of our years. They may be
+  grouped in threes by commas or spaces, after a first group of one to three that doesn't begin with 0.
 - The feast's date is sealed until the questions end. Otherwise a player could home in on it in a
   few questions, and would never need a calendar.
 - Questions are unlimited. A showing counts as three, and a repeat is free. The pars are a judgment.

@@ -73,9 +73,10 @@ pub fn misfit(problem: Misfit) -> Text {
 }
 
 // Reads a number of days, whose digits may be grouped in threes by commas or spaces. Other commas
-// are refused, since "1,5" is more likely a fraction than fifteen.
+// are refused, since "1,5" and "0,500" are more likely fractions.
 pub fn read_days(typed: Str) -> Day? {
   groups = typed.trim().replace(" ", ",").split(',').list()
+  if groups.size > 1 and (groups[0].size > 3 or groups[0].starts_with("0")) { return none }
   for index, group in groups {
     if group.is_empty() or (index > 0 and group.size != 3) { return none }
   }

@@ -17,7 +17,7 @@ test "a number of days reads back as it's written" (day: Day) {
 test "what isn't a whole number of days is refused" {
   expect read_days(each("", " ", "-1", "1.5", "1,5", "1,", ",100", "1e6", "soon")) is none
   expect read_days(each("1,000,000,000,000,000", "99999999999999999999999")) is none
-  expect read_days("12 500") == 12_500
+  expect read_days("12 500") == 12_500 and read_days("0500") == 500
 }
 
 test "only a number that's too long is blamed for its length" {
