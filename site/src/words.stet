@@ -28,7 +28,7 @@ pub fn date(wolf: Wolf, named: Date) -> Text {
 }
 
 pub fn drift(note: Note) -> Text {
-  amount = note.drift else return "No such date"
+  amount = note.drift else return "Not in your calendar"
   if amount == 0 {
     "Agrees"
   } else {

@@ -5,7 +5,6 @@ text { fill: var(--faded-ink); font-size: 11px }
 .across { text-anchor: middle }
 .up { text-anchor: end }
 .region { font: italic 13px var(--font-heading) }
-.lane { text-anchor: end }
 
 .short { fill: #f3e2c4 }
 .over { fill: #e6e6dc }

@@ -51,7 +51,7 @@ pub view DriftChart(notes: [Note], latest: Int?) {
     .map(note => "{x_of(@across, note.day)},{y_of(@up, note.drift)}")
 
   <svg
-    viewBox="0 0 440 222"
+    viewBox="0 0 440 236"
     role="img"
     aria-label="A chart of the drift, whose figures are in the table below"
   >
@@ -77,8 +77,8 @@ view Grid(across: Axis, up: Axis) {
   <rect class="over" x={left} y={zero} width={width + 12.0} height={zero - 6.0}/>
   for power in across.ticks(2, 7) {
     x = x_of(across, 10.pow(power))
-    <line class="grid" x1={x} x2={x} y1="6" y2="188"/>
-    <text class="across" x={x} y="202">{power_label(power)}</text>
+    <line class="grid" x1={x} x2={x} y1="6" y2="202"/>
+    <text class="across" x={x} y="216">{power_label(power)}</text>
   }
   for power in up.ticks(1, 3) {
     for sign in [1, -1] {
@@ -89,9 +89,9 @@ view Grid(across: Axis, up: Axis) {
   }
   <line class="zero" x1={left} x2={left + width + 12.0} y1={zero} y2={zero}/>
   <text class="up" x={left - 8.0} y={zero + 4.0}>"0"</text>
-  <text class="across" x={left} y="202">"today"</text>
-  <text class="across" x={left + width / 2.0} y="218">"days from now"</text>
+  <text class="across" x={left} y="216">"today"</text>
+  <text class="across" x={left + width / 2.0} y="232">"days from now"</text>
   <text class="region" x={left + 6.0} y="27">"days short"</text>
   <text class="region" x={left + 6.0} y="153">"days over"</text>
-  <text class="region lane" x={left + width - 16.0} y={missing_lane + 4.0}>"no such date"</text>
+  <text class="region lane" x={left + 6.0} y={missing_lane + 19.0}>"not in your calendar"</text>
 }

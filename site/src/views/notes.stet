@@ -61,7 +61,7 @@ view NoteTable() {
   live columns = [
     data_table.column("day", "In days"),
     data_table.column("theirs", "The wolf says", sortable: false, cell_class: "wrap"),
-    data_table.column("drift", "You are"),
+    data_table.column("drift", "Drift"),
   ]
   live lines = play.notes.map(note => line(play.wolf, note))
   live table = data_table.table(

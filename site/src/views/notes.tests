@@ -16,7 +16,7 @@ test "the notebook compares each answer with the calendar as it is now" {
     "Yours: 11th of Nibble, Year 1",
     "Yours: 1st of Pounce, Year 748",
   ]
-  expect tab.texts(css(".drift")) == ["No such date", "5 days short", "5,700 days short"]
+  expect tab.texts(css(".drift")) == ["Not in your calendar", "5 days short", "5,700 days short"]
   expect tab.texts(css(".pace")) == ["8.14 days a year"]
   expect tab.texts(css(".latest")) == ["40"]
   expect tab.texts(css(".newest")) == ["Last answer: 5 days short"]
@@ -73,4 +73,15 @@ test "the answers past the first hundred are on a second page" {
   expect tab.count(css(".day")) == 100
   tab.click("Next page")
   expect tab.texts(css(".day")) == ["100"]
+}
+
+test "a date that the player lacks is put down to their calendar, and not to the wolf" {
+  tab = open_tab("/")
+  ask(tab, "34")
+  expect tab.texts(css(".answers th")) == ["In days", "The wolf says", "Drift"]
+  expect tab.texts(css(".theirs")) == ["35th of Yip, Year 1"]
+  expect tab.texts(css(".drift")) == ["Not in your calendar"]
+  expect tab.texts(css(".newest")) == ["Last answer: not in your calendar"]
+  expect tab.texts(css(".lane")) == ["not in your calendar"]
+  expect tab.name_of(css(".dot")) == "In 34 days: Not in your calendar"
 }
