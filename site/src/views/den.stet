@@ -68,6 +68,13 @@ view Aim() {
   live date = question.aim
   live months = play.guess.year(@date.year).months()
 
+  // With no question, no month is chosen, so that choosing any of them is a change.
+  live chosen: Size? = if question.day is none {
+    none
+  } else {
+    @months.find(@date.month) else panic("the date is from this year")
+  }
+
   <div class="aim">
     <p>
       if question.day is none {
@@ -79,9 +86,10 @@ view Aim() {
     <div class="entry">
       <select
         aria-label="Month to ask about"
-        value={@months.find(@date.month) else panic("the date is from this year")}
-        on.change={question.aim_at_month(@months[value])}
+        value={@chosen}
+        on.change={if value is some(index) { question.aim_at_month(@months[index]) }}
       >
+        if @chosen is none { <option value="">"a month…"</option> }
         for index, month in @months key index {
           <option value={index}>{play.wolf.name_of(month)}</option>
         }

@@ -1,4 +1,5 @@
 import test_tabs { BrowserTab, css, open_tab, role }
+import ../app { ask }
 import ../play { open_game }
 import ../rules/game { Game }
 import ../rules/sheet { Rule }
@@ -138,7 +139,23 @@ test "the aim follows what's typed, stays on the last answer, and asks on Enter"
 
   tab.press_in("Year to ask about", "enter")
   expect tab.texts(css(".day")) == ["311"] and tab.value(css("#question")) == ""
-  expect tab.value("Month to ask about") == "2" and tab.texts(css("svg .number")) == ["3"]
+  expect tab.value("Month to ask about") == "" and tab.value("Year to ask about") == "3"
+  expect tab.texts(css("svg .number")) == ["3"]
+}
+
+test "no month is chosen while the question is empty, so even the first fills in its day" {
+  tab = open_tab("/")
+  expect tab.value("Month to ask about") == ""
+  tab.type("Month to ask about", "Yip")
+  expect tab.value(css("#question")) == "14" and tab.value("Month to ask about") == "0"
+  tab.type(css("#question"), "")
+  expect tab.value("Month to ask about") == ""
+
+  ask(tab, "1,000")
+  expect tab.value("Month to ask about") == ""
+  tab.type("Month to ask about", "Yip")
+  tab.type("Year to ask about", "1")
+  expect tab.value(css("#question")) == "14"
 }
 
 test "a month of over half the year goes the long way round, with its name in the middle" {
