@@ -11,6 +11,10 @@ const half_height = 72.0
 // Dates that the player's calendar lacks have no drift, so they get a lane of their own.
 const missing_lane = 178.0
 
+// However distant a question is, the first million days keep this share of the width.
+const near_powers = 6
+const near_share = 0.75
+
 // An axis reaches to a power of ten, and is nearly linear below `knee`.
 data Axis { powers: Int, knee: F64 }
 
@@ -37,7 +41,28 @@ fn power_label(power: Int) -> Text {
   if power < 15 { "{10.pow(power % 3)}{["", "k", "M", "B", "T"][power / 3]}" } else { "1e{power}" }
 }
 
-fn x_of(across: Axis, day: Int) -> F64 { (left + width * across.place(day)).round() }
+fn x_of(across: Axis, day: Int) -> F64 {
+  million = 10.pow(near_powers)
+  share = if across.place(million) >= near_share {
+    across.place(day)
+  } else if day <= million {
+    near_share * Axis { ..across, powers: near_powers }.place(day)
+  } else {
+    beyond = (F64(day).log10() - F64(near_powers)) / F64(across.powers - near_powers)
+    near_share + (1.0 - near_share) * beyond
+  }
+
+  (left + width * share).round()
+}
+
+// Labels each power up to a million days, and at most three in the narrow part beyond.
+fn day_ticks(across: Axis) -> List<Int> {
+  far_powers = across.powers - near_powers
+  if far_powers <= 0 { return across.ticks(2, 7) }
+  step = far_powers.ceil_div(3)
+  List.filled_by(far_powers / step, i => across.powers - i * step)
+    + Axis { ..across, powers: near_powers }.ticks(2, 7)
+}
 
 fn y_of(up: Axis, drift: Int?) -> F64 {
   if drift is some(days) { (zero - half_height * up.place(days)).round() } else { missing_lane }
@@ -75,7 +100,7 @@ pub view DriftChart(notes: [Note], latest: Int?) {
 view Grid(across: Axis, up: Axis) {
   <rect class="short" x={left} y="6" width={width + 12.0} height={zero - 6.0}/>
   <rect class="over" x={left} y={zero} width={width + 12.0} height={zero - 6.0}/>
-  for power in across.ticks(2, 7) {
+  for power in day_ticks(across) {
     x = x_of(across, 10.pow(power))
     <line class="grid" x1={x} x2={x} y1="6" y2="202"/>
     <text class="across" x={x} y="216">{power_label(power)}</text>

@@ -1,5 +1,6 @@
-import test_tabs { BrowserTab, css, open_tab }
+import test_tabs { BrowserTab, css, open_tab, wait }
 import ../app { ask, fill_cub_months }
+import ../rules/calendar { Day }
 
 with test_tabs
 
@@ -35,7 +36,8 @@ test "the axes grow to hold the furthest day, and a drift that's over" {
 
   // The player has 1/2 - 1/7 of a day too many in each of 1.1 trillion years.
   ask(tab, "143,000,000,000,000")
-  expect tab.texts(css("text.across"))[..7] == ["1e15", "10T", "100B", "1B", "10M", "100k", "1k"]
+  expect tab.texts(css("text.across"))[..8]
+    == ["1e15", "1T", "1B", "1M", "100k", "10k", "1k", "100"]
   expect tab.texts(css("text.up")) == ["1T", "1T", "100M", "100M", "10k", "10k", "0"]
 }
 
@@ -43,4 +45,35 @@ test "the trail passes by a date that the player's calendar lacks" {
   tab = open_tab("/")
   for days in ["0", "34"] { ask(tab, days) }
   expect tab.count(css(".dot")) == 2 and tab.attribute(css(".trail"), "points") == "44,86"
+}
+
+test "the first million days keep two thirds of the width, and further is never to the left" (
+  furthest: Day,
+  one: Day,
+  other: Day,
+) {
+  across = Axis.covering([furthest, one, other], 5, 20.0)
+  expect x_of(across, 1_000_000) - left >= (width + 12.0) * 2.0 / 3.0
+  expect left <= x_of(across, min(one, other)) <= x_of(across, max(one, other)) <= left + width
+}
+
+test "on a phone, a 15-digit question leaves room for the near dots" {
+  tab = open_tab("/")
+  tab.resize(360, 640)
+  for days in ["40", "1,000,000", "999,999,999,999,999"] { ask(tab, days) }
+  wait(1s)
+  line = tab.bounding_box(css(".zero"))
+  second = tab.bounding_boxes(css(".mark"))[1]
+  expect second.x + second.width / 2.0 >= line.x + line.width * 2.0 / 3.0
+}
+
+test "however far the chart reaches, the labels of its days don't overlap" {
+  tab = open_tab("/")
+  for power in 5..=15 {
+    ask(tab, "{10.pow(power) - 1}")
+    labels = tab.bounding_boxes(css("text.across[y='216']"))
+      .sorted_by(box => box.x.to_int_clamped(0, 9999))
+    expect labels.size >= 5
+    for i in 1..labels.size { expect labels[i - 1].x + labels[i - 1].width < labels[i].x }
+  }
 }
