@@ -20,6 +20,8 @@ only been tried in Chromium.
 3. **Show it to the wolf** if you like, and hear the first day that it gets wrong.
 4. **Break the seal** on the invitation, and give your one answer.
 
+On a phone, a bar along the bottom leads to the question, the notebook and your calendar.
+
 There are four wolves, from the Cub with one leap day to Grandmother, who has extra days, an extra
 month and exceptions to her exceptions. Each has 9,999 numbered calendars. A win within par earns
 three bells. The games and the bells are saved in the browser.

@@ -8,6 +8,7 @@ import ./rules/puzzle { Puzzle }
 import ./views/den { Den }
 import ./views/editor { Editor }
 import ./views/ewe { Ewe }
+import ./views/jumps { Jumps }
 import ./views/masthead { Masthead }
 import ./views/notes { Notebook }
 import ./views/verdict { Reveal }
@@ -28,6 +29,8 @@ claim never uses Progress.answer except [play.answer]
 // A showing can't go around the check for typos.
 claim never uses Game.make except [Progress.ask, play.show_calendar]
 
+live has_notebook = play.current.stage == :asking or not play.notes.is_empty()
+
 view Page() {
   <div class="page light">
     <Masthead/>
@@ -35,6 +38,7 @@ view Page() {
       // The key keeps half-typed text from carrying over to another game.
       <tabs.Panel id="wolves"><Board key="{play.wolf.name} {play.number}"/></tabs.Panel>
     </main>
+    <Jumps has_notebook={@has_notebook}/>
     <dialog.ConfirmDialog/>
     <toasts.ToastList/>
   </div>
@@ -46,7 +50,7 @@ view Board() {
     <div class="column studying">
       if play.solution is some(solved) { <Reveal secret={solved.calendar}/> }
       if play.current.stage == :asking { <Ewe/> }
-      if play.current.stage == :asking or not play.notes.is_empty() { <Notebook/> }
+      if @has_notebook { <Notebook/> }
     </div>
     <div class="column building"><Editor/></div>
   </div>

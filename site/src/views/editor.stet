@@ -8,7 +8,7 @@ import ./showing { ShowButton }
 import ./wheel { Wheel }
 
 pub view Editor() {
-  <section class="parchment" aria-labelledby="calendar-title">
+  <section class="parchment" id="sheet" aria-labelledby="calendar-title">
     <h2 id="calendar-title">"Your calendar"</h2>
     <Wheel/>
     <div class="fields">
@@ -25,7 +25,7 @@ pub view Editor() {
 }
 
 view Months() {
-  <fieldset class="months" disabled={play.current.is_over()}>
+  <fieldset class="months" id="months" disabled={play.current.is_over()}>
     <legend>"Days in each month"</legend>
     for index, name in play.wolf.month_names() key index {
       <label>

@@ -9,7 +9,7 @@ import ./chart { DriftChart }
 import ./showing { Parting }
 
 pub view Notebook() {
-  <section class="parchment" aria-labelledby="notebook-title">
+  <section class="parchment" id="notebook" aria-labelledby="notebook-title">
     <header>
       <h2 id="notebook-title">"The drift"</h2>
       if not play.notes.is_empty() {
