@@ -34,18 +34,21 @@ count as met by the same rule.
 A length is from 1 to 99 days, and a period is blank or from 2 to 9,999 years. A field that holds
 anything else keeps it and is marked, and until it's mended there's no showing and no count of the
 days to the feast. The sheet follows each key, so all else goes by the field's last good value,
-which is 10 if you typed 100. A reload, the final answer or a change of game puts that back in the field.
+which is 10 if you typed 100. A reload, the final answer or a change of game puts that back in the
+field.
 
 ## What the brief left open
 
 - Today is day 0, and the first day of Year 1. A leap comes in the years that its period divides,
   and each exception is a larger multiple of the period before it, as with our 4, 100 and 400.
 - "Any number of days" stops at 15 digits, which is nearly three trillion of our years. They may be
-  grouped in threes by commas or spaces, after a first group of one to three that doesn't begin with 0.
+  grouped in threes by commas or spaces, after a first group of one to three that doesn't begin with
+  0.
 - The feast's date is sealed until the questions end. Otherwise a player could home in on it in a
   few questions, and would never need a calendar.
 - Questions are unlimited. A showing counts as three, and a repeat is free. The pars are a judgment.
-- A win depends on the number alone. If the calendar behind it was wrong, its parting is still shown.
+- A win depends on the number alone. If the calendar behind it was wrong, its parting is still
+  shown.
 
 ## The rules that it keeps
 
@@ -67,8 +70,8 @@ These hold for every calendar that a wolf or a player can have.
   length, place and period. An exception is left out only if it isn't a larger multiple of a line
   above it that's in use, and the sheet counts as having a misfit exactly then.
 - **The notebook has just what was paid for:** each day that was asked, and each parting with the
-  day before it, once each and in order. A drift is the number of days by which the player's calendar
-  reaches the wolf's date too soon, and is zero exactly when the two dates are the same.
+  day before it, once each and in order. A drift is the number of days by which the player's
+  calendar reaches the wolf's date too soon, and is zero exactly when the two dates are the same.
 - **A game runs one way.** No question is ever struck off, there are none once the seal is broken,
   and nothing in a game changes once it's answered. A question counts as one, a showing as three,
   and a repeat as nothing. The page only breaks a seal after a yes in a dialog.
@@ -79,7 +82,8 @@ These hold for every calendar that a wolf or a player can have.
   been. Visiting another wolf, or playing there, changes neither a first try nor a practice game.
 - **The number that's offered next** is never the one on the table, and hasn't been met unless all
   of that wolf's others have.
-- **Each wolf's game waits unchanged** while the player visits another, or starts afresh with another.
+- **Each wolf's game waits unchanged** while the player visits another, or starts afresh with
+  another.
 - **A game gives out its feast only once the seal is broken, and its solution only once it's
   answered.** The compiler refuses a view that works out a puzzle itself, or tries an answer on a
   copy of the game. The wolf's replies come from one private value in play.stet.
@@ -95,10 +99,10 @@ These hold for every calendar that a wolf or a player can have.
 
 ### Checked as it runs
 
-- A save is checked as the page opens, and one that breaks the limits of a calendar, a sheet or a game
-  gives a fresh start, with a notice that stays until it's dismissed. Nothing is salvaged, and the
-  next move puts the old text aside, under the key `wolf.unread`. A save's records, and its lists of
-  questions and of calendars that were met, are taken on trust.
+- A save is checked as the page opens, and one that breaks the limits of a calendar, a sheet or a
+  game gives a fresh start, with a notice that stays until it's dismissed. Nothing is salvaged, and
+  the next move puts the old text aside, under the key `wolf.unread`. A save's records, and its
+  lists of questions and of calendars that were met, are taken on trust.
 - A showing is refused while a field is marked, and the compiler allows no other way to make one.
 - Arithmetic and indexes that aren't proved safe, as in the ewe's advice and the drawings, panic
   rather than go wrong.

@@ -4,7 +4,7 @@ import json { Json }
 import ./calendar { Day }
 import ./game { Game, Stage }
 import ./puzzle { PuzzleNumber }
-import ./sheet { Change }
+import ./sheet { Change, is_changed_by }
 import ./wolf { Wolf }
 
 pub type Progress {
@@ -29,6 +29,16 @@ pub type Progress {
 
   // A game stays a first try, or stays practice, until another is started in its place.
   claim every method except [start] { identical(@put_away, old @put_away) }
+
+  // All other play is on the game on the table, which is never wound back.
+  claim every method except [visit, start] {
+    identical(@waiting, old @waiting)
+      and @current.wolf == old @current.wolf
+      and @current.number == old @current.number
+      and (every move in old @current.moves { @current.moves.has(move) })
+      and (old @current.stage == :asking or @current.stage != :asking)
+      and (not old @current.is_over() or @current == old @current)
+  }
 
 pub Progress is Json
 
@@ -119,13 +129,32 @@ pub fn Progress.start(edit self, number: PuzzleNumber) {
 }
 
 // Other files play through these, so that none can swap a game for a fresh one and go unremembered.
-pub fn Progress.ask(edit self, day: Day) { @current.make(:asked(day)) }
+pub fn Progress.ask(edit self, day: Day) {
+  claim if old @current.stage == :asking { @current.latest == :asked(day) }
 
-pub fn Progress.change_sheet(edit self, change: Change) { @current.change_sheet(change) }
+  @current.make(:asked(day))
+}
 
-pub fn Progress.show_sheet(edit self) { @current.show_sheet() }
+pub fn Progress.change_sheet(edit self, change: Change) {
+  claim @current.moves == old @current.moves
+  claim if not old @current.is_over() { is_changed_by(old @current.sheet, change, @current.sheet) }
 
-pub fn Progress.break_seal(edit self) { @current.break_seal() }
+  @current.change_sheet(change)
+}
+
+pub fn Progress.show_sheet(edit self) {
+  claim if old @current.stage == :asking {
+    @current.latest == :showed((old @current).sheet.calendar())
+  }
+
+  @current.show_sheet()
+}
+
+pub fn Progress.break_seal(edit self) {
+  claim @current.stage != :asking and @current.moves == old @current.moves
+
+  @current.break_seal()
+}
 
 pub fn Progress.answer(edit self, days_left: Day) {
   // A record is never lost, or replaced by a worse one.
