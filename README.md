@@ -37,6 +37,34 @@ days to the feast. The sheet follows each key, so all else goes by the field's l
 which is 10 if you typed 100. A reload, the final answer or a change of game puts that back in the
 field.
 
+## Be the wolf
+
+"Be the wolf" opens a workshop, where you invent a puzzle for a friend. It disturbs no game, and its
+draft is saved as you type.
+
+- **You choose** 2 to 12 months, extra days, an extra month, both or neither, a feast from Year 400
+  to 999, and a par from 1 to 99. Lengths and periods have the sheet's limits, and as on the sheet,
+  a rule is in use once it has a period.
+- **Names** are trimmed, have 1 to 12 characters, and all differ, ignoring case. That includes the
+  extra month's, even when it's unused. An accented letter or an emoji counts as one character.
+- **Nothing is corrected for you.** A bad field, an exception that doesn't fit, or a feast that
+  doesn't exist is marked and explained, and until it's mended there's no count and no link. If you
+  remove the month that a leap or the feast is in, you're asked for another.
+- **"Make the link"** shows it and copies it, and any change to the draft takes it off the screen.
+  It holds the whole puzzle, scrambled, and its length depends on the names alone. One that's cut
+  short, has a character changed, or holds a puzzle that the workshop would refuse changes nothing,
+  and the page says so. Once a link has been dealt with, it leaves the address bar.
+
+A link seats a fifth wolf, **the Stranger**, who plays by the same rules with the inventor's names
+and par. His sheet always offers both leap rules in full, and the ewe takes nothing about his
+calendar for granted. He has a tab once he has a game, and holds just one. Its own link resumes it,
+even if it's finished. Another link replaces it, but asks first if it's begun and unanswered.
+
+A first try's win shows bells by the inventor's par, but the Stranger keeps no record. An invented
+calendar is met as any other is, and also by making a link to it. Two are the same if their lengths
+and leap rules are, and numbered calendars are counted apart. Whether his game is practice is
+settled as its link seats him, and making a link afterward doesn't change that.
+
 ## What the brief left open
 
 - Today is day 0, and the first day of Year 1. A leap comes in the years that its period divides,
