@@ -11,23 +11,41 @@ const half_height = 72.0
 // Dates that the player's calendar lacks have no drift, so they get a lane of their own.
 const missing_lane = 178.0
 
-// However distant a question is, the first million days keep this share of the width.
-const near_powers = 6
-const near_share = 0.75
+// An axis reaches to a power of ten, and is nearly linear below `knee`. However far it reaches, the
+// first `near_powers` keep `near_share` of it.
+data Axis { powers: Int, knee: F64, near_powers: Int, near_share: F64 }
 
-// An axis reaches to a power of ten, and is nearly linear below `knee`.
-data Axis { powers: Int, knee: F64 }
+const day_axis = Axis { powers: 5, knee: 20.0, near_powers: 6, near_share: 0.75 }
+const drift_axis = Axis { powers: 2, knee: 0.5, near_powers: 2, near_share: 0.4 }
 
-fn Axis.covering(amounts: [Int], least_powers: Int, knee: F64) -> Axis {
+fn Axis.covering(self, amounts: [Int]) -> Axis {
   largest = amounts.map(amount => amount.abs()).max() else 0
-  var powers = least_powers
+  var powers = @powers
   while 10.pow(powers) < largest { powers += 1 }
-  Axis { powers, knee }
+  Axis { ..self, powers }
 }
+
+fn Axis.near_part(self) -> Axis { Axis { ..self, powers: @near_powers } }
+
+fn Axis.even_share(self, amount: Int) -> F64 {
+  (1.0 + F64(amount) / @knee).ln() / (1.0 + F64(10.pow(@powers)) / @knee).ln()
+}
+
+// Whether the far part has to be squeezed, to leave the near part its share.
+fn Axis.is_squeezed(self) -> Bool { @even_share(10.pow(@near_powers)) < @near_share }
 
 // Gives a place from -1 to 1.
 fn Axis.place(self, amount: Int) -> F64 {
-  share = (1.0 + F64(amount.abs()) / @knee).ln() / (1.0 + F64(10.pow(@powers)) / @knee).ln()
+  size = amount.abs()
+  share = if not @is_squeezed() {
+    @even_share(size)
+  } else if size <= 10.pow(@near_powers) {
+    @near_share * @near_part().even_share(size)
+  } else {
+    beyond = (F64(size).log10() - F64(@near_powers)) / F64(@powers - @near_powers)
+    @near_share + (1.0 - @near_share) * beyond
+  }
+
   if amount < 0 { -share } else { share }
 }
 
@@ -37,31 +55,27 @@ fn Axis.ticks(self, lowest: Int, limit: Int) -> List<Int> {
   List.filled_by((@powers - lowest) / step + 1, i => @powers - i * step)
 }
 
+// Picks at most `limit` of the powers beyond the near part.
+fn Axis.far_ticks(self, limit: Int) -> List<Int> {
+  far_powers = @powers - @near_powers
+  step = far_powers.ceil_div(limit)
+  List.filled_by(far_powers / step, i => @powers - i * step)
+}
+
 fn power_label(power: Int) -> Text {
   if power < 15 { "{10.pow(power % 3)}{["", "k", "M", "B", "T"][power / 3]}" } else { "1e{power}" }
 }
 
-fn x_of(across: Axis, day: Int) -> F64 {
-  million = 10.pow(near_powers)
-  share = if across.place(million) >= near_share {
-    across.place(day)
-  } else if day <= million {
-    near_share * Axis { ..across, powers: near_powers }.place(day)
-  } else {
-    beyond = (F64(day).log10() - F64(near_powers)) / F64(across.powers - near_powers)
-    near_share + (1.0 - near_share) * beyond
-  }
-
-  (left + width * share).round()
-}
+fn x_of(across: Axis, day: Int) -> F64 { (left + width * across.place(day)).round() }
 
 // Labels each power up to a million days, and at most three in the narrow part beyond.
 fn day_ticks(across: Axis) -> List<Int> {
-  far_powers = across.powers - near_powers
-  if far_powers <= 0 { return across.ticks(2, 7) }
-  step = far_powers.ceil_div(3)
-  List.filled_by(far_powers / step, i => across.powers - i * step)
-    + Axis { ..across, powers: near_powers }.ticks(2, 7)
+  if across.powers <= across.near_powers { return across.ticks(2, 7) }
+  across.far_ticks(3) + across.near_part().ticks(2, 7)
+}
+
+fn drift_ticks(up: Axis) -> List<Int> {
+  if up.is_squeezed() { up.far_ticks(2) + up.near_part().ticks(1, 2) } else { up.ticks(1, 3) }
 }
 
 fn y_of(up: Axis, drift: Int?) -> F64 {
@@ -69,8 +83,8 @@ fn y_of(up: Axis, drift: Int?) -> F64 {
 }
 
 pub view DriftChart(notes: [Note], latest: Int?) {
-  live across = Axis.covering(notes.map(note => note.day), 5, 20.0)
-  live up = Axis.covering(notes.filter_map(note => note.drift), 2, 0.5)
+  live across = day_axis.covering(notes.map(note => note.day))
+  live up = drift_axis.covering(notes.filter_map(note => note.drift))
   live trail = notes
     .filter(note => note.drift is not none)
     .map(note => "{x_of(@across, note.day)},{y_of(@up, note.drift)}")
@@ -105,7 +119,7 @@ view Grid(across: Axis, up: Axis) {
     <line class="grid" x1={x} x2={x} y1="6" y2="202"/>
     <text class="across" x={x} y="216">{power_label(power)}</text>
   }
-  for power in up.ticks(1, 3) {
+  for power in drift_ticks(up) {
     for sign in [1, -1] {
       y = y_of(up, sign * 10.pow(power))
       <line class="grid" x1={left} x2={left + width + 12.0} y1={y} y2={y}/>

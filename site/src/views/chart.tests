@@ -38,7 +38,7 @@ test "the axes grow to hold the furthest day, and a drift that's over" {
   ask(tab, "143,000,000,000,000")
   expect tab.texts(css("text.across"))[..8]
     == ["1e15", "1T", "1B", "1M", "100k", "10k", "1k", "100"]
-  expect tab.texts(css("text.up")) == ["1T", "1T", "100M", "100M", "10k", "10k", "0"]
+  expect tab.texts(css("text.up")) == ["1T", "1T", "10M", "10M", "100", "100", "10", "10", "0"]
 }
 
 test "the trail passes by a date that the player's calendar lacks" {
@@ -52,7 +52,7 @@ test "the first million days keep two thirds of the width, and further is never 
   one: Day,
   other: Day,
 ) {
-  across = Axis.covering([furthest, one, other], 5, 20.0)
+  across = day_axis.covering([furthest, one, other])
   expect x_of(across, 1_000_000) - left >= (width + 12.0) * 2.0 / 3.0
   expect left <= x_of(across, min(one, other)) <= x_of(across, max(one, other)) <= left + width
 }
@@ -76,4 +76,34 @@ test "however far the chart reaches, the labels of its days don't overlap" {
     expect labels.size >= 5
     for i in 1..labels.size { expect labels[i - 1].x + labels[i - 1].width < labels[i].x }
   }
+}
+
+// No calendar has a year of 1,400 days, so none drifts further than this.
+type Drift = Int where -1_000_000_000_000_000_000 <= it <= 1_000_000_000_000_000_000
+
+test "drifts of up to 100 days keep a third of each side, and more is never lower" (
+  one: Drift,
+  other: Drift,
+) {
+  up = drift_axis.covering([10.pow(each(0..=18)), one, other])
+  side = zero - 6.0
+  expect zero - y_of(up, 100) >= side / 3.0 and y_of(up, -100) - zero >= side / 3.0
+  expect 6.0 < y_of(up, max(one, other)) <= y_of(up, min(one, other)) < zero + side
+}
+
+test "one huge drift leaves room for a small one" {
+  tab = open_tab("/")
+  fill_cub_months(tab)
+  tab.type("Days in Yip", "25")
+  for days in ["100", "999,999,999,999,999"] { ask(tab, days) }
+
+  // 10 days are 72 * 0.4 * ln(21) / ln(201) = 17 up, and 100 days are 29.
+  expect tab.attribute(css(".trail"), "points")?.starts_with("91,69 ") == true
+  expect written_at(tab, 73) == ["10"] and written_at(tab, 61) == ["100"]
+}
+
+test "however far the chart reaches, the labels of its drifts are a line apart" {
+  up = drift_axis.covering([10.pow(each(0..=18))])
+  heights = drift_ticks(up).map(power => y_of(up, 10.pow(power))) + [zero]
+  for i in 1..heights.size { expect heights[i] - heights[i - 1] >= 11.0 }
 }
