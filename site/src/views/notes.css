@@ -37,6 +37,8 @@ small, .theirs { display: block; text-wrap: balance; overflow-wrap: anywhere }
 /* Only a number in the billions has to wrap, so that it can't crowd out the dates. */
 .day, .drift, .pace { display: block; width: max-content; margin-left: auto; white-space: normal; overflow-wrap: anywhere }
 
+.digits { white-space: nowrap }
+
 .day { max-width: 11.5ch }
 
 .drift, .pace { max-width: 8.6rem }
@@ -44,6 +46,8 @@ small, .theirs { display: block; text-wrap: balance; overflow-wrap: anywhere }
 /* On a phone the sheet is below the notebook, which mustn't push it out of reach. */
 @media (max-width: 759px) {
   .answers { max-height: 20.5rem; border: 1px solid var(--rule-line); border-radius: var(--radius) }
+
+  .answers :global(th:nth-child(2)), .answers :global(th:nth-child(2) *) { white-space: normal }
 
   .theirs { font-size: 0.92rem }
 

@@ -77,23 +77,40 @@ view NoteTable() {
     view cell(row, field) {
       match field {
         "day" => <span class="day" class.latest={row.day == play.latest_reply?.day}>
-          for index, group in row.day.with_commas().split(',').list() key index {
-            if index > 0 { "," <wbr/> }
-            {group}
-          }
+          <Grouped text={row.day.with_commas()}/>
         </span>
         "theirs" => {
-          <span class="theirs">{row.theirs}</span>
-          if row.drift != 0 { <small class="ours">"Yours: {row.ours}"</small> }
+          <span class="theirs"><Grouped text={row.theirs}/></span>
+          if row.drift != 0 {
+            <small class="ours"><Grouped text="Yours: {row.ours}"/></small>
+          }
         }
         else => {
           <span class="drift" class.success={row.drift == 0} class.danger={row.drift != 0}>
-            {row.verdict}
+            <Grouped text={row.verdict}/>
           </span>
-          if row.pace is some(pace) { <small class="pace">{pace}</small> }
+          if row.pace is some(pace) { <small class="pace"><Grouped text={pace}/></small> }
         }
       }
     }
   </data_table.Table>
   if @table.page_count > 1 { <data_table.Footer table={@table}/> }
+}
+
+// Draws text whose numbers can only break after a comma, though a long name may break anywhere.
+view Grouped(text: Str) {
+  for index, word in text.split(' ').list() key index {
+    if index > 0 { " " }
+    if word.bytes.all(byte => byte is '0'..='9' | ',' | '.') {
+      groups = word.split(',').list()
+      for place, group in groups key place {
+        if place > 0 { <wbr/> }
+        <span class="digits">
+          {group} if place < groups.size - 1 { "," }
+        </span>
+      }
+    } else {
+      {word}
+    }
+  }
 }

@@ -85,3 +85,19 @@ test "a date that the player lacks is put down to their calendar, and not to the
   expect tab.texts(css(".lane")) == ["not in your calendar"]
   expect tab.name_of(css(".dot")) == "In 34 days: Not in your calendar"
 }
+
+test "on a phone, a long number breaks only after a comma" {
+  tab = open_tab("/")
+  tab.resize(each(320, 360, 390), 640)
+  ask(tab, "897,000,000,000,000")
+  expect tab.texts(css(".day .digits")) == ["897,", "000,", "000,", "000,", "000"]
+  expect tab.texts(css(".theirs .digits")) == ["7,", "000,", "000,", "000,", "001"]
+  expect tab.texts(css(".ours .digits")) == ["7,", "475,", "000,", "000,", "001"]
+  expect tab.texts(css(".drift .digits")) == ["57,", "000,", "000,", "000,", "000"]
+  expect tab.texts(css(".pace .digits")) == ["8.14"]
+
+  // Each group is on one line, though the drift as a whole isn't.
+  expect tab.bounding_boxes(css(".digits")).all(box => box.height < 24.0)
+  drift = tab.bounding_boxes(css(".drift .digits"))
+  expect drift[4].y > drift[0].y and not tab.overflows_horizontally(css(".answers"))
+}
