@@ -25,6 +25,8 @@ pub live progress = @saved.value
 pub live current = @progress.current
 pub live wolf = @current.wolf
 pub live number = @current.number
+pub live names = @current.names()
+pub live par = @current.par()
 pub live is_practice = @progress.is_practice()
 pub live feast = @current.feast()
 pub live solution = @current.solution()

@@ -144,9 +144,9 @@ test "the page invents the same puzzles as the rules' tests do" {
   expected = puzzle.Puzzle(opponent, chosen)
   tab = open_game(Game(opponent, chosen))
   app.ask(tab, "{expected.days_left}")
-  expect speech(tab).ends_with("be the {words.date(opponent, expected.feast)}")
+  expect speech(tab).ends_with("be the {words.date(opponent.names(), expected.feast)}")
   verdict.break_seal(tab)
-  expect speech(tab).ends_with("on the {words.date(opponent, expected.feast)}")
+  expect speech(tab).ends_with("on the {words.date(opponent.names(), expected.feast)}")
   tell_the_sheep(tab, "{expected.days_left}")
   expect tab.has_text(css(".verdict"), "in {words.days(expected.days_left)}, just as you said.")
 }
@@ -169,7 +169,7 @@ test "a tab that's fallen behind doesn't spend another game's one answer" {
   tab = sleep_through(shown, newer)
   tell_the_sheep(tab, "122,883")
   expect saved_game(tab) == newer
-  expect speech(tab).ends_with(words.date(newer.wolf, newer.puzzle().feast))
+  expect speech(tab).ends_with(words.date(newer.names(), newer.puzzle().feast))
 }
 
 type Deed = ask | show | change_sheet | break_seal | start_afresh
@@ -337,7 +337,7 @@ fn expect_no_leak(opponent: Wolf, one: PuzzleNumber, other: PuzzleNumber, questi
     for tab in tabs {
       match step {
         0 => if opponent != :cub { tab.click("Ask the old ewe") }
-        1 => tab.type("Days in {opponent.name_of(:ordinary(0))}", "9")
+        1 => tab.type("Days in {opponent.names().months[0]}", "9")
         2 => tab.type("{rule}: every", "5")
         3 => tab.click("Show it to the wolf")
         4 => tab.type("Year to ask about", "500")
@@ -391,7 +391,7 @@ test "the invitation tells the feast's date, and nothing of the calendar or the 
 
   // Months this long have every date, so the player's own count is offered.
   for tab in tabs {
-    for name in opponent.month_names() { tab.type("Days in {name}", "50") }
+    for name in opponent.names().months { tab.type("Days in {name}", "50") }
   }
 
   expect sights(tabs[0], one) == sights(tabs[1], other)

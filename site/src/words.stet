@@ -1,9 +1,9 @@
 // Dates, drifts and leap rules, put into English.
 import ./rules/calendar { Date, Day }
 import ./rules/cycle { Cycle }
+import ./rules/names { Names }
 import ./rules/notebook { Note, Pace }
 import ./rules/sheet { Misfit }
-import ./rules/wolf { Wolf }
 
 pub fn ordinal(number: Int) -> Text {
   suffix = match (number % 100, number % 10) {
@@ -23,8 +23,8 @@ pub fn counted(count: Int, noun: Str) -> Text {
   "{count.with_commas()} {noun}{if count == 1 { "" } else { "s" }}"
 }
 
-pub fn date(wolf: Wolf, named: Date) -> Text {
-  "{ordinal(named.day)} of {wolf.name_of(named.month)}, Year {named.year.with_commas()}"
+pub fn date(names: Names, named: Date) -> Text {
+  "{ordinal(named.day)} of {names.name_of(named.month)}, Year {named.year.with_commas()}"
 }
 
 pub fn drift(note: Note) -> Text {

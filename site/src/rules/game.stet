@@ -1,6 +1,7 @@
 // One game: the questions, then the invitation, and then a single answer.
 import json { Json }
 import ./calendar { Calendar, Date, Day }
+import ./names { Names }
 import ./puzzle { Puzzle, PuzzleNumber }
 import ./sheet { Change, Sheet, is_changed_by }
 import ./wolf { Wolf }
@@ -58,6 +59,10 @@ pub fn Game.new(wolf: Wolf, number: PuzzleNumber) -> Game {
 
   Game { wolf, number, sheet: Sheet(wolf.month_count()) }
 }
+
+pub fn Game.names(self) -> Names { @wolf.names() }
+
+pub fn Game.par(self) -> Size { @wolf.par }
 
 fn Move.cost(self) -> Int {
   if self is :asked(_) { 1 } else { showing_cost }
@@ -162,9 +167,9 @@ pub fn Game.is_won(self) -> Bool {
 }
 
 // A win earns one bell, a second within twice the par, and a third within the par.
-pub fn bells(wolf: Wolf, questions: Int) -> Int {
+pub fn bells(par: Size, questions: Int) -> Int {
   claim 1 <= result <= 3
-  claim (result >= 2) == (questions <= 2 * wolf.par) and (result == 3) == (questions <= wolf.par)
+  claim (result >= 2) == (questions <= 2 * par) and (result == 3) == (questions <= par)
 
-  if questions <= wolf.par { 3 } else if questions <= 2 * wolf.par { 2 } else { 1 }
+  if questions <= par { 3 } else if questions <= 2 * par { 2 } else { 1 }
 }

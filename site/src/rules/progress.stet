@@ -199,9 +199,9 @@ spec fn is_same_but_for_stage(one: Game, other: Game) -> Bool {
 
 pub fn Progress.bells(self, wolf: Wolf) -> Int {
   claim (result == 0) == not @fewest_questions.has(wolf)
-  claim if @fewest_questions.get(wolf) is some(fewest) { result == game.bells(wolf, fewest) }
+  claim if @fewest_questions.get(wolf) is some(fewest) { result == game.bells(wolf.par, fewest) }
 
-  if @fewest_questions.get(wolf) is some(questions) { game.bells(wolf, questions) } else { 0 }
+  if @fewest_questions.get(wolf) is some(questions) { game.bells(wolf.par, questions) } else { 0 }
 }
 
 // Starts a game's calendar, plays as far as that game has got, and answers.

@@ -77,7 +77,7 @@ test "the bells are those of the best first try, whatever else is played" (steps
       first_try = first_tries.get_or_insert((played.wolf, played.number), this_try)
       if first_try == this_try and played.is_won() {
         best = earned.get(played.wolf) else 0
-        earned[played.wolf] = max(best, game.bells(played.wolf, played.questions()))
+        earned[played.wolf] = max(best, game.bells(played.par(), played.questions()))
       }
     }
 

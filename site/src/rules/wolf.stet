@@ -1,6 +1,6 @@
 // The four wolves, and how tangled each one's calendar is.
 import json { Json }
-import ./year { Month }
+import ./names { Names }
 
 // How many parts a leap rule has: a cycle, an exception to it, and an exception to that.
 pub type Depth = absent | cycle | with_skip | with_keep
@@ -15,7 +15,7 @@ pub table Wolf | title: Str     | extra_days: Depth | extra_month: Depth | par: 
 
 pub Wolf is Json
 
-pub fn Wolf.month_names(self) -> List<Text> {
+fn Wolf.month_names(self) -> List<Text> {
   match self {
     :cub => ["Yip", "Nibble", "Pounce", "Snooze"]
     :grizzle => ["Sleet", "Gristle", "Prowl", "Bramble", "Howl"]
@@ -26,11 +26,8 @@ pub fn Wolf.month_names(self) -> List<Text> {
 
 pub fn Wolf.month_count(self) -> Size { @month_names().size }
 
-pub fn Wolf.name_of(self, month: Month) -> Text {
-  match month {
-    :ordinary(index) => @month_names()[index]
-    :extra => if self == :countess { "Pudding" } else { "Slumber" }
-  }
+pub fn Wolf.names(self) -> Names {
+  Names { months: @month_names(), extra: if self == :countess { "Pudding" } else { "Slumber" } }
 }
 
 pub fn Wolf.next(self) -> Wolf? { Wolf.all.get(Int(self) + 1) }

@@ -24,7 +24,7 @@ pub view Den() {
           "Calendar No. {play.number}"
           if play.is_practice { " " <strong class="practice">"Practice"</strong> }
         </span>
-        <span>"{words.counted(play.current.questions(), "question")} · par {play.wolf.par}"</span>
+        <span>"{words.counted(play.current.questions(), "question")} · par {play.par}"</span>
       </p>
       <Speech/>
       // A new key starts the jaw moving again.
@@ -91,7 +91,7 @@ view Aim() {
       >
         if @chosen is none { <option value="">"a month…"</option> }
         for index, month in @months key index {
-          <option value={index}>{play.wolf.name_of(month)}</option>
+          <option value={index}>{play.names.name_of(month)}</option>
         }
       </select>
       "in Year"

@@ -27,13 +27,13 @@ pub view Editor() {
 view Months() {
   <fieldset class="months" id="months" disabled={play.current.is_over()}>
     <legend>"Days in each month"</legend>
-    for index, name in play.wolf.month_names() key index {
+    for index, name in play.names.months key index {
       <label>
         <span class="month-{index}">{name}</span>
         <NumberField field={:month(index)} label="Days in {name}"/>
       </label>
     }
-    for index, name in play.wolf.month_names() key index {
+    for index, name in play.names.months key index {
       <Limits field={:month(index)} subject={name}/>
     }
   </fieldset>
@@ -46,7 +46,7 @@ view RuleFields(kind: RuleKind, depth: Depth) {
 
   <fieldset class="rule {kind.name}" disabled={play.current.is_over()}>
     <legend>
-      if kind == :extra_days { {@title} } else { "{@title}: {play.wolf.name_of(:extra)}" }
+      if kind == :extra_days { {@title} } else { "{@title}: {play.names.name_of(:extra)}" }
     </legend>
     <p class="clause">
       <NumberField field={:length(kind)} label="{@title}: how many days"/>
@@ -59,7 +59,7 @@ view RuleFields(kind: RuleKind, depth: Depth) {
         value={@rule.after}
         on.change={play.place_rule(kind, value)}
       >
-        for index, name in play.wolf.month_names() key index {
+        for index, name in play.names.months key index {
           <option value={index}>{name}</option>
         }
       </select>

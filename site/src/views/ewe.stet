@@ -41,13 +41,13 @@ view Hint(on.close) {
 }
 
 fn say(next: Advice) -> Text {
-  wolf = play.wolf
+  names = play.names
   match next {
     :measure(index, _) =>
       "Any date in {name(index)} of Year 1 will tell you how long {name(index - 1)} is, dear."
     :measure_year(_) => "Now a date in Year 2, to measure the last month."
     :lengthen(date) =>
-      "Your {wolf.name_of(date.month)} is too short. The wolf's has at least {date.day} days."
+      "Your {names.name_of(date.month)} is too short. The wolf's has at least {date.day} days."
     :resize(first, last, drift) if first == last => "Your {name(first)} needs {amount(drift)}."
     :resize(first, last, drift) =>
       "Between them, your months from {name(first)} to {name(last)} need {amount(drift)}."
@@ -56,19 +56,19 @@ fn say(next: Advice) -> Text {
     :look_nearer(_) => "Too many months have gone by to say which is wrong. Ask about a nearer day."
     :narrow(right, wrong, _) => "You're right in {month_and_year(right)}, and wrong by {month_and_year(wrong)}. The drift's pace hints at how often leaps come, or you can ask in between."
     :slipped(after, drift) => "At the end of {month_and_year(after)}, the wolf has {amount(drift)} than you. Are your leaps in the right years, and the right month?"
-    :gap(right, wrong, drift) => "Between {month_and_year(right)} and {wolf.name_of(wrong.month)}, the wolf has {amount(drift)} than you. Are your leaps in the right place, and of the right length?"
+    :gap(right, wrong, drift) => "Between {month_and_year(right)} and {names.name_of(wrong.month)}, the wolf has {amount(drift)} than you. Are your leaps in the right place, and of the right length?"
     :missing(date) =>
-      "The wolf has a {words.date(wolf, date)}, and you don't. What's special about that year?"
-    :misplaced(date) => "The wolf has moved on by your {words.date(wolf, date)}. Is that leap in the right month, and the right year?"
-    :try_leap(date, _) => "The years add up, but is the leap in the right month? See if there's really a {words.date(wolf, date)}."
+      "The wolf has a {words.date(names, date)}, and you don't. What's special about that year?"
+    :misplaced(date) => "The wolf has moved on by your {words.date(names, date)}. Is that leap in the right month, and the right year?"
+    :try_leap(date, _) => "The years add up, but is the leap in the right month? See if there's really a {words.date(names, date)}."
     :all_fit => "I can't find a hole in it, though only the wolf can say for sure."
   }
 }
 
-fn name(index: Size) -> Text { play.wolf.name_of(:ordinary(index)) }
+fn name(index: Size) -> Text { play.names.name_of(:ordinary(index)) }
 
 fn month_and_year(date: Date) -> Text {
-  "{play.wolf.name_of(date.month)} of Year {date.year.with_commas()}"
+  "{play.names.name_of(date.month)} of Year {date.year.with_commas()}"
 }
 
 fn amount(drift: Int) -> Text {

@@ -2,8 +2,8 @@
 import fields
 import extra/data_table
 import ../play
+import ../rules/names { Names }
 import ../rules/notebook { Note }
-import ../rules/wolf { Wolf }
 import ../words
 import ./chart { DriftChart }
 import ./showing { Parting }
@@ -45,11 +45,11 @@ pub view Notebook() {
 data Line { day: Int, theirs: Text, ours: Text, drift: Int?, verdict: Text, pace: Text? }
 Line is fields.Fields
 
-fn line(wolf: Wolf, note: Note) -> Line {
+fn line(names: Names, note: Note) -> Line {
   Line {
     day: note.day,
-    theirs: words.date(wolf, note.theirs),
-    ours: words.date(wolf, note.ours),
+    theirs: words.date(names, note.theirs),
+    ours: words.date(names, note.ours),
     drift: note.drift,
     verdict: words.drift(note),
     pace: note.pace().map(pace => words.pace(pace)),
@@ -63,7 +63,7 @@ view NoteTable() {
     data_table.column("theirs", "The wolf says", sortable: false, cell_class: "wrap"),
     data_table.column("drift", "Drift"),
   ]
-  live lines = play.notes.map(note => line(play.wolf, note))
+  live lines = play.notes.map(note => line(play.names, note))
   live table = data_table.table(
     @lines,
     row => "{row.day}",

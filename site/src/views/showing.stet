@@ -32,11 +32,11 @@ pub view ShowButton() {
 // Draws the two calendars as tracks, which run together up to the day before and then fork.
 pub view Parting(shown: Calendar, heard: Heard) {
   day = heard.day
-  theirs = words.date(play.wolf, heard.date)
-  ours = words.date(play.wolf, shown.date_of(day))
+  theirs = words.date(play.names, heard.date)
+  ours = words.date(play.names, shown.date_of(day))
 
   // Every calendar starts on the same date, so there's always a day before.
-  before = words.date(play.wolf, shown.date_of(day - 1))
+  before = words.date(play.names, shown.date_of(day - 1))
 
   <figure class="parting">
     <figcaption>"The calendars part in " <strong>{words.days(day)}</strong></figcaption>

@@ -14,7 +14,7 @@ pub view Speech() {
 // Gives the words that lead up to a headline, and the headline.
 fn remark() -> (Text, Text) {
   date = play.feast else return last_reply()
-  feast = words.date(play.wolf, date)
+  feast = words.date(play.names, date)
   if play.current.is_won() {
     ("It's the {feast}, and…", "Where is everybody?")
   } else if play.current.is_over() {
@@ -35,7 +35,7 @@ fn last_reply() -> (Text, Text) {
     }
 
     // Every calendar starts on the same date.
-    today = words.date(play.wolf, play.guess.date_of(0))
+    today = words.date(play.names, play.guess.date_of(0))
     return ("I made up a calendar this morning! Ask me about any day to come. Today is the", today)
   }
 
@@ -46,5 +46,5 @@ fn last_reply() -> (Text, Text) {
     else => "In {words.days(heard.day)}? That will be the"
   }
 
-  (lead, words.date(play.wolf, heard.date))
+  (lead, words.date(play.names, heard.date))
 }

@@ -16,9 +16,9 @@ pub view Verdict(answer: Day) {
       <p>"The dinner is in {words.days(truth)}, just as you said."</p>
       <p class="score">
         if not play.is_practice {
-          <Bells count={game.bells(play.wolf, play.current.questions())}/>
+          <Bells count={game.bells(play.par, play.current.questions())}/>
         }
-        "{words.counted(play.current.questions(), "question")}, against a par of {play.wolf.par}"
+        "{words.counted(play.current.questions(), "question")}, against a par of {play.par}"
       </p>
       if play.is_practice {
         <p>
@@ -59,7 +59,7 @@ pub view Bells(count: Int) {
 
 pub view Reveal(secret: Calendar) {
   live lengths =
-    List.filled_by(secret.months.size, i => "{play.wolf.name_of(:ordinary(i))} {secret.months[i]}")
+    List.filled_by(secret.months.size, i => "{play.names.name_of(:ordinary(i))} {secret.months[i]}")
 
   <section class="parchment reveal" aria-labelledby="reveal-title">
     <h2 id="reveal-title">"The wolf's calendar"</h2>
@@ -70,7 +70,7 @@ pub view Reveal(secret: Calendar) {
       }
       if secret.extra_month is some(leap) {
         <li>
-          "{play.wolf.name_of(:extra)}, of {words.days(leap.days)}, follows {month_before(leap)} "
+          "{play.names.name_of(:extra)}, of {words.days(leap.days)}, follows {month_before(leap)} "
           "{words.how_often(leap.cycle)}."
         </li>
       }
@@ -83,4 +83,4 @@ pub view Reveal(secret: Calendar) {
   </section>
 }
 
-fn month_before(leap: Leap) -> Text { play.wolf.name_of(:ordinary(leap.after)) }
+fn month_before(leap: Leap) -> Text { play.names.name_of(:ordinary(leap.after)) }

@@ -77,7 +77,7 @@ pub view Wheel() {
 
 view Rim(arc: Arc, shown: Year) {
   middle = angle(shown, arc.start, length: arc.length)
-  name = play.wolf.name_of(arc.month)
+  name = play.names.name_of(arc.month)
 
   // A click is a shortcut for the select under the question, which the keyboard can reach.
   <g role="presentation" on.click={question.aim_at_month(arc.month)}>

@@ -97,7 +97,7 @@ test "the question is about the month and the year that were entered" (
 
   tab = open_game(played)
   tab.type("Year to ask about", "{period}")
-  tab.type("Month to ask about", played.wolf.name_of(month))
+  tab.type("Month to ask about", played.names().name_of(month))
   tab.type("Year to ask about", "{number}")
   day = words.read_days(tab.value(css("#question"))) else panic("aiming fills in the question")
   asked = played.sheet.calendar().date_of(day)
