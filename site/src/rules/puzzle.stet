@@ -6,9 +6,9 @@ import ./wolf { Depth, Wolf }
 
 pub type PuzzleNumber = Int where 1 <= it <= 9999, "Choose a number from 1 to 9,999."
 
-// Every exception has come up at least once by the earliest feast.
-const earliest_feast = 400
-const latest_feast = 999
+// Every exception in a numbered calendar has come up at least once by the earliest feast.
+pub const earliest_feast = 400
+pub const latest_feast = 999
 
 pub type Puzzle {
   pub readonly calendar: Calendar,
@@ -27,6 +27,16 @@ pub fn Puzzle.new(wolf: Wolf, number: PuzzleNumber) -> Puzzle {
   feast = pick_feast(edit rng, secret)
   days_left = secret.day_of(feast) else panic("the feast was picked from its year's own days")
   Puzzle { calendar: secret, feast, days_left }
+}
+
+// Gives the puzzle of a calendar and a feast that a player has chosen, if that feast will do.
+pub fn with_feast(calendar: Calendar, feast: Date) -> Puzzle? {
+  claim never panics
+  claim (result is not none) == (400 <= feast.year <= 999 and calendar.day_of(feast) is not none)
+  claim if result is some(made) { made.calendar == calendar and made.feast == feast }
+
+  if not (earliest_feast <= feast.year <= latest_feast) { return none }
+  Puzzle { calendar, feast, days_left: try calendar.day_of(feast) }
 }
 
 // This is all of a puzzle that the wolf needs in order to answer questions.

@@ -1,0 +1,43 @@
+// A puzzle that a player has invented for a friend.
+import json { Json }
+import ./calendar { Calendar, Date }
+import ./names { Names }
+import ./puzzle { Puzzle }
+
+pub const fewest_months = 2
+
+pub type Par = Int where 1 <= it <= 99
+
+// The names and the par are all that the friend is told.
+pub type Invention {
+  pub readonly names: Names,
+  pub readonly par: Par,
+  calendar: Calendar,
+  feast: Date,
+}
+  claim 2 <= @names.months.size == @calendar.months.size
+  claim 400 <= @feast.year <= 999 and @calendar.day_of(@feast) is not none
+  claim @names.are_allowed()
+
+pub Invention is Json
+
+// The workshop and a link both come through here, so a link can't hold what the workshop refuses.
+pub fn invent(names: Names, par: Par, calendar: Calendar, feast: Date) -> Invention? {
+  claim (result is not none)
+    == (2 <= names.months.size == calendar.months.size
+      and names.are_allowed()
+      and 400 <= feast.year <= 999
+      and calendar.day_of(feast) is not none)
+  claim if result is some(made) { made == Invention { names, par, calendar, feast } }
+
+  if not (fewest_months <= names.months.size == calendar.months.size) { return none }
+  if not names.are_allowed() or puzzle.with_feast(calendar, feast) is none { return none }
+  Invention { names, par, calendar, feast }
+}
+
+pub fn Invention.puzzle(self) -> Puzzle {
+  claim never panics
+  claim result.calendar == @calendar and result.feast == @feast
+
+  puzzle.with_feast(@calendar, @feast) else panic("an invention's feast exists")
+}
