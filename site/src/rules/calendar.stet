@@ -32,6 +32,13 @@ fn fits(leap: Leap?, month_count: Size) -> Bool {
   if leap is some(rule) { rule.after < month_count } else { true }
 }
 
+// This is none unless the parts make a calendar.
+pub fn from_parts(months: List<Days>, extra_days: Leap?, extra_month: Leap?) -> Calendar? {
+  if not (1 <= months.size <= year.max_months) { return none }
+  if not (fits(extra_days, months.size) and fits(extra_month, months.size)) { return none }
+  Calendar { months, extra_days, extra_month }
+}
+
 // What a calendar means, a day at a time. These three share no code with the arithmetic below.
 spec fn is_due(leap: Leap, number: Int, month: Month) -> Bool {
   is_leap_year(leap.cycle, number) and month == :ordinary(leap.after)
