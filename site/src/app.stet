@@ -3,6 +3,7 @@ import widgets/tabs
 import widgets/toasts
 import ./play
 import ./rules/game { Game }
+import ./rules/invention { Invention }
 import ./rules/progress { Progress }
 import ./rules/puzzle { Puzzle }
 import ./views/den { Den }
@@ -16,6 +17,7 @@ import ./views/verdict { Reveal }
 // The page can only learn of a puzzle through the wolf's replies, and the functions that keep the
 // rest sealed until its time.
 claim never uses Puzzle.new except [play.secret, Game.feast, Game.solution, Game.is_won]
+claim never uses Invention.puzzle except [play.secret, Game.feast, Game.solution, Game.is_won]
 
 // The seal is only broken once the player has said yes to that.
 claim before Game.break_seal(_) { dialog.confirm returned true }
@@ -36,7 +38,7 @@ view Page() {
     <Masthead/>
     <main>
       // The key keeps half-typed text from carrying over to another game.
-      <tabs.Panel id="wolves"><Board key="{play.wolf.name} {play.number}"/></tabs.Panel>
+      <tabs.Panel id="wolves"><Board key={(play.wolf, play.number, play.invention)}/></tabs.Panel>
     </main>
     <Jumps has_notebook={@has_notebook}/>
     <dialog.ConfirmDialog/>

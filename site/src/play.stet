@@ -25,6 +25,7 @@ pub live progress = @saved.value
 pub live current = @progress.current
 pub live wolf = @current.wolf
 pub live number = @current.number
+pub live invention = @current.invention
 pub live names = @current.names()
 pub live par = @current.par()
 pub live is_practice = @progress.is_practice()
@@ -37,13 +38,13 @@ pub var entries = Draft {}
 pub live has_typo = @entries.has_typo(@current.sheet)
 
 task drop_typos {
-  restart on @wolf, @number, @current.is_over()
+  restart on @wolf, @number, @invention, @current.is_over()
 
   @entries = Draft {}
 }
 
 // This is private, so until the game is over, a view can only know what the wolf has said.
-live secret = puzzle.calendar_of(@wolf, @number)
+live secret = @current.puzzle().calendar
 
 // With these apart from the game, the wolf's replies aren't worked out again as the sheet is
 // edited.

@@ -4,6 +4,7 @@ import ./app { speech }
 import ./rules/calendar { Date }
 import ./rules/game { Game }
 import ./rules/progress { having_met_all_but }
+import ./rules/wolf { Regular, regulars }
 import ./views/masthead
 import ./views/verdict { tell_the_sheep }
 import ./words
@@ -140,7 +141,7 @@ test "however a save is damaged, the player is told just when the bells are gone
 // The fingerprints in puzzle.tests are taken from native code, and the page runs as JavaScript.
 test "the page invents the same puzzles as the rules' tests do" {
   // The Countess's No. 3 and Grandmother's No. 11 have their feasts in the extra month.
-  (opponent, chosen) = (each(Wolf.all), each(3, 11, 9999))
+  (opponent, chosen) = (each(regulars), each(3, 11, 9999))
   expected = puzzle.Puzzle(opponent, chosen)
   tab = open_game(Game(opponent, chosen))
   app.ask(tab, "{expected.days_left}")
@@ -330,7 +331,7 @@ fn sights(tab: BrowserTab, chosen: PuzzleNumber) -> List<Text> {
 
 // Plays two calendars side by side, with questions and a showing that get the same answers from
 // both. Until their seals are broken, any difference between the pages is a leak.
-fn expect_no_leak(opponent: Wolf, one: PuzzleNumber, other: PuzzleNumber, questions: [Str]) {
+fn expect_no_leak(opponent: Regular, one: PuzzleNumber, other: PuzzleNumber, questions: [Str]) {
   tabs = [open_game(Game(opponent, one)), open_game(Game(opponent, other), browser: "other")]
   rule = if opponent.extra_days == :absent { "Extra month" } else { "Extra days" }
   for step in 0..6 + questions.size {
@@ -363,11 +364,11 @@ test "no question, even about the feast's own day, tells apart two feasts in one
 // No wolf has a month of under 18 days, so all of a wolf's calendars agree on these.
 test "the page tells no more of a calendar or its feast than the wolf has said" {
   set_time_limit(120s)
-  expect_no_leak(each(Wolf.all), 1001, 9999, ["3", "17"])
+  expect_no_leak(each(regulars), 1001, 9999, ["3", "17"])
 }
 
 // Finds two of a wolf's calendars whose feasts have the same date, but not the same count of days.
-fn with_one_feast(opponent: Wolf) -> (PuzzleNumber, PuzzleNumber) {
+fn with_one_feast(opponent: Regular) -> (PuzzleNumber, PuzzleNumber) {
   var seen = Map<Date, (PuzzleNumber, Day)>()
   for later in 1..=9999 {
     found = puzzle.Puzzle(opponent, later)
@@ -383,7 +384,7 @@ fn with_one_feast(opponent: Wolf) -> (PuzzleNumber, PuzzleNumber) {
 
 test "the invitation tells the feast's date, and nothing of the calendar or the answer" {
   set_time_limit(120s)
-  opponent = each(Wolf.all)
+  opponent = each(regulars)
   (one, other) = with_one_feast(opponent)
   tabs = [open_game(Game(opponent, one)), open_game(Game(opponent, other), browser: "other")]
   for tab in tabs { verdict.break_seal(tab) }

@@ -3,7 +3,7 @@ import ./cycle { Cycle }
 import ./game { Move }
 import ./notebook { replies }
 import ./puzzle { Puzzle, PuzzleNumber }
-import ./wolf { Wolf }
+import ./wolf { Regular, regulars }
 
 fn advice_after(secret: Calendar, days: [Day], guess: Calendar) -> Advice {
   advise(replies(secret, days.map(day => :asked(day))), guess)
@@ -65,7 +65,7 @@ fn follow_her(secret: Calendar) -> (List<Days>, Int) {
 // Only one calendar in fifty makes a question overshoot the year, so this tries them all.
 test "following her finds every wolf's months, with at most one question wasted" {
   set_time_limit(120s)
-  wolf = each(Wolf.all)
+  wolf = each(regulars)
   for number in 1..=9999 {
     secret = Puzzle(wolf, number).calendar
     (months, questions) = follow_her(secret)
@@ -74,7 +74,7 @@ test "following her finds every wolf's months, with at most one question wasted"
 }
 
 test "she never suggests a question that's been asked" (
-  wolf: Wolf,
+  wolf: Regular,
   number: PuzzleNumber,
   small: SmallCalendar,
   last_month: Days?,
@@ -145,7 +145,7 @@ test "all that she says of a calendar that's nearly right is true" (
   month_mistake: Mistake?,
   is_shown: Bool,
 ) {
-  wolf = each(Wolf.all)
+  wolf = each(regulars)
   secret = Puzzle(wolf, number).calendar
   var guess = Calendar {
     months: secret.months,

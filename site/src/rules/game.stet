@@ -1,10 +1,11 @@
 // One game: the questions, then the invitation, and then a single answer.
 import json { Json }
 import ./calendar { Calendar, Date, Day }
+import ./invention { Invention }
 import ./names { Names }
 import ./puzzle { Puzzle, PuzzleNumber }
 import ./sheet { Change, Sheet, is_changed_by }
-import ./wolf { Wolf }
+import ./wolf { Regular, Wolf }
 
 // Showing a calendar tells the player far more than a question does.
 pub const showing_cost = 3
@@ -19,16 +20,26 @@ pub Stage is Json
 
 pub type Game {
   pub readonly wolf: Wolf,
-  pub readonly number: PuzzleNumber,
+  pub readonly number: PuzzleNumber?,
+  pub readonly invention: Invention? = none,
   pub readonly sheet: Sheet,
   pub readonly moves: List<Move> = [],
   pub readonly latest: Move? = none,
   pub readonly stage: Stage = :asking,
 }
-  claim @sheet.months.size == @wolf.month_count()
+  // A regular's puzzle is known by its number, and the Stranger's is an invention.
+  claim if @invention is some(made) {
+    @wolf == :stranger and @number is none and @sheet.months.size == made.names.months.size
+  } else {
+    @wolf != :stranger
+      and @number is not none
+      and @sheet.months.size == Regular(@wolf).month_count()
+  }
 
   // These bind every change to a game, including any that's added later.
-  claim every method { @wolf == old @wolf and @number == old @number }
+  claim every method {
+    @wolf == old @wolf and @number == old @number and @invention == old @invention
+  }
   claim every method {
     if old @stage != :asking {
       @stage != :asking and @moves == old @moves and @latest == old @latest
@@ -53,16 +64,27 @@ pub type Game {
 
 pub Game is Json
 
-pub fn Game.new(wolf: Wolf, number: PuzzleNumber) -> Game {
+pub fn Game.new(wolf: Regular, number: PuzzleNumber) -> Game {
   claim result.wolf == wolf and result.number == number
   claim result.stage == :asking and result.moves.is_empty() and result.latest is none
 
   Game { wolf, number, sheet: Sheet(wolf.month_count()) }
 }
 
-pub fn Game.names(self) -> Names { @wolf.names() }
+pub fn with_stranger(made: Invention) -> Game {
+  claim result.wolf == :stranger and result.invention == made
+  claim result.stage == :asking and result.moves.is_empty() and result.latest is none
 
-pub fn Game.par(self) -> Size { @wolf.par }
+  Game { wolf: :stranger, number: none, invention: made, sheet: Sheet(made.names.months.size) }
+}
+
+pub fn Game.names(self) -> Names {
+  if @invention is some(made) { made.names } else { Regular(@wolf).names() }
+}
+
+pub fn Game.par(self) -> Size {
+  if @invention is some(made) { made.par } else { Regular(@wolf).par() }
+}
 
 fn Move.cost(self) -> Int {
   if self is :asked(_) { 1 } else { showing_cost }
@@ -133,12 +155,18 @@ pub fn Game.is_begun(self) -> Bool {
   not @moves.is_empty() or @stage != :asking
 }
 
-pub fn Game.puzzle(self) -> Puzzle { Puzzle(@wolf, @number) }
+pub fn Game.puzzle(self) -> Puzzle {
+  claim if @invention is some(made) { result == made.puzzle() }
+  claim if @number is some(number) { result == Puzzle(@wolf, number) }
+
+  if @invention is some(made) { return made.puzzle() }
+  Puzzle(@wolf, @number else panic("a regular's game has a number"))
+}
 
 // The date on the invitation, which is sealed while the wolf takes questions.
 pub fn Game.feast(self) -> Date? {
   claim (result is none) == (@stage == :asking)
-  claim if result is some(date) { date == Puzzle(@wolf, @number).feast }
+  claim if result is some(date) { date == @puzzle().feast }
 
   if @stage == :asking { none } else { @puzzle().feast }
 }
@@ -146,7 +174,7 @@ pub fn Game.feast(self) -> Date? {
 // The wolf's calendar and the right answer, which are told once the player has given theirs.
 pub fn Game.solution(self) -> Puzzle? {
   claim (result is not none) == (@stage is :answered(_))
-  claim if result is some(solved) { solved == Puzzle(@wolf, @number) }
+  claim if result is some(solved) { solved == @puzzle() }
   claim if @stage is :answered(day) { @is_won() == (result?.days_left == day) }
 
   if @is_over() { @puzzle() } else { none }
@@ -155,7 +183,7 @@ pub fn Game.solution(self) -> Puzzle? {
 pub fn Game.is_won(self) -> Bool {
   // One answer wins: the day for which this game's wolf would name this game's feast.
   claim if @stage is :answered(day) {
-    if Puzzle(@wolf, @number) returns secret {
+    if @puzzle() returns secret {
       result == (secret.calendar.day_of(secret.feast) == day)
         and if secret.calendar.date_of(day) returns date { result == (date == secret.feast) }
     }

@@ -28,5 +28,5 @@ test "an answer only counts after the invitation, and only once" {
 }
 
 test "bells are lost just past the par, and just past twice that" {
-  expect [10, 11, 20, 21].map(questions => bells(Wolf.cub.par, questions)) == [3, 2, 2, 1]
+  expect [10, 11, 20, 21].map(questions => bells(Game(:cub, 1).par(), questions)) == [3, 2, 2, 1]
 }

@@ -41,3 +41,29 @@ pub fn Invention.puzzle(self) -> Puzzle {
 
   puzzle.with_feast(@calendar, @feast) else panic("an invention's feast exists")
 }
+
+// Some invented calendars. Two are the same if their lengths and leap rules are, whatever their
+// names, feast or par. This keeps them to itself, so that it gives no secret away.
+pub type Calendars { known: Set<Calendar> = Set() }
+
+pub Calendars is Json
+
+pub fn Calendars.new() -> Calendars {
+  claim every made: Invention { not result.has(made) }
+
+  Calendars {}
+}
+
+pub spec fn have_one_calendar(one: Invention, other: Invention) -> Bool {
+  one.calendar == other.calendar
+}
+
+pub fn Calendars.has(self, made: Invention) -> Bool { @known.has(made.calendar) }
+
+pub fn Calendars.add(edit self, made: Invention) {
+  claim every other: Invention {
+    @has(other) == ((old self).has(other) or have_one_calendar(other, made))
+  }
+
+  @known.add(made.calendar)
+}

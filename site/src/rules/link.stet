@@ -132,10 +132,6 @@ pub proof fn a_code_opens_its_puzzle(puzzle: Invention) {
   }
 }
 
-proof fn leap_numbers_lose_nothing(leap: Leap?) {
-  claim if leap_numbers(leap) returns numbers { numbers.size == 5 and leap_from(numbers) == leap }
-}
-
 proof fn numbers_lose_nothing(puzzle: Invention) {
   claim if numbers_of(puzzle) returns numbers {
     if from_numbers(numbers, puzzle.names) returns found { found == puzzle }

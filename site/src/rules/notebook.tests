@@ -1,7 +1,7 @@
 import ./calendar { Days, Leap, last_day, sample }
 import ./cycle { Cycle }
 import ./puzzle { Puzzle, PuzzleNumber }
-import ./wolf { Wolf }
+import ./wolf { Regular }
 
 fn note_on(day: Day, guess: Calendar) -> Note {
   compare(Heard { day, date: sample.date_of(day) }, guess)
@@ -40,7 +40,7 @@ test "a day that's both asked and shown is noted once" {
 }
 
 test "the shortest and the longest years can be compared on the furthest day" (
-  wolf: Wolf,
+  wolf: Regular,
   number: PuzzleNumber,
 ) {
   leap = Leap { cycle: Cycle { period: 2 }, after: 0, days: 99 }

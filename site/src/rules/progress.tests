@@ -1,5 +1,9 @@
+import ./calendar { Calendar }
+import ./invention { fen, fen_in_disguise, tick_tock }
+import ./wolf { regulars }
+
 fn play_through(edit progress: Progress, questions: Int, error: Int) {
-  progress.start(progress.current.number + 1)
+  progress.start(progress.another_number())
   for day in 0..questions { progress.ask(day) }
   progress.break_seal()
   progress.answer(progress.current.puzzle().days_left + error)
@@ -16,7 +20,7 @@ test "only a win earns bells, and the best one stands" {
   expect progress.bells(:cub) == 2 and progress.bells(:grizzle) == 0
 }
 
-test "each wolf's game waits as it was left" (visits: List<Wolf>) {
+test "each wolf's game waits as it was left" (visits: List<Regular>) {
   var progress = Progress {}
   for turn, wolf in visits {
     progress.visit(wolf)
@@ -67,7 +71,7 @@ test "the bells are those of the best first try, whatever else is played" (steps
   var progress = Progress(), earned = Map<Wolf, Int>()
 
   // A game is known by the turn at which it was started.
-  var started = Map<Wolf, Int>(), first_tries = Map<(Wolf, Int), Int>()
+  var started = Map<Wolf, Int>(), first_tries = Map<(Wolf, PuzzleNumber?), Int>()
   for turn, step in steps {
     take_step(edit progress, step)
     played = progress.current
@@ -83,7 +87,7 @@ test "the bells are those of the best first try, whatever else is played" (steps
 
     first = first_tries.get((played.wolf, played.number)) else this_try
     expect progress.is_practice() == (first != this_try)
-    for wolf in Wolf.all { expect progress.bells(wolf) == (earned.get(wolf) else 0) }
+    for wolf in regulars { expect progress.bells(wolf) == (earned.get(wolf) else 0) }
   }
 }
 
@@ -107,4 +111,87 @@ test "another number is one of the last that haven't been met, and never the cur
 test "there's still another number once they've all been met" {
   progress = having_met_all_but(each(List<Int>(), [1]))
   expect progress.another_number() != 1
+}
+
+// The first two have one calendar.
+fn few_inventions() -> List<Invention> { [fen(), fen_in_disguise(), tick_tock()] }
+
+type Errand = play(Step) | open(Few, is_sure: Bool) | link(Few) | visit_stranger
+
+test "the Stranger's game is kept, and is practice, just as a plain model says" (
+  errands: List<Errand>,
+) {
+  var progress = Progress(), met = Set<Calendar>(), is_practice = false
+  var kept: Game? = none
+  for errand in errands {
+    before = copy progress
+    match errand {
+      :play(step) => {
+        take_step(edit progress, step)
+        if before.current.wolf == :stranger and step is not :visit(_) {
+          kept = progress.current
+          if step is :ask(_) | :show | :break_seal | :finish(_) {
+            met.add(progress.current.puzzle().calendar)
+          }
+
+          expect progress.fewest_questions == before.fewest_questions
+        }
+      }
+      :open(which, is_sure) => {
+        made = few_inventions()[which - 1]
+        is_new = kept?.invention != made
+        is_asked = is_new and kept is some(last) and last.is_begun() and not last.is_over()
+        is_seated = progress.seat(made, if is_sure { kept } else { none })
+        expect is_seated == (is_sure or not is_asked)
+        expect if is_seated { progress.current.invention == made } else { progress == before }
+        if is_seated and is_new {
+          kept = game.with_stranger(made)
+          is_practice = met.has(made.puzzle().calendar)
+        }
+      }
+      :link(which) => {
+        progress.make_link(few_inventions()[which - 1])
+        met.add(few_inventions()[which - 1].puzzle().calendar)
+      }
+      :visit_stranger => {
+        progress.visit(:stranger)
+        expect (progress.current.wolf == :stranger) == (kept is not none)
+      }
+    }
+
+    expect progress.stranger_game() == kept
+      and progress.wolves().has(:stranger) == (kept is not none)
+    if progress.current.wolf == :stranger { expect progress.is_practice() == is_practice }
+  }
+}
+
+test "a first try stays one when a link is made to its calendar" {
+  var progress = Progress()
+  expect progress.seat(fen(), none)
+  progress.ask(100)
+  progress.make_link(fen())
+  expect progress.seat(fen(), none) and not progress.is_practice()
+}
+
+test "numbered calendars and invented ones are met apart" {
+  cub = Game(:cub, 1)
+  copied = invention.invented(cub.names(), 10, cub.puzzle().calendar, cub.puzzle().feast)
+  var progress = Progress()
+  progress.make_link(copied)
+  progress.start(1)
+  expect not progress.is_practice()
+
+  progress = Progress()
+  progress.ask(40)
+  progress.start(2)
+  expect progress.seat(copied, none) and not progress.is_practice()
+}
+
+test "giving up one game doesn't give up what it has since become" {
+  var progress = Progress()
+  expect progress.seat(fen(), none)
+  progress.ask(100)
+  staked = progress.at_stake(tick_tock())
+  progress.ask(200)
+  expect staked is not none and not progress.seat(tick_tock(), staked)
 }

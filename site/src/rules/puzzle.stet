@@ -2,7 +2,7 @@
 import random { Rng }
 import ./calendar { Calendar, Date, Day, Days, Leap }
 import ./cycle { Cycle }
-import ./wolf { Depth, Wolf }
+import ./wolf { Depth, Regular }
 
 pub type PuzzleNumber = Int where 1 <= it <= 9999, "Choose a number from 1 to 9,999."
 
@@ -19,7 +19,7 @@ pub type Puzzle {
   claim @calendar.day_of(@feast) == @days_left
   claim 400 <= @feast.year <= 999
 
-pub fn Puzzle.new(wolf: Wolf, number: PuzzleNumber) -> Puzzle {
+pub fn Puzzle.new(wolf: Regular, number: PuzzleNumber) -> Puzzle {
   claim never panics
 
   var rng = random.stream(number, Int(wolf))
@@ -39,13 +39,6 @@ pub fn with_feast(calendar: Calendar, feast: Date) -> Puzzle? {
   Puzzle { calendar, feast, days_left: try calendar.day_of(feast) }
 }
 
-// This is all of a puzzle that the wolf needs in order to answer questions.
-pub fn calendar_of(wolf: Wolf, number: PuzzleNumber) -> Calendar {
-  claim result == Puzzle(wolf, number).calendar
-
-  Puzzle(wolf, number).calendar
-}
-
 pub fn Puzzle.is_feast(self, day: Day) -> Bool {
   // Just one answer is right, and it's the day for which the wolf would name the feast's date.
   claim if @calendar.date_of(day) returns date { result == (date == @feast) }
@@ -54,7 +47,7 @@ pub fn Puzzle.is_feast(self, day: Day) -> Bool {
   day == @days_left
 }
 
-fn invent_calendar(edit rng: Rng, wolf: Wolf) -> Calendar {
+fn invent_calendar(edit rng: Rng, wolf: Regular) -> Calendar {
   // Sampling makes the months all different, and keeps the two leap rules out of step.
   months: List<Days> = rng.sample(List.filled_by(25, i => 18 + i), wolf.month_count()).map(n => n)
   periods = rng.sample([3, 4, 5, 6, 7, 8, 9], 2)
@@ -67,7 +60,7 @@ fn invent_calendar(edit rng: Rng, wolf: Wolf) -> Calendar {
   }
 }
 
-fn invent_leap(edit rng: Rng, wolf: Wolf, depth: Depth, period: Int, days: Days) -> Leap? {
+fn invent_leap(edit rng: Rng, wolf: Regular, depth: Depth, period: Int, days: Days) -> Leap? {
   skip = period * rng.between(4, 11)
   cycle = match depth {
     :absent => return none

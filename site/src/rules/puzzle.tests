@@ -1,5 +1,6 @@
 import codec
 import sha256 { Sha256 }
+import ./wolf { Wolf, regulars }
 
 fn depth_of(leap: Leap?) -> Depth {
   match leap?.cycle {
@@ -13,7 +14,7 @@ fn depth_of(leap: Leap?) -> Depth {
 // Building a puzzle tests each guard, so this shows that no number a player can choose will panic.
 test "every puzzle is as its wolf describes it" {
   set_time_limit(120s)
-  wolf = each(Wolf.all)
+  wolf = each(regulars)
   for number in 1..=9999 {
     secret = Puzzle(wolf, number).calendar
     expect Set.of(secret.months).size == wolf.month_count()
@@ -23,7 +24,7 @@ test "every puzzle is as its wolf describes it" {
   }
 }
 
-test "only the feast's own day is the feast" (wolf: Wolf, number: PuzzleNumber) {
+test "only the feast's own day is the feast" (wolf: Regular, number: PuzzleNumber) {
   puzzle = Puzzle(wolf, number)
   expect puzzle.calendar.date_of(puzzle.days_left) == puzzle.feast
   expect puzzle.is_feast(puzzle.days_left)
@@ -68,7 +69,7 @@ test "every number still gives the calendar and the feast that it always has" {
 
 // These show what has changed, where a fingerprint can't.
 test "each wolf's last puzzle is as it was" {
-  expect Wolf.all.map(wolf => spell(Puzzle(wolf, 9999))) == [
+  expect regulars.map(wolf => spell(Puzzle(wolf, 9999))) == [
     "33 24 30 28, 1 after 1 every 6/0/0, none, day 20 of 0 in 540, 62093",
     "24 31 29 26 35, 3 after 2 every 4/44/0, none, day 1 of 3 in 428, 62293",
     "35 21 23 38 34 26, none, 15 after 0 every 7/42/0, day 13 of 1 in 826, 147557",

@@ -1,33 +1,51 @@
-// The four wolves, and how tangled each one's calendar is.
+// The five wolves, and how tangled each one's calendar is.
 import json { Json }
 import ./names { Names }
 
 // How many parts a leap rule has: a cycle, an exception to it, and an exception to that.
 pub type Depth = absent | cycle | with_skip | with_keep
 
-// Par is the number of questions that earns all three bells.
-pub table Wolf | title: Str     | extra_days: Depth | extra_month: Depth | par: Size {
-  cub          | "The Cub"      | :cycle            | :absent            | 10
-  grizzle      | "Old Grizzle"  | :with_skip        | :absent            | 16
-  countess     | "The Countess" | :absent           | :with_skip         | 18
-  grandmother  | "Grandmother"  | :with_keep        | :with_skip         | 36
+// The Stranger's row is the most that he may use, since he never tells which he does.
+pub table Wolf | title: Str     | extra_days: Depth | extra_month: Depth {
+  cub          | "The Cub"      | :cycle            | :absent
+  grizzle      | "Old Grizzle"  | :with_skip        | :absent
+  countess     | "The Countess" | :absent           | :with_skip
+  grandmother  | "Grandmother"  | :with_keep        | :with_skip
+  stranger     | "The Stranger" | :with_keep        | :with_keep
 }
 
 pub Wolf is Json
 
-fn Wolf.month_names(self) -> List<Text> {
+// A regular has numbered calendars. The Stranger's calendar, names and par come from a link.
+pub type Regular = Wolf where it != :stranger
+
+pub const regulars: List<Regular> = [:cub, :grizzle, :countess, :grandmother]
+
+// Par is the number of questions that earns all three bells.
+pub fn Regular.par(self) -> Size {
+  match self {
+    :cub => 10
+    :grizzle => 16
+    :countess => 18
+    :grandmother => 36
+    :stranger => panic("he isn't a regular")
+  }
+}
+
+fn Regular.month_names(self) -> List<Text> {
   match self {
     :cub => ["Yip", "Nibble", "Pounce", "Snooze"]
     :grizzle => ["Sleet", "Gristle", "Prowl", "Bramble", "Howl"]
     :countess => ["Sorrel", "Parsley", "Mint", "Saffron", "Thyme", "Gravy"]
     :grandmother => ["Bonnet", "Basket", "Thicket", "Latch", "Quilt", "Whisker", "Supper"]
+    :stranger => panic("he isn't a regular")
   }
 }
 
-pub fn Wolf.month_count(self) -> Size { @month_names().size }
+pub fn Regular.month_count(self) -> Size { @month_names().size }
 
-pub fn Wolf.names(self) -> Names {
+pub fn Regular.names(self) -> Names {
   Names { months: @month_names(), extra: if self == :countess { "Pudding" } else { "Slumber" } }
 }
 
-pub fn Wolf.next(self) -> Wolf? { Wolf.all.get(Int(self) + 1) }
+pub fn Wolf.next(self) -> Regular? { regulars.get(Int(self) + 1) }

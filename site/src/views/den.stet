@@ -21,7 +21,7 @@ pub view Den() {
     <div class="clearing">
       <p class="score">
         <span>
-          "Calendar No. {play.number}"
+          if play.number is some(number) { "Calendar No. {number}" } else { "An invented calendar" }
           if play.is_practice { " " <strong class="practice">"Practice"</strong> }
         </span>
         <span>"{words.counted(play.current.questions(), "question")} · par {play.par}"</span>

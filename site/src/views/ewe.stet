@@ -11,6 +11,7 @@ table warning(wolf: Wolf) -> Str {
   :grizzle     => "Old Grizzle adds up to three days every few years, but sometimes forgets."
   :countess    => "The Countess adds a whole month every few years, but sometimes forgets."
   :grandmother => "Grandmother adds both days and a month, and has exceptions to her exceptions."
+  :stranger => "The Stranger may add days, a month, both or neither, and he isn't telling."
 }
 
 pub view Ewe() {

@@ -4,7 +4,6 @@ import widgets/tabs
 import ../play
 import ../rules/game
 import ../rules/puzzle { PuzzleNumber }
-import ../rules/wolf { Wolf }
 import ./verdict { Bells }
 
 pub view Masthead() {
@@ -20,25 +19,29 @@ pub view Masthead() {
       id="wolves"
       class="wolves"
       aria-label="Wolves"
-      items={Wolf.all}
+      items={play.progress.wolves()}
       selected={play.wolf}
       on.select={play.visit(value)}
     >
       view label(wolf) {
         {wolf.title}
-        <Bells count={play.progress.bells(wolf)}/>
+        if wolf != :stranger { <Bells count={play.progress.bells(wolf)}/> }
       }
     </tabs.Tabs>
     <div class="tools">
-      <button on.click={@is_choosing = true}>"New calendar"</button>
+      if play.wolf != :stranger {
+        <button on.click={@is_choosing = true}>"New calendar"</button>
+      }
       <button on.click={@is_helping = true}>"How to play"</button>
     </div>
   </header>
-  if @is_choosing { <NewCalendar on.close={@is_choosing = false}/> }
+  if @is_choosing and play.number is some(current) {
+    <NewCalendar current={current} on.close={@is_choosing = false}/>
+  }
   if @is_helping { <Help on.close={@is_helping = false}/> }
 }
 
-view NewCalendar(on.close) {
+view NewCalendar(current: PuzzleNumber, on.close) {
   var chosen: PuzzleNumber? = play.fresh_number()
 
   fn start() {
@@ -60,7 +63,7 @@ view NewCalendar(on.close) {
         </p>
       }
       if not play.current.is_over() {
-        <p>"Your notes on No. {play.number} will be thrown away."</p>
+        <p>"Your notes on No. {current} will be thrown away."</p>
       }
       <footer>
         <button type="button" on.click={on.close()}>"Cancel"</button>

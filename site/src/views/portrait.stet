@@ -95,5 +95,17 @@ view Outfit(wolf: Wolf) {
         <path d="M21-13h6M-5-12L-40-22"/>
       </g>
     }
+    :stranger => {
+      <path
+        class="dark"
+        fill-rule="evenodd"
+        d="M-49-24Q0-42 47-33L51-14Q44-3 26-5Q16-8 14-1Q-10 6-18-6L-50-10ZM-6-16a10 10.5 0 1 0 20 0a10 10.5 0 1 0-20 0M24-20a8 9.5 0 1 0 16 0a8 9.5 0 1 0-16 0"
+      />
+      <path class="outlined" d="M-48-16L-76-26-68-12-78 2Z" fill="#2a2c40"/>
+      <path class="outlined" d="M-6-62C-30-86-52-84-70-98C-66-70-40-58-6-56Z" fill="#f0c95c"/>
+      <path class="outlined" d="M-28-48L-22-82Q2-74 24-88L34-52Z" fill="#3f7d5a"/>
+      <path d="M-26-58L-25-66 30-68 32-60Z" fill="#2a2c40"/>
+      <path class="outlined" d="M-70-34Q-10-70 76-54Q20-34-70-34Z" fill="#3f7d5a"/>
+    }
   }
 }

@@ -4,6 +4,7 @@ svg { display: block; width: 100% }
 .grizzle { --fur: #757b90 }
 .countess { --fur: #b9b7d4 }
 .grandmother { --fur: #9c9598 }
+.stranger { --fur: #b5714a }
 
 .paws { fill: var(--fur) }
 

@@ -43,9 +43,11 @@ view Onward() {
     if @next is some(wolf) {
       <button class="primary" on.click={play.visit(wolf)}>"Meet {wolf.title}"</button>
     }
-    <button class.primary={@next is none} on.click={play.start(play.fresh_number())}>
-      "Play another calendar"
-    </button>
+    if play.wolf != :stranger {
+      <button class.primary={@next is none} on.click={play.start(play.fresh_number())}>
+        "Play another calendar"
+      </button>
+    }
   </div>
 }
 

@@ -1,6 +1,8 @@
 // The feast is 958 years of 128 days, 136 extra days and then 123 more from today: 122,883 in all.
 import test_tabs { BrowserTab, css, open_tab, role }
 import ../app { ask, fill_cub_months, speech }
+import ../play { open_game }
+import ../rules/invention { fen }
 import ./masthead { start_number }
 
 with test_tabs
@@ -178,4 +180,31 @@ test "an answer whose first group of digits is amiss isn't the one answer" {
   tell_the_sheep(tab, each("0,500", "0122,883"))
   expect tab.texts(role(:alert)) == ["Give a whole number of days, such as 40 or 12,500."]
   expect tab.count(css(".verdict")) == 0
+}
+
+test "the Stranger's bells go by the inventor's par, and no tab gains any" {
+  (questions, earned) = each((12, 3), (13, 2), (25, 1))
+  var played = game.with_stranger(fen())
+  for day in 0..questions { played.make(:asked(day)) }
+  tab = open_game(played)
+  break_seal(tab)
+  tell_the_sheep(tab, "46,319")
+  expect tab.has_text(css(".verdict"), "{questions} questions, against a par of 12")
+  expect tab.count(css(".verdict .earned")) == earned and tab.count(css(".earned")) == earned
+  expect tab.count(css("[role=tab]")) == 5 and tab.count(css("[role=tab] .bells")) == 4
+  expect not tab.is_visible("New calendar") and not tab.is_visible("Play another calendar")
+  expect tab.texts(css(".reveal li")) == [
+    "Mud 20, Reed 61, Frost 9.",
+    "Reed gains 2 days every 2 years, except every 10, unless it's every 50.",
+    "Eel, of 7 days, follows Mud every 3 years, except every 12.",
+  ]
+}
+
+test "Grandmother's verdict doesn't lead to the Stranger" {
+  tab = open_game(game.with_stranger(fen()))
+  masthead.visit(tab, 4)
+  break_seal(tab)
+  tell_the_sheep(tab, "145,272")
+  expect tab.is_visible("The sheep are elsewhere!")
+  expect tab.texts(css(".onward button")) == ["Play another calendar"]
 }
