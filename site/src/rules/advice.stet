@@ -1,17 +1,21 @@
 // What the old ewe would do next. She reads the notebook, and never sees the wolf's calendar.
 import ./calendar { Calendar, Date, Day }
 import ./notebook { Heard, Note, compare }
+import ./wolf { Wolf }
 import ./year { Month }
 
-// Every wolf's exceptions have come round many times by this day.
-const far_day = 1_000_000
+// A wolf's exceptions have come round many times by this day. The Stranger's may take 9,999 years.
+fn far_day(wolf: Wolf) -> Day {
+  if wolf == :stranger { 100_000_000 } else { 1_000_000 }
+}
 
-// No wolf has a month as long as this.
+// No regular has a month as long as this.
 const long_month = 45
 
 pub type Advice =
   | measure(month: Size, day: Day)
   | measure_year(day: Day)
+  | measure_new_year(day: Day)
   | lengthen(date: Date)
   | resize(first: Size, last: Size, drift: Int)
   | look_nearer(day: Day)
@@ -29,6 +33,7 @@ pub fn Advice.question(self) -> Day? {
   match self {
     :measure(_, day)
       | :measure_year(day)
+      | :measure_new_year(day)
       | :look_nearer(day)
       | :look_far(day)
       | :narrow(_, _, day)
@@ -38,12 +43,18 @@ pub fn Advice.question(self) -> Day? {
 }
 
 // The answers have to be in order, nearest first.
-pub fn advise(heard: [Heard], guess: Calendar) -> Advice {
+pub fn advise(wolf: Wolf, heard: [Heard], guess: Calendar) -> Advice {
   plain = Calendar { months: guess.months }
-  about_months(heard, plain) else about_drift(heard, guess) else about_untried(heard, guess)
+  first = if wolf == :stranger {
+    about_first_year(heard, plain)
+  } else {
+    about_months(heard, plain)
+  }
+
+  first else about_drift(heard, guess) else about_untried(heard, guess, far_day(wolf))
 }
 
-// No wolf has a leap in the first two years, so those show the months alone.
+// No regular has a leap in the first two years, so those show the months alone.
 fn about_months(heard: [Heard], plain: Calendar) -> Advice? {
   early = heard.filter(answer => answer.date.year <= 2)
   if first_slip(early, plain) is some((right, wrong)) {
@@ -78,8 +89,65 @@ fn is_measured(heard: [Heard], index: Size) -> Bool {
 }
 
 fn index_of(month: Month) -> Size {
-  :ordinary(index) = month else panic("there's no extra month in the first two years")
+  :ordinary(index) = month else panic("she only measures years that have no extra month")
   index
+}
+
+// The Stranger may leap as soon as the first month of Year 2 ends. So she only trusts the days on
+// which the months start up to that one, which is counted as if it were one more month of Year 1.
+fn about_first_year(heard: [Heard], plain: Calendar) -> Advice? {
+  count = plain.months.size
+  var measured: Size = 0
+  for answer in heard {
+    place = early_place(answer.date, count) else break
+    if place < count and answer.date.day > plain.months[place] { return :lengthen(answer.date) }
+    drift = month_start(answer) - plain.months[..place].sum()
+    if drift != 0 { return :resize(measured, place - 1, drift) }
+    measured = place
+  }
+
+  for place in 1..=count {
+    if heard.any(answer => early_place(answer.date, count) == place) { continue }
+    day = day_to_find(heard, plain, place)
+    return if place < count { :measure(place, day) } else { :measure_new_year(day) }
+  }
+
+  none
+}
+
+fn early_place(date: Date, month_count: Size) -> Size? {
+  if date.year == 1 { return index_of(date.month) }
+  if date.year == 2 and date.month == :ordinary(0) { month_count } else { none }
+}
+
+fn month_start(answer: Heard) -> Int { answer.day - answer.date.day + 1 }
+
+// Aims at the middle of a month that no answer has hit. If the answers show that it starts sooner
+// than that, this halves the days on which it could.
+fn day_to_find(heard: [Heard], plain: Calendar, place: Size) -> Day {
+  start = plain.months[..place].sum()
+
+  // If the month before has only been lengthened to fit an answer, it may run on to 99 days.
+  may_run_on = heard.any(answer => answer.day == start - 1)
+  room = if may_run_on {
+    99 - plain.months[place - 1]
+  } else {
+    plain.months[place % plain.months.size]
+  }
+
+  aim = start + room / 2
+  var earliest = place, latest = aim
+  for answer in heard {
+    if early_place(answer.date, plain.months.size) is some(other) and other < place {
+      earliest = answer.day + 1
+    } else {
+      // No year is shorter than the first.
+      latest = min(latest, month_start(answer) - 1)
+      latest = min(latest, month_start(answer) / max(1, answer.date.year - 1))
+    }
+  }
+
+  if latest == aim { aim } else { (earliest + latest) / 2 }
 }
 
 // Finds the first answer that a calendar gets wrong, and the one before it. Today is always right.
@@ -118,8 +186,8 @@ fn about_drift(heard: [Heard], guess: Calendar) -> Advice? {
 }
 
 // With every answer agreeing, what's left is to try the parts that no answer has touched.
-fn about_untried(heard: [Heard], guess: Calendar) -> Advice {
-  if heard.all(answer => answer.day < far_day) { return :look_far(far_day) }
+fn about_untried(heard: [Heard], guess: Calendar, far: Day) -> Advice {
+  if heard.all(answer => answer.day < far) { return :look_far(far) }
   date = first_leaps(guess).first_where(date => heard.all(answer => answer.date != date))
     else return :all_fit
   :try_leap(date, guess.day_of(date) else panic("a cycle's first year is a leap year"))

@@ -1,12 +1,13 @@
 import ./calendar { Days, Leap, SmallCalendar }
 import ./cycle { Cycle }
 import ./game { Move }
+import ./invention { AnyCalendar, AnyLeap }
 import ./notebook { replies }
 import ./puzzle { Puzzle, PuzzleNumber }
 import ./wolf { Regular, regulars }
 
-fn advice_after(secret: Calendar, days: [Day], guess: Calendar) -> Advice {
-  advise(replies(secret, days.map(day => :asked(day))), guess)
+fn advice_after(secret: Calendar, days: [Day], guess: Calendar, wolf: Wolf = :cub) -> Advice {
+  advise(wolf, replies(secret, days.map(day => :asked(day))), guess)
 }
 
 const plain = Calendar { months: [20, 40, 30] }
@@ -47,14 +48,23 @@ test "she looks far, closes in on a leap, and tries it out" {
 }
 
 // Gives the months that a player would end up with, and the number of questions that it took.
-fn follow_her(secret: Calendar) -> (List<Days>, Int) {
+fn follow_her(wolf: Wolf, secret: Calendar) -> (List<Days>, Int) {
   var guess = Calendar { months: List.filled(secret.months.size, Days(30)) }
   var asked = List<Day>()
-  for _ in 0..100 {
-    match advice_after(secret, asked, guess) {
-      :measure(_, day) | :measure_year(day) | :look_nearer(day) => asked.push(day)
+  for _ in 0..300 {
+    match advice_after(secret, asked, guess, wolf: wolf) {
+      :measure(_, day) | :measure_year(day) | :measure_new_year(day) | :look_nearer(day) =>
+        asked.push(day)
       :lengthen(date) => guess.months[index_of(date.month)] = date.day
-      :resize(_, last, drift) => guess.months[last] += drift
+      :resize(first, last, drift) => {
+        // The last month takes as much of the change as a month can.
+        var left = drift
+        for index in reverse first..=last {
+          days = (guess.months[index] + left).clamp(1, 99)
+          left -= days - guess.months[index]
+          guess.months[index] = days
+        }
+      }
       else => break
     }
   }
@@ -68,7 +78,7 @@ test "following her finds every wolf's months, with at most one question wasted"
   wolf = each(regulars)
   for number in 1..=9999 {
     secret = Puzzle(wolf, number).calendar
-    (months, questions) = follow_her(secret)
+    (months, questions) = follow_her(wolf, secret)
     expect months == secret.months and questions <= wolf.month_count() + 1
   }
 }
@@ -83,7 +93,7 @@ test "she never suggests a question that's been asked" (
   var guess = Calendar { ..small.build(), months: secret.months }
   if last_month is some(days) { guess.months[wolf.month_count() - 1] = days }
   var asked = List<Day>()
-  while advice_after(secret, asked, guess).question() is some(day) {
+  while advice_after(secret, asked, guess, wolf: wolf).question() is some(day) {
     expect not asked.has(day)
     asked.push(day)
   }
@@ -119,7 +129,9 @@ fn is_true(told: Advice, secret: Calendar, guess: Calendar) -> Bool {
     :missing(date) => secret.day_of(date) is not none and guess.day_of(date) is none
     :misplaced(date) => secret.date_of(guess.day_of(date) else return false) != date
     :look_far(_) | :try_leap(_, _) | :all_fit => guess.months == secret.months
-    :measure(_, _) | :measure_year(_) => true
+    :measure(index, _) => guess.months[..index - 1] == secret.months[..index - 1]
+    :measure_year(_) | :measure_new_year(_) =>
+      guess.months[..guess.months.size - 1] == secret.months[..guess.months.size - 1]
   }
 }
 
@@ -157,8 +169,81 @@ test "all that she says of a calendar that's nearly right is true" (
 
   var moves: List<Move> = if is_shown { [:showed(guess)] } else { [] }
   loop {
-    told = advise(replies(secret, moves), guess)
+    told = advise(wolf, replies(secret, moves), guess)
     expect is_true(told, secret, guess)
     moves.push(:asked(told.question() else break))
   }
+}
+
+test "she doesn't blame the Stranger's months for a leap in Year 2" {
+  leap = Leap { cycle: Cycle { period: 2 }, after: 0, days: 7 }
+  (longer, later) =
+    (Calendar { ..plain, extra_days: leap }, Calendar { ..plain, extra_month: leap })
+
+  // Year 2 starts on day 90, and the leap takes days 110 to 116.
+  (secret, day) = each((longer, 130), (later, 112), (later, 130))
+  expect advice_after(secret, [40, 75, day], plain, wolf: :stranger) == :measure_new_year(100)
+  expect advice_after(secret, [40, 75, 100, 112], plain, wolf: :stranger)
+    == :missing(secret.date_of(112))
+}
+
+test "following her finds the Stranger's months, however long or short" (drawn: AnyCalendar) {
+  var secret = drawn.build()
+  if each(none, some(Days(1)), some(Days(99))) is some(days) { secret.months.fill(days) }
+  (months, questions) = follow_her(:stranger, secret)
+  expect months == secret.months and questions <= 7 * months.size
+}
+
+test "she looks far enough to meet the Stranger's rarest leap" {
+  long = Calendar { months: List.filled(12, Days(99)) }
+  secret = Calendar {
+    ..long,
+    extra_days: Leap { cycle: Cycle { period: 9999 }, after: 11, days: 1 },
+  }
+
+  asked = List.filled_by(12, i => Day(99 * (i + 1))) + [1_000_000]
+  :look_far(day) =
+    advice_after(secret, asked, long, wolf: :stranger) else panic("she has more to ask")
+  expect secret.date_of(day) != long.date_of(day)
+}
+
+test "all that she says of the Stranger is true, and she never repeats a question" (
+  drawn: AnyCalendar,
+  wrong_months: List<(u8, Days)>,
+  days_mistake: Mistake?,
+  month_mistake: Mistake?,
+  made_up: AnyLeap?,
+  first_days: List<u16>,
+  is_shown: Bool,
+) {
+  secret = drawn.build()
+  count = secret.months.size
+  var guess = Calendar {
+    months: secret.months,
+    extra_days: with_mistake(secret.extra_days, days_mistake, count) else made_up?.build(count),
+    extra_month: with_mistake(secret.extra_month, month_mistake, count) else made_up?.build(count),
+  }
+
+  // Her advice on the leaps only comes once the months are right.
+  if each(true, false) {
+    for (index, days) in wrong_months { guess.months[Int(index) % count] = days }
+  }
+
+  var moves: List<Move> = first_days.map(day => :asked(Int(day) % (4 * secret.months.sum())))
+  if is_shown { moves.push(:showed(guess)) }
+  var heard = replies(secret, moves)
+  loop {
+    told = advise(:stranger, heard, guess)
+    expect is_true(told, secret, guess)
+    day = told.question() else break
+    expect heard.all(answer => answer.day != day)
+    heard.push(Heard { day, date: secret.date_of(day) })
+    heard.sort_by(answer => answer.day)
+  }
+}
+
+test "a month of one day doesn't have her creep through a long one" {
+  secret = Calendar { months: each<List<Days>>([1, 58], [1, 99], [99, 1, 99, 1]) }
+  (months, questions) = follow_her(:stranger, secret)
+  expect months == secret.months and questions <= 7 * months.size
 }

@@ -11,7 +11,7 @@ table warning(wolf: Wolf) -> Str {
   :grizzle     => "Old Grizzle adds up to three days every few years, but sometimes forgets."
   :countess    => "The Countess adds a whole month every few years, but sometimes forgets."
   :grandmother => "Grandmother adds both days and a month, and has exceptions to her exceptions."
-  :stranger => "The Stranger may add days, a month, both or neither, and he isn't telling."
+  :stranger    => "The Stranger may add days, a month, both or neither, and he isn't telling."
 }
 
 pub view Ewe() {
@@ -30,7 +30,7 @@ pub view Ewe() {
 }
 
 view Hint(on.close) {
-  live next = advice.advise(play.heard, play.guess)
+  live next = advice.advise(play.wolf, play.heard, play.guess)
 
   <p class="hint" aria-live="polite">{say(@next)}</p>
   <div>
@@ -47,6 +47,7 @@ fn say(next: Advice) -> Text {
     :measure(index, _) =>
       "Any date in {name(index)} of Year 1 will tell you how long {name(index - 1)} is, dear."
     :measure_year(_) => "Now a date in Year 2, to measure the last month."
+    :measure_new_year(_) => "Now a date in {name(0)} of Year 2, to measure the last month."
     :lengthen(date) =>
       "Your {names.name_of(date.month)} is too short. The wolf's has at least {date.day} days."
     :resize(first, last, drift) if first == last => "Your {name(first)} needs {amount(drift)}."

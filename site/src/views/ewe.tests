@@ -2,6 +2,7 @@ import test_tabs { BrowserTab, css, open_tab }
 import ../app { ask, fill_cub_months }
 import ../play { open_game }
 import ../rules/game { Game }
+import ../rules/invention { fen }
 import ../rules/sheet { Rule }
 import ./masthead { visit }
 
@@ -124,4 +125,19 @@ test "she warns of each wolf's own tricks" {
   tab = open_tab("/")
   visit(tab, place)
   expect tab.has_text(css("aside"), warned)
+}
+
+test "she leads the way through the Fen's months, though it has a leap in Year 2" {
+  tab = open_game(game.with_stranger(fen()))
+  expect tab.has_text(css("aside"), "The Stranger may add days, a month, both or neither")
+  tab.click("Ask the old ewe")
+  tab.click("Ask about day 45")
+  expect hint(tab) == "Your Mud needs 10 fewer days."
+  tab.type("Days in Mud", "20")
+  tab.type("Days in Reed", "61")
+  for days in ["85", "175"] { ask(tab, days) }
+  expect hint(tab) == "Now a date in Mud of Year 2, to measure the last month."
+  tab.click("Ask about day 121")
+  tab.click("Ask about day 97")
+  expect hint(tab) == "Your Frost needs 21 fewer days."
 }
