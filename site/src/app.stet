@@ -4,8 +4,10 @@ import widgets/toasts
 import ./play
 import ./rules/game { Game }
 import ./rules/invention { Invention }
+import ./rules/link
 import ./rules/progress { Progress }
 import ./rules/puzzle { Puzzle }
+import ./sharing
 import ./views/den { Den }
 import ./views/editor { Editor }
 import ./views/ewe { Ewe }
@@ -17,10 +19,13 @@ import ./views/verdict { Reveal }
 // The page can only learn of a puzzle through the wolf's replies, and the functions that keep the
 // rest sealed until its time.
 claim never uses Puzzle.new except [play.secret, Game.feast, Game.solution, Game.is_won]
-claim never uses Invention.puzzle except [play.secret, Game.feast, Game.solution, Game.is_won]
+claim never uses Invention.puzzle except [play.secret, Game.feast, Game.solution, Game.is_won, link.code_of]
 
 // The seal is only broken once the player has said yes to that.
 claim before Game.break_seal(_) { dialog.confirm returned true }
+
+// So too for giving up a game with the Stranger.
+claim before Progress.seat(_, _, given_up) { given_up is none or dialog.confirm returned true }
 
 // An answer can't go around the records.
 claim never uses Game.answer except [Progress.answer]

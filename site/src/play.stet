@@ -3,6 +3,8 @@ import storage
 import widgets/toasts
 import ./draft { Draft, Field }
 import ./rules/calendar { Day }
+import ./rules/game { Game }
+import ./rules/invention { Invention }
 import ./rules/notebook
 import ./rules/progress { Progress }
 import ./rules/puzzle { PuzzleNumber }
@@ -101,5 +103,9 @@ pub fn start(chosen: PuzzleNumber) {
 }
 
 pub fn visit(other: Wolf) { @saved.change(it => it.visit(other)) }
+
+pub fn seat(made: Invention, given_up: Game?) -> Bool {
+  @saved.change(it => it.seat(made, given_up))
+}
 
 pub fn fresh_number() -> PuzzleNumber { @progress.another_number() }

@@ -1,10 +1,11 @@
 import json
-import test_tabs { BrowserTab, css, open_blank_tab, wait }
+import test_tabs { BrowserTab, css, open_blank_tab, open_tab, wait }
 import ./app { speech }
-import ./rules/calendar { Date }
-import ./rules/game { Game }
+import ./rules/calendar { Calendar, Date }
+import ./rules/invention { fen, fen_calendar, fen_feast, fen_names, invented, tick_tock }
 import ./rules/progress { having_met_all_but }
 import ./rules/wolf { Regular, regulars }
+import ./sharing { link_to }
 import ./views/masthead
 import ./views/verdict { tell_the_sheep }
 import ./words
@@ -153,7 +154,7 @@ test "the page invents the same puzzles as the rules' tests do" {
 }
 
 // Gives a tab that shows one game, and has slept through another being put on the table.
-fn sleep_through(shown: Game, newer: Game) -> BrowserTab {
+pub fn sleep_through(shown: Game, newer: Game) -> BrowserTab {
   tab = open_game(shown)
   tab.store(:local, "wolf", save_of(newer), is_heard: false)
   tab
@@ -319,8 +320,8 @@ test "a step is taken on the game as the player saw it, or not at all" (
 }
 
 // All that a player can read on the page or measure on its drawings, but for the calendar's number.
-fn sights(tab: BrowserTab, chosen: PuzzleNumber) -> List<Text> {
-  var seen: List<Text> = [tab.title(), tab.screen().replace("Calendar No. {chosen}", "")]
+fn sights(tab: BrowserTab, chosen: PuzzleNumber?) -> List<Text> {
+  var seen: List<Text> = [tab.title(), tab.screen().replace("Calendar No. {chosen else 0}", "")]
   seen.push("{tab.count(css("body *"))} elements")
   for (part, name) in [(".hand", "style"), (".rim.month-0", "d"), (".trail", "points")] {
     if tab.count(css(part)) > 0 { seen.push(tab.attribute(css(part), name) else "") }
@@ -331,14 +332,15 @@ fn sights(tab: BrowserTab, chosen: PuzzleNumber) -> List<Text> {
 
 // Plays two calendars side by side, with questions and a showing that get the same answers from
 // both. Until their seals are broken, any difference between the pages is a leak.
-fn expect_no_leak(opponent: Regular, one: PuzzleNumber, other: PuzzleNumber, questions: [Str]) {
-  tabs = [open_game(Game(opponent, one)), open_game(Game(opponent, other), browser: "other")]
+fn expect_no_leak(first: Game, second: Game, questions: [Str]) {
+  (opponent, one, other) = (first.wolf, first.number, second.number)
+  tabs = [open_game(first), open_game(second, browser: "other")]
   rule = if opponent.extra_days == :absent { "Extra month" } else { "Extra days" }
   for step in 0..6 + questions.size {
     for tab in tabs {
       match step {
         0 => if opponent != :cub { tab.click("Ask the old ewe") }
-        1 => tab.type("Days in {opponent.names().months[0]}", "9")
+        1 => tab.type("Days in {first.names().months[0]}", "9")
         2 => tab.type("{rule}: every", "5")
         3 => tab.click("Show it to the wolf")
         4 => tab.type("Year to ask about", "500")
@@ -358,13 +360,45 @@ test "no question, even about the feast's own day, tells apart two feasts in one
   set_time_limit(120s)
   (one, other) = (puzzle.Puzzle(:cub, 2412), puzzle.Puzzle(:cub, 3595))
   expect one.calendar == other.calendar and one.feast != other.feast
-  expect_no_leak(:cub, 2412, 3595, ["40", "{one.days_left}", "{other.days_left}", "1,000,000"])
+  expect_no_leak(Game(:cub, 2412), Game(:cub, 3595), [
+    "40",
+    "{one.days_left}",
+    "{other.days_left}",
+    "1,000,000",
+  ])
 }
 
 // No wolf has a month of under 18 days, so all of a wolf's calendars agree on these.
 test "the page tells no more of a calendar or its feast than the wolf has said" {
   set_time_limit(120s)
-  expect_no_leak(each(regulars), 1001, 9999, ["3", "17"])
+  opponent = each(regulars)
+  expect_no_leak(Game(opponent, 1001), Game(opponent, 9999), ["3", "17"])
+}
+
+test "the page tells no more of the Stranger's calendar, or of which leaps he uses" {
+  set_time_limit(120s)
+  date = Date { year: 400, month: :ordinary(1), day: 1 }
+  plain = invented(fen_names, 12, Calendar { months: [20, 5, 99] }, date)
+  expect_no_leak(game.with_stranger(fen()), game.with_stranger(plain), ["3", "24"])
+}
+
+test "before any question, a link with no leaps shows what a link with both does" {
+  both = invented(tick_tock().names, 12, Calendar { ..fen_calendar, months: [20, 61] }, fen_feast)
+  (one, other) = (open_tab(link_to(tick_tock())), open_tab(link_to(both), browser: "other"))
+  expect sights(one, none) == sights(other, none) and one.address() == other.address()
+}
+
+test "the Stranger's invitation tells the feast's date, and nothing of the calendar or the answer" {
+  longer = invented(fen_names, 12, Calendar { ..fen_calendar, months: [40, 61, 9] }, fen_feast)
+  tabs = [open_tab(link_to(fen())), open_tab(link_to(longer), browser: "other")]
+  for tab in tabs {
+    tab.type("Extra month: every", "3")
+    verdict.break_seal(tab)
+  }
+
+  expect sights(tabs[0], none) == sights(tabs[1], none)
+  for tab in tabs { tell_the_sheep(tab, "5") }
+  expect sights(tabs[0], none) != sights(tabs[1], none)
 }
 
 // Finds two of a wolf's calendars whose feasts have the same date, but not the same count of days.

@@ -1,0 +1,50 @@
+// The links that carry an invented puzzle from one player to another.
+import router
+import widgets/dialog
+import widgets/toasts
+import ./play
+import ./rules/invention { Invention }
+import ./rules/link
+
+// A browser never sends what follows the # to a server.
+const lead = "wolf="
+
+// A link stays in the address until it's been dealt with, so a reload during the question asks it
+// again, and a reload afterward doesn't.
+task open_link {
+  restart on router.fragment()
+
+  fragment = router.fragment()
+  if fragment.is_empty() { return }
+  if fragment.strip_prefix(lead) is some(code) and link.read(code) is some(made) {
+    await welcome(made)
+  } else {
+    toasts.show(
+      "That link can't be read, so nothing has changed. Ask your friend to send it again.",
+      kind: :warning,
+      duration: 0s,
+    )
+  }
+
+  router.replace("/")
+}
+
+fn welcome(made: Invention) {
+  // Pasting a link into an open page is a move like Back, which would decline the question at once.
+  await sleep(0s)
+
+  if play.seat(made, none) { return }
+
+  // If another tab plays on while the question is up, it's asked again.
+  loop {
+    staked = play.progress.at_stake(made)
+    is_sure = await dialog.confirm(
+      "Replace your game with the Stranger?",
+      detail: "This link has a different puzzle. You haven't answered the last one, and your notes on it will be thrown away.",
+      accept: "Replace it",
+      decline: "Keep my game",
+      is_destructive: true,
+    )
+    if not is_sure or play.seat(made, staked) { return }
+  }
+}
