@@ -31,10 +31,10 @@ pub fn Field.change_for(self, sheet: Sheet, text: Str) -> Change? {
   }
 }
 
-fn read_length(text: Str) -> Days? { Days.of(try words.read_days(text)) }
+pub fn read_length(text: Str) -> Days? { Days.of(try words.read_days(text)) }
 
 // A period may be left blank, which is some(none).
-fn read_period(text: Str) -> Period?? {
+pub fn read_period(text: Str) -> Period?? {
   if text.is_blank() { return some(none) }
   some(some(try Period.of(try words.read_days(text))))
 }

@@ -1,0 +1,209 @@
+// The workshop's draft. It keeps all that's typed as it was typed, so nothing is ever corrected.
+import json { Json }
+import unicode
+import ./draft { Field, read_length, read_period }
+import ./rules/calendar { Calendar, Date, Leap, YearNumber }
+import ./rules/cycle { Cycle, is_exception_to }
+import ./rules/invention { Invention, Par, fewest_months, invent }
+import ./rules/names { NameProblem, Names }
+import ./rules/puzzle { earliest_feast, latest_feast }
+import ./rules/sheet { Misfit, RuleKind }
+import ./rules/year { Month, max_months }
+import ./words { read_days }
+
+pub data MonthDraft { name: Text, days: Text }
+
+// As on the sheet, a rule does nothing until it has a period. It has no place once the month that
+// it followed has been removed.
+pub data RuleDraft { days: Text, after: Size?, period: Text = "", skip: Text = "", keep: Text = "" }
+
+pub data Blueprint is Json {
+  months: List<MonthDraft>,
+  extra_name: Text,
+  extra_days: RuleDraft,
+  extra_month: RuleDraft,
+  feast_day: Text,
+  feast_month: Month?,
+  feast_year: Text,
+  par: Text,
+}
+  where fewest_months <= months.size <= max_months
+    and (extra_days.after else 0) < months.size
+    and (extra_month.after else 0) < months.size
+    and not (feast_month is some(:ordinary(index)) and index >= months.size)
+
+pub fn Blueprint.new() -> Blueprint {
+  Blueprint {
+    months: [
+      MonthDraft { name: "Thaw", days: "28" },
+      MonthDraft { name: "Bloom", days: "35" },
+      MonthDraft { name: "Harvest", days: "31" },
+    ],
+    extra_name: "Moon",
+    extra_days: RuleDraft { days: "1", after: 0 },
+    extra_month: RuleDraft { days: "10", after: 0 },
+    feast_day: "1",
+    feast_month: Month.ordinary(0),
+    feast_year: "500",
+    par: "20",
+  }
+}
+
+// A field that's typed in.
+pub type Entry = name(Month) | number(Field) | feast_day | feast_year | par
+
+pub fn Blueprint.rule(self, kind: RuleKind) -> edit RuleDraft {
+  if kind == :extra_days { @extra_days } else { @extra_month }
+}
+
+pub fn Blueprint.text(self, entry: Entry) -> edit Text {
+  match entry {
+    :name(:ordinary(index)) => @months[index].name
+    :name(:extra) => @extra_name
+    :number(:month(index)) => @months[index].days
+    :number(:length(kind)) => @rule(kind).days
+    :number(:period(kind)) => @rule(kind).period
+    :number(:skip(kind)) => @rule(kind).skip
+    :number(:keep(kind)) => @rule(kind).keep
+    :feast_day => @feast_day
+    :feast_year => @feast_year
+    :par => @par
+  }
+}
+
+pub fn Blueprint.place_rule(edit self, kind: RuleKind, after: Size) {
+  if kind == :extra_days { @extra_days.after = after } else { @extra_month.after = after }
+}
+
+pub fn Blueprint.add_month(edit self) {
+  var number = @months.size + 1
+  while @names().all().any(name => unicode.name_key(name) == "month {number}") { number += 1 }
+  @months.push(MonthDraft { name: "Month {number}", days: "30" })
+}
+
+// The leaps and the feast stay with their own months, and aren't moved to another if that one goes.
+pub fn Blueprint.remove_month(edit self, removed: Size) {
+  self = Blueprint {
+    ..self,
+    months: @months[..removed] + @months[removed + 1..],
+    extra_days: RuleDraft { ..@extra_days, after: place_without(@extra_days.after, removed) },
+    extra_month: RuleDraft { ..@extra_month, after: place_without(@extra_month.after, removed) },
+    feast_month: if @feast_month is some(:ordinary(index)) {
+      place_without(index, removed).map(place => Month.ordinary(place))
+    } else {
+      @feast_month
+    },
+  }
+}
+
+fn place_without(place: Size?, removed: Size) -> Size? {
+  index = try place
+  if index == removed { none } else if index > removed { index - 1 } else { index }
+}
+
+pub fn Blueprint.names(self) -> Names {
+  Names {
+    months: @months.map(month => Text(unicode.trim(month.name))),
+    extra: unicode.trim(@extra_name),
+  }
+}
+
+// Says that a leap is just what was typed, with no exception left out.
+spec fn is_typed_in(leap: Leap?, rule: RuleDraft) -> Bool {
+  used = leap else return rule.period.is_blank() and rule.skip.is_blank() and rule.keep.is_blank()
+  read_days(rule.days) == used.days
+    and rule.after == used.after
+    and read_days(rule.period) == used.cycle.period
+    and (if used.cycle.skip is some(skip) {
+      read_days(rule.skip) == skip
+    } else {
+      rule.skip.is_blank()
+    })
+    and (if used.cycle.keep is some(keep) {
+      read_days(rule.keep) == keep
+    } else {
+      rule.keep.is_blank()
+    })
+}
+
+// This is some(none) for a rule that isn't in use, and none for one that has a mistake.
+pub fn RuleDraft.leap(self) -> Leap?? {
+  claim if result is some(leap) { is_typed_in(leap, self) }
+
+  days = try read_length(@days)
+  (period, skip, keep) = (try read_period(@period), try read_period(@skip), try read_period(@keep))
+  if not (is_exception_to(skip, period) and is_exception_to(keep, skip)) { return none }
+  years = period else return some(none)
+  some(some(Leap { cycle: Cycle { period: years, skip, keep }, after: try @after, days }))
+}
+
+pub fn Blueprint.calendar(self) -> Calendar? {
+  claim if result is some(made) {
+    made.months.size == @months.size
+      and (every index, month in @months { read_days(month.days) == made.months[index] })
+      and is_typed_in(made.extra_days, @extra_days)
+      and is_typed_in(made.extra_month, @extra_month)
+  }
+
+  var months = List<calendar.Days>()
+  for month in @months { months.push(try read_length(month.days)) }
+  calendar.from_parts(months, try @extra_days.leap(), try @extra_month.leap())
+}
+
+pub fn Blueprint.year(self) -> YearNumber? {
+  number = try read_days(@feast_year)
+  if earliest_feast <= number <= latest_feast { number } else { none }
+}
+
+// The date that's been entered, whether or not it exists.
+pub fn Blueprint.feast(self) -> Date? {
+  day = try read_days(@feast_day)
+  if day == 0 { none } else { Date { year: try @year(), month: try @feast_month, day } }
+}
+
+pub fn Blueprint.invention(self) -> Invention? {
+  // The puzzle is the one in the fields.
+  claim if result is some(made) and made.puzzle() returns secret {
+    made.names == @names()
+      and read_days(@par) == made.par
+      and @calendar() == secret.calendar
+      and read_days(@feast_day) == secret.feast.day
+      and @feast_month == secret.feast.month
+      and read_days(@feast_year) == secret.feast.year
+  }
+
+  invent(@names(), try Par.of(try read_days(@par)), try @calendar(), try @feast())
+}
+
+pub type Problem = name(NameProblem) | out_of_limits | misfit(Misfit)
+
+pub fn Blueprint.problem(self, entry: Entry) -> Problem? {
+  text = @text(entry)
+  is_within_limits = match entry {
+    :name(_) => return :name(try @names().problem_with(unicode.trim(text)))
+    :number(:skip(kind)) => return exception_problem(text, @rule(kind).period)
+    :number(:keep(kind)) => return exception_problem(text, @rule(kind).skip)
+    :number(:period(_)) => read_period(text) is not none
+    :number(:month(_) | :length(_)) => read_length(text) is not none
+    :feast_day => read_days(text) is some(day) and day >= 1
+    :feast_year => @year() is not none
+    :par => read_days(text) is some(par) and Par.of(par) is not none
+  }
+
+  if is_within_limits { none } else { :out_of_limits }
+}
+
+// An exception isn't blamed for a typo in the line above it.
+fn exception_problem(text: Str, above: Str) -> Problem? {
+  entered = read_period(text) else return :out_of_limits
+  (exception, rule) = (try entered, try read_period(above))
+  if is_exception_to(exception, rule) { none } else { :misfit(Misfit { exception, rule }) }
+}
+
+pub fn RuleDraft.lacks_place(self) -> Bool { @after is none and not @period.is_blank() }
+
+// The feast, if the calendar is sound and doesn't have that date.
+pub fn Blueprint.missing_feast(self) -> Date? {
+  date = try @feast()
+  if (try @calendar()).day_of(date) is none { date } else { none }
+}

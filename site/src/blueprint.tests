@@ -1,0 +1,121 @@
+import ./rules/invention { fen }
+
+pub fn fen_blueprint() -> Blueprint {
+  Blueprint {
+    months: [
+      MonthDraft { name: "Mud", days: "20" },
+      MonthDraft { name: "Reed", days: "61" },
+      MonthDraft { name: "Frost", days: "9" },
+    ],
+    extra_name: "Eel",
+    extra_days: RuleDraft { days: "2", after: 1, period: "2", skip: "10", keep: "50" },
+    extra_month: RuleDraft { days: "7", after: 0, period: "3", skip: "12" },
+    feast_day: "5",
+    feast_month: Month.extra,
+    feast_year: "501",
+    par: "12",
+  }
+}
+
+fn entries(plan: Blueprint) -> List<Entry> {
+  var found: List<Entry> = [:name(:extra), :feast_day, :feast_year, :par]
+  for index in 0..plan.months.size {
+    found.extend([:name(:ordinary(index)), :number(:month(index))])
+  }
+
+  for kind in RuleKind.all {
+    found.extend(
+      [Field.length(kind), :period(kind), :skip(kind), :keep(kind)].map(
+        field => Entry.number(field)
+      )
+    )
+  }
+
+  found
+}
+
+fn marked(plan: Blueprint) -> List<Entry> {
+  entries(plan).filter(entry => plan.problem(entry) is not none)
+}
+
+test "the first draft is sound, and the Fen's gives the Fen, however it's spaced" {
+  expect Blueprint().invention() is not none
+  var plan = fen_blueprint()
+  for entry in entries(plan) { plan.text(entry) = " {plan.text(entry)} " }
+  expect fen_blueprint().invention() == fen() and plan.invention() == fen()
+}
+
+test "a mistake marks its own field, and no other" {
+  (entry, text, problem) = each<(Entry, Text, Problem)>(
+    (:name(:ordinary(0)), "  ", :name(:blank)),
+    (:name(:extra), "Thirteen long", :name(:too_long)),
+    (:number(:month(1)), "100", :out_of_limits),
+    (:number(:length(:extra_month)), "", :out_of_limits),
+    (:number(:period(:extra_days)), "1", :out_of_limits),
+    (:number(:skip(:extra_days)), "10,000", :out_of_limits),
+    (:number(:keep(:extra_days)), "55", :misfit(Misfit { exception: 55, rule: 10 })),
+    (:number(:skip(:extra_month)), "3", :misfit(Misfit { exception: 3, rule: 3 })),
+    (:feast_day, "0", :out_of_limits),
+    (:feast_year, "399", :out_of_limits),
+    (:feast_year, "1,002", :out_of_limits),
+    (:par, "0", :out_of_limits),
+    (:par, "100", :out_of_limits),
+  )
+  var plan = fen_blueprint()
+  plan.text(entry) = text
+  expect marked(plan) == [entry] and plan.problem(entry) == problem
+  expect plan.missing_feast() is none and plan.invention() is none
+}
+
+test "removing a month leaves the leaps and the feast with their own, or with none" {
+  var plan = Blueprint { ..fen_blueprint(), feast_month: Month.ordinary(2) }
+  (removed, days_after, month_after, feast_month) = each<(Size, Size?, Size?, Month?)>(
+    (0, 0, none, Month.ordinary(1)),
+    (1, none, 0, Month.ordinary(1)),
+    (2, 1, 0, none),
+  )
+  plan.remove_month(removed)
+  expect plan.extra_days.after == days_after and plan.extra_month.after == month_after
+  expect plan.feast_month == feast_month and plan.invention() is none
+
+  // A new month doesn't take the old one's part.
+  plan.add_month()
+  expect plan.invention() is none
+}
+
+test "a new month has a name that isn't taken" {
+  var plan = Blueprint { ..fen_blueprint(), extra_name: " MONTH 4" }
+  plan.add_month()
+  expect plan.months[3].name == "Month 5" and plan.invention() is not none
+}
+
+const texts: List<Text> = [
+  "", " ", "0", "1", "2", "4", "12", "63", "99", "100", "500", "9,999", "10000", "x", "mud", "EEL",
+]
+
+type Edit = type_in(entry: u8, text: u8) | add | remove(u8) | place(RuleKind, u8) | move_feast(u8?)
+
+test "there's a puzzle just when nothing is marked, and any draft can be saved" (
+  edits: List<Edit>,
+) {
+  var plan = fen_blueprint()
+  for step in edits {
+    (count, fields) = (plan.months.size, entries(plan))
+    match step {
+      :type_in(entry, text) =>
+        plan.text(fields[Int(entry) % fields.size]) = texts[Int(text) % texts.size]
+      :add => if count < 12 { plan.add_month() }
+      :remove(index) => if count > 2 { plan.remove_month(Int(index) % count) }
+      :place(kind, index) => plan.place_rule(kind, Int(index) % count)
+      :move_feast(index) =>
+        plan.feast_month = index.map(i => Month.ordinary(Int(i) % count)) else Month.extra
+    }
+
+    is_marked = not marked(plan).is_empty()
+      or RuleKind.all.any(kind => plan.rule(kind).lacks_place())
+      or plan.feast_month is none
+      or plan.missing_feast() is not none
+    expect is_marked == (plan.invention() is none)
+    expect json.try_decode<Blueprint>(json.encode(plan)) == plan
+  }
+}
