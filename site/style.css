@@ -53,6 +53,11 @@ dialog { background: var(--parchment); color: var(--ink); --secondary: #e9dab4; 
 .month-4 { --month-color: #8fcfc6 }
 .month-5 { --month-color: #e8abc0 }
 .month-6 { --month-color: #c9c497 }
+.month-7 { --month-color: #7f9ff0 }
+.month-8 { --month-color: #85b84c }
+.month-9 { --month-color: #ee8a55 }
+.month-10 { --month-color: #d983d6 }
+.month-11 { --month-color: #a3a0a0 }
 .extra_days { --month-color: #c2362a }
 .extra_month { --month-color: #f5c531 }
 

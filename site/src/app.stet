@@ -19,7 +19,14 @@ import ./views/verdict { Reveal }
 // The page can only learn of a puzzle through the wolf's replies, and the functions that keep the
 // rest sealed until its time.
 claim never uses Puzzle.new except [play.secret, Game.feast, Game.solution, Game.is_won]
-claim never uses Invention.puzzle except [play.secret, Game.feast, Game.solution, Game.is_won, link.code_of]
+
+claim never uses Invention.puzzle except [
+  play.secret,
+  Game.feast,
+  Game.solution,
+  Game.is_won,
+  link.code_of,
+]
 
 // The seal is only broken once the player has said yes to that.
 claim before Game.break_seal(_) { dialog.confirm returned true }

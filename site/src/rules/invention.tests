@@ -103,3 +103,23 @@ test "a saved invention is checked as it's read" {
   (was, now) = each(("501", "504"), ("Frost", "mud"), (`,"Frost"`, ""), (`"par":12`, `"par":0`))
   expect json.try_decode<Invention>(saved.replace(was, now)) is none
 }
+
+// Twelve months whose names are as long and as wide as names can be.
+pub fn long_winded() -> Invention {
+  months: List<Text> = [
+    "Snowdropping",
+    "Thundersleet",
+    "Meadowsweets",
+    "Willowwarble",
+    "WWWWWWWWWWWW",
+    "Honeysuckled",
+    "一二三四五六七八九十百千",
+    "Mushroomtime",
+    "Applegathers",
+    "MOONLIGHTING",
+    "Candle mummy",
+    "Wintermurmur",
+  ]
+  calendar = Calendar { ..fen_calendar, months: [31, 28, 31, 30, 31, 30, 31, 31, 30, 31, 30, 31] }
+  invented(Names { months, extra: "MMMMMMMMMMMM" }, 99, calendar, fen_feast)
+}

@@ -18,6 +18,15 @@ input[aria-invalid=true] { border-color: var(--destructive); background-color: v
 
 .months label { white-space: nowrap }
 
+/* An inventor's names may be twice as long as a regular's. */
+.roomy .months { grid-template-columns: repeat(auto-fill, minmax(8rem, 1fr)) }
+
+.roomy .months label { justify-content: end; white-space: normal; overflow-wrap: anywhere }
+
+.roomy p.clause { flex-wrap: wrap }
+
+.roomy .clause select { flex-basis: 10rem }
+
 .months span::before, .rule legend::before {
   content: "";
   display: inline-block;

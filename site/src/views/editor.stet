@@ -5,13 +5,13 @@ import ../rules/sheet { RuleKind }
 import ../rules/wolf { Depth }
 import ../words
 import ./showing { ShowButton }
-import ./wheel { Wheel }
+import ./wheel { SheetWheel }
 
 pub view Editor() {
   <section class="parchment" id="sheet" aria-labelledby="calendar-title">
     <h2 id="calendar-title">"Your calendar"</h2>
-    <Wheel/>
-    <div class="fields">
+    <SheetWheel/>
+    <div class="fields" class.roomy={play.wolf == :stranger}>
       <Months/>
       if play.wolf.extra_days != :absent {
         <RuleFields kind={:extra_days} depth={play.wolf.extra_days}/>
@@ -25,7 +25,11 @@ pub view Editor() {
 }
 
 view Months() {
-  <fieldset class="months" id="months" disabled={play.current.is_over()}>
+  <fieldset
+    class="months"
+    id="months"
+    disabled={play.current.is_over()}
+  >
     <legend>"Days in each month"</legend>
     for index, name in play.names.months key index {
       <label>

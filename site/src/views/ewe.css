@@ -4,6 +4,6 @@ aside:focus { outline: none }
 
 svg { grid-row: span 2; align-self: center; overflow: visible }
 
-p { font: italic 1.02rem/1.3 var(--font-heading) }
+p { font: italic 1.02rem/1.3 var(--font-heading); overflow-wrap: anywhere }
 
 div { display: flex; flex-wrap: wrap; gap: 0.4rem }

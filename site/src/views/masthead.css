@@ -44,7 +44,7 @@ header :global(:focus-visible) { outline-color: #f5c531 }
 }
 
 @media (max-width: 759px) {
-  .wolves :global([role=tab]) { padding-inline: 0.2rem; font-size: 0.85rem }
+  .wolves :global([role=tab]) { padding-inline: 0.2rem; font-size: 0.85rem; line-height: 1.15; white-space: normal }
 
   .tools { margin-left: -0.7rem }
 }

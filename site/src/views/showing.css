@@ -19,7 +19,7 @@ small { display: block; color: var(--faded-ink) }
 
 figcaption { grid-area: title; margin: 0; color: var(--ink); font-size: 1em; text-align: center }
 
-span { display: block; text-wrap: balance; font: 700 0.98rem var(--font-heading) }
+span { display: block; text-wrap: balance; overflow-wrap: anywhere; font: 700 0.98rem var(--font-heading) }
 
 svg { grid-area: fork }
 

@@ -1,5 +1,11 @@
 svg { display: block; width: 100%; max-width: 13.5rem; margin: -0.9rem auto -0.5rem }
 
+svg.spokes { max-width: 21rem; margin-block: -0.5rem }
+
+.spokes .rim { stroke: var(--parchment) }
+
+.spokes .name { font-size: 13px }
+
 g { cursor: pointer }
 
 g:hover .rim { filter: brightness(1.07) }

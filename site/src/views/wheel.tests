@@ -1,7 +1,9 @@
+import codec
 import test_tabs { BrowserTab, css, open_tab, role }
 import ../app { ask }
 import ../play { open_game }
 import ../rules/game { Game }
+import ../rules/invention
 import ../rules/sheet { Rule }
 import ./masthead { visit }
 import ./verdict { break_seal }
@@ -167,4 +169,62 @@ test "a month of over half the year goes the long way round, with its name in th
   expect tab.attribute(css(".rim.month-1"), "d")?.contains("A103 103 0 0 1") == true
   expect tab.attribute(css("svg .name", text: "Yip"), "transform")?.starts_with("rotate(112.5)")
     == true
+}
+
+test "twelve long names can be read on the wheel and the sheet" {
+  set_time_limit(120s)
+  made = invention.long_winded()
+  tab = open_game(game.with_stranger(made))
+  (width, height) = each((360, 640), (1280, 800))
+  tab.resize(width, height)
+  expect tab.texts(css("svg .name")) == made.names.months
+  expect tab.texts(css(".months label span")) == made.names.months
+
+  // Each name stays on its own month's part of the rim, and within its own label.
+  (rims, spokes) = (tab.bounding_boxes(css(".rim")), tab.bounding_boxes(css("svg .name")))
+  for index, box in spokes {
+    rim_box = rims[index]
+    expect box.x >= rim_box.x - 3.0 and box.x + box.width <= rim_box.x + rim_box.width + 3.0
+    expect box.y >= rim_box.y - 3.0 and box.y + box.height <= rim_box.y + rim_box.height + 3.0
+    expect not tab.overflows_horizontally(css(".months label:nth-of-type({index + 1})"))
+  }
+
+  for index in 0..12 {
+    expect tab.count(css(".rim.month-{index}, .months .month-{index}")) == 2
+  }
+}
+
+const styles: [u8] = embed "../../style.css"
+
+test "no two parts of a year have nearly the same color" {
+  classes = List.filled_by(12, index => "month-{index}") + ["extra_days", "extra_month"]
+  colors = classes.map(class => {
+    rest = styles.cut_bytes(".{class} \{ --month-color: #").1 else panic("{class} has a color")
+    codec.from_hex(rest[..6]) else panic("a color has six digits")
+  })
+
+  for index, one in colors {
+    for other in colors[..index] {
+      expect [0, 1, 2].sum(part => (Int(one[part]) - Int(other[part])).abs()) >= 45
+    }
+  }
+}
+
+test "the Stranger's game fits a phone, even with the widest names and the longest answer" {
+  set_time_limit(120s)
+  tab = open_game(game.with_stranger(invention.long_winded()))
+  tab.resize(360, 640)
+  for days in ["130", "999,999,999,999,999"] { ask(tab, days) }
+  for (name, days) in [("Snowdropping", "31"), ("Thundersleet", "28"), ("Meadowsweets", "31")] {
+    tab.type("Days in {name}", days)
+  }
+
+  for label in ["Ask the old ewe", "Show it to the wolf"] { tab.click(label) }
+  for part in ["html", ".wolves", ".answers", ".parting", "aside", "#sheet"] {
+    expect not tab.overflows_horizontally(css(part))
+  }
+
+  break_seal(tab)
+  verdict.tell_the_sheep(tab, "5")
+  for part in ["html", ".reveal"] { expect not tab.overflows_horizontally(css(part)) }
 }
