@@ -45,6 +45,47 @@ dialog { background: var(--parchment); color: var(--ink); --secondary: #e9dab4; 
 
 .parchment h2, dialog h2 { font-size: 1.3rem }
 
+/* The sheet and the workshop are filled in alike. */
+.fields { display: grid; gap: 0.8rem }
+
+:where(.fields) fieldset { display: grid; gap: 0.4rem; min-width: 0; margin: 0; padding: 0; border: 0 }
+
+.fields legend { margin-bottom: 0.3rem; padding: 0; font: 700 1.05rem var(--font-heading) }
+
+:where(.fields) label { display: flex; flex-direction: column; align-items: stretch; gap: 0.15rem; font-weight: 400 }
+
+:where(.fields) :is(input, select) { min-width: 0; padding-inline: 0.45rem; background-color: var(--background) }
+
+.fields input { font-variant-numeric: tabular-nums }
+
+.fields [aria-invalid=true] { border-color: var(--destructive); background-color: var(--destructive-soft) }
+
+.fields .months span::before, .fields .rule legend::before {
+  content: "";
+  display: inline-block;
+  width: 0.65rem;
+  height: 0.65rem;
+  margin-right: 0.3rem;
+  border-radius: 50%;
+  background: var(--month-color);
+}
+
+.clause { display: flex; align-items: center; gap: 0.4rem; white-space: nowrap }
+
+.clause input { width: 4rem }
+
+.clause select { flex: 1; padding-right: 1.6rem }
+
+.roomy p.clause { flex-wrap: wrap }
+
+.roomy .clause select { flex-basis: 10rem }
+
+.periods { display: grid; grid-template-columns: repeat(3, minmax(0, 1fr)); gap: 0.5rem }
+
+.reading { font-size: 0.82rem }
+
+.reading:not(.danger) { color: var(--faded-ink) }
+
 /* A month has the same color in the sheet and on the wheel. */
 .month-0 { --month-color: #9cc3e0 }
 .month-1 { --month-color: #a9d1a4 }

@@ -66,6 +66,10 @@ pub fn leap_years(cycle: Cycle) -> Text {
 
 fn multiples(period: Int) -> Text { "{period}, {2 * period}…" }
 
+pub fn needs(subject: Str, limits: (Int, Int)) -> Text {
+  "{subject} needs a whole number from {limits.0} to {limits.1.with_commas()}."
+}
+
 pub fn misfit(problem: Misfit) -> Text {
   period =
     problem.rule else return "{problem.exception} is left out until the line above it is filled in."

@@ -4,6 +4,7 @@ import ../play
 import ../rules/sheet { RuleKind }
 import ../rules/wolf { Depth }
 import ../words
+import ./inputs { NumberInput, period_fields, rule_title }
 import ./showing { ShowButton }
 import ./wheel { SheetWheel }
 
@@ -25,11 +26,7 @@ pub view Editor() {
 }
 
 view Months() {
-  <fieldset
-    class="months"
-    id="months"
-    disabled={play.current.is_over()}
-  >
+  <fieldset class="months" id="months" disabled={play.current.is_over()}>
     <legend>"Days in each month"</legend>
     for index, name in play.names.months key index {
       <label>
@@ -45,7 +42,7 @@ view Months() {
 
 view RuleFields(kind: RuleKind, depth: Depth) {
   live rule = play.current.sheet.rule(kind)
-  live title = if kind == :extra_days { "Extra days" } else { "Extra month" }
+  live title = rule_title(kind)
   live periods = period_fields(kind, depth)
 
   <fieldset class="rule {kind.name}" disabled={play.current.is_over()}>
@@ -92,13 +89,6 @@ view RuleFields(kind: RuleKind, depth: Depth) {
   </fieldset>
 }
 
-fn period_fields(kind: RuleKind, depth: Depth) -> List<(Field, Text)> {
-  var fields: List<(Field, Text)> = [(:period(kind), "every")]
-  if depth is :with_skip | :with_keep { fields.push((:skip(kind), "except every")) }
-  if depth == :with_keep { fields.push((:keep(kind), "unless every")) }
-  fields
-}
-
 fn is_marked(field: Field) -> Bool { play.entries.is_marked(play.current.sheet, field) }
 
 fn limits_id(field: Field) -> HtmlName {
@@ -111,36 +101,19 @@ fn limits_id(field: Field) -> HtmlName {
   }
 }
 
-// This holds text, since a browser's number field drops some keys, and calls "4-" a blank.
 view NumberField(field: Field, label: Str, placeholder: Str? = none) {
-  live text = play.entries.text(play.current.sheet, field)
-
-  fn step(by: Int) {
-    (least, most) = field.limits()
-    number = if words.read_days(@text) is some(typed) { typed + by } else { least }
-    play.type_in(field, "{number.clamp(least, most)}")
-  }
-
-  <input
-    inputmode="numeric"
-    autocomplete="off"
+  <NumberInput
+    text={play.entries.text(play.current.sheet, field)}
+    label={label}
+    limits={field.limits()}
+    mistake={if is_marked(field) { limits_id(field) } else { none }}
     placeholder={placeholder}
-    aria-label={label}
-    aria-invalid={is_marked(field)}
-    aria-describedby={if is_marked(field) { limits_id(field) } else { none }}
-    value={@text}
-    on.input={play.type_in(field, value)}
-    on.keydown.up.prevent={step(1)}
-    on.keydown.down.prevent={step(-1)}
+    on.type={play.type_in(field, value)}
   />
 }
 
 view Limits(field: Field, subject: Str) {
-  (least, most) = field.limits()
-
   if is_marked(field) {
-    <p class="reading danger" id={limits_id(field)}>
-      "{subject} needs a whole number from {least} to {most.with_commas()}."
-    </p>
+    <p class="reading danger" id={limits_id(field)}>{words.needs(subject, field.limits())}</p>
   }
 }
