@@ -1,6 +1,7 @@
 import widgets/dialog
 import widgets/tabs
 import widgets/toasts
+import ./inventing
 import ./play
 import ./rules/game { Game }
 import ./rules/invention { Invention }
@@ -15,6 +16,7 @@ import ./views/jumps { Jumps }
 import ./views/masthead { Masthead }
 import ./views/notes { Notebook }
 import ./views/verdict { Reveal }
+import ./views/workshop { Workshop }
 
 // The page can only learn of a puzzle through the wolf's replies, and the functions that keep the
 // rest sealed until its time.
@@ -53,6 +55,7 @@ view Page() {
       <tabs.Panel id="wolves"><Board key={(play.wolf, play.number, play.invention)}/></tabs.Panel>
     </main>
     <Jumps has_notebook={@has_notebook}/>
+    if inventing.is_open { <Workshop/> }
     <dialog.ConfirmDialog/>
     <toasts.ToastList/>
   </div>

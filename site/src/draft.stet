@@ -10,6 +10,17 @@ pub fn Field.limits(self) -> (Int, Int) {
   if self is :month(_) | :length(_) { (1, 99) } else { (2, cycle.longest_period) }
 }
 
+// Tells the fields apart, for the ids of their explanations.
+pub fn Field.id(self) -> HtmlName {
+  match self {
+    :month(index) => "month-{index}"
+    :length(kind) => "length-{kind.name}"
+    :period(kind) => "period-{kind.name}"
+    :skip(kind) => "skip-{kind.name}"
+    :keep(kind) => "keep-{kind.name}"
+  }
+}
+
 fn Field.number_on(self, sheet: Sheet) -> Int? {
   match self {
     :month(index) => sheet.months[index]

@@ -91,15 +91,7 @@ view RuleFields(kind: RuleKind, depth: Depth) {
 
 fn is_marked(field: Field) -> Bool { play.entries.is_marked(play.current.sheet, field) }
 
-fn limits_id(field: Field) -> HtmlName {
-  match field {
-    :month(index) => "limits-{index}"
-    :length(kind) => "limits-{kind.name}"
-    :period(kind) => "limits-{kind.name}-period"
-    :skip(kind) => "limits-{kind.name}-skip"
-    :keep(kind) => "limits-{kind.name}-keep"
-  }
-}
+fn limits_id(field: Field) -> HtmlName { "limits-{field.id()}" }
 
 view NumberField(field: Field, label: Str, placeholder: Str? = none) {
   <NumberInput

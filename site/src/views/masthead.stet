@@ -1,6 +1,7 @@
 // The title, the choice of wolf, and the dialogs that open from beside them.
 import widgets/dialog
 import widgets/tabs
+import ../inventing
 import ../play
 import ../rules/game
 import ../rules/puzzle { PuzzleNumber }
@@ -32,6 +33,7 @@ pub view Masthead() {
       if play.wolf != :stranger {
         <button on.click={@is_choosing = true}>"New calendar"</button>
       }
+      <button on.click={inventing.open()}>"Be the wolf"</button>
       <button on.click={@is_helping = true}>"How to play"</button>
     </div>
   </header>

@@ -1,5 +1,6 @@
 // How the game ended, with the wolf's calendar laid open.
 import icons { Icon }
+import ../inventing
 import ../play
 import ../rules/calendar { Calendar, Day, Leap }
 import ../rules/game
@@ -43,7 +44,9 @@ view Onward() {
     if @next is some(wolf) {
       <button class="primary" on.click={play.visit(wolf)}>"Meet {wolf.title}"</button>
     }
-    if play.wolf != :stranger {
+    if play.wolf == :stranger {
+      <button class="primary" on.click={inventing.open()}>"Be the wolf"</button>
+    } else {
       <button class.primary={@next is none} on.click={play.start(play.fresh_number())}>
         "Play another calendar"
       </button>

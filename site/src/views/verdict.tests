@@ -192,12 +192,15 @@ test "the Stranger's bells go by the inventor's par, and no tab gains any" {
   expect tab.has_text(css(".verdict"), "{questions} questions, against a par of 12")
   expect tab.count(css(".verdict .earned")) == earned and tab.count(css(".earned")) == earned
   expect tab.count(css("[role=tab]")) == 5 and tab.count(css("[role=tab] .bells")) == 4
-  expect not tab.is_visible("New calendar") and not tab.is_visible("Play another calendar")
+  expect tab.texts(css(".tools button")) == ["Be the wolf", "How to play"]
+  expect tab.texts(css(".onward button")) == ["Be the wolf"]
   expect tab.texts(css(".reveal li")) == [
     "Mud 20, Reed 61, Frost 9.",
     "Reed gains 2 days every 2 years, except every 10, unless it's every 50.",
     "Eel, of 7 days, follows Mud every 3 years, except every 12.",
   ]
+  tab.click(css(".onward button"))
+  expect tab.is_visible("Add a month")
 }
 
 test "Grandmother's verdict doesn't lead to the Stranger" {

@@ -1,0 +1,41 @@
+// The workshop's state. Its draft is saved apart from the games, so that it can't disturb them.
+import router
+import storage
+import ./blueprint { Blueprint, Entry }
+import ./rules/sheet { RuleKind }
+import ./rules/year { Month }
+
+live saved = storage.slot("wolf.draft", Blueprint())
+
+pub live plan = @saved.value
+pub live is_draft_lost = @saved.is_unreadable
+pub live invention = @plan.invention()
+
+pub live days_left = if @invention is not none and @plan.feast() is some(feast) {
+  @plan.calendar()?.day_of(feast)
+} else {
+  none
+}
+
+// With this in the address, the workshop outlasts a reload, and Back closes it.
+pub live is_open = router.query("workshop") is not none
+
+pub fn open() { router.step("/?workshop") }
+
+pub fn close() { router.return_to("/") }
+
+// As in a game, a tab that's fallen behind drops its change and catches up.
+fn change_shown(change: pure fn(edit Blueprint)) {
+  shown = @plan
+  @saved.change(it => if it == shown { change(edit it) })
+}
+
+pub fn type_in(entry: Entry, text: Str) { change_shown(it => it.text(entry) = text) }
+
+pub fn place_rule(kind: RuleKind, after: Size) { change_shown(it => it.place_rule(kind, after)) }
+
+pub fn place_feast(month: Month) { change_shown(it => it.feast_month = month) }
+
+pub fn add_month() { change_shown(it => it.add_month()) }
+
+pub fn remove_month(index: Size) { change_shown(it => it.remove_month(index)) }

@@ -1,0 +1,293 @@
+// The workshop, where a player invents a puzzle for a friend.
+import icons { Icon }
+import widgets/dialog
+import ../blueprint { Entry }
+import ../inventing
+import ../rules/calendar { Date }
+import ../rules/invention { fewest_months }
+import ../rules/names { Names, longest_name }
+import ../rules/puzzle { earliest_feast, latest_feast }
+import ../rules/sheet { RuleKind }
+import ../rules/year { Month, max_months }
+import ../words
+import ./inputs { NumberInput, period_fields, rule_title }
+import ./wheel { Wheel }
+
+// A month whose name is blank still has to be called something in a list or a sentence.
+live called = with_stand_ins(inventing.plan.names())
+
+fn with_stand_ins(typed: Names) -> Names {
+  Names {
+    months: List.filled_by(typed.months.size, i => if typed.months[i] == "" {
+      "Month {i + 1}"
+    } else {
+      typed.months[i]
+    }),
+    extra: if typed.extra == "" { "Extra month" } else { typed.extra },
+  }
+}
+
+pub view Workshop() {
+  <dialog.Dialog class="workshop" aria-labelledby="workshop-title" on.close={inventing.close()}>
+    <div class="parchment">
+      <header>
+        <h2 id="workshop-title">"Be the wolf"</h2>
+        <button on.click={inventing.close()}>"Close"</button>
+      </header>
+      <p>"Invent a calendar and a feast, and send them to a friend. Your games will wait."</p>
+      if inventing.is_draft_lost {
+        <p class="danger">"Your last draft couldn't be read, so this is a fresh one."</p>
+      }
+      <div class="bench">
+        <div class="fields"><Months/></div>
+        <div class="fields roomy">
+          <RuleFields kind={:extra_days}/>
+          <RuleFields kind={:extra_month}/>
+          <Feast/>
+          <Par/>
+        </div>
+        <Outcome/>
+      </div>
+    </div>
+  </dialog.Dialog>
+}
+
+view Months() {
+  live count = inventing.plan.months.size
+
+  <fieldset class="months">
+    <legend>"Months, and their days"</legend>
+    for index in 0..@count {
+      <div class="month">
+        <span class="month-{index}">"{index + 1}"</span>
+        <NameField month={:ordinary(index)} label="Name of month {index + 1}"/>
+        <NumberField entry={:number(:month(index))} label="Days in month {index + 1}"/>
+        <button
+          class="icon ghost"
+          aria-label="Remove month {index + 1}"
+          disabled={@count == fewest_months}
+          on.click={inventing.remove_month(index)}
+        >
+          <Icon name={icons.x}/>
+        </button>
+      </div>
+      <Mistake entry={:name(:ordinary(index))} subject="The name"/>
+      <Mistake entry={:number(:month(index))} subject="The length"/>
+    }
+    <p class="clause">
+      <button class="small" disabled={@count == max_months} on.click={inventing.add_month()}>
+        "Add a month"
+      </button>
+      <span class="reading">"From {fewest_months} to {max_months} in all"</span>
+    </p>
+  </fieldset>
+}
+
+view RuleFields(kind: RuleKind) {
+  live rule = inventing.plan.rule(kind)
+  live title = rule_title(kind)
+  live periods = period_fields(kind, :with_keep)
+
+  <fieldset class="rule {kind.name}">
+    <legend>{@title}</legend>
+    if kind == :extra_month {
+      <p class="clause naming">
+        <span>"Called"</span><NameField month={:extra} label="{@title}: name"/>
+      </p>
+      <Mistake entry={:name(:extra)} subject="The name"/>
+    }
+    <p class="clause">
+      <NumberField entry={:number(:length(kind))} label="{@title}: how many days"/>
+      <span>
+        if words.read_days(@rule.days) == 1 { "day " } else { "days " }
+        if kind == :extra_days { "at the end of" } else { "long, after" }
+      </span>
+      <MonthSelect
+        label="{@title}: which month"
+        names={@called.months}
+        chosen={@rule.after}
+        mistake={if @rule.lacks_place() { "mistake-{kind.name}-place" } else { none }}
+        on.choose={inventing.place_rule(kind, value)}
+      />
+    </p>
+    <Mistake entry={:number(:length(kind))} subject="The length"/>
+    if @rule.lacks_place() {
+      <p class="reading danger" id="mistake-{kind.name}-place">{month_is_gone}</p>
+    }
+    <div class="periods">
+      for (field, lead) in @periods key field {
+        <label>
+          <span>{lead}</span>
+          <span class="clause">
+            <NumberField entry={:number(field)} label="{@title}: {lead}"/>
+            "years"
+          </span>
+        </label>
+      }
+    </div>
+    for (field, lead) in @periods key field { <Mistake entry={:number(field)} subject="“{lead}”"/> }
+    match @rule.leap() {
+      some(some(leap)) => <p class="reading">{words.leap_years(leap.cycle)}</p>
+      some(none) => <p class="reading">"Not in use until you say how often."</p>
+      none => {}
+    }
+  </fieldset>
+}
+
+const month_is_gone = "Its month has been removed. Choose another."
+
+view Feast() {
+  live count = inventing.plan.months.size
+  live month = inventing.plan.feast_month
+  live is_astray = @month is none or inventing.plan.missing_feast() is not none
+
+  // The extra month comes last in the list.
+  <fieldset class="feast">
+    <legend>"The feast"</legend>
+    <p class="clause">
+      <span>"Day"</span>
+      <NumberField entry={:feast_day} label="Feast: day"/>
+      <span>"of"</span>
+      <MonthSelect
+        label="Feast: month"
+        names={@called.all()}
+        chosen={@month.map(it => if it is :ordinary(index) { index } else { @count })}
+        mistake={if @is_astray { "mistake-feast" } else { none }}
+        on.choose={inventing.place_feast(if value < @count { :ordinary(value) } else { :extra })}
+      />
+    </p>
+    <p class="clause">
+      <span>"in Year"</span><NumberField entry={:feast_year} label="Feast: year"/>
+    </p>
+    <Mistake entry={:feast_day} subject="The day"/>
+    <Mistake entry={:feast_year} subject="The year"/>
+    if @is_astray {
+      <p class="reading danger" id="mistake-feast">
+        if inventing.plan.missing_feast() is some(date) {
+          {why_missing(date)}
+        } else {
+          {month_is_gone}
+        }
+      </p>
+    }
+  </fieldset>
+}
+
+fn why_missing(date: Date) -> Text {
+  invented = inventing.plan.calendar() else panic("a feast is only missing from a sound calendar")
+  (name, length) = (@called.name_of(date.month), invented.year(date.year).length_of(date.month))
+  reason = if length == 0 { "There's no {name}" } else { "{name} has {words.days(length)}" }
+  "The {words.date(@called, date)} doesn't exist. {reason} that year."
+}
+
+view Par() {
+  <fieldset>
+    <legend>"Par"</legend>
+    <p class="clause">
+      <NumberField entry={:par} label="Par"/><span>"questions, for three bells"</span>
+    </p>
+    <Mistake entry={:par} subject="Par"/>
+  </fieldset>
+}
+
+view Outcome() {
+  <div class="outcome">
+    if inventing.plan.calendar() is some(invented) and inventing.plan.year() is some(number) {
+      <Wheel
+        calendar={invented}
+        names={@called}
+        number={number}
+        hand={if inventing.plan.missing_feast() is none { inventing.plan.feast() } else { none }}
+        has_spokes={true}
+      />
+    } else {
+      <p class="no-wheel">"The feast's year will be drawn here."</p>
+    }
+    <p class="total" class.danger={inventing.days_left is none} role="status">
+      if inventing.days_left is some(days) {
+        "The feast is in {words.days(days)}."
+      } else {
+        "There's no count and no link until you mend what's marked in red."
+      }
+    </p>
+  </div>
+}
+
+// Gives the id of what explains a field's mistake, if it has one.
+fn mistake_in(entry: Entry) -> HtmlName? {
+  if entry is :feast_day | :feast_year and inventing.plan.missing_feast() is not none {
+    return "mistake-feast"
+  }
+
+  if inventing.plan.problem(entry) is none { return none }
+  match entry {
+    :name(:ordinary(index)) => "mistake-name-{index}"
+    :name(:extra) => "mistake-name"
+    :number(field) => "mistake-{field.id()}"
+    :feast_day => "mistake-day"
+    :feast_year => "mistake-year"
+    :par => "mistake-par"
+  }
+}
+
+fn limits_of(entry: Entry) -> (Int, Int) {
+  match entry {
+    :name(_) => (1, longest_name)
+    :number(field) => field.limits()
+    :feast_day => (1, 198)
+    :feast_year => (earliest_feast, latest_feast)
+    :par => (1, 99)
+  }
+}
+
+view Mistake(entry: Entry, subject: Str) {
+  problem = inventing.plan.problem(entry) else return
+
+  <p class="reading danger" id={mistake_in(entry)}>
+    match problem {
+      :name(:repeated) => "Another month has that name. Capitals make no difference."
+      :name(_) => "{subject} needs 1 to {longest_name} characters."
+      :out_of_limits => "{words.needs(subject, limits_of(entry))}"
+      :misfit(misfit) => if misfit.rule is some(period) {
+        "{misfit.exception} doesn't fit, since it isn't a larger multiple of {period}."
+      } else {
+        "{misfit.exception} doesn't fit until the period before it is filled in."
+      }
+    }
+  </p>
+}
+
+view NameField(month: Month, label: Str) {
+  <input
+    autocomplete="off"
+    aria-label={label}
+    aria-invalid={mistake_in(:name(month)) is not none}
+    aria-describedby={mistake_in(:name(month))}
+    value={inventing.plan.text(:name(month))}
+    on.input={inventing.type_in(:name(month), value)}
+  />
+}
+
+view NumberField(entry: Entry, label: Str) {
+  <NumberInput
+    text={inventing.plan.text(entry)}
+    label={label}
+    limits={limits_of(entry)}
+    mistake={mistake_in(entry)}
+    placeholder={none}
+    on.type={inventing.type_in(entry, value)}
+  />
+}
+
+view MonthSelect(label: Str, names: [Text], chosen: Size?, mistake: HtmlName?, on.choose: Size) {
+  <select
+    aria-label={label}
+    aria-invalid={mistake is not none}
+    aria-describedby={mistake}
+    value={chosen}
+    on.change={if value is some(index) { on.choose(index) }}
+  >
+    if chosen is none { <option value="">"a month…"</option> }
+    for index, name in names key index { <option value={index}>{name}</option> }
+  </select>
+}
