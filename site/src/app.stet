@@ -8,7 +8,6 @@ import ./rules/invention { Invention }
 import ./rules/link
 import ./rules/progress { Progress }
 import ./rules/puzzle { Puzzle }
-import ./sharing
 import ./views/den { Den }
 import ./views/editor { Editor }
 import ./views/ewe { Ewe }

@@ -2,10 +2,12 @@
 import router
 import storage
 import ./blueprint { Blueprint, Entry }
+import ./play
 import ./rules/sheet { RuleKind }
 import ./rules/year { Month }
+import ./sharing
 
-live saved = storage.slot("wolf.draft", Blueprint())
+live saved = storage.slot("wolf.draft", Blueprint(), on.outside_change: @link = none)
 
 pub live plan = @saved.value
 pub live is_draft_lost = @saved.is_unreadable
@@ -17,6 +19,22 @@ pub live days_left = if @invention is not none and @plan.feast() is some(feast) 
   none
 }
 
+// The link to the draft as it stands. Until the browser has said, it isn't known if it was copied.
+pub data Link { address: Text, is_copied: Bool? = none }
+
+pub var link: Link? = none
+
+pub action make_link() {
+  restart if running
+
+  made = @invention else return
+  play.make_link(made)
+  address = sharing.address_of(made)
+  @link = Link { address }
+  is_copied = await Clipboard.write(address)
+  if @link is not none { @link = Link { address, is_copied } }
+}
+
 // With this in the address, the workshop outlasts a reload, and Back closes it.
 pub live is_open = router.query("workshop") is not none
 
@@ -26,6 +44,7 @@ pub fn close() { router.return_to("/") }
 
 // As in a game, a tab that's fallen behind drops its change and catches up.
 fn change_shown(change: pure fn(edit Blueprint)) {
+  @link = none
   shown = @plan
   @saved.change(it => if it == shown { change(edit it) })
 }

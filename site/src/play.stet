@@ -108,4 +108,6 @@ pub fn seat(made: Invention, given_up: Game?) -> Bool {
   @saved.change(it => it.seat(made, given_up))
 }
 
+pub fn make_link(made: Invention) { @saved.change(it => it.make_link(made)) }
+
 pub fn fresh_number() -> PuzzleNumber { @progress.another_number() }

@@ -1,4 +1,5 @@
 // The links that carry an invented puzzle from one player to another.
+import browser
 import router
 import widgets/dialog
 import widgets/toasts
@@ -8,6 +9,8 @@ import ./rules/link
 
 // A browser never sends what follows the # to a server.
 const lead = "wolf="
+
+pub fn address_of(made: Invention) -> Text { "{window.origin}/#{lead}{link.code_of(made)}" }
 
 // A link stays in the address until it's been dealt with, so a reload during the question asks it
 // again, and a reload afterward doesn't.

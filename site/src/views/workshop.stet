@@ -190,6 +190,13 @@ view Par() {
   </fieldset>
 }
 
+fn make_link() {
+  inventing.make_link()
+
+  // On a narrow page, the button is the last thing in sight.
+  Window.scroll_into_view("link")
+}
+
 view Outcome() {
   <div class="outcome">
     if inventing.plan.calendar() is some(invented) and inventing.plan.year() is some(number) {
@@ -210,6 +217,22 @@ view Outcome() {
         "There's no count and no link until you mend what's marked in red."
       }
     </p>
+    <button class="primary" disabled={inventing.invention is none} on.click={make_link()}>
+      "Make the link"
+    </button>
+    if inventing.link is some(link) {
+      <div class="made" id="link">
+        <textarea aria-label="The link" readonly value={link.address}></textarea>
+        <p role="status">
+          match link.is_copied {
+            some(true) => "Copied. Send it to a friend."
+            some(false) => "This browser wouldn't copy it, so copy it from here."
+            none => "Copying…"
+          }
+        </p>
+      </div>
+    }
+    <small>"Once you've made a link, playing that calendar yourself is only practice."</small>
   </div>
 }
 

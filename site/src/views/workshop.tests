@@ -1,18 +1,20 @@
 import json
 import test_tabs { BrowserTab, css, open_blank_tab, open_tab }
-import ../app { ask }
+import ../app { ask, speech }
 import ../blueprint { Blueprint, fen_blueprint }
+import ../rules/link { fen_code }
+import ./verdict { break_seal, tell_the_sheep }
 
 with test_tabs
 
 // The sheet behind the workshop has some of the same labels.
 fn field(label: Str) -> Text { css(".workshop [aria-label='{label}']") }
 
-pub fn fill(tab: BrowserTab, entries: [(Str, Str)]) {
+fn fill(tab: BrowserTab, entries: [(Str, Str)]) {
   for (label, text) in entries { tab.type(field(label), text) }
 }
 
-pub fn open_draft(plan: Blueprint) -> BrowserTab {
+fn open_draft(plan: Blueprint) -> BrowserTab {
   tab = open_blank_tab()
   tab.store(:local, "wolf.draft", json.encode(plan))
   tab.visit("/")
@@ -20,7 +22,7 @@ pub fn open_draft(plan: Blueprint) -> BrowserTab {
   tab
 }
 
-pub fn invent_the_fen(tab: BrowserTab) {
+fn invent_the_fen(tab: BrowserTab) {
   tab.click("Be the wolf")
   for index, (name, days) in [("Mud", "20"), ("Reed", "61"), ("Frost", "9")] {
     tab.type(field("Name of month {index + 1}"), name)
@@ -44,9 +46,13 @@ pub fn invent_the_fen(tab: BrowserTab) {
   ])
 }
 
-pub fn total(tab: BrowserTab) -> Text { tab.texts(css(".total")).join("") }
+fn total(tab: BrowserTab) -> Text { tab.texts(css(".total")).join("") }
 
-pub const held_up = "There's no count and no link until you mend what's marked in red."
+fn is_held_up(tab: BrowserTab) -> Bool {
+  total(tab) == held_up and tab.is_disabled("Make the link")
+}
+
+const held_up = "There's no count and no link until you mend what's marked in red."
 
 fn mistakes(tab: BrowserTab) -> List<Text> { tab.texts(css(".workshop .reading.danger")) }
 
@@ -76,7 +82,7 @@ test "a feast that doesn't exist is marked and explained, and stays as it was ty
   )
   fill(tab, [("Feast: day", day), ("Feast: month", month), ("Feast: year", number)])
   tab.reload()
-  expect mistakes(tab) == [told] and total(tab) == held_up
+  expect mistakes(tab) == [told] and is_held_up(tab)
   for part in ["day", "month", "year"] { expect explanation(tab, "Feast: {part}") == told }
   expect tab.value("Feast: day") == day and tab.value("Feast: year") == number
   expect tab.texts(css(".workshop .number")) == [number] and tab.count(css(".workshop .hand")) == 0
@@ -89,11 +95,11 @@ test "an exception that doesn't fit holds the draft up, and so does a feast that
   fill(tab, [("Extra days: unless every", "55")])
   misfit = "55 doesn't fit, since it isn't a larger multiple of 10."
   expect mistakes(tab) == [misfit] and explanation(tab, "Extra days: unless every") == misfit
-  expect total(tab) == held_up
+  expect is_held_up(tab)
 
   fill(tab, [("Extra days: unless every", "")])
   expect mistakes(tab) == ["The 63rd of Reed, Year 500 doesn't exist. Reed has 61 days that year."]
-  expect total(tab) == held_up and tab.value("Feast: day") == "63"
+  expect is_held_up(tab) and tab.value("Feast: day") == "63"
 }
 
 test "a bad field is marked and explained, even after a reload" {
@@ -113,7 +119,7 @@ test "a bad field is marked and explained, even after a reload" {
   fill(tab, [(label, text)])
   tab.reload()
   expect explanation(tab, label) == told and tab.value(field(label)) == text
-  expect total(tab) == held_up
+  expect is_held_up(tab)
 }
 
 test "there are 2 to 12 months, and what was in one that's removed has to be placed again" {
@@ -122,7 +128,7 @@ test "there are 2 to 12 months, and what was in one that's removed has to be pla
   tab.click("Remove month 2")
   expect tab.value("Name of month 2") == "Frost" and tab.is_disabled("Remove month 1")
   for label in ["Extra days: which month", "Feast: month"] {
-    expect explanation(tab, label) == month_is_gone and total(tab) == held_up
+    expect explanation(tab, label) == month_is_gone and is_held_up(tab)
     fill(tab, [(label, "Frost")])
   }
 
@@ -166,4 +172,117 @@ test "a draft that can't be read gives a fresh one, and says so" {
   tab.reload()
   expect tab.has_text(css(".workshop"), "couldn't be read")
     and tab.value("Name of month 1") == "Thaw"
+}
+
+// Gives the link without its site, as a test's tab is opened.
+fn made_link(tab: BrowserTab) -> Text {
+  tab.click("Make the link")
+  address = tab.value("The link")
+  expect tab.copied() == address and tab.is_visible("Copied. Send it to a friend.")
+  expect address.starts_with("http")
+  "/#{address.cut_text("/#").1 else panic("a link leads to the top of the site")}"
+}
+
+test "the Fen's link is a first try for a friend, and practice for its inventor" {
+  tab = open_tab("/")
+  invent_the_fen(tab)
+  address = made_link(tab)
+  expect address == "/#wolf={fen_code}" and tab.count(css("[role=tab]")) == 4
+  friend = open_tab(address, browser: "friend")
+  expect friend.is_visible("An invented calendar") and not friend.is_visible("Practice")
+
+  tab.visit(address)
+  expect tab.is_visible("Practice") and not tab.is_visible("Make the link")
+  break_seal(tab)
+  tell_the_sheep(tab, "46,319")
+  expect tab.is_visible("The sheep are elsewhere!") and tab.count(css(".verdict .bells")) == 0
+}
+
+test "a draft alone doesn't meet its calendar, and a link doesn't spoil a game under way" {
+  tab = open_draft(fen_blueprint())
+  tab.visit("/#wolf={fen_code}")
+  ask(tab, "100")
+  tab.click("Be the wolf")
+  tab.visit(made_link(tab))
+  break_seal(tab)
+  tell_the_sheep(tab, "46,319")
+  expect tab.count(css(".verdict .earned")) == 3
+}
+
+test "any change to the draft takes the link off the screen, even if it's undone" {
+  tab = open_draft(fen_blueprint())
+  _ = made_link(tab)
+  match each(0..7) {
+    0 => fill(tab, [("Par", "13"), ("Par", "12")])
+    1 => tab.type("Name of month 1", "Mud ")
+    2 => tab.type("Feast: month", "Mud")
+    3 => fill(tab, [("Extra month: which month", "Reed")])
+    4 => tab.click("Add a month")
+    5 => tab.click("Remove month 3")
+    else => open_tab("/?workshop").type("Par", "13")
+  }
+
+  expect tab.count(css("#link")) == 0 and tab.is_enabled("Make the link")
+}
+
+test "our own calendar can be invented and played on a phone" {
+  set_time_limit(120s)
+  tab = open_tab("/")
+  tab.resize(360, 640)
+  tab.click("Be the wolf")
+  for _ in 3..12 { tab.click("Add a month") }
+  months = "January February March April May June July August September October November December"
+  for index, name in months.words().list() {
+    tab.type("Name of month {index + 1}", name)
+    tab.type(
+      "Days in month {index + 1}",
+      "{[31, 28, 31, 30, 31, 30, 31, 31, 30, 31, 30, 31][index]}",
+    )
+  }
+
+  fill(tab, [
+    ("Extra days: which month", "February"),
+    ("Extra days: every", "4"),
+    ("Extra days: except every", "100"),
+    ("Extra days: unless every", "400"),
+    ("Feast: day", "29"),
+    ("Feast: month", "February"),
+    ("Feast: year", "900"),
+  ])
+  expect is_held_up(tab) and mistakes(tab)[0].starts_with("The 29th of February, Year 900 doesn't")
+  tab.type("Feast: year", "800")
+  expect total(tab) == "The feast is in 291,887 days."
+  address = made_link(tab)
+  (link_box, window_box) = (tab.bounding_box(css("#link")), tab.bounding_box(css(".workshop")))
+  expect link_box.y + link_box.height <= 641.0 and window_box.x + window_box.width <= 360.0
+  for part in ["html", ".workshop", ".bench"] { expect not tab.overflows_horizontally(css(part)) }
+
+  friend = open_tab(address, browser: "friend")
+  friend.resize(360, 640)
+  ask(friend, "1,000,000")
+  expect speech(friend).ends_with("the 29th of November, Year 2,738")
+  expect not friend.overflows_horizontally(css("html"))
+}
+
+test "two months of one day make a puzzle" {
+  tab = open_draft(Blueprint())
+  tab.click("Remove month 3")
+  fill(tab, [
+    ("Name of month 1", "Tick"),
+    ("Name of month 2", "Tock"),
+    ("Days in month 1", "1"),
+    ("Days in month 2", "1"),
+    ("Feast: month", "Tock"),
+    ("Feast: year", "400"),
+  ])
+  expect total(tab) == "The feast is in 799 days."
+  friend = open_tab(made_link(tab), browser: "friend")
+  break_seal(friend)
+  tell_the_sheep(friend, "799")
+  expect friend.is_visible("The sheep are elsewhere!")
+}
+
+test "no run of clicks and typing makes the workshop or the Stranger's table panic" {
+  set_time_limit(120s)
+  open_tab(each("/?workshop", "/#wolf={fen_code}")).run_random_steps(60)
 }
