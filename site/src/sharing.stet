@@ -19,17 +19,27 @@ task open_link {
 
   fragment = router.fragment()
   if fragment.is_empty() { return }
+  report_unreadable_link.stop()
   if fragment.strip_prefix(lead) is some(code) and link.read(code) is some(made) {
     await welcome(made)
   } else {
-    toasts.show(
-      "That link can't be read, so nothing has changed. Ask your friend to send it again.",
-      kind: :warning,
-      duration: 0s,
-    )
+    report_unreadable_link()
   }
 
   router.replace("/")
+}
+
+// A toast that has a button goes when its action is stopped, so it can't be taken for the next
+// link's.
+action report_unreadable_link() {
+  restart if running
+
+  _ = await toasts.show_with_button(
+    "That link can't be read, so nothing has changed. Ask your friend to send it again.",
+    "OK",
+    kind: :warning,
+    duration: 0s,
+  )
 }
 
 fn welcome(made: Invention) {

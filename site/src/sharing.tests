@@ -1,4 +1,4 @@
-import test_tabs { BrowserTab, css, open_blank_tab, open_tab, role }
+import test_tabs { BrowserTab, css, open_tab, role, wait }
 import ./app { ask, speech }
 import ./play { saved_game }
 import ./rules/calendar { Calendar }
@@ -185,4 +185,21 @@ test "a link that can't be read says so, and changes nothing" {
   expect tab.stored_keys(:local) == keys and tab.stored(:local, "wolf") == saved
   tab.reload()
   expect not tab.is_visible(unread)
+}
+
+test "the notice of a bad link stays until another is opened" {
+  tab = open_tab("/#wolf=x")
+  tab.visit("/#wolf=y")
+  wait(1h)
+  expect tab.count(css(".toast"), showing: unread) == 1
+  tab.visit(link_to(fen()))
+  expect not tab.is_visible(unread) and seated(tab) == "The Stranger"
+}
+
+test "a link closes the choice of a numbered calendar for good" {
+  tab = open_tab("/")
+  tab.click("New calendar")
+  tab.visit(link_to(fen()))
+  visit(tab, 1)
+  expect tab.count(css("dialog")) == 0
 }

@@ -11,6 +11,13 @@ pub view Masthead() {
   var is_choosing = false
   var is_helping = false
 
+  // A link may seat the Stranger at any time, and he has no numbered calendars.
+  task drop_choice {
+    run while play.wolf == :stranger
+
+    @is_choosing = false
+  }
+
   <header>
     <hgroup>
       <h1>"What Day Is It, Wolf"</h1>
