@@ -107,7 +107,7 @@ pub fn Note.agrees(self) -> Bool { @drift == 0 }
 // How fast a drift has built up, rounded to hundredths so that it needs no fractions.
 pub type Pace = days_a_year(hundredths: Int) | years_a_day(hundredths: Int)
 
-// A drift in the first two years comes from the months, so it has no pace worth telling.
+// The first two years are too few for a drift to have a pace worth telling.
 pub fn Note.pace(self) -> Pace? {
   days = (try @drift).abs()
   years = @theirs.year - 1

@@ -108,6 +108,10 @@ view Help(on.close) {
       <p>
         "Ask as much as you like. A win within par earns three bells, and within twice the par, two. Showing the wolf your calendar counts as {game.showing_cost} questions, and repeating yourself is free. Only your first try at a calendar earns bells, and any other is practice."
       </p>
+      <p>
+        <strong>"Be the wolf. "</strong>
+        "In the workshop, invent your own months, leaps, feast and par, and make a link for a friend. It seats the Stranger, who may use any leaps or none. He holds one game at a time, and keeps no record of bells. Making a link counts as meeting its calendar."
+      </p>
       <button class="primary" on.click={on.close()}>"Got it"</button>
     </div>
   </dialog.Dialog>

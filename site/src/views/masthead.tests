@@ -146,3 +146,9 @@ test "the dialog warns of practice once there's been a question, a showing or a 
   tab.type(css("dialog input"), "12")
   expect not tab.has_text(css("dialog"), "practice")
 }
+
+test "the help explains the workshop" {
+  tab = open_tab("/")
+  tab.click("How to play")
+  expect tab.has_text(css("dialog"), "In the workshop, invent your own months")
+}

@@ -79,6 +79,7 @@ pub view Reveal(secret: Calendar) {
           "{words.how_often(leap.cycle)}."
         </li>
       }
+      if secret.extra_days is none and secret.extra_month is none { <li>"There are no leaps."</li> }
     </ul>
     if notebook.reply(secret, :showed(play.guess)) is some(heard) {
       <Parting shown={play.guess} heard={heard}/>

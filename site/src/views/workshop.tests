@@ -280,6 +280,7 @@ test "two months of one day make a puzzle" {
   break_seal(friend)
   tell_the_sheep(friend, "799")
   expect friend.is_visible("The sheep are elsewhere!")
+  expect friend.texts(css(".reveal li")) == ["Tick 1, Tock 1.", "There are no leaps."]
 }
 
 test "no run of clicks and typing makes the workshop or the Stranger's table panic" {
