@@ -37,8 +37,6 @@ small, .theirs { display: block; text-wrap: balance; overflow-wrap: anywhere }
 /* Only a number in the billions has to wrap, so that it can't crowd out the dates. */
 .day, .drift, .pace { display: block; width: max-content; margin-left: auto; white-space: normal; overflow-wrap: anywhere }
 
-.digits { white-space: nowrap }
-
 .day { max-width: 11.5ch }
 
 .drift, .pace { max-width: 8.6rem }

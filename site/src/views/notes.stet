@@ -97,20 +97,12 @@ view NoteTable() {
   if @table.page_count > 1 { <data_table.Footer table={@table}/> }
 }
 
-// Draws text whose numbers can only break after a comma, though a long name may break anywhere.
+// Draws text that may break after any comma, so that a long number never has to break anywhere
+// else.
 view Grouped(text: Str) {
-  for index, word in text.split(' ').list() key index {
-    if index > 0 { " " }
-    if word.bytes.all(byte => byte is '0'..='9' | ',' | '.') {
-      groups = word.split(',').list()
-      for place, group in groups key place {
-        if place > 0 { <wbr/> }
-        <span class="digits">
-          {group} if place < groups.size - 1 { "," }
-        </span>
-      }
-    } else {
-      {word}
-    }
+  parts = text.split(',').list()
+
+  for index, part in parts key index {
+    <span>"{part}{if index < parts.size - 1 { "," } else { "" }}"</span><wbr/>
   }
 }

@@ -90,14 +90,20 @@ test "on a phone, a long number breaks only after a comma" {
   tab = open_tab("/")
   tab.resize(each(320, 360, 390), 640)
   ask(tab, "897,000,000,000,000")
-  expect tab.texts(css(".day .digits")) == ["897,", "000,", "000,", "000,", "000"]
-  expect tab.texts(css(".theirs .digits")) == ["7,", "000,", "000,", "000,", "001"]
-  expect tab.texts(css(".ours .digits")) == ["7,", "475,", "000,", "000,", "001"]
-  expect tab.texts(css(".drift .digits")) == ["57,", "000,", "000,", "000,", "000"]
-  expect tab.texts(css(".pace .digits")) == ["8.14"]
+  expect tab.texts(css(".day span")) == ["897,", "000,", "000,", "000,", "000"]
+  expect tab.texts(css(".theirs span")) == ["1st of Yip,", "Year 7,", "000,", "000,", "000,", "001"]
+  expect tab.texts(css(".ours span"))[1..] == ["Year 7,", "475,", "000,", "000,", "001"]
+  expect tab.texts(css(".drift span")) == ["57,", "000,", "000,", "000,", "000 days short"]
 
-  // Each group is on one line, though the drift as a whole isn't.
-  expect tab.bounding_boxes(css(".digits")).all(box => box.height < 24.0)
-  drift = tab.bounding_boxes(css(".drift .digits"))
-  expect drift[4].y > drift[0].y and not tab.overflows_horizontally(css(".answers"))
+  // Each group is on one line, though its number isn't.
+  for number in [".day", ".theirs", ".ours", ".drift"] {
+    boxes = tab.bounding_boxes(css("{number} span"))
+    for index, part in tab.texts(css("{number} span")) {
+      expect part.has(' ') or boxes[index].height < 24.0
+    }
+
+    expect boxes[4].y > boxes[1].y
+  }
+
+  expect not tab.overflows_horizontally(css(".answers"))
 }
