@@ -52,8 +52,8 @@ fn welcome(made: Invention) {
   loop {
     staked = play.progress.at_stake(made)
     is_sure = await dialog.confirm(
-      "Replace your game with the Stranger?",
-      detail: "This link has a different puzzle. You haven't answered the last one, and your notes on it will be thrown away.",
+      "Replace the Stranger's puzzle?",
+      detail: "This link has a different one. You haven't answered the last, and your notes on it will be thrown away.",
       accept: "Replace it",
       decline: "Keep my game",
       is_destructive: true,

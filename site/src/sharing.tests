@@ -15,7 +15,7 @@ with test_tabs
 pub fn link_to(made: Invention) -> Text { "/#wolf={link.code_of(made)}" }
 
 const unread = "That link can't be read, so nothing has changed. Ask your friend to send it again."
-const question = "Replace your game with the Stranger?"
+const question = "Replace the Stranger's puzzle?"
 
 fn seated(tab: BrowserTab) -> Text { tab.texts(css("[role=tab][aria-selected=true]")).join("") }
 
