@@ -73,6 +73,26 @@ test "an older save's games count as met if they were begun, whether or not they
   expect tab.is_visible("Practice")
 }
 
+// This was written before there was a Stranger. The Cub's No. 1 was won, and his No. 2 is waiting.
+const save_with_met = `{"current":{"wolf":"grizzle","number":1,"sheet":{"months":[30,30,30,30,30],`
+  + `"extra_days":{"days":1,"after":0},"extra_month":{"days":10,"after":0}},"moves":[],`
+  + `"stage":"asking"},"waiting":[{"wolf":"cub","number":2,"sheet":{"months":[30,30,30,30],`
+  + `"extra_days":{"days":1,"after":0},"extra_month":{"days":10,"after":0}},`
+  + `"moves":[{"asked":40}],"latest":{"asked":40},"stage":"asking"}],`
+  + `"fewest_questions":[["cub",1]],"put_away":[["cub",[1]]]}`
+
+test "an older save keeps its games, bells and met calendars, even once a link is opened" {
+  tab = open_save(save_with_met)
+  expect tab.count(css("[role=tab]")) == 4 and tab.is_visible("0 questions · par 16")
+  tab.visit(link_to(fen()))
+  tab.reload()
+  masthead.visit(tab, 1)
+  expect tab.count(css("[role=tab] .earned")) == 3 and tab.is_visible("Calendar No. 2")
+  expect tab.texts(css(".theirs")) == ["21st of Nibble, Year 1"]
+  masthead.start_number(tab, "1")
+  expect tab.is_visible("Calendar No. 1 Practice")
+}
+
 test "the page offers the one calendar that hasn't been met" {
   var played = having_met_all_but([4321])
   played.break_seal()

@@ -132,6 +132,7 @@ pub fn Progress.another_number(self) -> PuzzleNumber {
 
 // The game that's left behind waits for the player to come back.
 pub fn Progress.visit(edit self, wolf: Wolf) {
+  claim @current.wolf == wolf or (wolf == :stranger and game_with(self, wolf) is none)
   claim @current
     == (game_with(old self, wolf) else if wolf == :stranger { old @current } else { Game(wolf, 1) })
   claim every other: Wolf {
