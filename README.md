@@ -24,7 +24,7 @@ On a phone, a bar along the bottom leads to the question, the notebook and your 
 
 There are four wolves, from the Cub with one leap day to Grandmother, who has extra days, an extra
 month and exceptions to her exceptions. Each has 9,999 numbered calendars. A win within par earns
-three bells. The games and the bells are saved in the browser.
+three bells. The games and the bells are saved in the browser. A friend's link brings a fifth wolf.
 
 Only a first try earns bells. A calendar, which is a wolf and a number, is *met* once you've asked
 about it, made a showing or broken its seal, and the page remembers that for good. Starting it again
@@ -63,7 +63,8 @@ even if it's finished. Another link replaces it, but asks first if it's begun an
 A first try's win shows bells by the inventor's par, but the Stranger keeps no record. An invented
 calendar is met as any other is, and also by making a link to it. Two are the same if their lengths
 and leap rules are, and numbered calendars are counted apart. Whether his game is practice is
-settled as its link seats him, and making a link afterward doesn't change that.
+settled as its link seats him, and making a link afterward doesn't change that, even before the
+first question. Otherwise, making links would be a free way to try out guesses.
 
 ## What the brief left open
 
@@ -89,7 +90,13 @@ These hold for every calendar that a wolf or a player can have.
 - **The dates run in order.** Day 0 is the first of the first month of Year 1, and each day's date
   is the one after the last. Extra days lengthen their own month, and an extra month follows its
   own, in just the years that their cycles and exceptions give.
-- **The feast is on a date that exists,** from Year 400 to 999, and inventing a puzzle never panics.
+- **The feast is on a date that exists,** from Year 400 to 999, whether the puzzle came from a number
+  or from a player. Working out a puzzle never panics.
+- **The workshop's puzzle is the one in its fields,** with no exception left out. Reading a typed
+  number and judging a name are only tested.
+- **A link's code opens exactly the puzzle that it was made from.** No other code opens that puzzle,
+  and with any one byte changed, the code opens nothing. That a code which is cut short opens
+  nothing is only tested.
 - **A game is won by one answer alone:** the day for which its wolf would name the feast's date.
 - **The wolf never lies.** He answers a question with that day's date. He answers a wrong calendar
   with a day on which the two differ, and they agree on every day before it. The search for that day
@@ -103,27 +110,31 @@ These hold for every calendar that a wolf or a player can have.
 - **A game runs one way.** No question is ever struck off, there are none once the seal is broken,
   and nothing in a game changes once it's answered. A question counts as one, a showing as three,
   and a repeat as nothing. The page only breaks a seal after a yes in a dialog.
-- **Only a win at a first try sets a record.** It's that game's count, against that game's wolf, and
-  never replaces a better one. A record earns three bells within par, two within twice that, and
-  otherwise one.
+- **Only a win at a first try sets a record,** and never against the Stranger. It's that game's
+  count, against that game's wolf, and never replaces a better one. A record earns three bells
+  within par, two within twice that, and otherwise one.
 - **A calendar that's been met stays met,** and a new game is practice exactly when its calendar has
-  been. Visiting another wolf, or playing there, changes neither a first try nor a practice game.
+  been. Making a link meets its calendar, and no other. Neither that, nor visiting another wolf, nor
+  playing there, changes a first try or a practice game.
+- **The Stranger's own link resumes his game, and any other starts a fresh one.** The page only
+  replaces a game that's begun and unanswered after a yes in a dialog.
 - **The number that's offered next** is never the one on the table, and hasn't been met unless all
   of that wolf's others have.
-- **Each wolf's game waits unchanged** while the player visits another, or starts afresh with
-  another.
+- **Each wolf's game waits unchanged** while the player visits another, starts afresh with
+  another, or opens a link to the Stranger.
 - **A game gives out its feast only once the seal is broken, and its solution only once it's
-  answered.** The compiler refuses a view that works out a puzzle itself, or tries an answer on a
-  copy of the game. The wolf's replies come from one private value in play.stet.
+  answered.** The compiler refuses a view that works out a puzzle itself, looks inside an
+  invented one, or tries an answer on a copy of the game. The wolf's replies come from one private
+  value in play.stet.
 
 ### Where the proofs stop
 
-- They're about the files in rules/. That play.stet passes those the right game, and that the views
-  show what comes back, is only tested.
+- They're about the files in rules/, and blueprint.stet. That the page passes those the right game,
+  draft or code, and that the views show what comes back, is only tested.
 - They take it that memory doesn't run out, and that pages behave as Stet's experimental model says.
-- They don't stop a cheat. A puzzle is worked out in the browser from its number, and a save can be
-  edited by hand. Nor do they stop code that reads a made-up game from JSON, and asks it for its
-  solution.
+- They don't stop a cheat. A puzzle is worked out in the browser from its number or its link, and
+  a save can be read or edited by hand. Nor do they stop code that goes through JSON, to look inside
+  an invention or to ask a made-up game for its solution.
 
 ### Checked as it runs
 
@@ -131,6 +142,9 @@ These hold for every calendar that a wolf or a player can have.
   game gives a fresh start, with a notice that stays until it's dismissed. Nothing is salvaged, and
   the next move puts the old text aside, under the key `wolf.unread`. A save's records, and its
   lists of questions and of calendars that were met, are taken on trust.
+- A puzzle that's read from a link is written out again, and refused unless that gives the same
+  code. Its names and its feast go through the workshop's own check.
+- A draft that can't be read gives a fresh one, and the workshop says so.
 - A showing is refused while a field is marked, and the compiler allows no other way to make one.
 - Arithmetic and indexes that aren't proved safe, as in the ewe's advice and the drawings, panic
   rather than go wrong.
@@ -142,10 +156,13 @@ These hold for every calendar that a wolf or a player can have.
 - That nothing on the page gives a secret away. Pairs of puzzles that have given the same answers
   are played side by side, before and after the seal is broken, and their text, their fields and the
   main parts of their drawings have to be the same.
+- That a link's length depends only on its names, and that the Fen's link is as it always has been.
+- That the workshop marks something just when there's no puzzle to be had.
 - That a tab which still shows a game that another has changed or put away changes nothing in it,
   and catches up. The step that was tried there is dropped, and has to be taken again.
-- That what the ewe says of a nearly right calendar is true of the wolf's, and that the wolf only
-  praises or faults the calendar on the sheet while it's the one that he was shown.
+- That what the ewe says of a nearly right calendar is true of the wolf's, for numbered and invented
+  calendars, and that the wolf only praises or faults the calendar on the sheet while it's the one
+  that he was shown.
 - That a field is marked just when it has a typo, and that the wolf is shown what the fields read.
 - The pace of a drift, the pars, where the aim points, and how typed numbers are read.
 - All that the page shows and saves. Page tests play whole games, go on from a save that the first
@@ -160,18 +177,22 @@ the calendar with our own.
 |-|-|
 | rules/cycle, year, calendar, parting | The calendar's arithmetic, and its proofs |
 | rules/wolf, puzzle | The wolves, and how a calendar is invented from its number |
+| rules/names, invention, link | A player's own puzzle, and the code that carries it |
 | rules/sheet, game, progress | The player's calendar, one game, and all that's saved |
 | rules/notebook, advice | The wolf's replies, the drift, and the ewe's reasoning |
 | play, question | The page's state |
 | draft | What's typed in the sheet's fields, and which of it is a typo |
+| blueprint, inventing | The workshop's draft and its mistakes, and the workshop's state |
+| sharing | A link's address, and what happens when one is opened |
 | app | The page's layout, and the claims about what any part of it may call |
 | words | Dates and drifts in English |
 | views/ | Each part of the page, with its styles and its tests |
 
 A saved game keeps just its puzzle's number, so a change to how puzzles are invented would change
 the games that people have under way. The fingerprints in rules/puzzle.tests catch that, and mustn't
-be recorded afresh.
+be recorded afresh. The same goes for the Fen's code in rules/link.tests, since people keep links.
 
 The page uses Stet's look, dialogs, tabs, toasts, icons and data table. It leaves out tooltips,
 since all that's in the chart is in the table too, and undo, since a question can't be unasked and
-the sheet is a few plain fields.
+the sheet is a few plain fields. The workshop's months are a plain list, and not extra/sortable,
+since nothing asks for them to be reordered.
