@@ -67,11 +67,7 @@ fn scramble(plain: [u8]) -> List<u8> {
   claim hides(result, plain)
 
   var scrambled = List<u8>()
-  for at, byte in plain {
-    invariant hides(scrambled, plain[..at])
-
-    scrambled.push(byte ^ mask(scrambled, at))
-  }
+  for at, byte in plain { scrambled.push(byte ^ mask(scrambled, at)) }
 
   scrambled
 }
@@ -168,12 +164,5 @@ proof fn a_change_breaks_the_seal(packed: [u8], code: [u8], changed: [u8], at: S
   claim if unseal(changed) returns found { found is none }
 
   size = code.size - checksum_digits
-  if at < size {
-    crc.crc32_shows_change(0, code[..size], at, changed[at])
-    prove changed[..size] == code[..size].with_item_at(at, changed[at])
-    prove changed[size..] == code[size..]
-  } else {
-    prove changed[..size] == code[..size]
-    prove changed[size..][at - size] != code[size..][at - size]
-  }
+  if at < size { crc.crc32_shows_change(0, code[..size], at, changed[at]) }
 }
