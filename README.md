@@ -90,13 +90,12 @@ These hold for every calendar that a wolf or a player can have.
 - **The dates run in order.** Day 0 is the first of the first month of Year 1, and each day's date
   is the one after the last. Extra days lengthen their own month, and an extra month follows its
   own, in just the years that their cycles and exceptions give.
-- **The feast is on a date that exists,** from Year 400 to 999, whether the puzzle came from a number
-  or from a player. Working out a puzzle never panics.
+- **The feast is on a date that exists,** from Year 400 to 999, whether the puzzle came from a
+  number or from a player. Working out a puzzle never panics.
 - **The workshop's puzzle is the one in its fields,** with no exception left out. Reading a typed
   number and judging a name are only tested.
-- **A link's code opens exactly the puzzle that it was made from.** No other code opens that puzzle,
-  and with any one byte changed, the code opens nothing. That a code which is cut short opens
-  nothing is only tested.
+- **A link's code opens exactly the puzzle that it was made from,** and with any one byte changed,
+  it opens nothing. That a code which is cut short opens nothing is only tested.
 - **A game is won by one answer alone:** the day for which its wolf would name the feast's date.
 - **The wolf never lies.** He answers a question with that day's date. He answers a wrong calendar
   with a day on which the two differ, and they agree on every day before it. The search for that day

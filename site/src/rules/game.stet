@@ -156,6 +156,7 @@ pub fn Game.is_begun(self) -> Bool {
 }
 
 pub fn Game.puzzle(self) -> Puzzle {
+  claim never panics
   claim if @invention is some(made) { result == made.puzzle() }
   claim if @number is some(number) { result == Puzzle(@wolf, number) }
 
