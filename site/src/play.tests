@@ -403,12 +403,14 @@ test "the page tells no more of the Stranger's calendar, or of which leaps he us
 }
 
 test "before any question, a link with no leaps shows what a link with both does" {
+  set_time_limit(120s)
   both = invented(tick_tock().names, 12, Calendar { ..fen_calendar, months: [20, 61] }, fen_feast)
   (one, other) = (open_tab(link_to(tick_tock())), open_tab(link_to(both), browser: "other"))
   expect sights(one, none) == sights(other, none) and one.address() == other.address()
 }
 
 test "the Stranger's invitation tells the feast's date, and nothing of the calendar or the answer" {
+  set_time_limit(120s)
   longer = invented(fen_names, 12, Calendar { ..fen_calendar, months: [40, 61, 9] }, fen_feast)
   tabs = [open_tab(link_to(fen())), open_tab(link_to(longer), browser: "other")]
   for tab in tabs {

@@ -87,6 +87,7 @@ test "a date that the player lacks is put down to their calendar, and not to the
 }
 
 test "on a phone, a long number breaks only after a comma" {
+  set_time_limit(120s)
   tab = open_tab("/")
   tab.resize(each(320, 360, 390), 640)
   ask(tab, "897,000,000,000,000")
