@@ -11,6 +11,13 @@ remain until the great dinner, so that the sheep can be elsewhere.
 It's written in Stet, whose pages are experimental. It needs Node 22.15 or later to build, and has
 only been tried in Chromium.
 
+## A question for the owner
+
+Should a puzzle that hasn't been answered be copied to the workshop? "Copy from the table" was asked
+for with whichever wolf is there, but a copy shows the calendar, the feast and the count of days,
+which would be three bells for nothing. A game gives out its solution only once it's answered, so
+that rule was kept, and until then the button is off.
+
 ## How to play
 
 1. **Ask** about near days to measure the months, and far ones to find the leaps. Type a number of
@@ -50,6 +57,15 @@ draft is saved as you type.
 - **Nothing is corrected for you.** A bad field, an exception that doesn't fit, or a feast that
   doesn't exist is marked and explained, and until it's mended there's no count and no link. If you
   remove the month that a leap or the feast is in, you're asked for another.
+- **"Copy from the table"** fills the draft with the puzzle on the table, whichever wolf is there:
+  its names, lengths, leap rules, feast and par. That game has to have been answered, rightly or
+  not, even if it's practice. Until then the button is off, and says why.
+  - A rule that the puzzle doesn't use is as in a new player's draft. The extra month keeps its
+    name even so, and the Cub's and Old Grizzle's is "Moon".
+  - The whole draft is replaced, mistakes and all. The page asks first, unless every field reads as
+    a new player's does, or as the copy's does. If another tab changes the draft while the question
+    is up, nothing is copied.
+  - The copy is an ordinary draft. Copying makes no link, and changes no game and no bells.
 - **"Make the link"** shows it and copies it, and any change to the draft takes it off the screen.
   It holds the whole puzzle, scrambled, and its length depends on the names alone. One that's cut
   short, has a character changed, or holds a puzzle that the workshop would refuse changes nothing,
