@@ -3,7 +3,8 @@ import json { Json }
 import unicode
 import ./draft { Field, read_length, read_period }
 import ./rules/calendar { Calendar, Date, Leap, YearNumber }
-import ./rules/cycle { Cycle, is_exception_to }
+import ./rules/cycle { Cycle, Period, is_exception_to }
+import ./rules/game { Game }
 import ./rules/invention { Invention, Par, fewest_months, invent }
 import ./rules/names { NameProblem, Names }
 import ./rules/puzzle { earliest_feast, latest_feast }
@@ -47,6 +48,40 @@ pub fn Blueprint.new() -> Blueprint {
     feast_year: "500",
     par: "20",
   }
+}
+
+// Writes out a game's puzzle as a draft. That tells all of it, so the game has to be over.
+pub fn copy_of(played: Game) -> Blueprint? {
+  solved = try played.solution()
+  (secret, feast, called, fresh) = (solved.calendar, solved.feast, played.names(), Blueprint())
+  Blueprint {
+    months: List.filled_by(secret.months.size, i => MonthDraft {
+      name: called.months[i],
+      days: "{secret.months[i]}",
+    }),
+    extra_name: called.extra,
+    extra_days: written_rule(secret.extra_days) else fresh.extra_days,
+    extra_month: written_rule(secret.extra_month) else fresh.extra_month,
+    feast_day: "{feast.day}",
+    feast_month: feast.month,
+    feast_year: "{feast.year}",
+    par: "{played.par()}",
+  }
+}
+
+fn written_rule(leap: Leap?) -> RuleDraft? {
+  used = try leap
+  RuleDraft {
+    days: "{used.days}",
+    after: used.after,
+    period: "{used.cycle.period}",
+    skip: written_exception(used.cycle.skip),
+    keep: written_exception(used.cycle.keep),
+  }
+}
+
+fn written_exception(period: Period?) -> Text {
+  if period is some(years) { "{years}" } else { "" }
 }
 
 // A field that's typed in.

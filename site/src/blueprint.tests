@@ -1,4 +1,5 @@
-import ./rules/invention { fen }
+import ./rules/invention { AnyInvention, fen, invented, long_winded, tick_tock }
+import ./rules/wolf { regulars }
 
 pub fn fen_blueprint() -> Blueprint {
   Blueprint {
@@ -89,6 +90,13 @@ test "a new month has a name that isn't taken" {
   expect plan.months[3].name == "Month 5" and plan.invention() is not none
 }
 
+fn is_marked(plan: Blueprint) -> Bool {
+  not marked(plan).is_empty()
+    or RuleKind.all.any(kind => plan.rule(kind).lacks_place())
+    or plan.feast_month is none
+    or plan.missing_feast() is not none
+}
+
 const texts: List<Text> = [
   "", " ", "0", "1", "2", "4", "12", "63", "99", "100", "500", "9,999", "10000", "x", "mud", "EEL",
 ]
@@ -111,11 +119,53 @@ test "there's a puzzle just when nothing is marked, and any draft can be saved" 
         plan.feast_month = index.map(i => Month.ordinary(Int(i) % count)) else Month.extra
     }
 
-    is_marked = not marked(plan).is_empty()
-      or RuleKind.all.any(kind => plan.rule(kind).lacks_place())
-      or plan.feast_month is none
-      or plan.missing_feast() is not none
-    expect is_marked == (plan.invention() is none)
+    expect is_marked(plan) == (plan.invention() is none)
+    expect json.try_decode<Blueprint>(json.encode(plan)) == plan
+  }
+}
+
+pub fn lost(take played: Game) -> Game {
+  played.break_seal()
+  played.answer(1)
+  played
+}
+
+fn copied(played: Game) -> Blueprint { copy_of(lost(played)) else panic("the game is over") }
+
+test "there's no copy until the game is answered" {
+  var played = each(Game(:cub, 1), Game(:grandmother, 9999), game.with_stranger(fen()))
+  expect copy_of(played) is none
+  played.make(:showed(played.puzzle().calendar))
+  played.break_seal()
+  expect copy_of(played) is none
+  played.answer(each(1, played.puzzle().days_left))
+  expect copy_of(played) is not none
+}
+
+test "a copy's unused rules are a new player's, and its extra month keeps its name" {
+  expect copied(game.with_stranger(fen())) == fen_blueprint()
+  expect regulars.map(wolf => copied(Game(wolf, 1)).extra_name)
+    == ["Moon", "Moon", "Pudding", "Slumber"]
+  plain = copied(game.with_stranger(tick_tock()))
+  expect plain.extra_name == "Chime"
+  expect plain.extra_days == RuleDraft { days: "1", after: 0 }
+  expect plain.extra_month == RuleDraft { days: "10", after: 0 }
+}
+
+test "a copy of any numbered puzzle is that puzzle" {
+  set_time_limit(120s)
+  wolf = each(regulars)
+  for number in 1..=9999 {
+    (plan, secret) = (copied(Game(wolf, number)), puzzle.Puzzle(wolf, number))
+    expect plan.invention() == invented(wolf.names(), wolf.par(), secret.calendar, secret.feast)
+    expect not is_marked(plan)
+  }
+}
+
+test "a copy of an invented puzzle is that puzzle, and can be saved" (drawn: AnyInvention) {
+  for made in [drawn.build(), long_winded()] {
+    plan = copied(game.with_stranger(made))
+    expect plan.invention() == made and not is_marked(plan)
     expect json.try_decode<Blueprint>(json.encode(plan)) == plan
   }
 }

@@ -44,8 +44,15 @@ fn Regular.month_names(self) -> List<Text> {
 
 pub fn Regular.month_count(self) -> Size { @month_names().size }
 
+// The Cub and Old Grizzle have no extra month, so its name is only seen in a copy of their puzzles.
 pub fn Regular.names(self) -> Names {
-  Names { months: @month_names(), extra: if self == :countess { "Pudding" } else { "Slumber" } }
+  extra = match self {
+    :countess => "Pudding"
+    :grandmother => "Slumber"
+    else => "Moon"
+  }
+
+  Names { months: @month_names(), extra }
 }
 
 pub fn Wolf.next(self) -> Regular? { regulars.get(Int(self) + 1) }
