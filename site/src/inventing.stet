@@ -1,6 +1,7 @@
 // The workshop's state. Its draft is saved apart from the games, so that it can't disturb them.
 import router
 import storage
+import widgets/dialog
 import ./blueprint { Blueprint, Entry }
 import ./play
 import ./rules/sheet { RuleKind }
@@ -58,3 +59,27 @@ pub fn place_feast(month: Month) { change_shown(it => it.feast_month = month) }
 pub fn add_month() { change_shown(it => it.add_month()) }
 
 pub fn remove_month(index: Size) { change_shown(it => it.remove_month(index)) }
+
+pub action copy_table() {
+  skip if running
+
+  // Whether to ask depends on the draft that would be lost, which this tab may not have seen yet.
+  @saved.read_again()
+  copied = blueprint.copy_of(play.current) else return
+  before = @plan
+  if before == copied { return }
+  if before != Blueprint() {
+    is_sure = await dialog.confirm(
+      "Replace your draft?",
+      detail: "All that's in it will be thrown away, for a copy of the puzzle on the table.",
+      accept: "Replace it",
+      decline: "Keep my draft",
+      is_destructive: true,
+    )
+
+    // Another tab may have changed the draft meanwhile.
+    if not is_sure or @plan != before { return }
+  }
+
+  change_shown(it => it = copy copied)
+}

@@ -5,6 +5,8 @@
 
 header { position: sticky; top: 0; z-index: 1; display: flex; align-items: center; justify-content: space-between; margin: -0.5rem 0; padding-block: 0.5rem; background: var(--parchment) }
 
+.copying { display: flex; flex-wrap: wrap; align-items: center; gap: 0.3rem 0.75rem }
+
 .bench { display: grid; grid-template-columns: repeat(3, minmax(0, 1fr)); align-items: start; gap: 1rem 2rem }
 
 .month { display: grid; grid-template-columns: 2.2rem minmax(0, 1fr) 3.4rem auto; align-items: center; gap: 0.4rem }

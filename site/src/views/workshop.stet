@@ -3,6 +3,7 @@ import icons { Icon }
 import widgets/dialog
 import ../blueprint { Entry }
 import ../inventing
+import ../play
 import ../rules/calendar { Date }
 import ../rules/invention { fewest_months }
 import ../rules/names { Names, longest_name }
@@ -35,6 +36,7 @@ pub view Workshop() {
         <button on.click={inventing.close()}>"Close"</button>
       </header>
       <p>"Invent a calendar and a feast, and send them to a friend. Your games will wait."</p>
+      <CopyButton/>
       if inventing.is_draft_lost {
         <p class="danger">"Your last draft couldn't be read, so this is a fresh one."</p>
       }
@@ -50,6 +52,25 @@ pub view Workshop() {
       </div>
     </div>
   </dialog.Dialog>
+}
+
+view CopyButton() {
+  <p class="copying">
+    <button
+      disabled={not play.current.is_over()}
+      aria-describedby="copy-hint"
+      on.click={inventing.copy_table()}
+    >
+      "Copy from the table"
+    </button>
+    <span class="reading" id="copy-hint">
+      if play.current.is_over() {
+        "Start from the puzzle that you've answered."
+      } else {
+        "Give your answer at the table first, since a copy would give the puzzle away."
+      }
+    </span>
+  </p>
 }
 
 view Months() {
