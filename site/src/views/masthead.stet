@@ -110,7 +110,7 @@ view Help(on.close) {
       </p>
       <p>
         <strong>"Be the wolf. "</strong>
-        "In the workshop, invent your own months, leaps, feast and par, and make a link for a friend. It seats the Stranger, who may use any leaps or none. He holds one game at a time, and keeps no record of bells. Making a link counts as meeting its calendar."
+        "In the workshop, invent your own months, leaps, feast and par, and make a link for a friend. It seats the Stranger, who may use any leaps or none. He holds one game at a time, and keeps no record of bells. Making a link counts as meeting its calendar. Once you've answered a puzzle, “Copy from the table” fills the workshop with it, to change or to pass on."
       </p>
       <button class="primary" on.click={on.close()}>"Got it"</button>
     </div>

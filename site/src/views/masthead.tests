@@ -151,4 +151,5 @@ test "the help explains the workshop" {
   tab = open_tab("/")
   tab.click("How to play")
   expect tab.has_text(css("dialog"), "In the workshop, invent your own months")
+  expect tab.has_text(css("dialog"), "Once you've answered a puzzle, “Copy from the table” fills")
 }
