@@ -1,6 +1,7 @@
 import widgets/dialog
 import widgets/tabs
 import widgets/toasts
+import ./blueprint { Blueprint }
 import ./inventing
 import ./play
 import ./rules/game { Game }
@@ -34,6 +35,11 @@ claim before Game.break_seal(_) { dialog.confirm returned true }
 
 // So too for giving up a game with the Stranger.
 claim before Progress.seat(_, _, given_up) { given_up is none or dialog.confirm returned true }
+
+// And for giving up a draft that's been worked on.
+claim before inventing.replace_draft(given_up, _) {
+  given_up == Blueprint() or dialog.confirm returned true
+}
 
 // An answer can't go around the records.
 claim never uses Game.answer except [Progress.answer]

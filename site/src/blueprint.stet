@@ -7,7 +7,7 @@ import ./rules/cycle { Cycle, Period, is_exception_to }
 import ./rules/game { Game }
 import ./rules/invention { Invention, Par, fewest_months, invent }
 import ./rules/names { NameProblem, Names }
-import ./rules/puzzle { earliest_feast, latest_feast }
+import ./rules/puzzle { Puzzle, earliest_feast, latest_feast }
 import ./rules/sheet { Misfit, RuleKind }
 import ./rules/year { Month, max_months }
 import ./words { read_days }
@@ -52,21 +52,51 @@ pub fn Blueprint.new() -> Blueprint {
 
 // Writes out a game's puzzle as a draft. That tells all of it, so the game has to be over.
 pub fn copy_of(played: Game) -> Blueprint? {
-  solved = try played.solution()
-  (secret, feast, called, fresh) = (solved.calendar, solved.feast, played.names(), Blueprint())
-  Blueprint {
+  // A copy never gives away a game that's still to be answered.
+  claim (result is not none) == (played.stage is :answered(_))
+
+  // Left unedited, it's the game's own puzzle. The prover can't judge a regular's names, so a test
+  // does.
+  claim if result is some(plan) and played.names().are_allowed() {
+    is_draft_of(plan, played.names(), played.par(), played.puzzle())
+  }
+
+  written_out(played.names(), played.par(), try played.solution())
+}
+
+spec fn is_draft_of(plan: Blueprint, called: Names, par: Par, secret: Puzzle) -> Bool {
+  if plan.invention() returns found {
+    found is some(made) and made.names == called and made.par == par and made.puzzle() == secret
+  }
+}
+
+fn written_out(called: Names, par: Par, solved: Puzzle) -> Blueprint {
+  require 2 <= called.months.size == solved.calendar.months.size
+  claim if called.are_allowed() { is_draft_of(result, called, par, solved) }
+
+  (secret, feast) = (solved.calendar, solved.feast)
+  plan = Blueprint {
     months: List.filled_by(secret.months.size, i => MonthDraft {
       name: called.months[i],
       days: "{secret.months[i]}",
     }),
     extra_name: called.extra,
-    extra_days: written_rule(secret.extra_days) else fresh.extra_days,
-    extra_month: written_rule(secret.extra_month) else fresh.extra_month,
+    extra_days: written_rule(secret.extra_days) else Blueprint().extra_days,
+    extra_month: written_rule(secret.extra_month) else Blueprint().extra_month,
     feast_day: "{feast.day}",
     feast_month: feast.month,
     feast_year: "{feast.year}",
-    par: "{played.par()}",
+    par: "{par}",
   }
+
+  proof a_calendar_reads_back(plan, secret)
+  prove 1 <= feast.day <= 198
+  proof words.a_number_reads_back(feast.day)
+  proof words.a_number_reads_back(feast.year)
+  proof words.a_number_reads_back(par)
+  prove if plan.feast() returns found { found == feast }
+  prove if called.are_allowed() and plan.names() returns found { found == called }
+  plan
 }
 
 fn written_rule(leap: Leap?) -> RuleDraft? {
@@ -180,6 +210,18 @@ pub fn Blueprint.calendar(self) -> Calendar? {
       and is_typed_in(made.extra_month, @extra_month)
   }
 
+  // It's only refused for a mistake in a length or a rule.
+  claim if result is some(made) {
+    @extra_days.leap() == some(made.extra_days) and @extra_month.leap() == some(made.extra_month)
+  }
+
+  claim result is not none
+    or (any month in @months {
+      read_length(month.days) returns _ and read_length(month.days) is none
+    })
+    or (@extra_days.leap() returns _ and @extra_days.leap() is none)
+    or (@extra_month.leap() returns _ and @extra_month.leap() is none)
+
   var months = List<calendar.Days>()
   for month in @months { months.push(try read_length(month.days)) }
   calendar.from_parts(months, try @extra_days.leap(), try @extra_month.leap())
@@ -241,4 +283,49 @@ pub fn RuleDraft.lacks_place(self) -> Bool { @after is none and not @period.is_b
 pub fn Blueprint.missing_feast(self) -> Date? {
   date = try @feast()
   if (try @calendar()).day_of(date) is none { date } else { none }
+}
+
+proof fn a_rule_reads_back(leap: Leap?, unused: RuleDraft) {
+  require unused == RuleDraft { days: "1", after: 0 }
+    or unused == RuleDraft { days: "10", after: 0 }
+  claim (written_rule(leap) else unused).leap() is some(same) and same == leap
+
+  words.a_number_reads_back(1)
+  words.a_number_reads_back(10)
+  if leap is some(used) {
+    words.a_number_reads_back(used.days)
+    words.a_number_reads_back(used.cycle.period)
+    if used.cycle.skip is some(skip) { words.a_number_reads_back(skip) }
+    if used.cycle.keep is some(keep) { words.a_number_reads_back(keep) }
+  }
+}
+
+proof fn a_calendar_reads_back(plan: Blueprint, secret: Calendar) {
+  require plan.months.size == secret.months.size
+  require every index, days in secret.months { plan.months[index].days == "{days}" }
+  require plan.extra_days == (written_rule(secret.extra_days) else Blueprint().extra_days)
+  require plan.extra_month == (written_rule(secret.extra_month) else Blueprint().extra_month)
+  claim if plan.calendar() returns found { found == secret }
+
+  a_rule_reads_back(secret.extra_days, Blueprint().extra_days)
+  a_rule_reads_back(secret.extra_month, Blueprint().extra_month)
+  prove if plan.extra_days.leap() returns found { found == some(secret.extra_days) }
+  prove if plan.extra_month.leap() returns found { found == some(secret.extra_month) }
+  prove every index, month in plan.months {
+    if read_days(month.days) returns found { found == secret.months[index] }
+  } by {
+    words.a_number_reads_back(secret.months[index])
+  }
+
+  prove every index, month in plan.months {
+    if read_length(month.days) returns found { found == secret.months[index] }
+  } by {
+    words.a_number_reads_back(secret.months[index])
+  }
+
+  prove not (any month in plan.months { read_length(month.days) is none })
+  prove not (plan.extra_days.leap() is none)
+  prove not (plan.extra_month.leap() is none)
+  prove if plan.calendar() returns found { found is not none }
+  prove if plan.calendar() returns found { found is some(made) and made.months == secret.months }
 }

@@ -63,6 +63,9 @@ pub fn remove_month(index: Size) { change_shown(it => it.remove_month(index)) }
 pub action copy_table() {
   skip if running
 
+  // It saves nothing but the draft, so it changes no game and no bells.
+  claim never uses Storage.set except [replace_draft]
+
   // Whether to ask depends on the draft that would be lost, which this tab may not have seen yet.
   @saved.read_again()
   copied = blueprint.copy_of(play.current) else return
@@ -77,9 +80,13 @@ pub action copy_table() {
       is_destructive: true,
     )
 
-    // Another tab may have changed the draft meanwhile.
-    if not is_sure or @plan != before { return }
+    if not is_sure { return }
   }
 
-  change_shown(it => it = copy copied)
+  replace_draft(before, copied)
+}
+
+// Another tab may have changed the draft while the question was up, and that one wasn't given up.
+pub fn replace_draft(given_up: Blueprint, copied: Blueprint) {
+  if @plan == given_up { change_shown(it => it = copy copied) }
 }

@@ -97,3 +97,8 @@ pub fn days_problem(typed: Str) -> Text {
     "Give a whole number of days, such as 40 or 12,500."
   }
 }
+
+pub proof fn a_number_reads_back(number: Day) {
+  claim read_days("{number}") == number
+  claim not "{number}".is_blank()
+}
