@@ -110,6 +110,12 @@ These hold for every calendar that a wolf or a player can have.
   number or from a player. Working out a puzzle never panics.
 - **The workshop's puzzle is the one in its fields,** with no exception left out. Reading a typed
   number and judging a name are only tested.
+- **A game can be copied just when it's been answered, and an unedited copy is exactly its puzzle,**
+  with the same names and par. That the four regular wolves' names are ones that the workshop
+  allows, and that nothing in a copy is marked, are only tested.
+- **Copying only replaces a draft that isn't a new player's after a yes in a dialog.** The compiler
+  lets it save through one function alone, the one that replaces the draft. That this leaves the
+  games and the bells as they were is tested.
 - **A link's code opens exactly the puzzle that it was made from,** and with any one byte changed,
   it opens nothing. That a code which is cut short opens nothing is only tested.
 - **A game is won by one answer alone:** the day for which its wolf would name the feast's date.
@@ -172,7 +178,10 @@ These hold for every calendar that a wolf or a player can have.
   are played side by side, before and after the seal is broken, and their text, their fields and the
   main parts of their drawings have to be the same.
 - That a link's length depends only on its names, and that the Fen's link is as it always has been.
-- That the workshop marks something just when there's no puzzle to be had.
+- That the workshop marks something just when there's no puzzle to be had, and nothing in a copy of
+  any of the 39,996 puzzles, or of an invented one.
+- That a copy's unused rules are a new player's, that it takes a link off the screen just when it
+  changes the draft, and that it never replaces a draft that another tab has changed unseen.
 - That a tab which still shows a game that another has changed or put away changes nothing in it,
   and catches up. The step that was tried there is dropped, and has to be taken again.
 - That what the ewe says of a nearly right calendar is true of the wolf's, for numbered and invented
@@ -197,7 +206,7 @@ the calendar with our own.
 | rules/notebook, advice | The wolf's replies, the drift, and the ewe's reasoning |
 | play, question | The page's state |
 | draft | What's typed in the sheet's fields, and which of it is a typo |
-| blueprint, inventing | The workshop's draft and its mistakes, and the workshop's state |
+| blueprint, inventing | The workshop's draft, its mistakes and a game's copy, and the workshop's state |
 | sharing | A link's address, and what happens when one is opened |
 | app | The page's layout, and the claims about what any part of it may call |
 | words | Dates and drifts in English |
