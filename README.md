@@ -108,50 +108,56 @@ These hold for every calendar that a wolf or a player can have.
   own, in just the years that their cycles and exceptions give.
 - **The feast is on a date that exists,** from Year 400 to 999, whether the puzzle came from a
   number or from a player. Working out a puzzle never panics.
-- **The workshop's puzzle is the one in its fields,** with no exception left out. Reading a typed
-  number and judging a name are only tested.
-- **A game can be copied just when it's been answered, and an unedited copy is exactly its puzzle,**
-  with the same names and par. That the four regular wolves' names are ones that the workshop
-  allows, and that nothing in a copy is marked, are only tested.
-- **Copying only replaces a draft that isn't a new player's after a yes in a dialog.** The compiler
-  lets it save through one function alone, the one that replaces the draft. That this leaves the
-  games and the bells as they were is tested.
+- **The workshop's puzzle is the one in its fields,** with no exception left out.
+- **A game can be copied once it's answered, and not before. An unedited copy is exactly its
+  puzzle,** with the same names and par. It's only tested that the workshop accepts the four regular
+  wolves' names, and that it marks nothing in a copy.
+- **Copying needs a yes before it gives up a draft that you've worked on.** The proof doesn't show
+  that the draft which it checks is the one that it then replaces. That's only tested, as is leaving
+  the games and the bells alone.
 - **A link's code opens exactly the puzzle that it was made from,** and with any one byte changed,
   it opens nothing. That a code which is cut short opens nothing is only tested.
 - **A game is won by one answer alone:** the day for which its wolf would name the feast's date.
 - **The wolf never lies.** He answers a question with that day's date. He answers a wrong calendar
   with a day on which the two differ, and they agree on every day before it. The search for that day
   always ends, and only his own calendar is said to have none.
-- **The calendar that's shown is the one on the sheet.** It has the sheet's months, and each rule's
-  length, place and period. An exception is left out only if it isn't a larger multiple of a line
-  above it that's in use, and the sheet counts as having a misfit exactly then.
-- **The notebook has just what was paid for:** each day that was asked, and each parting with the
-  day before it, once each and in order. A drift is the number of days by which the player's
-  calendar reaches the wolf's date too soon, and is zero exactly when the two dates are the same.
+- **The wolf is shown the calendar on your sheet,** with its months, and each rule's length, place
+  and period. An exception is left out only if the line above it isn't in use, or it isn't a larger
+  multiple of that line. The sheet reports a problem exactly when one is left out.
+- **The notebook has just what was paid for:** each day that you asked about, and for each showing,
+  the first wrong day and the day before it. They come once each, and in order. A drift is how many
+  days too soon your calendar reaches the wolf's date, and is zero exactly when the dates agree.
 - **A game runs one way.** No question is ever struck off, there are none once the seal is broken,
   and nothing in a game changes once it's answered. A question counts as one, a showing as three,
   and a repeat as nothing. The page only breaks a seal after a yes in a dialog.
-- **Only a win at a first try sets a record,** and never against the Stranger. It's that game's
-  count, against that game's wolf, and never replaces a better one. A record earns three bells
-  within par, two within twice that, and otherwise one.
+- **Only a win at a first try sets a record,** and never against the Stranger. A record is the
+  fewest questions in such a win against one wolf. It earns three bells within par, two within twice
+  that, and otherwise one.
 - **A calendar that's been met stays met,** and a new game is practice exactly when its calendar has
-  been. Making a link meets its calendar, and no other. Neither that, nor visiting another wolf, nor
-  playing there, changes a first try or a practice game.
-- **The Stranger's own link resumes his game, and any other starts a fresh one.** The page only
-  replaces a game that's begun and unanswered after a yes in a dialog.
-- **The number that's offered next** is never the one on the table, and hasn't been met unless all
-  of that wolf's others have.
+  been met. Making a link meets its calendar, and no other. A first try stays one, and so does a
+  practice game, while you make links or play other wolves. Numbered and invented calendars are
+  counted apart, so playing a friend's copy of a numbered puzzle doesn't meet that number.
+- **The Stranger's own link resumes his game, and any other starts a fresh one.** If his game is
+  begun and unanswered, a link only replaces it after a yes in a dialog. That "New calendar" warns
+  before it throws away another wolf's game is only tested.
+- **The number that's offered for a new calendar** is never the one on the table. It's one that you
+  haven't met, if that wolf has any left.
 - **Each wolf's game waits unchanged** while the player visits another, starts afresh with
   another, or opens a link to the Stranger.
 - **A game gives out its feast only once the seal is broken, and its solution only once it's
-  answered.** The compiler refuses a view that works out a puzzle itself, looks inside an
-  invented one, or tries an answer on a copy of the game. The wolf's replies come from one private
-  value in play.stet.
+  answered.** The compiler also stops the page from working out a puzzle for itself, or trying out
+  an answer. But the page needs the wolf's calendar for his replies, and it's only tested that it
+  shows no more of that than he's said.
 
 ### Where the proofs stop
 
-- They're about the files in rules/, and blueprint.stet. That the page passes those the right game,
-  draft or code, and that the views show what comes back, is only tested.
+- They're about the rules, which are in rules/ and blueprint.stet. It's only tested that the page
+  reads what you type, hands the rules the right game, draft or link, shows what comes back, and
+  keeps it all through a reload.
+- They tell months apart by their places, and judging a name is only tested. Two invented names can
+  still read the same on the page, and then so do two days' dates (see REVIEWS.md).
+- Where a step needs a yes, they show that some dialog got one. That it asked about that step, and
+  about the same game or draft, is only tested.
 - They take it that memory doesn't run out, and that pages behave as Stet's experimental model says.
 - They don't stop a cheat. A puzzle is worked out in the browser from its number or its link, and
   a save can be read or edited by hand. Nor do they stop code that goes through JSON, to look inside
