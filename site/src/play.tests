@@ -3,6 +3,7 @@ import test_tabs { BrowserTab, css, open_blank_tab, open_tab, wait }
 import ./app { speech }
 import ./rules/calendar { Calendar, Date }
 import ./rules/invention { fen, fen_calendar, fen_feast, fen_names, invented, tick_tock }
+import ./rules/names { Names }
 import ./rules/progress { having_met_all_but }
 import ./rules/wolf { Regular, regulars }
 import ./sharing { link_to }
@@ -91,6 +92,46 @@ test "an older save keeps its games, bells and met calendars, even once a link i
   expect tab.texts(css(".theirs")) == ["21st of Nibble, Year 1"]
   masthead.start_number(tab, "1")
   expect tab.is_visible("Calendar No. 1 Practice")
+}
+
+// This was written while two names could differ in their spaces alone. The Cub's No. 1 was won, Old
+// Grizzle was asked about day 100, and then a link was opened and asked about day 34.
+const save_with_twins = `{"current":{"wolf":"stranger","invention":{"names":{"months":["Red Moon",`
+  + `"Red  Moon"],"extra":"Moon"},"par":10,"calendar":{"months":[30,30]},"feast":{"year":500,`
+  + `"month":{"ordinary":0},"day":5}},"sheet":{"months":[30,30],"extra_days":{"days":1,"after":0},`
+  + `"extra_month":{"days":10,"after":0}},"moves":[{"asked":34}],"latest":{"asked":34},`
+  + `"stage":"asking"},"waiting":[{"wolf":"cub","number":1,"sheet":{"months":[30,30,30,30],`
+  + `"extra_days":{"days":1,"after":0},"extra_month":{"days":10,"after":0}},"moves":[],`
+  + `"stage":{"answered":122883}},{"wolf":"grizzle","number":1,"sheet":{"months":[30,30,30,30,30],`
+  + `"extra_days":{"days":1,"after":0},"extra_month":{"days":10,"after":0}},`
+  + `"moves":[{"asked":100}],"latest":{"asked":100},"stage":"asking"}],`
+  + `"fewest_questions":[["cub",0]],"put_away":[],"known_inventions":{"known":[]},`
+  + `"is_stranger_practice":false}`
+
+test "a save with twin names keeps its bells, its other games and the calendars that were met" {
+  tab = open_save(save_with_twins)
+  expect not tab.is_visible(unread_notice)
+  masthead.visit(tab, 2)
+  expect tab.texts(css(".theirs")) == ["39th of Prowl, Year 1"]
+  masthead.visit(tab, 1)
+  masthead.start_number(tab, "1")
+  expect tab.is_visible("Calendar No. 1 Practice") and tab.count(css("[role=tab] .earned")) == 3
+
+  called = Names { months: ["Tick", "Tock"], extra: "Moon" }
+  date = Date { year: 400, month: :ordinary(0), day: 1 }
+  tab.visit(link_to(invented(called, 10, Calendar { months: [30, 30] }, date)))
+  tab.click("Replace it")
+  expect tab.is_visible("An invented calendar Practice")
+}
+
+test "a saved game with twin names goes on, and its days have dates of their own" {
+  tab = open_save(save_with_twins)
+  app.ask(tab, "4")
+  tab.reload()
+  expect tab.texts(css(".theirs")) == ["5th of Red Moon, Year 1", "5th of Month 2, Year 1"]
+  verdict.break_seal(tab)
+  tell_the_sheep(tab, "29,944")
+  expect tab.has_text(css(".verdict"), "2 questions, against a par of 10")
 }
 
 test "the page offers the one calendar that hasn't been met" {

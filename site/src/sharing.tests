@@ -166,6 +166,10 @@ test "what was half typed for one invention doesn't carry over to the next" {
   expect tab.value(css("#question")) == "" and tab.is_enabled("Show it to the wolf")
 }
 
+// An earlier version made this, with the months "Red Moon" and "Red  Moon".
+const twins_code =
+  "BmNgqOmV-hjl25De-yEmpBFnvGonrVIwPfPoAibfyAdWEKthsO4MUjsY1PUyK17pEADL3lzPjvCQF6vlc1fda2c3"
+
 test "a link that can't be read says so, and changes nothing" {
   var numbers = copy fen_numbers
   numbers[13] = 504
@@ -174,6 +178,7 @@ test "a link that can't be read says so, and changes nothing" {
     "wolf={fen_code[..9]}x{fen_code[10..]}",
     "wolf={fen_code[..9]}%{fen_code[10..]}",
     "wolf={forged(numbers, fen_names)}",
+    "wolf={twins_code}",
     "wolf=",
     "golf={fen_code}",
   )

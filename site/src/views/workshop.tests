@@ -107,9 +107,10 @@ test "an exception that doesn't fit holds the draft up, and so does a feast that
   expect is_held_up(tab) and tab.value("Feast: day") == "63"
 }
 
+const repeated = "Another month has that name. Capitals make no difference."
+
 test "a bad field is marked and explained, even after a reload" {
   tab = open_draft(fen_blueprint())
-  repeated = "Another month has that name. Capitals make no difference."
   (label, text, told) = each<(Text, Text, Text)>(
     ("Name of month 3", " mud ", repeated),
     ("Extra month: name", "Reed", repeated),
@@ -286,6 +287,56 @@ test "two months of one day make a puzzle" {
   tell_the_sheep(friend, "799")
   expect friend.is_visible("The sheep are elsewhere!")
   expect friend.texts(css(".reveal li")) == ["Tick 1, Tock 1.", "There are no leaps."]
+}
+
+// Two months of 30 days, with the feast on the 5th of the second, in Year 500.
+fn open_two_months(first: Str, second: Str) -> BrowserTab {
+  tab = open_draft(Blueprint { ..Blueprint(), feast_day: "5", feast_month: Month.ordinary(1) })
+  tab.click("Remove month 3")
+  fill(tab, [
+    ("Name of month 1", first),
+    ("Name of month 2", second),
+    ("Days in month 1", "30"),
+    ("Days in month 2", "30"),
+  ])
+  tab
+}
+
+test "a name that differs only in its spaces is repeated, and stays as it was typed" {
+  twin = each("Red  Moon", "Red\u{a0}Moon")
+  tab = open_two_months("Red Moon", twin)
+  tab.reload()
+  expect explanation(tab, "Name of month 2") == repeated and is_held_up(tab)
+  expect tab.value("Name of month 2") == twin
+
+  tab.type("Name of month 2", "RedMoon")
+  expect mistakes(tab).is_empty() and total(tab) == "The feast is in 29,974 days."
+  friend = open_tab(made_link(tab), browser: "friend")
+  ask(friend, "34")
+  expect speech(friend).ends_with("the 5th of RedMoon, Year 1")
+}
+
+test "invisible characters don't make a name, or make it another" {
+  tab = open_two_months("Mud", "Reed")
+  label = each("Name of month 2", "Extra month: name")
+  for (name, told) in [
+    ("Mud\u{200b}", repeated),
+    ("M\u{ad}UD", repeated),
+    ("Mud \u{200b}", repeated),
+    ("\u{200b}", "The name needs 1 to 12 characters."),
+    ("\u{3164}", "The name needs 1 to 12 characters."),
+  ] {
+    fill(tab, [(label, name)])
+    expect explanation(tab, label) == told and is_held_up(tab)
+    expect tab.value(field(label)) == name
+  }
+}
+
+test "an accent makes another name, and an emoji reaches a friend with its joiner" {
+  name = each("Müd", "\u{1f469}\u{200d}\u{1f33e}")
+  friend = open_tab(made_link(open_two_months("Mud", name)), browser: "friend")
+  ask(friend, "34")
+  expect speech(friend).ends_with("the 5th of {name}, Year 1")
 }
 
 test "no run of clicks and typing makes the workshop or the Stranger's table panic" {
