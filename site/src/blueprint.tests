@@ -1,4 +1,6 @@
 import ./rules/invention { AnyInvention, fen, invented, long_winded, tick_tock }
+import ./rules/link { fen_numbers, forged }
+import ./rules/names { AnyName }
 import ./rules/wolf { regulars }
 
 pub fn fen_blueprint() -> Blueprint {
@@ -88,6 +90,37 @@ test "a new month has a name that isn't taken" {
   var plan = Blueprint { ..fen_blueprint(), extra_name: " MONTH 4" }
   plan.add_month()
   expect plan.months[3].name == "Month 5" and plan.invention() is not none
+}
+
+test "the workshop and a link take names just if each reads as something of its own" (
+  drawn: [AnyName; 4],
+) {
+  places = [Month.ordinary(0), :ordinary(1), :ordinary(2), :extra]
+  var plan = fen_blueprint()
+  for index, name in drawn { plan.text(:name(places[index])) = name.typed() }
+  for index, name in drawn {
+    expected: Problem? = if name.is_blank() {
+      :name(:blank)
+    } else if drawn.count(other => other.plain() == name.plain()) > 1 {
+      :name(:repeated)
+    } else {
+      none
+    }
+
+    expect plan.problem(:name(places[index])) == expected
+  }
+
+  expect (plan.invention() is none) == is_marked(plan)
+  expect link.read(forged(fen_numbers, plan.names())) == plan.invention()
+  if plan.invention() is some(made) {
+    expect made.names.all() == drawn.map(name => Text(unicode.trim(name.typed())))
+  }
+}
+
+test "a new month's name doesn't read as another's, however that was typed" (hidden: AnyName) {
+  var plan = Blueprint { ..fen_blueprint(), extra_name: "Month {hidden.typed()}4" }
+  plan.add_month()
+  expect plan.months[3].name == if hidden.is_blank() { "Month 5" } else { "Month 4" }
 }
 
 fn is_marked(plan: Blueprint) -> Bool {
