@@ -52,8 +52,14 @@ draft is saved as you type.
 - **You choose** 2 to 12 months, extra days, an extra month, both or neither, a feast from Year 400
   to 999, and a par from 1 to 99. Lengths and periods have the sheet's limits, and as on the sheet,
   a rule is in use once it has a period.
-- **Names** are trimmed, have 1 to 12 characters, and all differ, ignoring case. That includes the
-  extra month's, even when it's unused. An accented letter or an emoji counts as one character.
+- **Names** are trimmed, have 1 to 12 characters, and all differ. That includes the extra month's,
+  even when it's unused. An accented letter or an emoji counts as one character.
+  - To judge a name, the characters that Unicode lists as ignorable by default are left out, any run
+    of spaces of any kind is taken as one, and it's trimmed. It's marked as blank if nothing is
+    left, and as repeated if it's then the same as another, ignoring case. It still keeps those
+    characters and spaces, in the draft and in the link, and they count toward its 12.
+  - Names that look alike in any other way are allowed, such as "Moon" with a Latin M and with a
+    Cyrillic one. So an inventor who tries can still make two dates hard to tell apart.
 - **Nothing is corrected for you.** A bad field, an exception that doesn't fit, or a feast that
   doesn't exist is marked and explained, and until it's mended there's no count and no link. If you
   remove the month that a leap or the feast is in, you're asked for another.
@@ -75,6 +81,11 @@ A link seats a fifth wolf, **the Stranger**, who plays by the same rules with th
 and par. His sheet always offers both leap rules in full, and the ewe takes nothing about his
 calendar for granted. He has a tab once he has a game, and holds just one. Its own link resumes it,
 even if it's finished. Another link replaces it, but asks first if it's begun and unanswered.
+
+An older save may have a Stranger's game with names that are now blank or repeated. That game goes
+on with its notes, and nothing else in the save changes. Each month whose name is blank, or repeats
+an earlier one, is called by its place, as in "Month 2", or by the next number that's free. The
+game's old link is refused.
 
 A first try's win shows bells by the inventor's par, but the Stranger keeps no record. An invented
 calendar is met as any other is, and also by making a link to it. Two are the same if their lengths
@@ -109,6 +120,8 @@ These hold for every calendar that a wolf or a player can have.
 - **The feast is on a date that exists,** from Year 400 to 999, whether the puzzle came from a
   number or from a player. Working out a puzzle never panics.
 - **The workshop's puzzle is the one in its fields,** with no exception left out.
+- **No invented month has a blank or a repeated name,** whether it came from the workshop, a link or
+  a save. Which names count as blank or as the same is only tested.
 - **A game can be copied once it's answered, and not before. An unedited copy is exactly its
   puzzle,** with the same names and par. It's only tested that the workshop accepts the four regular
   wolves' names, and that it marks nothing in a copy.
@@ -154,8 +167,7 @@ These hold for every calendar that a wolf or a player can have.
 - They're about the rules, which are in rules/ and blueprint.stet. It's only tested that the page
   reads what you type, hands the rules the right game, draft or link, shows what comes back, and
   keeps it all through a reload.
-- They tell months apart by their places, and judging a name is only tested. Two invented names can
-  still read the same on the page, and then so do two days' dates (see REVIEWS.md).
+- They tell months apart by their places, and know nothing of how a name looks on the page.
 - Where a step needs a yes, they show that some dialog got one. That it asked about that step, and
   about the same game or draft, is only tested.
 - They take it that memory doesn't run out, and that pages behave as Stet's experimental model says.
@@ -183,6 +195,8 @@ These hold for every calendar that a wolf or a player can have.
 - That nothing on the page gives a secret away. Pairs of puzzles that have given the same answers
   are played side by side, before and after the seal is broken, and their text, their fields and the
   main parts of their drawings have to be the same.
+- That names are judged by the rule above, with every character that Unicode has, and that an older
+  save loses nothing but its blank and repeated names.
 - That a link's length depends only on its names, and that the Fen's link is as it always has been.
 - That the workshop marks something just when there's no puzzle to be had, and nothing in a copy of
   any of the 39,996 puzzles, or of an invented one.

@@ -139,9 +139,7 @@ pub fn Blueprint.place_rule(edit self, kind: RuleKind, after: Size) {
 }
 
 pub fn Blueprint.add_month(edit self) {
-  var number = @months.size + 1
-  while @names().all().any(name => unicode.name_key(name) == "month {number}") { number += 1 }
-  @months.push(MonthDraft { name: "Month {number}", days: "30" })
+  @months.push(MonthDraft { name: @names().unused_from(@months.size + 1), days: "30" })
 }
 
 // The leaps and the feast stay with their own months, and aren't moved to another if that one goes.

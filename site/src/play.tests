@@ -124,6 +124,11 @@ test "a save with twin names keeps its bells, its other games and the calendars 
   expect tab.is_visible("An invented calendar Practice")
 }
 
+test "a save with twin names is written back as it was, but for the repeated name" {
+  expect json.encode(json.decode<Progress>(save_with_twins))
+    == save_with_twins.replace("Red  Moon", "Month 2")
+}
+
 test "a saved game with twin names goes on, and its days have dates of their own" {
   tab = open_save(save_with_twins)
   app.ask(tab, "4")

@@ -21,6 +21,21 @@ pub type Invention {
 
 pub Invention is Json
 
+data SavedInvention { names: Names, par: Par, calendar: Calendar, feast: Date }
+pub SavedInvention is Json
+
+// An older save may have blank or repeated names. Refusing them would cost the player every game
+// and bell, so those months are renamed as it's read.
+pub Invention is StandIn {
+  fn stand_in(self) -> SavedInvention {
+    SavedInvention { names: @names, par: @par, calendar: @calendar, feast: @feast }
+  }
+
+  fn from_stand_in(take saved: SavedInvention) -> Invention? {
+    invent(saved.names.told_apart(), saved.par, saved.calendar, saved.feast)
+  }
+}
+
 // The workshop and a link both come through here, so a link can't hold what the workshop refuses.
 pub fn invent(names: Names, par: Par, calendar: Calendar, feast: Date) -> Invention? {
   claim (result is not none)

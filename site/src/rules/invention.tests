@@ -1,5 +1,7 @@
+import unicode
 import ./calendar { Days, Leap }
 import ./cycle { Cycle, Period }
+import ./names { AnyName }
 import ./year { Month }
 
 pub const fen_names = Names { months: ["Mud", "Reed", "Frost"], extra: "Eel" }
@@ -100,8 +102,35 @@ test "there are at least two months, and each has its own name" {
 test "a saved invention is checked as it's read" {
   saved = json.encode(fen())
   expect json.try_decode<Invention>(saved) == fen()
-  (was, now) = each(("501", "504"), ("Frost", "mud"), (`,"Frost"`, ""), (`"par":12`, `"par":0`))
+  (was, now) =
+    each(("501", "504"), ("Frost", "Thirteen long"), (`,"Frost"`, ""), (`"par":12`, `"par":0`))
   expect json.try_decode<Invention>(saved.replace(was, now)) is none
+}
+
+fn read_fen_as(names: Names) -> Invention? {
+  json.try_decode<Invention>(json.encode(SavedInvention {
+    names,
+    par: 12,
+    calendar: fen_calendar,
+    feast: fen_feast,
+  }))
+}
+
+test "a saved invention loses nothing but its blank and repeated names" (drawn: [AnyName; 4]) {
+  typed = drawn.map(name => Text(unicode.trim(name.typed())))
+  expected = List.filled_by(4, i => {
+    is_repeat = drawn[..i].any(earlier => earlier.plain() == drawn[i].plain())
+    if drawn[i].is_blank() or is_repeat { "Month {i + 1}" } else { typed[i] }
+  })
+
+  expect read_fen_as(Names { months: typed[..3], extra: typed[3] })
+    == invented(Names { months: expected[..3], extra: expected[3] }, 12, fen_calendar, fen_feast)
+}
+
+test "a saved month isn't renamed to what another is called" {
+  saved = Names { months: ["\u{200b}", "Month  1", "MONTH 1"], extra: "month 3" }
+  expect read_fen_as(saved)?.names
+    == Names { months: ["Month 2", "Month  1", "Month 4"], extra: "month 3" }
 }
 
 // Twelve months whose names are as long and as wide as names can be.

@@ -6,7 +6,7 @@ import ../inventing
 import ../play
 import ../rules/calendar { Date }
 import ../rules/invention { fewest_months }
-import ../rules/names { Names, longest_name }
+import ../rules/names { Names, is_blank, longest_name }
 import ../rules/puzzle { earliest_feast, latest_feast }
 import ../rules/sheet { RuleKind }
 import ../rules/year { Month, max_months }
@@ -19,12 +19,12 @@ live called = with_stand_ins(inventing.plan.names())
 
 fn with_stand_ins(typed: Names) -> Names {
   Names {
-    months: List.filled_by(typed.months.size, i => if typed.months[i] == "" {
+    months: List.filled_by(typed.months.size, i => if is_blank(typed.months[i]) {
       "Month {i + 1}"
     } else {
       typed.months[i]
     }),
-    extra: if typed.extra == "" { "Extra month" } else { typed.extra },
+    extra: if is_blank(typed.extra) { "Extra month" } else { typed.extra },
   }
 }
 
@@ -289,7 +289,9 @@ view Mistake(entry: Entry, subject: Str) {
 
   <p class="reading danger" id={mistake_in(entry)}>
     match problem {
-      :name(:repeated) => "Another month has that name. Capitals make no difference."
+      :name(
+        :repeated
+      ) => "Another month has that name. Capitals make no difference. Nor do extra spaces or invisible characters."
       :name(_) => "{subject} needs 1 to {longest_name} characters."
       :out_of_limits => "{words.needs(subject, limits_of(entry))}"
       :misfit(misfit) => if misfit.rule is some(period) {

@@ -107,7 +107,8 @@ test "an exception that doesn't fit holds the draft up, and so does a feast that
   expect is_held_up(tab) and tab.value("Feast: day") == "63"
 }
 
-const repeated = "Another month has that name. Capitals make no difference."
+const repeated = "Another month has that name. Capitals make no difference. "
+  + "Nor do extra spaces or invisible characters."
 
 test "a bad field is marked and explained, even after a reload" {
   tab = open_draft(fen_blueprint())
@@ -330,6 +331,12 @@ test "invisible characters don't make a name, or make it another" {
     expect explanation(tab, label) == told and is_held_up(tab)
     expect tab.value(field(label)) == name
   }
+}
+
+test "a month whose name shows as nothing is still called something in a list" {
+  tab = open_two_months("Mud", "\u{200b}")
+  fill(tab, [("Extra month: name", "\u{3164}")])
+  expect tab.texts(css(".feast option")) == ["Mud", "Month 2", "Extra month"]
 }
 
 test "an accent makes another name, and an emoji reaches a friend with its joiner" {
