@@ -1,5 +1,8 @@
 import test_tabs { BrowserTab, css, open_tab }
 import ../app { fill_cub_months }
+import ../play { open_game }
+import ../rules/game { Game }
+import ../rules/sheet { Rule }
 import ./verdict { break_seal }
 
 with test_tabs
@@ -56,4 +59,87 @@ test "a number that was typed or edited stays, even if it's the count" {
 
   tab.type("Extra days: every", "7")
   expect offer(tab) == offer_of("122,883") and tab.value(answer) == "122,866"
+}
+
+// Old Grizzle's No. 1 has months of 24, 38, 40, 22 and 32 days. Howl gains 3 every 8 years, except
+// every 32.
+fn open_grizzle_invitation() -> BrowserTab {
+  var played = Game(:grizzle, 1)
+  for index, days in [24, 38, 40, 22, 32] { played.change_sheet(:month(index, days)) }
+  played.change_sheet(:rule(:extra_days, Rule { days: 3, after: 4, period: 8, skip: 32 }))
+  played.break_seal()
+  open_game(played)
+}
+
+// Each field can be put back as it began, so a count may go and then come again.
+const writings: List<(Text, Text)> = [
+  ("Days in Sleet", "24"),
+  ("Days in Sleet", "25"),
+  ("Days in Sleet", "250"),
+  ("Days in Howl", "32"),
+  ("Days in Howl", "1"),
+  ("Extra days: how many days", "3"),
+  ("Extra days: how many days", ""),
+  ("Extra days: which month", "Howl"),
+  ("Extra days: which month", "Sleet"),
+  ("Extra days: which month", "Gristle"),
+  ("Extra days: every", "8"),
+  ("Extra days: every", "4"),
+  ("Extra days: every", "7"),
+  ("Extra days: every", ""),
+  ("Extra days: except every", "32"),
+  ("Extra days: except every", "33"),
+  ("Extra days: except every", "8"),
+  ("Extra days: except every", ""),
+]
+
+type Step = write(which: u8, is_in_other_tab: Bool) | use_that | type_the_count | edit | reload
+type Steps = List<Step> where it.size <= 6
+
+fn count_on_offer(tab: BrowserTab) -> Text? {
+  Text(try (try offer(tab).strip_prefix("By your calendar, it's ")).strip_suffix(" days. Use that"))
+}
+
+// This is one change, where typing would pass through other counts on its way.
+fn write(tab: BrowserTab, which: Int) {
+  (label, text) = writings[which % writings.size]
+  if label.ends_with("which month") or text == "" { return tab.type(label, text) }
+  tab.press_in(label, "ctrl+a")
+  tab.paste(label, text)
+  expect tab.value(label) == text
+}
+
+test "the answer holds what the player typed, or a count that's been on offer since it was used" (
+  steps: Steps,
+) {
+  tab = open_grizzle_invitation()
+  var expected = "", is_players_own = false
+  for step in [Step.use_that] + steps {
+    match step {
+      :write(which, is_in_other_tab) =>
+        write(if is_in_other_tab { open_tab("/") } else { tab }, which)
+      :use_that => if count_on_offer(tab) is some(count) {
+        tab.click("Use that")
+        expected = count
+        is_players_own = false
+      }
+      :type_the_count => if count_on_offer(tab) is some(count) {
+        tab.type(answer, count)
+        expected = count
+        is_players_own = true
+      }
+      :edit => {
+        for key in ["end", "0"] { tab.press_in(answer, key) }
+        expected.add("0")
+        is_players_own = true
+      }
+      :reload => {
+        tab.reload()
+        expected = ""
+      }
+    }
+
+    if not is_players_own and count_on_offer(tab) != expected { expected = "" }
+    expect tab.value(answer) == expected
+  }
 }
