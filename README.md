@@ -44,6 +44,10 @@ days to the feast. The sheet follows each key, so all else goes by the field's l
 which is 10 if you typed 100. A reload, the final answer or a change of game puts that back in the
 field.
 
+Once the seal is broken, "Use that" puts your calendar's count in the answer field. It stays only
+while it's the count on offer, and the field is emptied when the count changes or goes. A number
+that you've typed or edited is never touched.
+
 ## Be the wolf
 
 "Be the wolf" opens a workshop, where you invent a puzzle for a friend. It disturbs no game, and its
@@ -208,6 +212,8 @@ These hold for every calendar that a wolf or a player can have.
   calendars, and that the wolf only praises or faults the calendar on the sheet while it's the one
   that he was shown.
 - That a field is marked just when it has a typo, and that the wolf is shown what the fields read.
+- That a count leaves the answer field just when it's no longer on offer, whichever tab changed the
+  sheet, and that a number of your own stays.
 - The pace of a drift, the pars, where the aim points, and how typed numbers are read.
 - All that the page shows and saves. Page tests play whole games, go on from a save that the first
   version wrote, and read back the dates, the notebook, the chart and the wheel.

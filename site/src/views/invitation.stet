@@ -42,12 +42,30 @@ pub view Envelope() {
 
 pub view AnswerForm() {
   var typed = ""
+  var is_from_count = false
   var problem: Text? = none
-  live counted = if play.feast is some(feast) { play.guess.day_of(feast) } else { none }
+  live counted = if play.feast is some(feast) and not play.has_typo {
+    play.guess.day_of(feast)
+  } else {
+    none
+  }
 
   fn retype(text: Str) {
     @typed = text
+    @is_from_count = false
     @problem = none
+  }
+
+  fn use_count(days: Int) {
+    retype(days.with_commas())
+    @is_from_count = true
+  }
+
+  // An old count would pass for the new calendar's. A number of the player's own is left alone.
+  task drop_old_count {
+    restart on @counted
+
+    if @is_from_count { retype("") }
   }
 
   fn submit() {
@@ -68,9 +86,7 @@ pub view AnswerForm() {
     } else if @counted is some(days) {
       <p class="count">
         <span>"By your calendar, it's {words.days(days)}."</span>
-        <button type="button" class="small" on.click={retype(days.with_commas())}>
-          "Use that"
-        </button>
+        <button type="button" class="small" on.click={use_count(days)}>"Use that"</button>
       </p>
     } else {
       <p class="count danger">"Your calendar has no such date, and the wolf's does."</p>
