@@ -3,7 +3,8 @@ import ../app { fill_cub_months }
 import ../play { open_game }
 import ../rules/game { Game }
 import ../rules/sheet { Rule }
-import ./verdict { break_seal }
+import ./masthead { visit }
+import ./verdict { break_seal, tell_the_sheep }
 
 with test_tabs
 
@@ -59,6 +60,39 @@ test "a number that was typed or edited stays, even if it's the count" {
 
   tab.type("Extra days: every", "7")
   expect offer(tab) == offer_of("122,883") and tab.value(answer) == "122,866"
+}
+
+const left_out = "Your calendar can't count the days until you mend the exception that's left out."
+
+test "there's no count while an exception is left out, but an answer can still be typed" {
+  tab = open_tab("/")
+  visit(tab, 2)
+  for (label, text) in [
+    ("Days in Sleet", "24"),
+    ("Days in Gristle", "38"),
+    ("Days in Prowl", "40"),
+    ("Days in Bramble", "22"),
+    ("Days in Howl", "32"),
+    ("Extra days: how many days", "3"),
+    ("Extra days: which month", "Howl"),
+    ("Extra days: every", "8"),
+    ("Extra days: except every", "33"),
+  ] {
+    tab.type(label, text)
+  }
+
+  break_seal(tab)
+  expect offer(tab) == left_out
+  tab.reload()
+  expect offer(tab) == left_out and not tab.is_visible("Use that")
+
+  tab.type("Extra days: except every", "32")
+  expect offer(tab) == offer_of("137,375")
+  tab.click("Use that")
+  tab.type("Extra days: except every", "33")
+  expect offer(tab) == left_out and tab.value(answer) == ""
+  tell_the_sheep(tab, "137,375")
+  expect tab.is_visible("The sheep are elsewhere!")
 }
 
 // Old Grizzle's No. 1 has months of 24, 38, 40, 22 and 32 days. Howl gains 3 every 8 years, except
