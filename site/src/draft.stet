@@ -1,7 +1,7 @@
 // What's been typed in the sheet's fields, some of which may be no use to the sheet.
-import ./rules/calendar { Days }
+import ./rules/calendar { Date, Days }
 import ./rules/cycle { Period }
-import ./rules/sheet { Change, Rule, RuleKind, Sheet }
+import ./rules/sheet { Change, Rule, RuleKind, Sheet, is_written_on }
 import ./words
 
 pub type Field = month(Size) | length(RuleKind) | period(RuleKind) | skip(RuleKind) | keep(RuleKind)
@@ -58,6 +58,20 @@ pub fn Draft.is_marked(self, sheet: Sheet, field: Field) -> Bool {
 
 pub fn Draft.has_typo(self, sheet: Sheet) -> Bool {
   @typed.any((field, _) => @is_marked(sheet, field))
+}
+
+// The days to the feast by the player's calendar, or why they can't be counted.
+pub type Count = days(Int) | typo | no_such_date
+
+pub fn Draft.count_to(self, sheet: Sheet, feast: Date) -> Count {
+  spec is_readable = is_written_on(sheet.calendar(), sheet) and not @has_typo(sheet)
+
+  // A count is for the calendar that can be read in the fields, which has one if it has the date.
+  claim if result is :days(days) { is_readable and sheet.calendar().day_of(feast) == days }
+  claim if is_readable and sheet.calendar().day_of(feast) is some(days) { result == :days(days) }
+
+  if @has_typo(sheet) { return :typo }
+  :days(sheet.calendar().day_of(feast) else return :no_such_date)
 }
 
 // A field that isn't marked always reads as the sheet does, even once another tab has changed that.

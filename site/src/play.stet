@@ -38,6 +38,7 @@ pub live guess = @current.sheet.calendar()
 // A typo is no part of the game, so it isn't saved.
 pub var entries = Draft {}
 pub live has_typo = @entries.has_typo(@current.sheet)
+pub live count = if @feast is some(date) { @entries.count_to(@current.sheet, date) } else { none }
 
 task drop_typos {
   restart on @wolf, @number, @invention, @current.is_over()

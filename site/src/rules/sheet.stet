@@ -81,6 +81,15 @@ spec fn is_drawn_from(leap: Leap?, rule: Rule) -> Bool {
     and (used.cycle.keep is none or used.cycle.keep == rule.keep)
 }
 
+// Says that a calendar is all that's written on a sheet, and nothing else.
+pub spec fn is_written_on(read: Calendar, sheet: Sheet) -> Bool {
+  read.months == sheet.months
+    and is_drawn_from(read.extra_days, sheet.extra_days)
+    and is_drawn_from(read.extra_month, sheet.extra_month)
+    and is_whole(read.extra_days, sheet.extra_days)
+    and is_whole(read.extra_month, sheet.extra_month)
+}
+
 // An exception that doesn't fit is left out, so that there's always a calendar to compare.
 pub fn Sheet.calendar(self) -> Calendar {
   claim never panics

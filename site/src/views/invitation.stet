@@ -44,11 +44,6 @@ pub view AnswerForm() {
   var typed = ""
   var is_from_count = false
   var problem: Text? = none
-  live counted = if play.feast is some(feast) and not play.has_typo {
-    play.guess.day_of(feast)
-  } else {
-    none
-  }
 
   fn retype(text: Str) {
     @typed = text
@@ -63,7 +58,7 @@ pub view AnswerForm() {
 
   // An old count would pass for the new calendar's. A number of the player's own is left alone.
   task drop_old_count {
-    restart on @counted
+    restart on play.count
 
     if @is_from_count { retype("") }
   }
@@ -79,17 +74,18 @@ pub view AnswerForm() {
 
   <form on.submit={submit()}>
     <label for="answer">"How many days until the dinner?"</label>
-    if play.has_typo {
-      <p class="count danger">
-        "Your calendar can't count the days until you mend what's marked in red."
-      </p>
-    } else if @counted is some(days) {
-      <p class="count">
+    match play.count {
+      some(:days(days)) => <p class="count">
         <span>"By your calendar, it's {words.days(days)}."</span>
         <button type="button" class="small" on.click={use_count(days)}>"Use that"</button>
       </p>
-    } else {
-      <p class="count danger">"Your calendar has no such date, and the wolf's does."</p>
+      some(:typo) => <p class="count danger">
+        "Your calendar can't count the days until you mend what's marked in red."
+      </p>
+      some(:no_such_date) => <p class="count danger">
+        "Your calendar has no such date, and the wolf's does."
+      </p>
+      none => {}
     }
     <div class="entry">
       <input

@@ -143,7 +143,32 @@ fn write(tab: BrowserTab, which: Int) {
   expect tab.value(label) == text
 }
 
-test "the answer holds what the player typed, or a count that's been on offer since it was used" (
+fn number_in(tab: BrowserTab, label: Str) -> Int? { tab.value(label).to_int() }
+
+// Counts a year at a time from what the fields read, unless the sheet complains of any of them.
+fn count_by_hand(tab: BrowserTab) -> Text? {
+  if tab.count(css("#sheet .danger")) > 0 { return none }
+  grizzle = Game(:grizzle, 1)
+  feast = grizzle.puzzle().feast
+  :ordinary(feast_month) = feast.month else panic("he has no extra month")
+  plain = grizzle.names().months.filter_map(name => number_in(tab, "Days in {name}"))
+  after = try number_in(tab, "Extra days: which month")
+  extra = try number_in(tab, "Extra days: how many days")
+  (period, skip) = (number_in(tab, "Extra days: every"), number_in(tab, "Extra days: except every"))
+  var days = feast.day - 1
+  for year in 1..=feast.year {
+    var lengths = copy plain
+    if divides(period, year) and not divides(skip, year) { lengths[after] += extra }
+    if year == feast.year and lengths[feast_month] < feast.day { return none }
+    days += if year == feast.year { lengths[..feast_month].sum() } else { lengths.sum() }
+  }
+
+  days.with_commas()
+}
+
+fn divides(period: Int?, year: Int) -> Bool { period is some(years) and year % years == 0 }
+
+test "a count is for the sheet as it reads, and stays in the answer just while it's on offer" (
   steps: Steps,
 ) {
   tab = open_grizzle_invitation()
@@ -173,6 +198,7 @@ test "the answer holds what the player typed, or a count that's been on offer si
       }
     }
 
+    expect count_on_offer(tab) == count_by_hand(tab)
     if not is_players_own and count_on_offer(tab) != expected { expected = "" }
     expect tab.value(answer) == expected
   }
