@@ -42,7 +42,8 @@ A length is from 1 to 99 days, and a period is blank or from 2 to 9,999 years. A
 anything else keeps it and is marked, and until it's mended there's no showing and no count of the
 days to the feast. The sheet follows each key, so all else goes by the field's last good value,
 which is 10 if you typed 100. A reload, the final answer or a change of game puts that back in the
-field.
+field. There's no showing and no count while an exception is left out, either. You can still type
+an answer of your own.
 
 Once the seal is broken, "Use that" puts your calendar's count in the answer field. It stays only
 while it's the count on offer, and the field is emptied when the count changes or goes. A number
@@ -141,6 +142,8 @@ These hold for every calendar that a wolf or a player can have.
 - **The wolf is shown the calendar on your sheet,** with its months, and each rule's length, place
   and period. An exception is left out only if the line above it isn't in use, or it isn't a larger
   multiple of that line. The sheet reports a problem exactly when one is left out.
+- **The days to the feast are counted by the calendar on your sheet,** just when it has that date,
+  no field has a typo and no exception is left out.
 - **The notebook has just what was paid for:** each day that you asked about, and for each showing,
   the first wrong day and the day before it. They come once each, and in order. A drift is how many
   days too soon your calendar reaches the wolf's date, and is zero exactly when the dates agree.
@@ -168,9 +171,9 @@ These hold for every calendar that a wolf or a player can have.
 
 ### Where the proofs stop
 
-- They're about the rules, which are in rules/ and blueprint.stet. It's only tested that the page
-  reads what you type, hands the rules the right game, draft or link, shows what comes back, and
-  keeps it all through a reload.
+- They're about the rules, which are in rules/, draft.stet and blueprint.stet. It's only tested that
+  the page reads what you type, hands the rules the right game, draft or link, shows what comes
+  back, and keeps it all through a reload.
 - They tell months apart by their places, and know nothing of how a name looks on the page.
 - Where a step needs a yes, they show that some dialog got one. That it asked about that step, and
   about the same game or draft, is only tested.
@@ -231,7 +234,7 @@ the calendar with our own.
 | rules/sheet, game, progress | The player's calendar, one game, and all that's saved |
 | rules/notebook, advice | The wolf's replies, the drift, and the ewe's reasoning |
 | play, question | The page's state |
-| draft | What's typed in the sheet's fields, and which of it is a typo |
+| draft | What's typed in the sheet's fields, which of it is a typo, and the count that it gives |
 | blueprint, inventing | The workshop's draft, its mistakes and a game's copy, and the workshop's state |
 | sharing | A link's address, and what happens when one is opened |
 | app | The page's layout, and the claims about what any part of it may call |

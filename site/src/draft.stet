@@ -61,16 +61,18 @@ pub fn Draft.has_typo(self, sheet: Sheet) -> Bool {
 }
 
 // The days to the feast by the player's calendar, or why they can't be counted.
-pub type Count = days(Int) | typo | no_such_date
+pub type Count = days(Int) | typo | misfit | no_such_date
 
 pub fn Draft.count_to(self, sheet: Sheet, feast: Date) -> Count {
   spec is_readable = is_written_on(sheet.calendar(), sheet) and not @has_typo(sheet)
 
-  // A count is for the calendar that can be read in the fields, which has one if it has the date.
+  // There's a count just when the fields can be read as a calendar that has the date, and it's
+  // that calendar's.
   claim if result is :days(days) { is_readable and sheet.calendar().day_of(feast) == days }
   claim if is_readable and sheet.calendar().day_of(feast) is some(days) { result == :days(days) }
 
   if @has_typo(sheet) { return :typo }
+  if sheet.has_misfit() { return :misfit }
   :days(sheet.calendar().day_of(feast) else return :no_such_date)
 }
 

@@ -82,6 +82,9 @@ pub view AnswerForm() {
       some(:typo) => <p class="count danger">
         "Your calendar can't count the days until you mend what's marked in red."
       </p>
+      some(:misfit) => <p class="count danger">
+        "Your calendar can't count the days until you mend the exception that's left out."
+      </p>
       some(:no_such_date) => <p class="count danger">
         "Your calendar has no such date, and the wolf's does."
       </p>
