@@ -1,6 +1,6 @@
 // The cub's first calendar has months of 35, 31, 33 and 29 days, and Snooze gains a day every 7
 // years. Its feast is on the 25th of Snooze, Year 959.
-import test_tabs { BrowserTab, css, open_tab, role }
+import test_tabs { BrowserTab, css, open_blank_tab, open_tab, role }
 
 with test_tabs
 
@@ -16,6 +16,21 @@ pub fn fill_cub_months(tab: BrowserTab) {
 }
 
 pub fn speech(tab: BrowserTab) -> Text { tab.texts(css(".speech p")).join(" ") }
+
+// A touch screen gets larger text and fields than a window of the same size.
+pub data Screen { width: Int, height: Int, is_touch: Bool = true }
+
+pub const phone = Screen { width: 360, height: 640 }
+
+pub fn open_on(screen: Screen, address: Str) -> BrowserTab {
+  tab = open_blank_tab()
+
+  // In the other order, the page is laid out for a mouse.
+  tab.resize(screen.width, screen.height)
+  if screen.is_touch { tab.add_touch_screen() }
+  tab.visit(address)
+  tab
+}
 
 test "the wolf names the date for near and distant days" {
   tab = open_tab("/")

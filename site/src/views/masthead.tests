@@ -1,5 +1,5 @@
 import test_tabs { BrowserTab, css, open_tab }
-import ../app { ask, speech }
+import ../app { Screen, ask, open_on, phone, speech }
 import ./verdict { break_seal, tell_the_sheep }
 
 with test_tabs
@@ -152,4 +152,30 @@ test "the help explains the workshop" {
   tab.click("How to play")
   expect tab.has_text(css("dialog"), "In the workshop, invent your own months")
   expect tab.has_text(css("dialog"), "Once you've answered a puzzle, “Copy from the table” fills")
+}
+
+// Whether all of something is inside the part of its dialog that's on the screen.
+fn is_in_sight(tab: BrowserTab, screen: Screen, target: Str) -> Bool {
+  (box, frame) = (tab.bounding_box(target), tab.bounding_box(css("dialog")))
+  box.y >= max(frame.y, 0.0)
+    and box.y + box.height <= min(frame.y + frame.height, F64(screen.height))
+}
+
+test "the help opens at its title every time, and Got it and Escape close it" {
+  set_time_limit(120s)
+  screen = each(
+    phone,
+    Screen { width: 390, height: 844 },
+    Screen { width: 1280, height: 600, is_touch: false },
+  )
+  tab = open_on(screen, "/")
+  for is_by_key in [false, true, false] {
+    tab.click("How to play")
+    expect is_in_sight(tab, screen, css(".help h2"))
+    expect is_in_sight(tab, screen, css(".help p:first-of-type"))
+    tab.scroll_by(css("dialog"), 0.0, 5000.0)
+    expect is_in_sight(tab, screen, "Got it") and not is_in_sight(tab, screen, css(".help h2"))
+    if is_by_key { tab.press("escape") } else { tab.click("Got it") }
+    expect tab.count(css("dialog")) == 0
+  }
 }
