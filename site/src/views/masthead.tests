@@ -1,5 +1,5 @@
 import test_tabs { BrowserTab, css, open_tab }
-import ../app { Screen, ask, open_on, phone, speech }
+import ../app { Screen, ask, open_on, phone, speech, tight_screens }
 import ./verdict { break_seal, tell_the_sheep }
 
 with test_tabs
@@ -177,5 +177,16 @@ test "the help opens at its title every time, and Got it and Escape close it" {
     expect is_in_sight(tab, screen, "Got it") and not is_in_sight(tab, screen, css(".help h2"))
     if is_by_key { tab.press("escape") } else { tab.click("Got it") }
     expect tab.count(css("dialog")) == 0
+  }
+}
+
+test "whatever a button of the masthead or the envelope opens, it opens at its title" {
+  set_time_limit(120s)
+  screen = each(tight_screens)
+  tab = open_on(screen, "/")
+  for button in tab.texts(css(".tools button, .envelope button")) {
+    tab.click(button)
+    expect is_in_sight(tab, screen, css("dialog h2"))
+    tab.press("escape")
   }
 }
