@@ -37,6 +37,8 @@ header :global(:focus-visible) { outline-color: #f5c531 }
 
 .help { display: grid; gap: 0.7rem }
 
+.help h2 { outline: none }
+
 .help button { justify-self: end }
 
 @media (max-width: 1099px) {

@@ -85,7 +85,8 @@ view NewCalendar(current: PuzzleNumber, on.close) {
 view Help(on.close) {
   <dialog.Dialog aria-label="How to play" on.close={on.close()}>
     <div class="help">
-      <h2>"How to play"</h2>
+      // A dialog scrolls to what has the focus, which would otherwise be the button at its end.
+      <h2 tabindex="-1" autofocus>"How to play"</h2>
       <p>
         "The wolf has invented a calendar, and is planning a great dinner centuries from now. Say exactly how many days remain, and the sheep can arrange to be elsewhere. Today is day 0, and the first day of Year 1."
       </p>
