@@ -1,9 +1,11 @@
 import test_tabs { css, open_tab }
-import ../app { ask, fill_cub_months }
+import ../app { ask, fill_cub_months, open_on, phone }
 import ../play { open_game, saved_game }
 import ../rules/calendar { Calendar }
 import ../rules/game { Game }
+import ../rules/invention { fen }
 import ../rules/sheet { Rule }
+import ../sharing { link_to }
 import ./masthead { start_number, visit }
 import ./verdict { break_seal, tell_the_sheep }
 
@@ -157,6 +159,21 @@ test "the arrow keys step a number, as far as its limits" {
   tab.press(key)
   tab.reload()
   expect tab.value(field) == stepped
+}
+
+test "periods of four digits can be read on a phone" {
+  set_time_limit(120s)
+  tab = open_on(phone, link_to(fen()))
+  for rule in ["Extra days", "Extra month"] {
+    for (lead, years) in [("every", "1111"), ("except every", "3333"), ("unless every", "9999")] {
+      tab.type("{rule}: {lead}", years)
+    }
+  }
+
+  expect tab.count(css(".periods input")) == 6
+  for part in [".periods input", ".periods", "html"] {
+    expect not tab.overflows_horizontally(css(part))
+  }
 }
 
 // Grandmother's sheet has every kind of field.
