@@ -1,6 +1,11 @@
 // The cub's first calendar has months of 35, 31, 33 and 29 days, and Snooze gains a day every 7
 // years. Its feast is on the 25th of Snooze, Year 959.
 import test_tabs { BrowserTab, css, open_blank_tab, open_tab, role }
+import ./rules/invention { tick_tock }
+import ./sharing { link_to }
+import ./views/masthead { visit }
+import ./views/verdict { break_seal }
+import ./rules/wolf
 
 with test_tabs
 
@@ -82,6 +87,61 @@ test "the page fits a phone, even with the longest answer" {
   tab.click("Show it to the wolf")
   expect not tab.overflows_horizontally(css("html"))
   expect not tab.overflows_horizontally(css(".answers"))
+}
+
+// Fills each of a form's number fields with the widest number that it allows.
+fn fill_to_the_limit(tab: BrowserTab, form: Str, months: [Text]) {
+  var entries = months.map(name => ("Days in {name}", "99"))
+  for rule in ["Extra days", "Extra month"] {
+    entries.push(("{rule}: how many days", "99"))
+    for lead in ["every", "except every", "unless every"] {
+      entries.push(("{rule}: {lead}", "9,999"))
+    }
+  }
+
+  entries.extend([("Feast: day", "198"), ("Feast: year", "999"), ("Par", "99")])
+  var filled = 0
+  for (label, text) in entries {
+    field = css("{form} [aria-label='{label}']")
+    if tab.count(field) == 0 { continue }
+    tab.type(field, text)
+    filled += 1
+  }
+
+  expect filled == tab.count(css("{form} input[inputmode=numeric]"))
+}
+
+fn expect_nothing_cut_off(tab: BrowserTab) {
+  for part in ["input", "fieldset", ".entry", ".column", "html"] {
+    expect not tab.overflows_horizontally(css(part))
+  }
+}
+
+test "on any screen, each field of a sheet or the workshop shows its widest number in full" {
+  set_time_limit(120s)
+  tab = open_on(each(tight_screens), link_to(tick_tock()))
+  fill_to_the_limit(tab, "#sheet", tick_tock().names.months)
+  expect_nothing_cut_off(tab)
+
+  // Hers has the most months of the sheets that set them four to a row.
+  visit(tab, 4)
+  fill_to_the_limit(tab, "#sheet", wolf.Regular(:grandmother).names().months)
+  tab.click("Be the wolf")
+  fill_to_the_limit(tab, ".workshop", ["month 1", "month 2", "month 3"])
+  expect_nothing_cut_off(tab)
+}
+
+test "on any screen, the question, the aim and the answer show their widest numbers in full" {
+  set_time_limit(120s)
+  tab = open_on(each(tight_screens), link_to(tick_tock()))
+  for name in ["Tick", "Tock"] { tab.type("Days in {name}", "1") }
+  tab.type(css("#question"), "999,999,999,999,999")
+  expect tab.value("Year to ask about") == "500000000000000"
+  expect_nothing_cut_off(tab)
+
+  break_seal(tab)
+  tab.type(css("#answer"), "999,999,999,999,999")
+  expect_nothing_cut_off(tab)
 }
 
 test "a damaged save gives a fresh game" {
