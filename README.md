@@ -27,7 +27,9 @@ that rule was kept, and until then the button is off.
 3. **Show it to the wolf** if you like, and hear the first day that it gets wrong.
 4. **Break the seal** on the invitation, and give your one answer.
 
-On a phone, a bar along the bottom leads to the question, the notebook and your calendar.
+On a phone, a bar along the bottom leads to the question, the notebook and your calendar. The
+narrowest screen that's supported is 360 pixels wide. From there up, each field shows any number
+that it allows in full, and "How to play" opens at its title.
 
 There are four wolves, from the Cub with one leap day to Grandmother, who has extra days, an extra
 month and exceptions to her exceptions. Each has 9,999 numbered calendars. A win within par earns
@@ -218,6 +220,8 @@ These hold for every calendar that a wolf or a player can have.
 - That a count leaves the answer field just when it's no longer on offer, whichever tab changed the
   sheet, and that a number of your own stays.
 - The pace of a drift, the pars, where the aim points, and how typed numbers are read.
+- That numbers fit their fields and the help opens at its title, on the tightest screen of each
+  layout. The touch screens are Chromium's emulation.
 - All that the page shows and saves. Page tests play whole games, go on from a save that the first
   version wrote, and read back the dates, the notebook, the chart and the wheel.
 

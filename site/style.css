@@ -80,7 +80,12 @@ dialog { background: var(--parchment); color: var(--ink); --secondary: #e9dab4; 
 
 .roomy .clause select { flex-basis: 10rem }
 
-.periods { display: grid; grid-template-columns: repeat(3, minmax(0, 1fr)); gap: 0.5rem }
+.periods { display: grid; grid-template-columns: repeat(3, minmax(0, 1fr)); align-items: end; gap: 0.5rem }
+
+/* There's always room for 9,999, even if "years" has to go below it. */
+.periods .clause { flex-wrap: wrap; gap: 0 0.25rem }
+
+.periods input { flex: 1; min-width: calc(4.75ch + 0.9rem + 2px); max-width: 4rem }
 
 .reading { font-size: 0.82rem }
 

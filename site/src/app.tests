@@ -142,6 +142,10 @@ test "on any screen, the question, the aim and the answer show their widest numb
   break_seal(tab)
   tab.type(css("#answer"), "999,999,999,999,999")
   expect_nothing_cut_off(tab)
+
+  // What's too long to be an answer doesn't widen the page.
+  tab.paste(css("#answer"), "9".repeat(60))
+  for part in [".entry", "html"] { expect not tab.overflows_horizontally(css(part)) }
 }
 
 test "a damaged save gives a fresh game" {

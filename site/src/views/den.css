@@ -17,9 +17,16 @@
 
 .den :global(form > label), .entry span { font: 700 1.2rem var(--font-heading) }
 
-.den :global(.entry) { display: flex; align-items: center; gap: 0.6rem }
+.den :global(.entry) { display: flex; flex-wrap: wrap; align-items: center; gap: 0.6rem }
 
 .den :global(.entry > :is(input, select)) { flex: 1; width: 0; background-color: var(--background) }
+
+/* A long number widens its field, and what no longer fits goes to the next line. */
+@supports (field-sizing: content) {
+  .den :global(.entry > input) { flex-basis: auto; width: auto; min-width: 0; field-sizing: content }
+
+  .den :global(.entry > select) { flex-basis: 6rem }
+}
 
 .den :global(form input) { font-size: 1.15rem; font-variant-numeric: tabular-nums }
 
