@@ -11,13 +11,6 @@ remain until the great dinner, so that the sheep can be elsewhere.
 It's written in Stet, whose pages are experimental. It needs Node 22.15 or later to build, and has
 only been tried in Chromium.
 
-## A question for the owner
-
-Should a puzzle that hasn't been answered be copied to the workshop? "Copy from the table" was asked
-for with whichever wolf is there, but a copy shows the calendar, the feast and the count of days,
-which would be three bells for nothing. A game gives out its solution only once it's answered, so
-that rule was kept, and until then the button is off.
-
 ## How to play
 
 1. **Ask** about near days to measure the months, and far ones to find the leaps. Type a number of
