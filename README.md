@@ -57,7 +57,7 @@ draft is saved as you type.
   - To judge a name, the characters that Unicode lists as ignorable by default are left out, any run
     of spaces of any kind is taken as one, and it's trimmed. It's marked as blank if nothing is
     left, and as repeated if it's then the same as another, ignoring case. It still keeps those
-    characters and spaces, in the draft and in the link, and they count toward its 12.
+    characters and spaces, in the draft and in the link, and its length is counted with them.
   - Names that look alike in any other way are allowed, such as "Moon" with a Latin M and with a
     Cyrillic one. So an inventor who tries can still make two dates hard to tell apart.
 - **Nothing is corrected for you.** A bad field, an exception that doesn't fit, or a feast that
@@ -138,7 +138,7 @@ These hold for every calendar that a wolf or a player can have.
   and period. An exception is left out only if the line above it isn't in use, or it isn't a larger
   multiple of that line. The sheet reports a problem exactly when one is left out.
 - **The days to the feast are counted by the calendar on your sheet,** just when it has that date,
-  no field has a typo and no exception is left out.
+  no field has a typo and no exception is left out. Finding the typos is only tested.
 - **The notebook has just what was paid for:** each day that you asked about, and for each showing,
   the first wrong day and the day before it. They come once each, and in order. A drift is how many
   days too soon your calendar reaches the wolf's date, and is zero exactly when the dates agree.

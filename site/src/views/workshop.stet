@@ -289,9 +289,10 @@ view Mistake(entry: Entry, subject: Str) {
 
   <p class="reading danger" id={mistake_in(entry)}>
     match problem {
-      :name(
-        :repeated
-      ) => "Another month has that name. Capitals make no difference. Nor do extra spaces or invisible characters."
+      :name(:repeated) => {
+        "Another month has that name. Capitals make no difference. "
+        "Nor do extra spaces or invisible characters."
+      }
       :name(_) => "{subject} needs 1 to {longest_name} characters."
       :out_of_limits => "{words.needs(subject, limits_of(entry))}"
       :misfit(misfit) => if misfit.rule is some(period) {
