@@ -1,50 +1,13 @@
 // The cub's first calendar has months of 35, 31, 33 and 29 days, and Snooze gains a day every 7
 // years. Its feast is on the 25th of Snooze, Year 959.
-import test_tabs { BrowserTab, css, open_blank_tab, open_tab, role }
+import test_tabs { BrowserTab, css, open_tab, role }
 import ./rules/invention { tick_tock }
-import ./sharing { link_to }
-import ./views/masthead { visit }
-import ./views/verdict { break_seal }
 import ./rules/wolf
+import ./testing/player { ask, break_seal, speech, visit }
+import ./testing/saves { link_to }
+import ./testing/screens { open_on, tight_screens }
 
 with test_tabs
-
-pub fn ask(tab: BrowserTab, days: Str) {
-  tab.type("What day is it, Wolf, in…", days)
-  tab.click("Ask")
-}
-
-pub fn fill_cub_months(tab: BrowserTab) {
-  for (name, days) in [("Yip", "35"), ("Nibble", "31"), ("Pounce", "33"), ("Snooze", "29")] {
-    tab.type("Days in {name}", days)
-  }
-}
-
-pub fn speech(tab: BrowserTab) -> Text { tab.texts(css(".speech p")).join(" ") }
-
-// A touch screen gets larger text and fields than a window of the same size.
-pub data Screen { width: Int, height: Int, is_touch: Bool = true }
-
-pub const phone = Screen { width: 360, height: 640 }
-
-// The narrowest screen for each number of columns, a phone on its side, and a short window.
-pub const tight_screens: List<Screen> = [
-  phone,
-  Screen { width: 760, height: 1024 },
-  Screen { width: 1100, height: 820 },
-  Screen { width: 640, height: 280 },
-  Screen { width: 1100, height: 300, is_touch: false },
-]
-
-pub fn open_on(screen: Screen, address: Str) -> BrowserTab {
-  tab = open_blank_tab()
-
-  // In the other order, the page is laid out for a mouse.
-  tab.resize(screen.width, screen.height)
-  if screen.is_touch { tab.add_touch_screen() }
-  tab.visit(address)
-  tab
-}
 
 test "the wolf names the date for near and distant days" {
   tab = open_tab("/")

@@ -1,30 +1,15 @@
 import json
 import test_tabs { BrowserTab, css, open_blank_tab, open_tab, wait }
-import ./app { speech }
 import ./rules/calendar { Calendar, Date }
 import ./rules/invention { fen, fen_calendar, fen_feast, fen_names, invented, tick_tock }
 import ./rules/names { Names }
 import ./rules/progress { having_met_all_but }
 import ./rules/wolf { Regular, regulars }
-import ./sharing { link_to }
-import ./views/masthead
-import ./views/verdict { tell_the_sheep }
+import ./testing/player { speech, start_number, tell_the_sheep }
+import ./testing/saves { link_to, open_game, open_save, save_of, saved_game, sleep_through }
 import ./words
 
 with test_tabs
-
-fn open_save(save: Str, browser: Str = "tab") -> BrowserTab {
-  tab = open_blank_tab(browser: browser)
-  tab.store(:local, "wolf", save)
-  tab.visit("/")
-  tab
-}
-
-fn save_of(game: Game) -> Text { `{"current":` + json.encode(game) + "}" }
-
-pub fn open_game(game: Game, browser: Str = "tab") -> BrowserTab {
-  open_save(save_of(game), browser: browser)
-}
 
 // The first version of the page wrote this, partway through a game with the Cub.
 const first_save = `{"current":{"wolf":"grizzle","number":1,"sheet":{"months":[30,30,30,30,30],`
@@ -39,7 +24,7 @@ const first_save = `{"current":{"wolf":"grizzle","number":1,"sheet":{"months":[3
 test "a game that the first version saved goes on, with the same answers and the same feast" {
   tab = open_save(first_save)
   expect tab.count(css("[role=tab] .earned")) == 2
-  masthead.visit(tab, 1)
+  player.visit(tab, 1)
   expect tab.texts(css(".answers .theirs"))
     == ["30th of Yip, Year 1", "31st of Yip, Year 1", "6th of Nibble, Year 1"]
   expect tab.value("Extra days: every") == "7"
@@ -57,20 +42,20 @@ const save_with_record = `{"current":{"wolf":"cub","number":1,"sheet":{"months":
 test "an older save keeps its bells, and its game goes on as a first try" {
   tab = open_save(save_with_record)
   expect tab.count(css("[role=tab] .earned")) == 2 and not tab.is_visible("Practice")
-  verdict.break_seal(tab)
+  player.break_seal(tab)
   tell_the_sheep(tab, "122,883")
   expect tab.count(css("[role=tab] .earned")) == 3
-  masthead.start_number(tab, "1")
+  start_number(tab, "1")
   expect tab.count(css("[role=tab] .earned")) == 3 and tab.is_visible("Practice")
 }
 
 test "an older save's games count as met if they were begun, whether or not they were waiting" {
   tab = open_save(first_save)
-  masthead.start_number(tab, "1")
+  start_number(tab, "1")
   expect not tab.is_visible("Practice")
-  masthead.visit(tab, 1)
+  player.visit(tab, 1)
   expect not tab.is_visible("Practice")
-  masthead.start_number(tab, "1")
+  start_number(tab, "1")
   expect tab.is_visible("Practice")
 }
 
@@ -87,10 +72,10 @@ test "an older save keeps its games, bells and met calendars, even once a link i
   expect tab.count(css("[role=tab]")) == 4 and tab.is_visible("0 questions · par 16")
   tab.visit(link_to(fen()))
   tab.reload()
-  masthead.visit(tab, 1)
+  player.visit(tab, 1)
   expect tab.count(css("[role=tab] .earned")) == 3 and tab.is_visible("Calendar No. 2")
   expect tab.texts(css(".theirs")) == ["21st of Nibble, Year 1"]
-  masthead.start_number(tab, "1")
+  start_number(tab, "1")
   expect tab.is_visible("Calendar No. 1 Practice")
 }
 
@@ -111,10 +96,10 @@ const save_with_twins = `{"current":{"wolf":"stranger","invention":{"names":{"mo
 test "a save with twin names keeps its bells, its other games and the calendars that were met" {
   tab = open_save(save_with_twins)
   expect not tab.is_visible(unread_notice)
-  masthead.visit(tab, 2)
+  player.visit(tab, 2)
   expect tab.texts(css(".theirs")) == ["39th of Prowl, Year 1"]
-  masthead.visit(tab, 1)
-  masthead.start_number(tab, "1")
+  player.visit(tab, 1)
+  start_number(tab, "1")
   expect tab.is_visible("Calendar No. 1 Practice") and tab.count(css("[role=tab] .earned")) == 3
 
   called = Names { months: ["Tick", "Tock"], extra: "Moon" }
@@ -131,10 +116,10 @@ test "a save with twin names is written back as it was, but for the repeated nam
 
 test "a saved game with twin names goes on, and its days have dates of their own" {
   tab = open_save(save_with_twins)
-  app.ask(tab, "4")
+  player.ask(tab, "4")
   tab.reload()
   expect tab.texts(css(".theirs")) == ["5th of Red Moon, Year 1", "5th of Month 2, Year 1"]
-  verdict.break_seal(tab)
+  player.break_seal(tab)
   tell_the_sheep(tab, "29,944")
   expect tab.has_text(css(".verdict"), "2 questions, against a par of 10")
 }
@@ -150,7 +135,7 @@ test "the page offers the one calendar that hasn't been met" {
   tab.click("Play another calendar")
   expect tab.is_visible("Calendar No. 4321")
 
-  app.ask(tab, "40")
+  player.ask(tab, "40")
   tab.click("New calendar")
   expect tab.has_text(css("dialog"), "practice")
 }
@@ -165,7 +150,7 @@ test "a save that can't be read gives a fresh start, and says so" {
   tab.click("Dismiss")
   expect not tab.is_visible(unread_notice)
 
-  app.ask(tab, "100")
+  player.ask(tab, "100")
   tab.reload()
   expect tab.texts(css(".day")) == ["100"] and not tab.is_visible(unread_notice)
   expect tab.stored(:local, "wolf.unread") == damaged
@@ -194,7 +179,7 @@ test "however a save is damaged, the player is told just when the bells are gone
   }
 
   // The first step may only catch up, and the notice has to outlast a save.
-  for days in ["4", "5"] { app.ask(tab, days) }
+  for days in ["4", "5"] { player.ask(tab, days) }
   wait(1h)
   is_unreadable = json.try_decode<Progress>(damaged) is none
   is_lost = is_unreadable and arrival == :on_opening
@@ -211,23 +196,12 @@ test "the page invents the same puzzles as the rules' tests do" {
   (opponent, chosen) = (each(regulars), each(3, 11, 9999))
   expected = puzzle.Puzzle(opponent, chosen)
   tab = open_game(Game(opponent, chosen))
-  app.ask(tab, "{expected.days_left}")
+  player.ask(tab, "{expected.days_left}")
   expect speech(tab).ends_with("be the {words.date(opponent.names(), expected.feast)}")
-  verdict.break_seal(tab)
+  player.break_seal(tab)
   expect speech(tab).ends_with("on the {words.date(opponent.names(), expected.feast)}")
   tell_the_sheep(tab, "{expected.days_left}")
   expect tab.has_text(css(".verdict"), "in {words.days(expected.days_left)}, just as you said.")
-}
-
-// Gives a tab that shows one game, and has slept through another being put on the table.
-pub fn sleep_through(shown: Game, newer: Game) -> BrowserTab {
-  tab = open_game(shown)
-  tab.store(:local, "wolf", save_of(newer), is_heard: false)
-  tab
-}
-
-pub fn saved_game(tab: BrowserTab) -> Game? {
-  json.try_decode<Progress>(try tab.stored(:local, "wolf"))?.current
 }
 
 test "a tab that's fallen behind doesn't spend another game's one answer" {
@@ -247,10 +221,10 @@ test "a tab that's fallen behind catches up, and leaves the other game alone" {
   newer.make(:asked(70))
   tab = sleep_through(Game(:cub, 1), newer)
   match each(Deed.all) {
-    :ask => app.ask(tab, "40")
+    :ask => player.ask(tab, "40")
     :show => tab.click("Show it to the wolf")
     :change_sheet => tab.type("Days in Yip", "7")
-    :break_seal => verdict.break_seal(tab)
+    :break_seal => player.break_seal(tab)
     :start_afresh => {
       tab.click("New calendar")
       tab.click("Start")
@@ -312,7 +286,7 @@ test "a question that's dropped is left in its field, to be asked again" {
   var newer = Game(:cub, 1)
   newer.make(:asked(70))
   tab = sleep_through(Game(:cub, 1), newer)
-  app.ask(tab, "40")
+  player.ask(tab, "40")
   expect tab.texts(css(".day")) == ["70"]
   tab.click("Ask")
   expect tab.texts(css(".day")) == ["40", "70"]
@@ -321,8 +295,8 @@ test "a question that's dropped is left in its field, to be asked again" {
 test "a game that can't be saved isn't mistaken for one that's fallen behind" {
   tab = open_game(Game(:cub, 1))
   tab.set_storage_full(true)
-  for days in ["40", "70"] { app.ask(tab, days) }
-  verdict.break_seal(tab)
+  for days in ["40", "70"] { player.ask(tab, days) }
+  player.break_seal(tab)
   tell_the_sheep(tab, "122,883")
   expect tab.has_text(css(".verdict"), "2 questions, against a par of 10")
 }
@@ -354,13 +328,13 @@ fn take_step(tab: BrowserTab, step: Step) -> Bool {
   is_asking = tab.is_visible("Ask")
   is_over = tab.is_disabled("Days in Yip")
   match step {
-    :ask(days) if is_asking => app.ask(tab, "{days}")
+    :ask(days) if is_asking => player.ask(tab, "{days}")
     :show if is_asking => tab.click("Show it to the wolf")
     :set_month(days) if not is_over => tab.type("Days in Yip", "{days}")
     :set_period(years) if not is_over => tab.type("Extra days: every", "{years}")
-    :break_seal if is_asking => verdict.break_seal(tab)
+    :break_seal if is_asking => player.break_seal(tab)
     :answer if tab.is_visible("Tell the sheep") => tell_the_sheep(tab, "5")
-    :start(chosen) => masthead.start_number(tab, "{chosen}")
+    :start(chosen) => start_number(tab, "{chosen}")
     else => return false
   }
 
@@ -410,7 +384,7 @@ fn expect_no_leak(first: Game, second: Game, questions: [Str]) {
         2 => tab.type("{rule}: every", "5")
         3 => tab.click("Show it to the wolf")
         4 => tab.type("Year to ask about", "500")
-        _ if step - 5 < questions.size => app.ask(tab, questions[step - 5])
+        _ if step - 5 < questions.size => player.ask(tab, questions[step - 5])
         else => tab.click("Break the seal")
       }
     }
@@ -461,7 +435,7 @@ test "the Stranger's invitation tells the feast's date, and nothing of the calen
   tabs = [open_tab(link_to(fen())), open_tab(link_to(longer), browser: "other")]
   for tab in tabs {
     tab.type("Extra month: every", "3")
-    verdict.break_seal(tab)
+    player.break_seal(tab)
   }
 
   expect sights(tabs[0], none) == sights(tabs[1], none)
@@ -489,7 +463,7 @@ test "the invitation tells the feast's date, and nothing of the calendar or the 
   opponent = each(regulars)
   (one, other) = with_one_feast(opponent)
   tabs = [open_game(Game(opponent, one)), open_game(Game(opponent, other), browser: "other")]
-  for tab in tabs { verdict.break_seal(tab) }
+  for tab in tabs { player.break_seal(tab) }
   expect sights(tabs[0], one) == sights(tabs[1], other)
 
   // Months this long have every date, so the player's own count is offered.

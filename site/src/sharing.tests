@@ -1,18 +1,14 @@
 import test_tabs { BrowserTab, css, open_tab, role, wait }
-import ./app { ask, speech }
-import ./play { saved_game }
 import ./rules/calendar { Calendar }
 import ./rules/game { Game }
 import ./rules/invention {
   fen, fen_calendar, fen_feast, fen_in_disguise, fen_names, invented, tick_tock,
 }
 import ./rules/link { fen_code, fen_numbers, forged }
-import ./views/masthead { visit }
-import ./views/verdict { break_seal, tell_the_sheep }
+import ./testing/player { ask, break_seal, speech, tell_the_sheep, visit }
+import ./testing/saves { link_to, saved_game, sleep_through }
 
 with test_tabs
-
-pub fn link_to(made: Invention) -> Text { "/#wolf={link.code_of(made)}" }
 
 const unread = "That link can't be read, so nothing has changed. Ask your friend to send it again."
 const question = "Replace the Stranger's puzzle?"
@@ -152,7 +148,7 @@ test "a yes to replacing a game doesn't throw away what another tab has done sin
 test "a tab that's fallen behind asks about a game that it hasn't seen" {
   var played = game.with_stranger(fen())
   played.make(:asked(100))
-  tab = play.sleep_through(Game(:cub, 1), played)
+  tab = sleep_through(Game(:cub, 1), played)
   tab.visit(link_to(tick_tock()))
   tab.click("Keep my game")
   expect saved_game(tab) == played

@@ -1,6 +1,6 @@
 import test_tabs { BrowserTab, css, open_tab, wait }
-import ../app { ask, fill_cub_months }
 import ../rules/calendar { Day }
+import ../testing/player { ask, fill_cub_months }
 
 with test_tabs
 

@@ -1,13 +1,11 @@
 import test_tabs { css, open_tab }
-import ../app { ask, fill_cub_months, open_on, phone }
-import ../play { open_game, saved_game }
 import ../rules/calendar { Calendar }
 import ../rules/game { Game }
 import ../rules/invention { fen }
 import ../rules/sheet { Rule }
-import ../sharing { link_to }
-import ./masthead { start_number, visit }
-import ./verdict { break_seal, tell_the_sheep }
+import ../testing/player { ask, break_seal, fill_cub_months, start_number, tell_the_sheep, visit }
+import ../testing/saves { link_to, open_game, saved_game }
+import ../testing/screens { open_on, phone }
 
 with test_tabs
 

@@ -1,10 +1,9 @@
 import test_tabs { BrowserTab, css, open_tab }
-import ../app { ask, fill_cub_months }
-import ../play { open_game }
 import ../rules/game { Game }
 import ../rules/invention { fen }
 import ../rules/sheet { Rule }
-import ./masthead { visit }
+import ../testing/player { ask, fill_cub_months, visit }
+import ../testing/saves { open_game }
 
 with test_tabs
 

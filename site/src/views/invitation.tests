@@ -1,10 +1,8 @@
 import test_tabs { BrowserTab, css, open_tab }
-import ../app { fill_cub_months }
-import ../play { open_game }
 import ../rules/game { Game }
 import ../rules/sheet { Rule }
-import ./masthead { visit }
-import ./verdict { break_seal, tell_the_sheep }
+import ../testing/player { break_seal, fill_cub_months, tell_the_sheep, visit }
+import ../testing/saves { open_game }
 
 with test_tabs
 

@@ -1,7 +1,5 @@
 import test_tabs { BrowserTab, css, open_tab }
-import ../app { ask }
-import ./masthead { visit }
-import ./verdict { break_seal, tell_the_sheep }
+import ../testing/player { ask, break_seal, tell_the_sheep, visit }
 
 with test_tabs
 

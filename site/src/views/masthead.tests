@@ -1,10 +1,8 @@
 import test_tabs { BrowserTab, css, open_tab }
-import ../app { Screen, ask, open_on, phone, speech, tight_screens }
-import ./verdict { break_seal, tell_the_sheep }
+import ../testing/player { ask, break_seal, speech, start_number, tell_the_sheep, visit }
+import ../testing/screens { Screen, open_on, phone, tight_screens }
 
 with test_tabs
-
-pub fn visit(tab: BrowserTab, place: Int) { tab.click(css("[role=tab]:nth-of-type({place})")) }
 
 test "each wolf keeps its own game, and a half-typed question is left behind" {
   tab = open_tab("/")
@@ -94,12 +92,6 @@ test "the price of a showing is told as it's charged" {
   expect tab.is_visible("3 questions · par 10")
   tab.click("How to play")
   expect tab.has_text(css("dialog"), "counts as 3 questions,")
-}
-
-pub fn start_number(tab: BrowserTab, number: Str) {
-  tab.click("New calendar")
-  tab.type(css("dialog input"), number)
-  tab.click("Start")
 }
 
 test "only a calendar that's been met is practice, and only with its own wolf" {

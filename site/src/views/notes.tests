@@ -1,7 +1,7 @@
 import test_tabs { css, open_tab }
-import ../app { ask, fill_cub_months }
-import ../play { open_game }
 import ../rules/game { Game }
+import ../testing/player { ask, fill_cub_months }
+import ../testing/saves { open_game }
 
 with test_tabs
 

@@ -1,9 +1,9 @@
 import test_tabs { BrowserTab, css, open_tab }
-import ../app { fill_cub_months, speech }
-import ../play { open_game }
 import ../rules/game { Game }
 import ../rules/parting { first_parting }
 import ../rules/sheet { Rule }
+import ../testing/player { fill_cub_months, speech }
+import ../testing/saves { open_game }
 
 with test_tabs
 

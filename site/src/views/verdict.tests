@@ -1,21 +1,12 @@
 // The feast is 958 years of 128 days, 136 extra days and then 123 more from today: 122,883 in all.
 import test_tabs { BrowserTab, css, open_tab, role }
-import ../app { ask, fill_cub_months, speech }
-import ../play { open_game }
 import ../rules/invention { fen }
-import ./masthead { start_number }
+import ../testing/player {
+  ask, break_seal, fill_cub_months, speech, start_number, tell_the_sheep, visit,
+}
+import ../testing/saves { open_game }
 
 with test_tabs
-
-pub fn break_seal(tab: BrowserTab) {
-  tab.click("Break the seal")
-  tab.click("Break it")
-}
-
-pub fn tell_the_sheep(tab: BrowserTab, days: Str) {
-  tab.type(css("#answer"), days)
-  tab.click("Tell the sheep")
-}
 
 test "the right calendar counts the days, and saves the sheep" {
   tab = open_tab("/")
@@ -205,7 +196,7 @@ test "the Stranger's bells go by the inventor's par, and no tab gains any" {
 
 test "Grandmother's verdict doesn't lead to the Stranger" {
   tab = open_game(game.with_stranger(fen()))
-  masthead.visit(tab, 4)
+  visit(tab, 4)
   break_seal(tab)
   tell_the_sheep(tab, "145,272")
   expect tab.is_visible("The sheep are elsewhere!")

@@ -1,12 +1,10 @@
 import codec
 import test_tabs { BrowserTab, css, open_tab, role }
-import ../app { ask }
-import ../play { open_game }
 import ../rules/game { Game }
 import ../rules/invention
 import ../rules/sheet { Rule }
-import ./masthead { visit }
-import ./verdict { break_seal }
+import ../testing/player { ask, break_seal, tell_the_sheep, visit }
+import ../testing/saves { open_game }
 
 with test_tabs
 
@@ -225,6 +223,6 @@ test "the Stranger's game fits a phone, even with the widest names and the longe
   }
 
   break_seal(tab)
-  verdict.tell_the_sheep(tab, "5")
+  tell_the_sheep(tab, "5")
   for part in ["html", ".reveal"] { expect not tab.overflows_horizontally(css(part)) }
 }

@@ -1,14 +1,11 @@
 import json
 import test_tabs { BrowserTab, css, open_blank_tab, open_tab }
-import ../app { ask, speech }
 import ../blueprint { Blueprint, fen_blueprint, lost }
-import ../play { open_game }
 import ../rules/game { Game }
 import ../rules/invention { fen, long_winded }
 import ../rules/link { fen_code }
-import ../sharing
-import ./masthead
-import ./verdict { break_seal, tell_the_sheep }
+import ../testing/player { ask, break_seal, speech, start_number, tell_the_sheep, visit }
+import ../testing/saves { link_to, open_game }
 
 with test_tabs
 
@@ -428,7 +425,7 @@ test "a copy of the Cub's puzzle disturbs nothing, and is a draft like any other
 
 test "Grandmother's puzzle can be copied after a loss, with all of its exceptions" {
   tab = open_tab("/")
-  masthead.visit(tab, 4)
+  visit(tab, 4)
   break_seal(tab)
   tell_the_sheep(tab, "1")
   tab.click("Be the wolf")
@@ -511,10 +508,10 @@ test "a puzzle can't be copied until it's answered, even if it's practice" {
 
   // The answered game is only waiting now.
   tab.click("Close")
-  masthead.visit(tab, 2)
+  visit(tab, 2)
   expect_no_copy(tab)
   ask(tab, "40")
-  masthead.start_number(tab, "1")
+  start_number(tab, "1")
   expect tab.is_visible("Practice")
   expect_no_copy(tab)
 }
@@ -566,7 +563,7 @@ test "the largest puzzle is copied whole" {
   copy_unasked(tab)
   expect draft_shown(tab)[1..]
     == ["2/Thundersleet/2/10/50", "MMMMMMMMMMMM/7/Snowdropping/3/12/", "5/MMMMMMMMMMMM/501", "99"]
-  expect made_link(tab) == sharing.link_to(long_winded())
+  expect made_link(tab) == link_to(long_winded())
 }
 
 test "a draft that the browser has no room to save is still asked about, and kept" {
