@@ -1,8 +1,7 @@
-// The cub's first calendar has months of 35, 31, 33 and 29 days, and Snooze gains a day every 7
-// years. Its feast is on the 25th of Snooze, Year 959.
 import test_tabs { BrowserTab, css, open_tab, role }
 import ./rules/invention { tick_tock }
 import ./rules/wolf
+import ./testing/forms { Form, field, fill, fill_months }
 import ./testing/player { ask, break_seal, speech, visit }
 import ./testing/saves { link_to }
 import ./testing/screens { open_on, tight_screens }
@@ -53,25 +52,19 @@ test "the page fits a phone, even with the longest answer" {
 }
 
 // Fills each of a form's number fields with the widest number that it allows.
-fn fill_to_the_limit(tab: BrowserTab, form: Str, months: [Text]) {
-  var entries = months.map(name => ("Days in {name}", "99"))
+fn fill_to_the_limit(tab: BrowserTab, form: Form, months: [Text]) {
+  var widest: List<(Text, Text)> = months.map(name => ("Days in {name}", "99"))
   for rule in ["Extra days", "Extra month"] {
-    entries.push(("{rule}: how many days", "99"))
+    widest.push(("{rule}: how many days", "99"))
     for lead in ["every", "except every", "unless every"] {
-      entries.push(("{rule}: {lead}", "9,999"))
+      widest.push(("{rule}: {lead}", "9,999"))
     }
   }
 
-  entries.extend([("Feast: day", "198"), ("Feast: year", "999"), ("Par", "99")])
-  var filled = 0
-  for (label, text) in entries {
-    field = css("{form} [aria-label='{label}']")
-    if tab.count(field) == 0 { continue }
-    tab.type(field, text)
-    filled += 1
-  }
-
-  expect filled == tab.count(css("{form} input[inputmode=numeric]"))
+  widest.extend([("Feast: day", "198"), ("Feast: year", "999"), ("Par", "99")])
+  present = widest.filter(((label, _)) => tab.count(field(form, label)) > 0)
+  fill(tab, form, present)
+  expect present.size == tab.count(css("{form.selector} input[inputmode=numeric]"))
 }
 
 fn expect_nothing_cut_off(tab: BrowserTab) {
@@ -83,21 +76,21 @@ fn expect_nothing_cut_off(tab: BrowserTab) {
 test "on any screen, each field of a sheet or the workshop shows its widest number in full" {
   set_time_limit(120s)
   tab = open_on(each(tight_screens), link_to(tick_tock()))
-  fill_to_the_limit(tab, "#sheet", tick_tock().names.months)
+  fill_to_the_limit(tab, :sheet, tick_tock().names.months)
   expect_nothing_cut_off(tab)
 
   // Hers has the most months of the sheets that set them four to a row.
   visit(tab, 4)
-  fill_to_the_limit(tab, "#sheet", wolf.Regular(:grandmother).names().months)
+  fill_to_the_limit(tab, :sheet, wolf.Regular(:grandmother).names().months)
   tab.click("Be the wolf")
-  fill_to_the_limit(tab, ".workshop", ["month 1", "month 2", "month 3"])
+  fill_to_the_limit(tab, :workshop, ["month 1", "month 2", "month 3"])
   expect_nothing_cut_off(tab)
 }
 
 test "on any screen, the question, the aim and the answer show their widest numbers in full" {
   set_time_limit(120s)
   tab = open_on(each(tight_screens), link_to(tick_tock()))
-  for name in ["Tick", "Tock"] { tab.type("Days in {name}", "1") }
+  fill_months(tab, [("Tick", 1), ("Tock", 1)])
   tab.type(css("#question"), "999,999,999,999,999")
   expect tab.value("Year to ask about") == "500000000000000"
   expect_nothing_cut_off(tab)

@@ -5,6 +5,7 @@ import ./rules/invention {
   fen, fen_calendar, fen_feast, fen_in_disguise, fen_names, invented, tick_tock,
 }
 import ./rules/link { fen_code, fen_numbers, forged }
+import ./testing/forms { fen_months, fill, fill_months, most_of_the_fens_leaps }
 import ./testing/player { ask, break_seal, speech, tell_the_sheep, visit }
 import ./testing/saves { link_to, saved_game, sleep_through }
 
@@ -48,15 +49,12 @@ test "a friend opens the Fen, hears its dates, and wins" {
 
 test "the Stranger says where a calendar parts from his" {
   tab = open_tab(link_to(fen()))
-  for (name, days) in [("Mud", "20"), ("Reed", "61"), ("Frost", "9")] {
-    tab.type("Days in {name}", days)
-  }
-
+  fill_months(tab, fen_months)
   tab.click("Show it to the wolf")
   expect tab.texts(css(".parting strong")) == ["171 days"]
   expect tab.texts(css(".parting span"))[1..] == ["62nd of Reed, Year 2", "1st of Frost, Year 2"]
 
-  fill_fen_leaps(tab)
+  fill(tab, :sheet, most_of_the_fens_leaps)
   tab.click("Show it to the wolf")
   expect tab.texts(css(".parting strong")) == ["4,615 days"]
   expect tab.texts(css(".parting .theirs span")) == ["62nd of Reed, Year 50"]
@@ -65,21 +63,6 @@ test "the Stranger says where a calendar parts from his" {
   tab.type("Extra days: unless every", "50")
   tab.click("Show it to the wolf")
   expect speech(tab).ends_with("It's my calendar exactly!")
-}
-
-// This leaves out "unless every 50".
-fn fill_fen_leaps(tab: BrowserTab) {
-  for (field, text) in [
-    ("Extra days: how many days", "2"),
-    ("Extra days: which month", "Reed"),
-    ("Extra days: every", "2"),
-    ("Extra days: except every", "10"),
-    ("Extra month: how many days", "7"),
-    ("Extra month: every", "3"),
-    ("Extra month: except every", "12"),
-  ] {
-    tab.type(field, text)
-  }
 }
 
 test "the shortest year is counted to the furthest day, and the sheet offers every leap" {
@@ -91,7 +74,7 @@ test "the shortest year is counted to the furthest day, and the sheet offers eve
   expect speech(tab).ends_with("the 1st of Tock, Year 500,000,000,000,000")
 
   // That's 499,999,999,999,999 years of 198 days, and 99 more, less the days that were asked.
-  for name in ["Tick", "Tock"] { tab.type("Days in {name}", "99") }
+  fill_months(tab, [("Tick", 99), ("Tock", 99)])
   expect tab.texts(css(".drift")) == ["97,999,999,999,999,902 days over"]
 }
 

@@ -26,9 +26,3 @@ pub fn start_number(tab: BrowserTab, number: Str) {
   tab.type(css("dialog input"), number)
   tab.click("Start")
 }
-
-pub fn fill_cub_months(tab: BrowserTab) {
-  for (name, days) in [("Yip", "35"), ("Nibble", "31"), ("Pounce", "33"), ("Snooze", "29")] {
-    tab.type("Days in {name}", days)
-  }
-}

@@ -1,6 +1,7 @@
 import test_tabs { BrowserTab, css, open_tab, wait }
 import ../rules/calendar { Day }
-import ../testing/player { ask, fill_cub_months }
+import ../testing/forms { cub_months, fill_months }
+import ../testing/player { ask }
 
 with test_tabs
 
@@ -13,7 +14,7 @@ fn is_at(tab: BrowserTab, dot: Str, x: Int, y: Int) -> Bool {
 
 test "a dot lies on the grid lines that bear its day and its drift" {
   tab = open_tab("/")
-  fill_cub_months(tab)
+  fill_months(tab, cub_months)
   tab.type("Days in Yip", "25")
   ask(tab, "100")
 
@@ -31,7 +32,7 @@ test "a dot lies on the grid lines that bear its day and its drift" {
 
 test "the axes grow to hold the furthest day, and a drift that's over" {
   tab = open_tab("/")
-  fill_cub_months(tab)
+  fill_months(tab, cub_months)
   tab.type("Extra days: every", "2")
 
   // The player has 1/2 - 1/7 of a day too many in each of 1.1 trillion years.
@@ -93,7 +94,7 @@ test "drifts of up to 100 days keep a third of each side, and more is never lowe
 
 test "one huge drift leaves room for a small one" {
   tab = open_tab("/")
-  fill_cub_months(tab)
+  fill_months(tab, cub_months)
   tab.type("Days in Yip", "25")
   for days in ["100", "999,999,999,999,999"] { ask(tab, days) }
 

@@ -3,7 +3,8 @@ import ../rules/calendar { Calendar }
 import ../rules/game { Game }
 import ../rules/invention { fen }
 import ../rules/sheet { Rule }
-import ../testing/player { ask, break_seal, fill_cub_months, start_number, tell_the_sheep, visit }
+import ../testing/forms { build_cub_calendar }
+import ../testing/player { ask, break_seal, start_number, tell_the_sheep, visit }
 import ../testing/saves { link_to, open_game, saved_game }
 import ../testing/screens { open_on, phone }
 
@@ -91,9 +92,7 @@ test "a typo stays in its field, and can't be shown to the wolf" {
 
 test "the days to the feast aren't counted while there's a typo" {
   tab = open_tab("/")
-  fill_cub_months(tab)
-  tab.type("Extra days: which month", "Snooze")
-  tab.type("Extra days: every", "7")
+  build_cub_calendar(tab)
   break_seal(tab)
   expect tab.is_visible("By your calendar, it's 122,883 days.")
   tab.type("Extra days: every", "10000")

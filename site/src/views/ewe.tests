@@ -2,7 +2,8 @@ import test_tabs { BrowserTab, css, open_tab }
 import ../rules/game { Game }
 import ../rules/invention { fen }
 import ../rules/sheet { Rule }
-import ../testing/player { ask, fill_cub_months, visit }
+import ../testing/forms { cub_months, fill_months }
+import ../testing/player { ask, visit }
 import ../testing/saves { open_game }
 
 with test_tabs
@@ -43,7 +44,7 @@ test "with the other wolves, she waits to be asked" {
 
 test "after a showing, she points to the parting and asks for nothing before it" {
   tab = open_tab("/")
-  fill_cub_months(tab)
+  fill_months(tab, cub_months)
   for day in [50, 82, 113, 145] { tab.click("Ask about day {day}") }
   tab.type("Extra days: every", "5")
   tab.type("Extra days: how many days", "2")
@@ -70,7 +71,7 @@ test "she says how long a month must be when the wolf names a day past its end" 
 
 test "she names the dates that bound a leap, the leap that's missing, and the one to try" {
   tab = open_tab("/")
-  fill_cub_months(tab)
+  fill_months(tab, cub_months)
   for days in ["50", "82", "113", "145", "1,000"] { ask(tab, days) }
   expect hint(tab).starts_with("You're right in Yip of Year 2, and wrong by Snooze of Year 8.")
 
@@ -102,7 +103,7 @@ test "she doesn't blame the end of a month for an extra month that's in the wron
 
 test "she doesn't blame months that are right for a leap in Year 2" {
   tab = open_tab("/")
-  fill_cub_months(tab)
+  fill_months(tab, cub_months)
   for days in ["50", "82", "113", "240"] { ask(tab, days) }
   tab.type("Extra days: every", "2")
   expect hint(tab).starts_with("You're right in Snooze of Year 1, and wrong by Snooze of Year 2.")

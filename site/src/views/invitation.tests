@@ -1,7 +1,8 @@
 import test_tabs { BrowserTab, css, open_tab }
 import ../rules/game { Game }
 import ../rules/sheet { Rule }
-import ../testing/player { break_seal, fill_cub_months, tell_the_sheep, visit }
+import ../testing/forms { build_cub_calendar, fill, fill_months }
+import ../testing/player { break_seal, tell_the_sheep, visit }
 import ../testing/saves { open_game }
 
 with test_tabs
@@ -15,9 +16,7 @@ fn offer_of(days: Str) -> Text { "By your calendar, it's {days} days. Use that" 
 // The Cub's period is really 7.
 fn open_with_wrong_period() -> BrowserTab {
   tab = open_tab("/")
-  fill_cub_months(tab)
-  tab.type("Extra days: which month", "Snooze")
-  tab.type("Extra days: every", "8")
+  build_cub_calendar(tab, period: "8")
   break_seal(tab)
   tab
 }
@@ -60,25 +59,23 @@ test "a number that was typed or edited stays, even if it's the count" {
   expect offer(tab) == offer_of("122,883") and tab.value(answer) == "122,866"
 }
 
+// Old Grizzle's No. 1 has these months. Howl gains 3 days every 8 years, except every 32.
+const grizzle_months: List<(Text, Int)> = [
+  ("Sleet", 24), ("Gristle", 38), ("Prowl", 40), ("Bramble", 22), ("Howl", 32),
+]
+
 const left_out = "Your calendar can't count the days until you mend the exception that's left out."
 
 test "there's no count while an exception is left out, but an answer can still be typed" {
   tab = open_tab("/")
   visit(tab, 2)
-  for (label, text) in [
-    ("Days in Sleet", "24"),
-    ("Days in Gristle", "38"),
-    ("Days in Prowl", "40"),
-    ("Days in Bramble", "22"),
-    ("Days in Howl", "32"),
+  fill_months(tab, grizzle_months)
+  fill(tab, :sheet, [
     ("Extra days: how many days", "3"),
     ("Extra days: which month", "Howl"),
     ("Extra days: every", "8"),
     ("Extra days: except every", "33"),
-  ] {
-    tab.type(label, text)
-  }
-
+  ])
   break_seal(tab)
   expect offer(tab) == left_out
   tab.reload()
@@ -93,11 +90,9 @@ test "there's no count while an exception is left out, but an answer can still b
   expect tab.is_visible("The sheep are elsewhere!")
 }
 
-// Old Grizzle's No. 1 has months of 24, 38, 40, 22 and 32 days. Howl gains 3 every 8 years, except
-// every 32.
 fn open_grizzle_invitation() -> BrowserTab {
   var played = Game(:grizzle, 1)
-  for index, days in [24, 38, 40, 22, 32] { played.change_sheet(:month(index, days)) }
+  for index, (_, days) in grizzle_months { played.change_sheet(:month(index, days)) }
   played.change_sheet(:rule(:extra_days, Rule { days: 3, after: 4, period: 8, skip: 32 }))
   played.break_seal()
   open_game(played)

@@ -1,4 +1,5 @@
 import test_tabs { BrowserTab, css, open_tab }
+import ../testing/forms { fill, fill_months }
 import ../testing/player { ask, break_seal, speech, start_number, tell_the_sheep, visit }
 import ../testing/screens { Screen, open_on, phone, tight_screens }
 
@@ -42,14 +43,18 @@ test "a calendar is chosen by its number, and canceling loses nothing" {
 test "Grandmother's calendar can be built, with both rules and every exception" {
   tab = open_tab("/")
   visit(tab, 4)
-  names = ["Bonnet", "Basket", "Thicket", "Latch", "Quilt", "Whisker", "Supper"]
-  for index, days in [24, 27, 36, 42, 26, 18, 19] { tab.type("Days in {names[index]}", "{days}") }
-  tab.type("Extra month: how many days", "13")
-  tab.type("Extra month: which month", "Latch")
-  tab.type("Extra month: every", "6")
-  tab.type("Extra month: except every", "24")
-  tab.type("Extra days: every", "8")
-  tab.type("Extra days: except every", "60")
+  fill_months(tab, [
+    ("Bonnet", 24), ("Basket", 27), ("Thicket", 36), ("Latch", 42), ("Quilt", 26), ("Whisker", 18),
+    ("Supper", 19),
+  ])
+  fill(tab, :sheet, [
+    ("Extra month: how many days", "13"),
+    ("Extra month: which month", "Latch"),
+    ("Extra month: every", "6"),
+    ("Extra month: except every", "24"),
+    ("Extra days: every", "8"),
+    ("Extra days: except every", "60"),
+  ])
   expect tab.is_visible("60 is left out, since it isn't a larger multiple of 8.")
   expect tab.is_disabled("Show it to the wolf")
 

@@ -1,6 +1,7 @@
 import test_tabs { css, open_tab }
 import ../rules/game { Game }
-import ../testing/player { ask, fill_cub_months }
+import ../testing/forms { cub_months, fill_months }
+import ../testing/player { ask }
 import ../testing/saves { open_game }
 
 with test_tabs
@@ -21,7 +22,7 @@ test "the notebook compares each answer with the calendar as it is now" {
   expect tab.texts(css(".latest")) == ["40"]
   expect tab.texts(css(".newest")) == ["Last answer: 5 days short"]
 
-  fill_cub_months(tab)
+  fill_months(tab, cub_months)
   expect tab.texts(css(".drift")) == ["Agrees", "Agrees", "100 days short"]
   expect tab.texts(css(".pace")) == ["1 day in 7 years"]
   expect tab.texts(css(".tally")) == ["Your calendar fits 2 of 3 answers"]
@@ -34,7 +35,7 @@ test "the chart puts a dot above, on or below the line, or in the lane for missi
   tab = open_tab("/")
   expect tab.count(css(".dot")) == 0
   for days in ["0", "100", "100,000"] { ask(tab, days) }
-  fill_cub_months(tab)
+  fill_months(tab, cub_months)
 
   // The last answer is in Year 781, after 111 extra days, so the axis reaches to 1,000. That puts
   // it 72 * ln(223) / ln(2001) = 51 above the line, and day 100 is 376 * ln(6) / ln(5001) = 79

@@ -2,7 +2,8 @@ import test_tabs { BrowserTab, css, open_tab }
 import ../rules/game { Game }
 import ../rules/parting { first_parting }
 import ../rules/sheet { Rule }
-import ../testing/player { fill_cub_months, speech }
+import ../testing/forms { build_cub_calendar, cub_months, fill_months }
+import ../testing/player { speech }
 import ../testing/saves { open_game }
 
 with test_tabs
@@ -15,7 +16,7 @@ test "a wrong calendar is shown its first wrong day, until it's right" {
     == ["30th of Yip, Year 1", "31st of Yip, Year 1", "1st of Nibble, Year 1"]
 
   // The picture was of the calendar as it stood, but the notebook keeps its two days.
-  fill_cub_months(tab)
+  fill_months(tab, cub_months)
   expect tab.count(css(".parting")) == 0 and tab.texts(css(".day")) == ["29", "30"]
   expect speech(tab) == "The one you showed me went wrong in 30 days, on the 31st of Yip, Year 1"
 
@@ -34,9 +35,7 @@ test "a wrong calendar is shown its first wrong day, until it's right" {
 
 test "the wolf doesn't vouch for a calendar that's been changed since he saw it" {
   tab = open_tab("/")
-  fill_cub_months(tab)
-  tab.type("Extra days: every", "7")
-  tab.type("Extra days: which month", "Snooze")
+  build_cub_calendar(tab)
   tab.click("Show it to the wolf")
   tab.type("Days in Yip", "36")
   tab.reload()
@@ -76,7 +75,7 @@ type Step = show | ask | set_yip(is_right: Bool) | set_leap(is_right: Bool)
 
 test "whenever the wolf judges the calendar on the sheet, he's right" (steps: List<Step>) {
   var played = Game(:cub, 1)
-  for index, days in [35, 31, 33, 29] { played.change_sheet(:month(index, days)) }
+  for index, (_, days) in cub_months { played.change_sheet(:month(index, days)) }
   for step in [Step.set_leap(true), Step.show] + steps {
     match step {
       :show => played.show_sheet()

@@ -1,9 +1,7 @@
-// The feast is 958 years of 128 days, 136 extra days and then 123 more from today: 122,883 in all.
-import test_tabs { BrowserTab, css, open_tab, role }
+import test_tabs { css, open_tab, role }
 import ../rules/invention { fen }
-import ../testing/player {
-  ask, break_seal, fill_cub_months, speech, start_number, tell_the_sheep, visit,
-}
+import ../testing/forms { build_cub_calendar, cub_months, fill_months }
+import ../testing/player { ask, break_seal, speech, start_number, tell_the_sheep, visit }
 import ../testing/saves { open_game }
 
 with test_tabs
@@ -11,9 +9,7 @@ with test_tabs
 test "the right calendar counts the days, and saves the sheep" {
   tab = open_tab("/")
   ask(tab, "40")
-  fill_cub_months(tab)
-  tab.type("Extra days: every", "7")
-  tab.type("Extra days: which month", "Snooze")
+  build_cub_calendar(tab)
   tab.click("Show it to the wolf")
   break_seal(tab)
   expect speech(tab).ends_with("25th of Snooze, Year 959")
@@ -46,7 +42,7 @@ test "showings count against the bells, though they fill little of the notebook"
 
 test "one day out loses, and shows where the calendar went wrong" {
   tab = open_tab("/")
-  fill_cub_months(tab)
+  fill_months(tab, cub_months)
   tab.type("Extra days: every", "7")
   break_seal(tab)
   tab.click("Use that")
@@ -111,12 +107,6 @@ test "the focus follows the game, but looking in on another wolf doesn't move it
   tab.press_in(cub, "right")
   tab.press("left")
   expect tab.is_focused(cub) and tab.is_visible("Run, sheep, run!")
-}
-
-fn build_cub_calendar(tab: BrowserTab) {
-  fill_cub_months(tab)
-  tab.type("Extra days: every", "7")
-  tab.type("Extra days: which month", "Snooze")
 }
 
 test "a wrong number loses, even with the right calendar, and every part of the page says so" {

@@ -3,6 +3,7 @@ import test_tabs { BrowserTab, css, open_tab, role }
 import ../rules/game { Game }
 import ../rules/invention
 import ../rules/sheet { Rule }
+import ../testing/forms { fill_months }
 import ../testing/player { ask, break_seal, tell_the_sheep, visit }
 import ../testing/saves { open_game }
 
@@ -160,7 +161,7 @@ test "no month is chosen while the question is empty, so even the first fills in
 
 test "a month of over half the year goes the long way round, with its name in the middle" {
   tab = open_tab("/")
-  for name in ["Nibble", "Pounce", "Snooze"] { tab.type("Days in {name}", "6") }
+  fill_months(tab, [("Nibble", 6), ("Pounce", 6), ("Snooze", 6)])
 
   // Yip has 30 days of 48, so it takes 225 degrees. The fourth number of an arc picks the long way.
   expect tab.attribute(css(".rim.month-0"), "d")?.contains("A103 103 0 1 1") == true
@@ -213,10 +214,7 @@ test "the Stranger's game fits a phone, even with the widest names and the longe
   tab = open_game(game.with_stranger(invention.long_winded()))
   tab.resize(360, 640)
   for days in ["130", "999,999,999,999,999"] { ask(tab, days) }
-  for (name, days) in [("Snowdropping", "31"), ("Thundersleet", "28"), ("Meadowsweets", "31")] {
-    tab.type("Days in {name}", days)
-  }
-
+  fill_months(tab, [("Snowdropping", 31), ("Thundersleet", 28), ("Meadowsweets", 31)])
   for label in ["Ask the old ewe", "Show it to the wolf"] { tab.click(label) }
   for part in ["html", ".wolves", ".answers", ".parting", "aside", "#sheet"] {
     expect not tab.overflows_horizontally(css(part))

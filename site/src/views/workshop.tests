@@ -4,17 +4,11 @@ import ../blueprint { Blueprint, fen_blueprint, lost }
 import ../rules/game { Game }
 import ../rules/invention { fen, long_winded }
 import ../rules/link { fen_code }
+import ../testing/forms { fen_months, field, fill, invent_months, most_of_the_fens_leaps }
 import ../testing/player { ask, break_seal, speech, start_number, tell_the_sheep, visit }
 import ../testing/saves { link_to, open_game }
 
 with test_tabs
-
-// The sheet behind the workshop has some of the same labels.
-fn field(label: Str) -> Text { css(".workshop [aria-label='{label}']") }
-
-fn fill(tab: BrowserTab, entries: [(Str, Str)]) {
-  for (label, text) in entries { tab.type(field(label), text) }
-}
 
 fn open_draft(plan: Blueprint) -> BrowserTab {
   tab = open_blank_tab()
@@ -26,21 +20,11 @@ fn open_draft(plan: Blueprint) -> BrowserTab {
 
 fn invent_the_fen(tab: BrowserTab) {
   tab.click("Be the wolf")
-  for index, (name, days) in [("Mud", "20"), ("Reed", "61"), ("Frost", "9")] {
-    tab.type(field("Name of month {index + 1}"), name)
-    tab.type(field("Days in month {index + 1}"), days)
-  }
-
-  fill(tab, [
-    ("Extra days: how many days", "2"),
-    ("Extra days: which month", "Reed"),
-    ("Extra days: every", "2"),
-    ("Extra days: except every", "10"),
+  invent_months(tab, fen_months)
+  fill(tab, :workshop, most_of_the_fens_leaps)
+  fill(tab, :workshop, [
     ("Extra days: unless every", "50"),
     ("Extra month: name", "Eel"),
-    ("Extra month: how many days", "7"),
-    ("Extra month: every", "3"),
-    ("Extra month: except every", "12"),
     ("Feast: day", "5"),
     ("Feast: month", "Eel"),
     ("Feast: year", "501"),
@@ -60,8 +44,8 @@ fn mistakes(tab: BrowserTab) -> List<Text> { tab.texts(css(".workshop .reading.d
 
 // Gives what a marked field points to as its explanation.
 fn explanation(tab: BrowserTab, label: Str) -> Text? {
-  if tab.attribute(field(label), "aria-invalid") != "true" { return none }
-  tab.texts(css("#{try tab.attribute(field(label), "aria-describedby")}")).join("")
+  if tab.attribute(field(:workshop, label), "aria-invalid") != "true" { return none }
+  tab.texts(css("#{try tab.attribute(field(:workshop, label), "aria-describedby")}")).join("")
 }
 
 test "the Fen's draft survives a reload, and its feast is counted and drawn" {
@@ -82,7 +66,7 @@ test "a feast that doesn't exist is marked and explained, and stays as it was ty
     ("8", "Eel", "501", "The 8th of Eel, Year 501 doesn't exist. Eel has 7 days that year."),
     ("63", "Reed", "510", "The 63rd of Reed, Year 510 doesn't exist. Reed has 61 days that year."),
   )
-  fill(tab, [("Feast: day", day), ("Feast: month", month), ("Feast: year", number)])
+  fill(tab, :workshop, [("Feast: day", day), ("Feast: month", month), ("Feast: year", number)])
   tab.reload()
   expect mistakes(tab) == [told] and is_held_up(tab)
   for part in ["day", "month", "year"] { expect explanation(tab, "Feast: {part}") == told }
@@ -92,14 +76,14 @@ test "a feast that doesn't exist is marked and explained, and stays as it was ty
 
 test "an exception that doesn't fit holds the draft up, and so does a feast that needed it" {
   tab = open_draft(fen_blueprint())
-  fill(tab, [("Feast: day", "63"), ("Feast: month", "Reed"), ("Feast: year", "500")])
+  fill(tab, :workshop, [("Feast: day", "63"), ("Feast: month", "Reed"), ("Feast: year", "500")])
   expect total(tab) == "The feast is in 46,285 days."
-  fill(tab, [("Extra days: unless every", "55")])
+  fill(tab, :workshop, [("Extra days: unless every", "55")])
   misfit = "55 doesn't fit, since it isn't a larger multiple of 10."
   expect mistakes(tab) == [misfit] and explanation(tab, "Extra days: unless every") == misfit
   expect is_held_up(tab)
 
-  fill(tab, [("Extra days: unless every", "")])
+  fill(tab, :workshop, [("Extra days: unless every", "")])
   expect mistakes(tab) == ["The 63rd of Reed, Year 500 doesn't exist. Reed has 61 days that year."]
   expect is_held_up(tab) and tab.value("Feast: day") == "63"
 }
@@ -120,9 +104,9 @@ test "a bad field is marked and explained, even after a reload" {
     ("Feast: year", "399", "The year needs a whole number from 400 to 999."),
     ("Par", "100", "Par needs a whole number from 1 to 99."),
   )
-  fill(tab, [(label, text)])
+  fill(tab, :workshop, [(label, text)])
   tab.reload()
-  expect explanation(tab, label) == told and tab.value(field(label)) == text
+  expect explanation(tab, label) == told and tab.value(field(:workshop, label)) == text
   expect is_held_up(tab)
 }
 
@@ -133,7 +117,7 @@ test "there are 2 to 12 months, and what was in one that's removed has to be pla
   expect tab.value("Name of month 2") == "Frost" and tab.is_disabled("Remove month 1")
   for label in ["Extra days: which month", "Feast: month"] {
     expect explanation(tab, label) == month_is_gone and is_held_up(tab)
-    fill(tab, [(label, "Frost")])
+    fill(tab, :workshop, [(label, "Frost")])
   }
 
   // That's 500 years of 29 days, 210 pairs of extra days, 125 Eels, and then 20 + 7 + 4 days.
@@ -217,10 +201,10 @@ test "any change to the draft takes the link off the screen, even if it's undone
   tab = open_draft(fen_blueprint())
   _ = made_link(tab)
   match each(0..7) {
-    0 => fill(tab, [("Par", "13"), ("Par", "12")])
+    0 => fill(tab, :workshop, [("Par", "13"), ("Par", "12")])
     1 => tab.type("Name of month 1", "Mud ")
     2 => tab.type("Feast: month", "Mud")
-    3 => fill(tab, [("Extra month: which month", "Reed")])
+    3 => fill(tab, :workshop, [("Extra month: which month", "Reed")])
     4 => tab.click("Add a month")
     5 => tab.click("Remove month 3")
     else => open_tab("/?workshop").type("Par", "13")
@@ -235,16 +219,12 @@ test "our own calendar can be invented and played on a phone" {
   tab.resize(360, 640)
   tab.click("Be the wolf")
   for _ in 3..12 { tab.click("Add a month") }
-  months = "January February March April May June July August September October November December"
-  for index, name in months.words().list() {
-    tab.type("Name of month {index + 1}", name)
-    tab.type(
-      "Days in month {index + 1}",
-      "{[31, 28, 31, 30, 31, 30, 31, 31, 30, 31, 30, 31][index]}",
-    )
-  }
-
-  fill(tab, [
+  invent_months(tab, [
+    ("January", 31), ("February", 28), ("March", 31), ("April", 30), ("May", 31), ("June", 30),
+    ("July", 31), ("August", 31), ("September", 30), ("October", 31), ("November", 30),
+    ("December", 31),
+  ])
+  fill(tab, :workshop, [
     ("Extra days: which month", "February"),
     ("Extra days: every", "4"),
     ("Extra days: except every", "100"),
@@ -271,14 +251,8 @@ test "our own calendar can be invented and played on a phone" {
 test "two months of one day make a puzzle" {
   tab = open_draft(Blueprint())
   tab.click("Remove month 3")
-  fill(tab, [
-    ("Name of month 1", "Tick"),
-    ("Name of month 2", "Tock"),
-    ("Days in month 1", "1"),
-    ("Days in month 2", "1"),
-    ("Feast: month", "Tock"),
-    ("Feast: year", "400"),
-  ])
+  invent_months(tab, [("Tick", 1), ("Tock", 1)])
+  fill(tab, :workshop, [("Feast: month", "Tock"), ("Feast: year", "400")])
   expect total(tab) == "The feast is in 799 days."
   friend = open_tab(made_link(tab), browser: "friend")
   break_seal(friend)
@@ -291,12 +265,7 @@ test "two months of one day make a puzzle" {
 fn open_two_months(first: Str, second: Str) -> BrowserTab {
   tab = open_draft(Blueprint { ..Blueprint(), feast_day: "5", feast_month: Month.ordinary(1) })
   tab.click("Remove month 3")
-  fill(tab, [
-    ("Name of month 1", first),
-    ("Name of month 2", second),
-    ("Days in month 1", "30"),
-    ("Days in month 2", "30"),
-  ])
+  invent_months(tab, [(first, 30), (second, 30)])
   tab
 }
 
@@ -324,15 +293,15 @@ test "invisible characters don't make a name, or make it another" {
     ("\u{200b}", "The name needs 1 to 12 characters."),
     ("\u{3164}", "The name needs 1 to 12 characters."),
   ] {
-    fill(tab, [(label, name)])
+    fill(tab, :workshop, [(label, name)])
     expect explanation(tab, label) == told and is_held_up(tab)
-    expect tab.value(field(label)) == name
+    expect tab.value(field(:workshop, label)) == name
   }
 }
 
 test "a month whose name shows as nothing is still called something in a list" {
   tab = open_two_months("Mud", "\u{200b}")
-  fill(tab, [("Extra month: name", "\u{3164}")])
+  fill(tab, :workshop, [("Extra month: name", "\u{3164}")])
   expect tab.texts(css(".feast option")) == ["Mud", "Month 2", "Extra month"]
 }
 
@@ -388,7 +357,7 @@ fn values(tab: BrowserTab, labels: [Text], between: Str) -> Text {
 
 // A list of months reads as the one that's chosen.
 fn reading(tab: BrowserTab, label: Str) -> Text {
-  value = tab.value(field(label))
+  value = tab.value(field(:workshop, label))
   if not label.ends_with(" month") { return value }
   tab.texts(css(".workshop [aria-label='{label}'] option[value='{value}']")).join("")
 }
