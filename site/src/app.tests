@@ -4,7 +4,7 @@ import ./rules/wolf
 import ./testing/forms { Form, field, fill, fill_months }
 import ./testing/player { ask, break_seal, speech, visit }
 import ./testing/saves { link_to }
-import ./testing/screens { open_on, tight_screens }
+import ./testing/screens { mouse_window, open_on, tight_screens }
 
 with test_tabs
 
@@ -41,9 +41,8 @@ test "a question whose first group of digits is amiss is refused, and costs noth
   expect speech(tab).ends_with("the 5th of Snooze, Year 8")
 }
 
-test "the page fits a phone, even with the longest answer" {
-  tab = open_tab("/")
-  tab.resize(360, 740)
+test "the page fits a narrow window, even with the longest answer" {
+  tab = open_on(mouse_window(360, 740), "/")
   tab.click(css("[role=tab]:last-of-type"))
   ask(tab, "999,999,999,999,999")
   tab.click("Show it to the wolf")

@@ -2,6 +2,7 @@ import test_tabs { BrowserTab, css, open_tab, wait }
 import ../rules/calendar { Day }
 import ../testing/forms { cub_months, fill_months }
 import ../testing/player { ask }
+import ../testing/screens { narrow_window, open_on }
 
 with test_tabs
 
@@ -58,9 +59,8 @@ test "the first million days keep two thirds of the width, and further is never 
   expect left <= x_of(across, min(one, other)) <= x_of(across, max(one, other)) <= left + width
 }
 
-test "on a phone, a 15-digit question leaves room for the near dots" {
-  tab = open_tab("/")
-  tab.resize(360, 640)
+test "in a narrow window, a 15-digit question leaves room for the near dots" {
+  tab = open_on(narrow_window, "/")
   for days in ["40", "1,000,000", "999,999,999,999,999"] { ask(tab, days) }
   wait(1s)
   line = tab.bounding_box(css(".zero"))

@@ -1,7 +1,9 @@
 import test_tabs { BrowserTab, css, open_tab }
 import ../testing/forms { fill, fill_months }
 import ../testing/player { ask, break_seal, speech, start_number, tell_the_sheep, visit }
-import ../testing/screens { Screen, open_on, phone, tight_screens }
+import ../testing/screens {
+  Band, Screen, is_in_sight, mouse_window, open_on, phone, tight_screens, touch_screen,
+}
 
 with test_tabs
 
@@ -151,27 +153,23 @@ test "the help explains the workshop" {
   expect tab.has_text(css("dialog"), "Once you've answered a puzzle, “Copy from the table” fills")
 }
 
-// Whether all of something is inside the part of its dialog that's on the screen.
-fn is_in_sight(tab: BrowserTab, screen: Screen, target: Str) -> Bool {
-  (box, frame) = (tab.bounding_box(target), tab.bounding_box(css("dialog")))
-  box.y >= max(frame.y, 0.0)
-    and box.y + box.height <= min(frame.y + frame.height, F64(screen.height))
+// The part of the open dialog that's on the screen.
+fn in_dialog(tab: BrowserTab, screen: Screen) -> Band {
+  frame = tab.bounding_box(css("dialog"))
+  Band { top: max(frame.y, 0.0), bottom: min(frame.y + frame.height, F64(screen.height)) }
 }
 
 test "the help opens at its title every time, and Got it and Escape close it" {
   set_time_limit(120s)
-  screen = each(
-    phone,
-    Screen { width: 390, height: 844 },
-    Screen { width: 1280, height: 600, is_touch: false },
-  )
+  screen = each(phone, touch_screen(390, 844), mouse_window(1280, 600))
   tab = open_on(screen, "/")
   for is_by_key in [false, true, false] {
     tab.click("How to play")
-    expect is_in_sight(tab, screen, css(".help h2"))
-    expect is_in_sight(tab, screen, css(".help p:first-of-type"))
+    expect is_in_sight(tab, css(".help h2"), in_dialog(tab, screen))
+    expect is_in_sight(tab, css(".help p:first-of-type"), in_dialog(tab, screen))
     tab.scroll_by(css("dialog"), 0.0, 5000.0)
-    expect is_in_sight(tab, screen, "Got it") and not is_in_sight(tab, screen, css(".help h2"))
+    expect is_in_sight(tab, "Got it", in_dialog(tab, screen))
+      and not is_in_sight(tab, css(".help h2"), in_dialog(tab, screen))
     if is_by_key { tab.press("escape") } else { tab.click("Got it") }
     expect tab.count(css("dialog")) == 0
   }
@@ -183,7 +181,7 @@ test "whatever a button of the masthead or the envelope opens, it opens at its t
   tab = open_on(screen, "/")
   for button in tab.texts(css(".tools button, .envelope button")) {
     tab.click(button)
-    expect is_in_sight(tab, screen, css("dialog h2"))
+    expect is_in_sight(tab, css("dialog h2"), in_dialog(tab, screen))
     tab.press("escape")
   }
 }

@@ -3,6 +3,7 @@ import ../rules/game { Game }
 import ../testing/forms { cub_months, fill_months }
 import ../testing/player { ask }
 import ../testing/saves { open_game }
+import ../testing/screens { mouse_window, open_on }
 
 with test_tabs
 
@@ -87,10 +88,9 @@ test "a date that the player lacks is put down to their calendar, and not to the
   expect tab.name_of(css(".dot")) == "In 34 days: Not in your calendar"
 }
 
-test "on a phone, a long number breaks only after a comma" {
+test "in a narrow window, a long number breaks only after a comma" {
   set_time_limit(120s)
-  tab = open_tab("/")
-  tab.resize(each(320, 360, 390), 640)
+  tab = open_on(mouse_window(each(320, 360, 390), 640), "/")
   ask(tab, "897,000,000,000,000")
   expect tab.texts(css(".day span")) == ["897,", "000,", "000,", "000,", "000"]
   expect tab.texts(css(".theirs span")) == ["1st of Yip,", "Year 7,", "000,", "000,", "000,", "001"]

@@ -1,10 +1,13 @@
-import test_tabs { BrowserTab, css, open_tab }
+import test_tabs { css, open_tab }
 import ../rules/game { Game }
 import ../rules/parting { first_parting }
 import ../rules/sheet { Rule }
 import ../testing/forms { build_cub_calendar, cub_months, fill_months }
 import ../testing/player { speech }
 import ../testing/saves { open_game }
+import ../testing/screens {
+  all_of, is_in_sight, mouse_window, narrow_window, open_game_on, open_on,
+}
 
 with test_tabs
 
@@ -49,26 +52,21 @@ test "the wolf doesn't vouch for a calendar that's been changed since he saw it"
   expect speech(tab).ends_with("You've changed it since!")
 }
 
-fn is_reply_in_sight(tab: BrowserTab, height: Int) -> Bool {
-  tab.bounding_boxes(css(".speech p"))
-    .all(box => box.y >= 0.0 and box.y + box.height <= F64(height))
-}
-
-test "on a phone, the wolf's reply to a showing is in sight" {
-  tab = open_tab("/")
-  tab.resize(390, 800)
+test "in a narrow window, the wolf's reply to a showing is in sight" {
+  screen = mouse_window(390, 800)
+  tab = open_on(screen, "/")
   tab.click("Show it to the wolf")
-  expect is_reply_in_sight(tab, 800)
+  expect is_in_sight(tab, css(".speech p"), all_of(screen))
 }
 
 test "in each layout, the reply to a showing is in sight, however long the notebook is" {
-  (width, height) = each((360, 640), (844, 390), (820, 1000), (1280, 500))
+  screen =
+    each(narrow_window, mouse_window(844, 390), mouse_window(820, 1000), mouse_window(1280, 500))
   var played = Game(:grandmother, 1)
   for day in 0..each(0, 40) { played.make(:asked(day)) }
-  tab = open_game(played)
-  tab.resize(width, height)
+  tab = open_game_on(screen, played)
   tab.click("Show it to the wolf")
-  expect is_reply_in_sight(tab, height)
+  expect is_in_sight(tab, css(".speech p"), all_of(screen))
 }
 
 type Step = show | ask | set_yip(is_right: Bool) | set_leap(is_right: Bool)

@@ -6,6 +6,7 @@ import ../rules/sheet { Rule }
 import ../testing/forms { fill_months }
 import ../testing/player { ask, break_seal, tell_the_sheep, visit }
 import ../testing/saves { open_game }
+import ../testing/screens { mouse_window, narrow_window, open_game_on }
 
 with test_tabs
 
@@ -173,9 +174,7 @@ test "a month of over half the year goes the long way round, with its name in th
 test "twelve long names can be read on the wheel and the sheet" {
   set_time_limit(120s)
   made = invention.long_winded()
-  tab = open_game(game.with_stranger(made))
-  (width, height) = each((360, 640), (1280, 800))
-  tab.resize(width, height)
+  tab = open_game_on(each(narrow_window, mouse_window(1280, 800)), game.with_stranger(made))
   expect tab.texts(css("svg .name")) == made.names.months
   expect tab.texts(css(".months label span")) == made.names.months
 
@@ -209,10 +208,9 @@ test "no two parts of a year have nearly the same color" {
   }
 }
 
-test "the Stranger's game fits a phone, even with the widest names and the longest answer" {
+test "the Stranger's game fits a narrow window, even with the widest names and the longest answer" {
   set_time_limit(120s)
-  tab = open_game(game.with_stranger(invention.long_winded()))
-  tab.resize(360, 640)
+  tab = open_game_on(narrow_window, game.with_stranger(invention.long_winded()))
   for days in ["130", "999,999,999,999,999"] { ask(tab, days) }
   fill_months(tab, [("Snowdropping", 31), ("Thundersleet", 28), ("Meadowsweets", 31)])
   for label in ["Ask the old ewe", "Show it to the wolf"] { tab.click(label) }

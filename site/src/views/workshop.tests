@@ -7,6 +7,7 @@ import ../rules/link { fen_code }
 import ../testing/forms { fen_months, field, fill, invent_months, most_of_the_fens_leaps }
 import ../testing/player { ask, break_seal, speech, start_number, tell_the_sheep, visit }
 import ../testing/saves { link_to, open_game }
+import ../testing/screens { all_of, is_in_sight, narrow_window, open_on }
 
 with test_tabs
 
@@ -213,10 +214,9 @@ test "any change to the draft takes the link off the screen, even if it's undone
   expect tab.count(css("#link")) == 0 and tab.is_enabled("Make the link")
 }
 
-test "our own calendar can be invented and played on a phone" {
+test "our own calendar can be invented and played in a narrow window" {
   set_time_limit(120s)
-  tab = open_tab("/")
-  tab.resize(360, 640)
+  tab = open_on(narrow_window, "/")
   tab.click("Be the wolf")
   for _ in 3..12 { tab.click("Add a month") }
   invent_months(tab, [
@@ -241,8 +241,7 @@ test "our own calendar can be invented and played on a phone" {
   expect link_box.y + link_box.height <= 641.0 and window_box.x + window_box.width <= 360.0
   for part in ["html", ".workshop", ".bench"] { expect not tab.overflows_horizontally(css(part)) }
 
-  friend = open_tab(address, browser: "friend")
-  friend.resize(360, 640)
+  friend = open_on(narrow_window, address, browser: "friend")
   ask(friend, "1,000,000")
   expect speech(friend).ends_with("the 29th of November, Year 2,738")
   expect not friend.overflows_horizontally(css("html"))
@@ -453,14 +452,14 @@ test "a draft is only replaced after a yes, and its mistakes go with it" {
   expect total(tab) == "The feast is in 164,872 days." and tab.stored(:local, "wolf") == saved
 }
 
-test "the button to copy is in sight as the workshop opens on a phone" {
+test "the button to copy is in sight as the workshop opens in a narrow window" {
   set_time_limit(120s)
   tab = open_long_draft_beside_the_countess()
   tab.click("Close")
-  tab.resize(360, 640)
+  tab.resize(narrow_window.width, narrow_window.height)
   tab.click("Be the wolf")
+  expect is_in_sight(tab, copy_button, all_of(narrow_window))
   box = tab.bounding_box(copy_button)
-  expect box.y >= 0.0 and box.y + box.height <= 640.0
   expect box.x >= 0.0 and box.x + box.width <= 360.0
   for part in ["html", ".workshop", ".bench"] { expect not tab.overflows_horizontally(css(part)) }
 }
