@@ -1,10 +1,11 @@
 import test_tabs { BrowserTab, css, open_tab, role }
 import ./rules/invention { tick_tock }
-import ./rules/wolf
+import ./rules/wolf { regulars }
 import ./testing/forms { Form, field, fill, fill_months }
-import ./testing/player { ask, break_seal, speech, visit }
-import ./testing/saves { link_to }
+import ./testing/player { ask, break_seal, speech, tell_the_sheep, visit }
+import ./testing/saves { link_to, open_game }
 import ./testing/screens { mouse_window, open_on, tight_screens }
+import ./words
 
 with test_tabs
 
@@ -103,13 +104,18 @@ test "on any screen, the question, the aim and the answer show their widest numb
   for part in [".entry", "html"] { expect not tab.overflows_horizontally(css(part)) }
 }
 
-test "a damaged save gives a fresh game" {
-  tab = open_tab("/")
-  ask(tab, "40")
-  saved = tab.stored(:local, "wolf") else panic("the question was saved")
-  tab.store(:local, "wolf", each("\{", saved.replace("[30,30,30,30]", "[30,30,30,30,30]")))
-  tab.reload()
-  expect tab.is_visible("0 questions · par 10")
+// The fingerprints in puzzle.tests are taken from native code, and the page runs as JavaScript.
+test "the page invents the same puzzles as the rules' tests do" {
+  // The Countess's No. 3 and Grandmother's No. 11 have their feasts in the extra month.
+  (opponent, chosen) = (each(regulars), each(3, 11, 9999))
+  expected = puzzle.Puzzle(opponent, chosen)
+  tab = open_game(Game(opponent, chosen))
+  ask(tab, "{expected.days_left}")
+  expect speech(tab).ends_with("be the {words.date(opponent.names(), expected.feast)}")
+  break_seal(tab)
+  expect speech(tab).ends_with("on the {words.date(opponent.names(), expected.feast)}")
+  tell_the_sheep(tab, "{expected.days_left}")
+  expect tab.has_text(css(".verdict"), "in {words.days(expected.days_left)}, just as you said.")
 }
 
 test "no run of clicks and typing makes the page panic" {

@@ -1,6 +1,9 @@
+import json
 import test_tabs { BrowserTab, css, open_tab }
+import ../rules/progress { having_met_all_but }
 import ../testing/forms { fill, fill_months }
 import ../testing/player { ask, break_seal, speech, start_number, tell_the_sheep, visit }
+import ../testing/saves { open_save }
 import ../testing/screens {
   Band, Screen, is_in_sight, mouse_window, open_on, phone, tight_screens, touch_screen,
 }
@@ -144,6 +147,22 @@ test "the dialog warns of practice once there's been a question, a showing or a 
   expect tab.has_text(css("dialog"), "You've met No. 1 before, so it would be practice")
   tab.type(css("dialog input"), "12")
   expect not tab.has_text(css("dialog"), "practice")
+}
+
+test "the page offers the one calendar that hasn't been met" {
+  var played = having_met_all_but([4321])
+  played.break_seal()
+  played.answer(5)
+  tab = open_save(json.encode(played))
+  tab.click("New calendar")
+  expect tab.value(css("dialog input")) == "4321" and not tab.has_text(css("dialog"), "practice")
+  tab.click("Cancel")
+  tab.click("Play another calendar")
+  expect tab.is_visible("Calendar No. 4321")
+
+  ask(tab, "40")
+  tab.click("New calendar")
+  expect tab.has_text(css("dialog"), "practice")
 }
 
 test "the help explains the workshop" {

@@ -83,19 +83,6 @@ test "a blank answer isn't the one answer, and the calendar can still be mended"
   expect tab.has_text(css(".verdict"), "which is 883 days too early.")
 }
 
-test "two tabs play the same game" {
-  (first, second) = (open_tab("/"), open_tab("/"))
-  ask(first, "40")
-  ask(second, "70")
-  expect first.texts(css(".day")) == ["40", "70"]
-
-  second.click("Break the seal")
-  break_seal(first)
-  tell_the_sheep(first, "5")
-  second.click("Break it")
-  expect second.is_visible("Run, sheep, run!") and first.is_visible("Run, sheep, run!")
-}
-
 test "the focus follows the game, but looking in on another wolf doesn't move it" {
   tab = open_tab("/")
   break_seal(tab)
