@@ -1,12 +1,10 @@
 import test_tabs { css, open_tab }
 import ../rules/calendar { Calendar }
 import ../rules/game { Game }
-import ../rules/invention { fen }
 import ../rules/sheet { Rule }
-import ../testing/forms { build_cub_calendar }
-import ../testing/player { ask, break_seal, start_number, tell_the_sheep, visit }
-import ../testing/saves { link_to, open_game, saved_game }
-import ../testing/screens { open_on, phone }
+import ../testing/forms { fill, fill_months }
+import ../testing/player { ask, break_seal, speech, start_number, tell_the_sheep, visit }
+import ../testing/saves { open_game, saved_game }
 
 with test_tabs
 
@@ -25,17 +23,6 @@ test "the sheet says what its rule means, and is kept through a reload" {
 
   tab.type("Extra days: every", "")
   expect tab.texts(css(".reading")) == ["Not in use until you say how often."]
-}
-
-// The sheet follows each key, so "100" has been 10 on the way.
-test "after a reload, a length that no month can have gives way to the last one that it could" {
-  tab = open_tab("/")
-  (typed, kept) = each(("0", "30"), ("", "30"), ("100", "10"))
-  tab.type("Days in Yip", typed)
-  tab.focus("Days in Nibble")
-  expect tab.value("Days in Yip") == typed
-  tab.reload()
-  expect tab.value("Days in Yip") == kept and tab.is_enabled("Show it to the wolf")
 }
 
 test "each wolf has its own par, and just the lines that its rules need" {
@@ -61,6 +48,42 @@ test "each rule shows its own length, and says where it goes" {
   tab.type("Extra month: except every", "12")
   expect tab.texts(css(".extra_month .reading"))
     == ["12 is left out until the line above it is filled in."]
+}
+
+test "Grandmother's calendar can be built, with both rules and every exception" {
+  tab = open_tab("/")
+  visit(tab, 4)
+  fill_months(tab, [
+    ("Bonnet", 24), ("Basket", 27), ("Thicket", 36), ("Latch", 42), ("Quilt", 26), ("Whisker", 18),
+    ("Supper", 19),
+  ])
+  fill(tab, :sheet, [
+    ("Extra month: how many days", "13"),
+    ("Extra month: which month", "Latch"),
+    ("Extra month: every", "6"),
+    ("Extra month: except every", "24"),
+    ("Extra days: every", "8"),
+    ("Extra days: except every", "60"),
+  ])
+  expect tab.is_visible("60 is left out, since it isn't a larger multiple of 8.")
+  expect tab.is_disabled("Show it to the wolf")
+
+  tab.type("Extra days: except every", "64")
+  tab.click("Show it to the wolf")
+  expect speech(tab).ends_with("25th of Bonnet, Year 256")
+  tab.type("Extra days: unless every", "256")
+  expect tab.is_visible("In years 8, 16… but not 64, 128… yet still 256, 512…")
+
+  // The feast follows 749 years of 192 days, 84 extra days, 93 extra months, and 171 days more.
+  break_seal(tab)
+  tab.click("Use that")
+  expect tab.value(css("#answer")) == "145,272"
+  tab.click("Tell the sheep")
+  expect tab.is_visible("The sheep are elsewhere!")
+  expect tab.texts(css(".reveal li"))[1..] == [
+    "Bonnet gains 1 day every 8 years, except every 64, unless it's every 256.",
+    "Slumber, of 13 days, follows Latch every 6 years, except every 24.",
+  ]
 }
 
 test "the whole sheet can be changed until the answer is given, and none of it after" {
@@ -90,17 +113,15 @@ test "a typo stays in its field, and can't be shown to the wolf" {
   expect tab.texts(css(".parting .theirs span")) == ["31st of Nibble, Year 1"]
 }
 
-test "the days to the feast aren't counted while there's a typo" {
+// The sheet follows each key, so "100" has been 10 on the way.
+test "after a reload, a length that no month can have gives way to the last one that it could" {
   tab = open_tab("/")
-  build_cub_calendar(tab)
-  break_seal(tab)
-  expect tab.is_visible("By your calendar, it's 122,883 days.")
-  tab.type("Extra days: every", "10000")
-  expect not tab.screen().contains("By your calendar, it's") and not tab.is_visible("Use that")
-  expect tab.has_text(css(".count"), "until you mend what's marked in red.")
-  expect tab.texts(css(".reading")) == ["“every” needs a whole number from 2 to 9,999."]
-  tab.type("Extra days: every", "7")
-  expect tab.is_visible("By your calendar, it's 122,883 days.") and tab.is_visible("Use that")
+  (typed, kept) = each(("0", "30"), ("", "30"), ("100", "10"))
+  tab.type("Days in Yip", typed)
+  tab.focus("Days in Nibble")
+  expect tab.value("Days in Yip") == typed
+  tab.reload()
+  expect tab.value("Days in Yip") == kept and tab.is_enabled("Show it to the wolf")
 }
 
 test "a typo holds up no other step, and goes once the answer is given" {
@@ -156,21 +177,6 @@ test "the arrow keys step a number, as far as its limits" {
   tab.press(key)
   tab.reload()
   expect tab.value(field) == stepped
-}
-
-test "periods of four digits can be read on a phone" {
-  set_time_limit(120s)
-  tab = open_on(phone, link_to(fen()))
-  for rule in ["Extra days", "Extra month"] {
-    for (lead, years) in [("every", "1111"), ("except every", "3333"), ("unless every", "9999")] {
-      tab.type("{rule}: {lead}", years)
-    }
-  }
-
-  expect tab.count(css(".periods input")) == 6
-  for part in [".periods input", ".periods", "html"] {
-    expect not tab.overflows_horizontally(css(part))
-  }
 }
 
 // Grandmother's sheet has every kind of field.

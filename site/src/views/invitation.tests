@@ -1,4 +1,4 @@
-import test_tabs { BrowserTab, css, open_tab }
+import test_tabs { BrowserTab, css, open_tab, role }
 import ../rules/game { Game }
 import ../rules/sheet { Rule }
 import ../testing/forms { build_cub_calendar, fill, fill_months }
@@ -6,6 +6,39 @@ import ../testing/player { break_seal, tell_the_sheep, visit }
 import ../testing/saves { open_game }
 
 with test_tabs
+
+test "the feast is a secret until the seal is broken, and then there are no more questions" {
+  tab = open_tab("/")
+  tab.click("Break the seal")
+  tab.click("Not yet")
+  expect tab.is_visible("Ask") and tab.is_visible("Show it to the wolf")
+  expect not tab.screen().contains("959")
+
+  break_seal(tab)
+  tab.reload()
+  expect tab.screen().contains("959")
+  expect not tab.is_visible("Ask") and not tab.is_visible("Show it to the wolf")
+}
+
+test "a blank answer isn't the one answer, and the calendar can still be mended" {
+  tab = open_tab("/")
+  break_seal(tab)
+  tab.click("Tell the sheep")
+  expect tab.count(role(:alert)) == 1 and tab.count(css(".verdict")) == 0
+
+  tab.type("Days in Snooze", "24")
+  expect tab.texts(css(".count")) == ["Your calendar has no such date, and the wolf's does."]
+  tell_the_sheep(tab, "122,000")
+  expect tab.has_text(css(".verdict"), "which is 883 days too early.")
+}
+
+test "an answer whose first group of digits is amiss isn't the one answer" {
+  tab = open_tab("/")
+  break_seal(tab)
+  tell_the_sheep(tab, each("0,500", "0122,883"))
+  expect tab.texts(role(:alert)) == ["Give a whole number of days, such as 40 or 12,500."]
+  expect tab.count(css(".verdict")) == 0
+}
 
 const answer = css("#answer")
 
@@ -57,6 +90,19 @@ test "a number that was typed or edited stays, even if it's the count" {
 
   tab.type("Extra days: every", "7")
   expect offer(tab) == offer_of("122,883") and tab.value(answer) == "122,866"
+}
+
+test "the days to the feast aren't counted while there's a typo" {
+  tab = open_tab("/")
+  build_cub_calendar(tab)
+  break_seal(tab)
+  expect tab.is_visible("By your calendar, it's 122,883 days.")
+  tab.type("Extra days: every", "10000")
+  expect not tab.screen().contains("By your calendar, it's") and not tab.is_visible("Use that")
+  expect tab.has_text(css(".count"), "until you mend what's marked in red.")
+  expect tab.texts(css(".reading")) == ["“every” needs a whole number from 2 to 9,999."]
+  tab.type("Extra days: every", "7")
+  expect tab.is_visible("By your calendar, it's 122,883 days.") and tab.is_visible("Use that")
 }
 
 // Old Grizzle's No. 1 has these months. Howl gains 3 days every 8 years, except every 32.

@@ -1,7 +1,6 @@
 import json
 import test_tabs { BrowserTab, css, open_tab }
 import ../rules/progress { having_met_all_but }
-import ../testing/forms { fill, fill_months }
 import ../testing/player { ask, break_seal, speech, start_number, tell_the_sheep, visit }
 import ../testing/saves { open_save }
 import ../testing/screens {
@@ -45,42 +44,6 @@ test "a calendar is chosen by its number, and canceling loses nothing" {
   expect speech(tab).ends_with("21st of Nibble, Year 1")
 }
 
-test "Grandmother's calendar can be built, with both rules and every exception" {
-  tab = open_tab("/")
-  visit(tab, 4)
-  fill_months(tab, [
-    ("Bonnet", 24), ("Basket", 27), ("Thicket", 36), ("Latch", 42), ("Quilt", 26), ("Whisker", 18),
-    ("Supper", 19),
-  ])
-  fill(tab, :sheet, [
-    ("Extra month: how many days", "13"),
-    ("Extra month: which month", "Latch"),
-    ("Extra month: every", "6"),
-    ("Extra month: except every", "24"),
-    ("Extra days: every", "8"),
-    ("Extra days: except every", "60"),
-  ])
-  expect tab.is_visible("60 is left out, since it isn't a larger multiple of 8.")
-  expect tab.is_disabled("Show it to the wolf")
-
-  tab.type("Extra days: except every", "64")
-  tab.click("Show it to the wolf")
-  expect speech(tab).ends_with("25th of Bonnet, Year 256")
-  tab.type("Extra days: unless every", "256")
-  expect tab.is_visible("In years 8, 16… but not 64, 128… yet still 256, 512…")
-
-  // The feast follows 749 years of 192 days, 84 extra days, 93 extra months, and 171 days more.
-  break_seal(tab)
-  tab.click("Use that")
-  expect tab.value(css("#answer")) == "145,272"
-  tab.click("Tell the sheep")
-  expect tab.is_visible("The sheep are elsewhere!")
-  expect tab.texts(css(".reveal li"))[1..] == [
-    "Bonnet gains 1 day every 8 years, except every 64, unless it's every 256.",
-    "Slumber, of 13 days, follows Latch every 6 years, except every 24.",
-  ]
-}
-
 test "a new calendar warns of the notes that it throws away, and drops a half-typed question" {
   tab = open_tab("/")
   tab.type(css("#question"), "12")
@@ -93,15 +56,6 @@ test "a new calendar warns of the notes that it throws away, and drops a half-ty
   tell_the_sheep(tab, "5")
   tab.click("New calendar")
   expect not tab.has_text(css("dialog"), "thrown away")
-}
-
-test "the price of a showing is told as it's charged" {
-  tab = open_tab("/")
-  expect tab.has_text(css(".offer"), "Counts as 3 questions.")
-  tab.click("Show it to the wolf")
-  expect tab.is_visible("3 questions · par 10")
-  tab.click("How to play")
-  expect tab.has_text(css("dialog"), "counts as 3 questions,")
 }
 
 test "only a calendar that's been met is practice, and only with its own wolf" {

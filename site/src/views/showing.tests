@@ -2,12 +2,11 @@ import test_tabs { css, open_tab }
 import ../rules/game { Game }
 import ../rules/parting { first_parting }
 import ../rules/sheet { Rule }
+import ../rules/wolf { Regular }
 import ../testing/forms { build_cub_calendar, cub_months, fill_months }
 import ../testing/player { speech }
 import ../testing/saves { open_game }
-import ../testing/screens {
-  all_of, is_in_sight, mouse_window, narrow_window, open_game_on, open_on,
-}
+import ../testing/screens { all_of, is_in_sight, mouse_window, narrow_window, open_game_on }
 
 with test_tabs
 
@@ -36,6 +35,15 @@ test "a wrong calendar is shown its first wrong day, until it's right" {
     and tab.texts(css(".drift")) == List.filled(4, Text("Agrees"))
 }
 
+test "the price of a showing is told as it's charged" {
+  tab = open_tab("/")
+  expect tab.has_text(css(".offer"), "Counts as 3 questions.")
+  tab.click("Show it to the wolf")
+  expect tab.is_visible("3 questions · par 10")
+  tab.click("How to play")
+  expect tab.has_text(css("dialog"), "counts as 3 questions,")
+}
+
 test "the wolf doesn't vouch for a calendar that's been changed since he saw it" {
   tab = open_tab("/")
   build_cub_calendar(tab)
@@ -52,18 +60,18 @@ test "the wolf doesn't vouch for a calendar that's been changed since he saw it"
   expect speech(tab).ends_with("You've changed it since!")
 }
 
-test "in a narrow window, the wolf's reply to a showing is in sight" {
-  screen = mouse_window(390, 800)
-  tab = open_on(screen, "/")
-  tab.click("Show it to the wolf")
-  expect is_in_sight(tab, css(".speech p"), all_of(screen))
-}
-
 test "in each layout, the reply to a showing is in sight, however long the notebook is" {
-  screen =
-    each(narrow_window, mouse_window(844, 390), mouse_window(820, 1000), mouse_window(1280, 500))
-  var played = Game(:grandmother, 1)
-  for day in 0..each(0, 40) { played.make(:asked(day)) }
+  set_time_limit(120s)
+  screen = each(
+    narrow_window,
+    mouse_window(390, 800),
+    mouse_window(844, 390),
+    mouse_window(820, 1000),
+    mouse_window(1280, 500),
+  )
+  (opponent, questions) = each<(Regular, Int)>((:cub, 0), (:grandmother, 0), (:grandmother, 40))
+  var played = Game(opponent, 1)
+  for day in 0..questions { played.make(:asked(day)) }
   tab = open_game_on(screen, played)
   tab.click("Show it to the wolf")
   expect is_in_sight(tab, css(".speech p"), all_of(screen))

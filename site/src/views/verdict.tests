@@ -1,4 +1,4 @@
-import test_tabs { css, open_tab, role }
+import test_tabs { css, open_tab }
 import ../rules/invention { fen }
 import ../testing/forms { build_cub_calendar, cub_months, fill_months }
 import ../testing/player { ask, break_seal, speech, start_number, tell_the_sheep, visit }
@@ -58,31 +58,6 @@ test "one day out loses, and shows where the calendar went wrong" {
   expect tab.count(css(".earned")) == 0
 }
 
-test "the feast is a secret until the seal is broken, and then there are no more questions" {
-  tab = open_tab("/")
-  tab.click("Break the seal")
-  tab.click("Not yet")
-  expect tab.is_visible("Ask") and tab.is_visible("Show it to the wolf")
-  expect not tab.screen().contains("959")
-
-  break_seal(tab)
-  tab.reload()
-  expect tab.screen().contains("959")
-  expect not tab.is_visible("Ask") and not tab.is_visible("Show it to the wolf")
-}
-
-test "a blank answer isn't the one answer, and the calendar can still be mended" {
-  tab = open_tab("/")
-  break_seal(tab)
-  tab.click("Tell the sheep")
-  expect tab.count(role(:alert)) == 1 and tab.count(css(".verdict")) == 0
-
-  tab.type("Days in Snooze", "24")
-  expect tab.texts(css(".count")) == ["Your calendar has no such date, and the wolf's does."]
-  tell_the_sheep(tab, "122,000")
-  expect tab.has_text(css(".verdict"), "which is 883 days too early.")
-}
-
 test "the focus follows the game, but looking in on another wolf doesn't move it" {
   tab = open_tab("/")
   break_seal(tab)
@@ -140,14 +115,6 @@ test "an answer that was read off a lost game earns no bells" {
   expect tab.is_visible("The sheep are elsewhere!")
   expect tab.count(css(".earned")) == 0 and tab.count(css(".verdict .bells")) == 0
   expect tab.has_text(css(".verdict"), "This was practice, since you'd met this calendar before.")
-}
-
-test "an answer whose first group of digits is amiss isn't the one answer" {
-  tab = open_tab("/")
-  break_seal(tab)
-  tell_the_sheep(tab, each("0,500", "0122,883"))
-  expect tab.texts(role(:alert)) == ["Give a whole number of days, such as 40 or 12,500."]
-  expect tab.count(css(".verdict")) == 0
 }
 
 test "the Stranger's bells go by the inventor's par, and no tab gains any" {
