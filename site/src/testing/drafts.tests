@@ -35,6 +35,13 @@ pub fn made_link(tab: BrowserTab) -> Text {
   "/#{address.cut_text("/#").1 else panic("a link leads to the top of the site")}"
 }
 
+// A list of months reads as the one that's chosen.
+pub fn shown_in(tab: BrowserTab, label: Str) -> Text {
+  value = tab.value(field(:workshop, label))
+  if not label.ends_with(" month") { return value }
+  tab.texts(css(".workshop [aria-label='{label}'] option[value='{value}']")).join("")
+}
+
 pub fn total(tab: BrowserTab) -> Text { tab.texts(css(".total")).join("") }
 
 pub fn is_held_up(tab: BrowserTab) -> Bool {

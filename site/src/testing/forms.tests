@@ -19,6 +19,12 @@ pub fn fill_months(tab: BrowserTab, months: [(Text, Int)]) {
   fill(tab, :sheet, months.map(((name, days)) => ("Days in {name}", "{days}")))
 }
 
+// Whether the fields with these labels are marked, and none of the form's others.
+pub fn marks_just(tab: BrowserTab, form: Form, labels: [Text]) -> Bool {
+  tab.count(css("{form.selector} [aria-invalid=true]")) == labels.size
+    and labels.all(label => tab.attribute(field(form, label), "aria-invalid") == "true")
+}
+
 // The Cub's No. 1 has these months, and Snooze gains a day every 7 years. Its feast is on the 25th
 // of Snooze, Year 959. That's 958 years of 128 days, 136 extra days and then 123 more from today,
 // or 122,883 in all.

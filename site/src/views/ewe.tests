@@ -3,7 +3,7 @@ import ../rules/game { Game }
 import ../rules/invention { fen }
 import ../rules/sheet { Rule }
 import ../testing/forms { cub_months, fill_months }
-import ../testing/player { ask, visit }
+import ../testing/player { ask, speech, visit }
 import ../testing/saves { open_game }
 
 with test_tabs
@@ -67,6 +67,18 @@ test "she says how long a month must be when the wolf names a day past its end" 
   tab = open_tab("/")
   ask(tab, "33")
   expect hint(tab) == "Your Yip is too short. The wolf's has at least 34 days."
+}
+
+test "she measures a regular's last month by any date in Year 2, and then looks far" {
+  tab = open_tab("/")
+  fill_months(tab, cub_months)
+  for days in ["40", "70", "100"] { ask(tab, days) }
+  expect hint(tab) == "Now a date in Year 2, to measure the last month."
+  tab.click("Ask about day 145")
+  expect speech(tab).ends_with("the 18th of Yip, Year 2")
+  expect hint(tab)
+    == "It all fits so far, but small errors take centuries to show. Ask about a distant day."
+  expect tab.is_visible("Ask about day 1,000,000")
 }
 
 test "she names the dates that bound a leap, the leap that's missing, and the one to try" {

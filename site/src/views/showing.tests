@@ -4,7 +4,7 @@ import ../rules/parting { first_parting }
 import ../rules/sheet { Rule }
 import ../rules/wolf { Regular }
 import ../testing/forms { build_cub_calendar, cub_months, fill_months }
-import ../testing/player { speech }
+import ../testing/player { speech, visit }
 import ../testing/saves { open_game }
 import ../testing/screens { all_of, is_in_sight, mouse_window, narrow_window, open_game_on }
 
@@ -58,6 +58,16 @@ test "the wolf doesn't vouch for a calendar that's been changed since he saw it"
   // This leaves 35 in use, but it isn't what the player can read.
   tab.type("Days in Yip", "350")
   expect speech(tab).ends_with("You've changed it since!")
+}
+
+test "an exception that's left out doesn't change the calendar that he saw" {
+  tab = open_tab("/")
+  visit(tab, 2)
+  tab.click("Show it to the wolf")
+  said = speech(tab)
+  tab.type("Extra days: except every", "12")
+  expect said.starts_with("Ha! That first goes wrong") and speech(tab) == said
+  expect tab.is_disabled("Show it to the wolf")
 }
 
 test "in each layout, the reply to a showing is in sight, however long the notebook is" {

@@ -138,6 +138,19 @@ test "the Stranger's bells go by the inventor's par, and no tab gains any" {
   expect tab.is_visible("Add a month")
 }
 
+test "a win leads on to the next wolf" {
+  tab = open_tab("/")
+  visit(tab, 2)
+  break_seal(tab)
+  tell_the_sheep(tab, "137 375")
+  expect tab.texts(css(".onward button")) == ["Meet The Countess", "Play another calendar"]
+  tab.click("Meet The Countess")
+  expect tab.texts(css(".score span")) == ["Calendar No. 1", "0 questions · par 18"]
+  break_seal(tab)
+  tell_the_sheep(tab, "164872")
+  expect tab.is_visible("The sheep are elsewhere!") and tab.is_visible("Meet Grandmother")
+}
+
 test "Grandmother's verdict doesn't lead to the Stranger" {
   tab = open_game(game.with_stranger(fen()))
   visit(tab, 4)

@@ -3,9 +3,9 @@ import test_tabs { css, open_tab }
 import ../blueprint { fen_blueprint }
 import ../rules/link { fen_code }
 import ../testing/drafts {
-  explanation, invent_the_fen, is_held_up, mistakes, open_draft, repeated_name, total,
+  explanation, invent_the_fen, is_held_up, mistakes, open_draft, repeated_name, shown_in, total,
 }
-import ../testing/forms { field, fill }
+import ../testing/forms { field, fill, marks_just }
 import ../testing/player { ask }
 
 with test_tabs
@@ -69,13 +69,30 @@ test "a bad field is marked and explained, even after a reload" {
   expect is_held_up(tab)
 }
 
+test "the arrow keys step the feast and the par, as far as their limits" {
+  (label, typed, key, stepped) = each(
+    ("Feast: year", "999", "up", "999"),
+    ("Feast: year", "", "up", "400"),
+    ("Feast: year", "400", "down", "400"),
+    ("Feast: day", "198", "up", "198"),
+    ("Par", "150", "down", "99"),
+    ("Par", "1", "down", "1"),
+  )
+  tab = open_tab("/?workshop")
+  tab.type(label, typed)
+  tab.press(key)
+  expect tab.value(label) == stepped
+}
+
+const choose_another = "Its month has been removed. Choose another."
+
 test "there are 2 to 12 months, and what was in one that's removed has to be placed again" {
   tab = open_draft(fen_blueprint())
   tab.type("Feast: month", "Reed")
   tab.click("Remove month 2")
   expect tab.value("Name of month 2") == "Frost" and tab.is_disabled("Remove month 1")
   for label in ["Extra days: which month", "Feast: month"] {
-    expect explanation(tab, label) == month_is_gone and is_held_up(tab)
+    expect explanation(tab, label) == choose_another and is_held_up(tab)
     fill(tab, :workshop, [(label, "Frost")])
   }
 
@@ -83,6 +100,35 @@ test "there are 2 to 12 months, and what was in one that's removed has to be pla
   expect total(tab) == "The feast is in 15,826 days."
   for _ in 0..10 { tab.click("Add a month") }
   expect tab.value("Name of month 12") == "Month 12" and tab.is_disabled("Add a month")
+}
+
+test "a rule whose month was removed only needs another once it's in use" {
+  tab = open_tab("/?workshop")
+  place = "Extra days: which month"
+  tab.type("Feast: month", "Harvest")
+  tab.click("Remove month 1")
+  expect marks_just(tab, :workshop, []) and tab.value(field(:workshop, place)) == ""
+  expect total(tab) == "The feast is in 32,969 days." and tab.is_enabled("Make the link")
+
+  fill(tab, :workshop, [("Extra days: every", "4")])
+  expect marks_just(tab, :workshop, [place]) and explanation(tab, place) == choose_another
+  fill(tab, :workshop, [(place, "Bloom")])
+  expect total(tab) == "The feast is in 33,094 days."
+}
+
+test "a feast in the extra month stays there as months come and go" {
+  tab = open_tab("/?workshop")
+  fill(tab, :workshop, [
+    ("Extra month: which month", "Bloom"),
+    ("Extra month: every", "5"),
+    ("Feast: month", "Moon"),
+  ])
+  expect total(tab) == "The feast is in 47,959 days."
+  for (button, days) in [("Add a month", "62,929"), ("Remove month 1", "48,929")] {
+    tab.click(button)
+    expect shown_in(tab, "Feast: month") == "Moon" and total(tab) == "The feast is in {days} days."
+    expect marks_just(tab, :workshop, [])
+  }
 }
 
 test "the workshop disturbs no game, and Close, Escape and Back all leave it" {

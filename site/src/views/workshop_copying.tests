@@ -5,8 +5,7 @@ import ../blueprint { Blueprint, fen_blueprint, lost }
 import ../rules/game { Game }
 import ../rules/invention { fen, long_winded }
 import ../rules/link { fen_code }
-import ../testing/drafts { is_held_up, made_link, mistakes, total }
-import ../testing/forms { field }
+import ../testing/drafts { is_held_up, made_link, mistakes, shown_in, total }
 import ../testing/player { ask, break_seal, speech, start_number, tell_the_sheep, visit }
 import ../testing/saves { link_to, open_game }
 import ../testing/screens { all_of, is_in_sight, narrow_window }
@@ -48,14 +47,7 @@ fn draft_shown(tab: BrowserTab) -> List<Text> {
 }
 
 fn values(tab: BrowserTab, labels: [Text], between: Str) -> Text {
-  labels.map(label => reading(tab, label)).join(between)
-}
-
-// A list of months reads as the one that's chosen.
-fn reading(tab: BrowserTab, label: Str) -> Text {
-  value = tab.value(field(:workshop, label))
-  if not label.ends_with(" month") { return value }
-  tab.texts(css(".workshop [aria-label='{label}'] option[value='{value}']")).join("")
+  labels.map(label => shown_in(tab, label)).join(between)
 }
 
 test "a copy of the Cub's puzzle disturbs nothing, and is a draft like any other" {

@@ -96,3 +96,24 @@ test "two months of one day make a puzzle" {
   expect friend.is_visible("The sheep are elsewhere!")
   expect friend.texts(css(".reveal li")) == ["Tick 1, Tock 1.", "There are no leaps."]
 }
+
+test "extra days come before an extra month that follows the same month" {
+  tab = open_tab("/?workshop")
+  tab.click("Remove month 3")
+  invent_months(tab, [("Ash", 10), ("Elm", 10)])
+  fill(tab, :workshop, [
+    ("Extra days: how many days", "2"),
+    ("Extra days: every", "2"),
+    ("Extra month: name", "Oak"),
+    ("Extra month: how many days", "5"),
+    ("Extra month: every", "2"),
+    ("Feast: day", "5"),
+    ("Feast: month", "Oak"),
+    ("Feast: year", "400"),
+  ])
+  expect total(tab) == "The feast is in 9,389 days."
+  friend = open_tab(made_link(tab), browser: "friend")
+  for days in ["31", "32", "37", "47"] { ask(friend, days) }
+  expect friend.texts(css(".theirs"))
+    == ["12th of Ash, Year 2", "1st of Oak, Year 2", "1st of Elm, Year 2", "1st of Ash, Year 3"]
+}
