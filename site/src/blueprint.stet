@@ -1,7 +1,7 @@
 // The workshop's draft. It keeps all that's typed as it was typed, so nothing is ever corrected.
 import json { Json }
 import unicode
-import ./draft { Field, read_length, read_period }
+import ./calendar_field { CalendarField, read_length, read_period }
 import ./rules/calendar { Calendar, Date, Leap, YearNumber }
 import ./rules/cycle { Cycle, Period, is_exception_to }
 import ./rules/game { Game }
@@ -112,22 +112,22 @@ fn written_exception(period: Period?) -> Text {
   if period is some(years) { "{years}" } else { "" }
 }
 
-// A field that's typed in.
-pub type Entry = name(Month) | number(Field) | feast_day | feast_year | par
+// A field of the workshop that's typed in.
+pub type DraftField = name(Month) | calendar(CalendarField) | feast_day | feast_year | par
 
 pub fn Blueprint.rule(self, kind: RuleKind) -> edit RuleDraft {
   if kind == :extra_days { @extra_days } else { @extra_month }
 }
 
-pub fn Blueprint.text(self, entry: Entry) -> edit Text {
-  match entry {
+pub fn Blueprint.text(self, field: DraftField) -> edit Text {
+  match field {
     :name(:ordinary(index)) => @months[index].name
     :name(:extra) => @extra_name
-    :number(:month(index)) => @months[index].days
-    :number(:length(kind)) => @rule(kind).days
-    :number(:period(kind)) => @rule(kind).period
-    :number(:skip(kind)) => @rule(kind).skip
-    :number(:keep(kind)) => @rule(kind).keep
+    :calendar(:month(index)) => @months[index].days
+    :calendar(:length(kind)) => @rule(kind).days
+    :calendar(:period(kind)) => @rule(kind).period
+    :calendar(:skip(kind)) => @rule(kind).skip
+    :calendar(:keep(kind)) => @rule(kind).keep
     :feast_day => @feast_day
     :feast_year => @feast_year
     :par => @par
@@ -250,14 +250,14 @@ pub fn Blueprint.invention(self) -> Invention? {
 
 pub type Problem = name(NameProblem) | out_of_limits | misfit(Misfit)
 
-pub fn Blueprint.problem(self, entry: Entry) -> Problem? {
-  text = @text(entry)
-  is_within_limits = match entry {
+pub fn Blueprint.problem(self, field: DraftField) -> Problem? {
+  text = @text(field)
+  is_within_limits = match field {
     :name(_) => return :name(try @names().problem_with(unicode.trim(text)))
-    :number(:skip(kind)) => return exception_problem(text, @rule(kind).period)
-    :number(:keep(kind)) => return exception_problem(text, @rule(kind).skip)
-    :number(:period(_)) => read_period(text) is not none
-    :number(:month(_) | :length(_)) => read_length(text) is not none
+    :calendar(:skip(kind)) => return exception_problem(text, @rule(kind).period)
+    :calendar(:keep(kind)) => return exception_problem(text, @rule(kind).skip)
+    :calendar(:period(_)) => read_period(text) is not none
+    :calendar(:month(_) | :length(_)) => read_length(text) is not none
     :feast_day => read_days(text) is some(day) and day >= 1
     :feast_year => @year() is not none
     :par => read_days(text) is some(par) and Par.of(par) is not none

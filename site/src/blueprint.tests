@@ -20,16 +20,16 @@ pub fn fen_blueprint() -> Blueprint {
   }
 }
 
-fn entries(plan: Blueprint) -> List<Entry> {
-  var found: List<Entry> = [:name(:extra), :feast_day, :feast_year, :par]
+fn fields_of(plan: Blueprint) -> List<DraftField> {
+  var found: List<DraftField> = [:name(:extra), :feast_day, :feast_year, :par]
   for index in 0..plan.months.size {
-    found.extend([:name(:ordinary(index)), :number(:month(index))])
+    found.extend([:name(:ordinary(index)), :calendar(:month(index))])
   }
 
   for kind in RuleKind.all {
     found.extend(
-      [Field.length(kind), :period(kind), :skip(kind), :keep(kind)].map(
-        field => Entry.number(field)
+      [CalendarField.length(kind), :period(kind), :skip(kind), :keep(kind)].map(
+        part => DraftField.calendar(part)
       )
     )
   }
@@ -37,27 +37,27 @@ fn entries(plan: Blueprint) -> List<Entry> {
   found
 }
 
-fn marked(plan: Blueprint) -> List<Entry> {
-  entries(plan).filter(entry => plan.problem(entry) is not none)
+fn marked(plan: Blueprint) -> List<DraftField> {
+  fields_of(plan).filter(field => plan.problem(field) is not none)
 }
 
 test "the first draft is sound, and the Fen's gives the Fen, however it's spaced" {
   expect Blueprint().invention() is not none
   var plan = fen_blueprint()
-  for entry in entries(plan) { plan.text(entry) = " {plan.text(entry)} " }
+  for field in fields_of(plan) { plan.text(field) = " {plan.text(field)} " }
   expect fen_blueprint().invention() == fen() and plan.invention() == fen()
 }
 
 test "a mistake marks its own field, and no other" {
-  (entry, text, problem) = each<(Entry, Text, Problem)>(
+  (field, text, problem) = each<(DraftField, Text, Problem)>(
     (:name(:ordinary(0)), "  ", :name(:blank)),
     (:name(:extra), "Thirteen long", :name(:too_long)),
-    (:number(:month(1)), "100", :out_of_limits),
-    (:number(:length(:extra_month)), "", :out_of_limits),
-    (:number(:period(:extra_days)), "1", :out_of_limits),
-    (:number(:skip(:extra_days)), "10,000", :out_of_limits),
-    (:number(:keep(:extra_days)), "55", :misfit(Misfit { exception: 55, rule: 10 })),
-    (:number(:skip(:extra_month)), "3", :misfit(Misfit { exception: 3, rule: 3 })),
+    (:calendar(:month(1)), "100", :out_of_limits),
+    (:calendar(:length(:extra_month)), "", :out_of_limits),
+    (:calendar(:period(:extra_days)), "1", :out_of_limits),
+    (:calendar(:skip(:extra_days)), "10,000", :out_of_limits),
+    (:calendar(:keep(:extra_days)), "55", :misfit(Misfit { exception: 55, rule: 10 })),
+    (:calendar(:skip(:extra_month)), "3", :misfit(Misfit { exception: 3, rule: 3 })),
     (:feast_day, "0", :out_of_limits),
     (:feast_year, "399", :out_of_limits),
     (:feast_year, "1,002", :out_of_limits),
@@ -65,8 +65,8 @@ test "a mistake marks its own field, and no other" {
     (:par, "100", :out_of_limits),
   )
   var plan = fen_blueprint()
-  plan.text(entry) = text
-  expect marked(plan) == [entry] and plan.problem(entry) == problem
+  plan.text(field) = text
+  expect marked(plan) == [field] and plan.problem(field) == problem
   expect plan.missing_feast() is none and plan.invention() is none
 }
 
@@ -134,17 +134,17 @@ const texts: List<Text> = [
   "", " ", "0", "1", "2", "4", "12", "63", "99", "100", "500", "9,999", "10000", "x", "mud", "EEL",
 ]
 
-type Edit = type_in(entry: u8, text: u8) | add | remove(u8) | place(RuleKind, u8) | move_feast(u8?)
+type Edit = type_in(field: u8, text: u8) | add | remove(u8) | place(RuleKind, u8) | move_feast(u8?)
 
 test "there's a puzzle just when nothing is marked, and any draft can be saved" (
   edits: List<Edit>,
 ) {
   var plan = fen_blueprint()
   for step in edits {
-    (count, fields) = (plan.months.size, entries(plan))
+    (count, fields) = (plan.months.size, fields_of(plan))
     match step {
-      :type_in(entry, text) =>
-        plan.text(fields[Int(entry) % fields.size]) = texts[Int(text) % texts.size]
+      :type_in(field, text) =>
+        plan.text(fields[Int(field) % fields.size]) = texts[Int(text) % texts.size]
       :add => if count < 12 { plan.add_month() }
       :remove(index) => if count > 2 { plan.remove_month(Int(index) % count) }
       :place(kind, index) => plan.place_rule(kind, Int(index) % count)

@@ -2,7 +2,7 @@
 import router
 import storage
 import widgets/dialog
-import ./blueprint { Blueprint, Entry }
+import ./blueprint { Blueprint, DraftField }
 import ./play
 import ./rules/sheet { RuleKind }
 import ./rules/year { Month }
@@ -50,7 +50,7 @@ fn change_shown(change: pure fn(edit Blueprint)) {
   @saved.change(it => if it == shown { change(edit it) })
 }
 
-pub fn type_in(entry: Entry, text: Str) { change_shown(it => it.text(entry) = text) }
+pub fn type_in(field: DraftField, text: Str) { change_shown(it => it.text(field) = text) }
 
 pub fn place_rule(kind: RuleKind, after: Size) { change_shown(it => it.place_rule(kind, after)) }
 

@@ -1,7 +1,7 @@
 // The game that's on the table, which is saved in the browser at every move.
 import storage
 import widgets/toasts
-import ./draft { Draft, Field }
+import ./calendar_field { CalendarField }
 import ./rules/calendar { Day }
 import ./rules/game { Game }
 import ./rules/invention { Invention }
@@ -10,6 +10,7 @@ import ./rules/progress { Progress }
 import ./rules/puzzle { PuzzleNumber }
 import ./rules/sheet { Rule, RuleKind }
 import ./rules/wolf { Wolf }
+import ./typing { Typing, change_for }
 
 live saved = storage.slot("wolf", Progress())
 
@@ -36,14 +37,14 @@ pub live solution = @current.solution()
 pub live guess = @current.sheet.calendar()
 
 // A typo is no part of the game, so it isn't saved.
-pub var entries = Draft {}
-pub live has_typo = @entries.has_typo(@current.sheet)
-pub live count = if @feast is some(date) { @entries.count_to(@current.sheet, date) } else { none }
+pub var typing = Typing {}
+pub live has_typo = @typing.has_typo(@current.sheet)
+pub live count = if @feast is some(date) { @typing.count_to(@current.sheet, date) } else { none }
 
 task drop_typos {
   restart on @wolf, @number, @invention, @current.is_over()
 
-  @entries = Draft {}
+  @typing = Typing {}
 }
 
 // This is private, so until the game is over, a view can only know what the wolf has said.
@@ -80,9 +81,9 @@ fn change_shown(change: pure fn(edit Progress)) -> ignorable Bool {
 
 pub fn ask(day: Day) -> ignorable Bool { change_shown(it => it.ask(day)) }
 
-pub fn type_in(field: Field, text: Str) {
-  @entries.typed[field] = text
-  change = field.change_for(@current.sheet, text) else return
+pub fn type_in(field: CalendarField, text: Str) {
+  @typing.typed[field] = text
+  change = change_for(@current.sheet, field, text) else return
   change_shown(it => it.change_sheet(change))
 }
 
@@ -100,7 +101,7 @@ pub fn break_seal() { change_shown(it => it.break_seal()) }
 pub fn answer(days_left: Day) { change_shown(it => it.answer(days_left)) }
 
 pub fn start(chosen: PuzzleNumber) {
-  if change_shown(it => it.start(chosen)) { @entries = Draft {} }
+  if change_shown(it => it.start(chosen)) { @typing = Typing {} }
 }
 
 pub fn visit(other: Wolf) { @saved.change(it => it.visit(other)) }

@@ -1,5 +1,5 @@
 // The sheet on which the player builds a calendar.
-import ../draft { Field }
+import ../calendar_field { CalendarField }
 import ../play
 import ../rules/sheet { RuleKind }
 import ../rules/wolf { Depth }
@@ -89,13 +89,13 @@ view RuleFields(kind: RuleKind, depth: Depth) {
   </fieldset>
 }
 
-fn is_marked(field: Field) -> Bool { play.entries.is_marked(play.current.sheet, field) }
+fn is_marked(field: CalendarField) -> Bool { play.typing.is_marked(play.current.sheet, field) }
 
-fn limits_id(field: Field) -> HtmlName { "limits-{field.id()}" }
+fn limits_id(field: CalendarField) -> HtmlName { "limits-{field.id()}" }
 
-view NumberField(field: Field, label: Str, placeholder: Str? = none) {
+view NumberField(field: CalendarField, label: Str, placeholder: Str? = none) {
   <NumberInput
-    text={play.entries.text(play.current.sheet, field)}
+    text={play.typing.text(play.current.sheet, field)}
     label={label}
     limits={field.limits()}
     mistake={if is_marked(field) { limits_id(field) } else { none }}
@@ -104,7 +104,7 @@ view NumberField(field: Field, label: Str, placeholder: Str? = none) {
   />
 }
 
-view Limits(field: Field, subject: Str) {
+view Limits(field: CalendarField, subject: Str) {
   if is_marked(field) {
     <p class="reading danger" id={limits_id(field)}>{words.needs(subject, field.limits())}</p>
   }

@@ -192,17 +192,17 @@ table Blank | label: Str                   | least: Int | most: Int {
   but       | "Extra month: except every"  | 2          | 9999
 }
 
-type Entry =
+type Input =
   | blank
   | small(u8)
   | near_limit(is_over: Bool)
   | near_least(is_under: Bool)
   | mangled(u8)
 
-type Entries = List<(Blank, Entry)> where it.size <= 4
+type Inputs = List<(Blank, Input)> where it.size <= 4
 
-fn spell(blank: Blank, entry: Entry) -> Text {
-  match entry {
+fn spell(blank: Blank, input: Input) -> Text {
+  match input {
     :blank => ""
     :small(number) => "{number}"
     :near_limit(is_over) => "{blank.most + if is_over { 1 } else { 0 }}"
@@ -230,7 +230,7 @@ fn number_in(shown: Calendar, blank: Blank) -> Int? {
   }
 }
 
-test "the wolf is shown just what was typed in the fields, or nothing" (entries: Entries) {
+test "the wolf is shown just what was typed in the fields, or nothing" (inputs: Inputs) {
   var played = Game(:grandmother, 1)
   for kind in RuleKind.all {
     played.change_sheet(:rule(kind, Rule { days: 1, period: 3 }))
@@ -238,9 +238,9 @@ test "the wolf is shown just what was typed in the fields, or nothing" (entries:
 
   tab = open_game(played)
   var typed = Map<Blank, Text>()
-  for (blank, entry) in entries {
-    typed[blank] = spell(blank, entry)
-    tab.type(blank.label, spell(blank, entry))
+  for (blank, input) in inputs {
+    typed[blank] = spell(blank, input)
+    tab.type(blank.label, spell(blank, input))
   }
 
   tab.focus(css("#question"))

@@ -1,6 +1,6 @@
 // What the sheet and the workshop have in common. Their shared styles are under `.fields` in
 // style.css.
-import ../draft { Field }
+import ../calendar_field { CalendarField }
 import ../rules/sheet { RuleKind }
 import ../rules/wolf { Depth }
 import ../words
@@ -10,8 +10,8 @@ pub table rule_title(kind: RuleKind) -> Str {
   :extra_month => "Extra month"
 }
 
-pub fn period_fields(kind: RuleKind, depth: Depth) -> List<(Field, Text)> {
-  var fields: List<(Field, Text)> = [(:period(kind), "every")]
+pub fn period_fields(kind: RuleKind, depth: Depth) -> List<(CalendarField, Text)> {
+  var fields: List<(CalendarField, Text)> = [(:period(kind), "every")]
   if depth is :with_skip | :with_keep { fields.push((:skip(kind), "except every")) }
   if depth == :with_keep { fields.push((:keep(kind), "unless every")) }
   fields

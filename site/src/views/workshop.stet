@@ -1,7 +1,7 @@
 // The workshop, where a player invents a puzzle for a friend.
 import icons { Icon }
 import widgets/dialog
-import ../blueprint { Entry }
+import ../blueprint { DraftField }
 import ../inventing
 import ../play
 import ../rules/calendar { Date }
@@ -82,7 +82,7 @@ view Months() {
       <div class="month">
         <span class="month-{index}">"{index + 1}"</span>
         <NameField month={:ordinary(index)} label="Name of month {index + 1}"/>
-        <NumberField entry={:number(:month(index))} label="Days in month {index + 1}"/>
+        <NumberField field={:calendar(:month(index))} label="Days in month {index + 1}"/>
         <button
           class="icon ghost"
           aria-label="Remove month {index + 1}"
@@ -92,8 +92,8 @@ view Months() {
           <Icon name={icons.x}/>
         </button>
       </div>
-      <Mistake entry={:name(:ordinary(index))} subject="The name"/>
-      <Mistake entry={:number(:month(index))} subject="The length"/>
+      <Mistake field={:name(:ordinary(index))} subject="The name"/>
+      <Mistake field={:calendar(:month(index))} subject="The length"/>
     }
     <p class="clause">
       <button class="small" disabled={@count == max_months} on.click={inventing.add_month()}>
@@ -115,10 +115,10 @@ view RuleFields(kind: RuleKind) {
       <p class="clause naming">
         <span>"Called"</span><NameField month={:extra} label="{@title}: name"/>
       </p>
-      <Mistake entry={:name(:extra)} subject="The name"/>
+      <Mistake field={:name(:extra)} subject="The name"/>
     }
     <p class="clause">
-      <NumberField entry={:number(:length(kind))} label="{@title}: how many days"/>
+      <NumberField field={:calendar(:length(kind))} label="{@title}: how many days"/>
       <span>
         if words.read_days(@rule.days) == 1 { "day " } else { "days " }
         if kind == :extra_days { "at the end of" } else { "long, after" }
@@ -131,22 +131,22 @@ view RuleFields(kind: RuleKind) {
         on.choose={inventing.place_rule(kind, value)}
       />
     </p>
-    <Mistake entry={:number(:length(kind))} subject="The length"/>
+    <Mistake field={:calendar(:length(kind))} subject="The length"/>
     if @rule.lacks_place() {
       <p class="reading danger" id="mistake-{kind.name}-place">{month_is_gone}</p>
     }
     <div class="periods">
-      for (field, lead) in @periods key field {
+      for (part, lead) in @periods key part {
         <label>
           <span>{lead}</span>
           <span class="clause">
-            <NumberField entry={:number(field)} label="{@title}: {lead}"/>
+            <NumberField field={:calendar(part)} label="{@title}: {lead}"/>
             "years"
           </span>
         </label>
       }
     </div>
-    for (field, lead) in @periods key field { <Mistake entry={:number(field)} subject="“{lead}”"/> }
+    for (part, lead) in @periods key part { <Mistake field={:calendar(part)} subject="“{lead}”"/> }
     match @rule.leap() {
       some(some(leap)) => <p class="reading">{words.leap_years(leap.cycle)}</p>
       some(none) => <p class="reading">"Not in use until you say how often."</p>
@@ -167,7 +167,7 @@ view Feast() {
     <legend>"The feast"</legend>
     <p class="clause">
       <span>"Day"</span>
-      <NumberField entry={:feast_day} label="Feast: day"/>
+      <NumberField field={:feast_day} label="Feast: day"/>
       <span>"of"</span>
       <MonthSelect
         label="Feast: month"
@@ -178,10 +178,10 @@ view Feast() {
       />
     </p>
     <p class="clause">
-      <span>"in Year"</span><NumberField entry={:feast_year} label="Feast: year"/>
+      <span>"in Year"</span><NumberField field={:feast_year} label="Feast: year"/>
     </p>
-    <Mistake entry={:feast_day} subject="The day"/>
-    <Mistake entry={:feast_year} subject="The year"/>
+    <Mistake field={:feast_day} subject="The day"/>
+    <Mistake field={:feast_year} subject="The year"/>
     if @is_astray {
       <p class="reading danger" id="mistake-feast">
         if inventing.plan.missing_feast() is some(date) {
@@ -205,9 +205,9 @@ view Par() {
   <fieldset>
     <legend>"Par"</legend>
     <p class="clause">
-      <NumberField entry={:par} label="Par"/><span>"questions, for three bells"</span>
+      <NumberField field={:par} label="Par"/><span>"questions, for three bells"</span>
     </p>
-    <Mistake entry={:par} subject="Par"/>
+    <Mistake field={:par} subject="Par"/>
   </fieldset>
 }
 
@@ -258,43 +258,43 @@ view Outcome() {
 }
 
 // Gives the id of what explains a field's mistake, if it has one.
-fn mistake_in(entry: Entry) -> HtmlName? {
-  if entry is :feast_day | :feast_year and inventing.plan.missing_feast() is not none {
+fn mistake_in(field: DraftField) -> HtmlName? {
+  if field is :feast_day | :feast_year and inventing.plan.missing_feast() is not none {
     return "mistake-feast"
   }
 
-  if inventing.plan.problem(entry) is none { return none }
-  match entry {
+  if inventing.plan.problem(field) is none { return none }
+  match field {
     :name(:ordinary(index)) => "mistake-name-{index}"
     :name(:extra) => "mistake-name"
-    :number(field) => "mistake-{field.id()}"
+    :calendar(part) => "mistake-{part.id()}"
     :feast_day => "mistake-day"
     :feast_year => "mistake-year"
     :par => "mistake-par"
   }
 }
 
-fn limits_of(entry: Entry) -> (Int, Int) {
-  match entry {
+fn limits_of(field: DraftField) -> (Int, Int) {
+  match field {
     :name(_) => (1, longest_name)
-    :number(field) => field.limits()
+    :calendar(part) => part.limits()
     :feast_day => (1, 198)
     :feast_year => (earliest_feast, latest_feast)
     :par => (1, 99)
   }
 }
 
-view Mistake(entry: Entry, subject: Str) {
-  problem = inventing.plan.problem(entry) else return
+view Mistake(field: DraftField, subject: Str) {
+  problem = inventing.plan.problem(field) else return
 
-  <p class="reading danger" id={mistake_in(entry)}>
+  <p class="reading danger" id={mistake_in(field)}>
     match problem {
       :name(:repeated) => {
         "Another month has that name. Capitals make no difference. "
         "Nor do extra spaces or invisible characters."
       }
       :name(_) => "{subject} needs 1 to {longest_name} characters."
-      :out_of_limits => "{words.needs(subject, limits_of(entry))}"
+      :out_of_limits => "{words.needs(subject, limits_of(field))}"
       :misfit(misfit) => if misfit.rule is some(period) {
         "{misfit.exception} doesn't fit, since it isn't a larger multiple of {period}."
       } else {
@@ -315,14 +315,14 @@ view NameField(month: Month, label: Str) {
   />
 }
 
-view NumberField(entry: Entry, label: Str) {
+view NumberField(field: DraftField, label: Str) {
   <NumberInput
-    text={inventing.plan.text(entry)}
+    text={inventing.plan.text(field)}
     label={label}
-    limits={limits_of(entry)}
-    mistake={mistake_in(entry)}
+    limits={limits_of(field)}
+    mistake={mistake_in(field)}
     placeholder={none}
-    on.type={inventing.type_in(entry, value)}
+    on.type={inventing.type_in(field, value)}
   />
 }
 

@@ -114,7 +114,7 @@ test "a friend passes on the link that they were sent, and a second copy leaves 
 fn open_long_draft_beside_the_countess() -> BrowserTab {
   var plan = Blueprint { ..Blueprint(), par: "100" }
   for _ in 3..12 { plan.add_month() }
-  plan.text(:number(:period(:extra_days))) = "4"
+  plan.text(:calendar(:period(:extra_days))) = "4"
   plan.place_rule(:extra_days, 11)
   open_beside(lost(Game(:countess, 1)), plan)
 }
