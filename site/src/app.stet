@@ -1,7 +1,7 @@
 import widgets/dialog
 import widgets/tabs
 import widgets/toasts
-import ./blueprint { Blueprint }
+import ./draft { Draft }
 import ./inventing
 import ./play
 import ./rules/game { Game }
@@ -38,7 +38,7 @@ claim before Progress.seat(_, _, given_up) { given_up is none or dialog.confirm 
 
 // And for giving up a draft that's been worked on.
 claim before inventing.replace_draft(given_up, _) {
-  given_up == Blueprint() or dialog.confirm returned true
+  given_up == Draft() or dialog.confirm returned true
 }
 
 // An answer can't go around the records.

@@ -2,20 +2,20 @@
 import router
 import storage
 import widgets/dialog
-import ./blueprint { Blueprint, DraftField }
+import ./draft { Draft, DraftField }
 import ./play
 import ./rules/sheet { RuleKind }
 import ./rules/year { Month }
 import ./sharing
 
-live saved = storage.slot("wolf.draft", Blueprint(), on.outside_change: @link = none)
+live saved = storage.slot("wolf.draft", Draft(), on.outside_change: @link = none)
 
-pub live plan = @saved.value
+pub live draft = @saved.value
 pub live is_draft_lost = @saved.is_unreadable
-pub live invention = @plan.invention()
+pub live invention = @draft.invention()
 
-pub live days_left = if @invention is not none and @plan.feast() is some(feast) {
-  @plan.calendar()?.day_of(feast)
+pub live days_left = if @invention is not none and @draft.feast() is some(feast) {
+  @draft.calendar()?.day_of(feast)
 } else {
   none
 }
@@ -44,9 +44,9 @@ pub fn open() { router.step("/?workshop") }
 pub fn close() { router.return_to("/") }
 
 // As in a game, a tab that's fallen behind drops its change and catches up.
-fn change_shown(change: pure fn(edit Blueprint)) {
+fn change_shown(change: pure fn(edit Draft)) {
   @link = none
-  shown = @plan
+  shown = @draft
   @saved.change(it => if it == shown { change(edit it) })
 }
 
@@ -68,10 +68,10 @@ pub action copy_table() {
 
   // Whether to ask depends on the draft that would be lost, which this tab may not have seen yet.
   @saved.read_again()
-  copied = blueprint.copy_of(play.current) else return
-  before = @plan
+  copied = draft.copy_of(play.current) else return
+  before = @draft
   if before == copied { return }
-  if before != Blueprint() {
+  if before != Draft() {
     is_sure = await dialog.confirm(
       "Replace your draft?",
       detail: "All that's in it will be thrown away, for a copy of the puzzle on the table.",
@@ -87,6 +87,6 @@ pub action copy_table() {
 }
 
 // Another tab may have changed the draft while the question was up, and that one wasn't given up.
-pub fn replace_draft(given_up: Blueprint, copied: Blueprint) {
-  if @plan == given_up { change_shown(it => it = copy copied) }
+pub fn replace_draft(given_up: Draft, copied: Draft) {
+  if @draft == given_up { change_shown(it => it = copy copied) }
 }

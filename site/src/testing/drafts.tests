@@ -1,12 +1,12 @@
 // What an inventor does and reads in the workshop, for its tests to share.
 import json
 import test_tabs { BrowserTab, css, open_blank_tab }
-import ../blueprint { Blueprint }
+import ../draft { Draft }
 import ./forms { fen_months, field, fill, invent_months, most_of_the_fens_leaps }
 
-pub fn open_draft(plan: Blueprint) -> BrowserTab {
+pub fn open_draft(draft: Draft) -> BrowserTab {
   tab = open_blank_tab()
-  tab.store(:local, "wolf.draft", json.encode(plan))
+  tab.store(:local, "wolf.draft", json.encode(draft))
   tab.visit("/")
   tab.click("Be the wolf")
   tab

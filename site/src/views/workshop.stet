@@ -1,7 +1,7 @@
 // The workshop, where a player invents a puzzle for a friend.
 import icons { Icon }
 import widgets/dialog
-import ../blueprint { DraftField }
+import ../draft { DraftField }
 import ../inventing
 import ../play
 import ../rules/calendar { Date }
@@ -15,7 +15,7 @@ import ./inputs { NumberInput, period_fields, rule_title }
 import ./wheel { Wheel }
 
 // A month whose name is blank still has to be called something in a list or a sentence.
-live called = with_stand_ins(inventing.plan.names())
+live called = with_stand_ins(inventing.draft.names())
 
 fn with_stand_ins(typed: Names) -> Names {
   Names {
@@ -74,7 +74,7 @@ view CopyButton() {
 }
 
 view Months() {
-  live count = inventing.plan.months.size
+  live count = inventing.draft.months.size
 
   <fieldset class="months">
     <legend>"Months, and their days"</legend>
@@ -105,7 +105,7 @@ view Months() {
 }
 
 view RuleFields(kind: RuleKind) {
-  live rule = inventing.plan.rule(kind)
+  live rule = inventing.draft.rule(kind)
   live title = rule_title(kind)
   live periods = period_fields(kind, :with_keep)
 
@@ -158,9 +158,9 @@ view RuleFields(kind: RuleKind) {
 const month_is_gone = "Its month has been removed. Choose another."
 
 view Feast() {
-  live count = inventing.plan.months.size
-  live month = inventing.plan.feast_month
-  live is_astray = @month is none or inventing.plan.missing_feast() is not none
+  live count = inventing.draft.months.size
+  live month = inventing.draft.feast_month
+  live is_astray = @month is none or inventing.draft.missing_feast() is not none
 
   // The extra month comes last in the list.
   <fieldset class="feast">
@@ -184,7 +184,7 @@ view Feast() {
     <Mistake field={:feast_year} subject="The year"/>
     if @is_astray {
       <p class="reading danger" id="mistake-feast">
-        if inventing.plan.missing_feast() is some(date) {
+        if inventing.draft.missing_feast() is some(date) {
           {why_missing(date)}
         } else {
           {month_is_gone}
@@ -195,7 +195,7 @@ view Feast() {
 }
 
 fn why_missing(date: Date) -> Text {
-  invented = inventing.plan.calendar() else panic("a feast is only missing from a sound calendar")
+  invented = inventing.draft.calendar() else panic("a feast is only missing from a sound calendar")
   (name, length) = (@called.name_of(date.month), invented.year(date.year).length_of(date.month))
   reason = if length == 0 { "There's no {name}" } else { "{name} has {words.days(length)}" }
   "The {words.date(@called, date)} doesn't exist. {reason} that year."
@@ -220,12 +220,12 @@ fn make_link() {
 
 view Outcome() {
   <div class="outcome">
-    if inventing.plan.calendar() is some(invented) and inventing.plan.year() is some(number) {
+    if inventing.draft.calendar() is some(invented) and inventing.draft.year() is some(number) {
       <Wheel
         calendar={invented}
         names={@called}
         number={number}
-        hand={if inventing.plan.missing_feast() is none { inventing.plan.feast() } else { none }}
+        hand={if inventing.draft.missing_feast() is none { inventing.draft.feast() } else { none }}
         has_spokes={true}
       />
     } else {
@@ -259,11 +259,11 @@ view Outcome() {
 
 // Gives the id of what explains a field's mistake, if it has one.
 fn mistake_in(field: DraftField) -> HtmlName? {
-  if field is :feast_day | :feast_year and inventing.plan.missing_feast() is not none {
+  if field is :feast_day | :feast_year and inventing.draft.missing_feast() is not none {
     return "mistake-feast"
   }
 
-  if inventing.plan.problem(field) is none { return none }
+  if inventing.draft.problem(field) is none { return none }
   match field {
     :name(:ordinary(index)) => "mistake-name-{index}"
     :name(:extra) => "mistake-name"
@@ -285,7 +285,7 @@ fn limits_of(field: DraftField) -> (Int, Int) {
 }
 
 view Mistake(field: DraftField, subject: Str) {
-  problem = inventing.plan.problem(field) else return
+  problem = inventing.draft.problem(field) else return
 
   <p class="reading danger" id={mistake_in(field)}>
     match problem {
@@ -310,14 +310,14 @@ view NameField(month: Month, label: Str) {
     aria-label={label}
     aria-invalid={mistake_in(:name(month)) is not none}
     aria-describedby={mistake_in(:name(month))}
-    value={inventing.plan.text(:name(month))}
+    value={inventing.draft.text(:name(month))}
     on.input={inventing.type_in(:name(month), value)}
   />
 }
 
 view NumberField(field: DraftField, label: Str) {
   <NumberInput
-    text={inventing.plan.text(field)}
+    text={inventing.draft.text(field)}
     label={label}
     limits={limits_of(field)}
     mistake={mistake_in(field)}

@@ -1,6 +1,6 @@
 import json
 import test_tabs { css, open_tab }
-import ../blueprint { fen_blueprint }
+import ../draft { fen_draft }
 import ../rules/link { fen_code }
 import ../testing/drafts {
   explanation, invent_the_fen, is_held_up, mistakes, open_draft, repeated_name, shown_in, total,
@@ -15,14 +15,14 @@ test "the Fen's draft survives a reload, and its feast is counted and drawn" {
   invent_the_fen(tab)
   tab.reload()
   expect total(tab) == "The feast is in 46,319 days." and mistakes(tab).is_empty()
-  expect tab.stored(:local, "wolf.draft") == json.encode(fen_blueprint())
+  expect tab.stored(:local, "wolf.draft") == json.encode(fen_draft())
   expect tab.texts(css(".workshop svg text"))
     == ["Mud", "Eel", "Reed", "Frost", "Year", "501", "97 days"]
   expect tab.count(css(".workshop .hand")) == 1 and tab.stored(:local, "wolf") is none
 }
 
 test "a feast that doesn't exist is marked and explained, and stays as it was typed" {
-  tab = open_draft(fen_blueprint())
+  tab = open_draft(fen_draft())
   (day, month, number, told) = each(
     ("5", "Eel", "504", "The 5th of Eel, Year 504 doesn't exist. There's no Eel that year."),
     ("8", "Eel", "501", "The 8th of Eel, Year 501 doesn't exist. Eel has 7 days that year."),
@@ -37,7 +37,7 @@ test "a feast that doesn't exist is marked and explained, and stays as it was ty
 }
 
 test "an exception that doesn't fit holds the draft up, and so does a feast that needed it" {
-  tab = open_draft(fen_blueprint())
+  tab = open_draft(fen_draft())
   fill(tab, :workshop, [("Feast: day", "63"), ("Feast: month", "Reed"), ("Feast: year", "500")])
   expect total(tab) == "The feast is in 46,285 days."
   fill(tab, :workshop, [("Extra days: unless every", "55")])
@@ -51,7 +51,7 @@ test "an exception that doesn't fit holds the draft up, and so does a feast that
 }
 
 test "a bad field is marked and explained, even after a reload" {
-  tab = open_draft(fen_blueprint())
+  tab = open_draft(fen_draft())
   (label, text, told) = each<(Text, Text, Text)>(
     ("Name of month 3", " mud ", repeated_name),
     ("Extra month: name", "Reed", repeated_name),
@@ -87,7 +87,7 @@ test "the arrow keys step the feast and the par, as far as their limits" {
 const choose_another = "Its month has been removed. Choose another."
 
 test "there are 2 to 12 months, and what was in one that's removed has to be placed again" {
-  tab = open_draft(fen_blueprint())
+  tab = open_draft(fen_draft())
   tab.type("Feast: month", "Reed")
   tab.click("Remove month 2")
   expect tab.value("Name of month 2") == "Frost" and tab.is_disabled("Remove month 1")
@@ -149,8 +149,8 @@ test "the workshop disturbs no game, and Close, Escape and Back all leave it" {
 }
 
 test "a tab that's fallen behind doesn't change a month that another has removed" {
-  tab = open_draft(fen_blueprint())
-  var newer = fen_blueprint()
+  tab = open_draft(fen_draft())
+  var newer = fen_draft()
   newer.remove_month(0)
   tab.store(:local, "wolf.draft", json.encode(newer), is_heard: false)
   if each(true, false) { tab.click("Remove month 1") } else { tab.type("Days in month 3", "7") }
@@ -159,9 +159,9 @@ test "a tab that's fallen behind doesn't change a month that another has removed
 }
 
 test "a draft that can't be read gives a fresh one, and says so" {
-  tab = open_draft(fen_blueprint())
+  tab = open_draft(fen_draft())
   expect not tab.has_text(css(".workshop"), "couldn't be read")
-  tab.store(:local, "wolf.draft", json.encode(fen_blueprint()).replace(`"after":1`, `"after":3`))
+  tab.store(:local, "wolf.draft", json.encode(fen_draft()).replace(`"after":1`, `"after":3`))
   tab.reload()
   expect tab.has_text(css(".workshop"), "couldn't be read")
     and tab.value("Name of month 1") == "Thaw"

@@ -1,7 +1,7 @@
 // "Copy from the table".
 import json
 import test_tabs { BrowserTab, css, open_tab }
-import ../blueprint { Blueprint, fen_blueprint, lost }
+import ../draft { Draft, fen_draft, lost }
 import ../rules/game { Game }
 import ../rules/invention { fen, long_winded }
 import ../rules/link { fen_code }
@@ -15,9 +15,9 @@ with test_tabs
 const copy_button = "Copy from the table"
 const question = "Replace your draft?"
 
-fn open_beside(played: Game, plan: Blueprint) -> BrowserTab {
+fn open_beside(played: Game, draft: Draft) -> BrowserTab {
   tab = open_game(played)
-  tab.store(:local, "wolf.draft", json.encode(plan))
+  tab.store(:local, "wolf.draft", json.encode(draft))
   tab.click(css(".tools button", text: "Be the wolf"))
   tab
 }
@@ -112,11 +112,11 @@ test "a friend passes on the link that they were sent, and a second copy leaves 
 }
 
 fn open_long_draft_beside_the_countess() -> BrowserTab {
-  var plan = Blueprint { ..Blueprint(), par: "100" }
-  for _ in 3..12 { plan.add_month() }
-  plan.text(:calendar(:period(:extra_days))) = "4"
-  plan.place_rule(:extra_days, 11)
-  open_beside(lost(Game(:countess, 1)), plan)
+  var draft = Draft { ..Draft(), par: "100" }
+  for _ in 3..12 { draft.add_month() }
+  draft.text(:calendar(:period(:extra_days))) = "4"
+  draft.place_rule(:extra_days, 11)
+  open_beside(lost(Game(:countess, 1)), draft)
 }
 
 test "a draft is only replaced after a yes, and its mistakes go with it" {
@@ -183,7 +183,7 @@ fn expect_no_copy(tab: BrowserTab) {
 
 test "a link goes when a copy changes the draft, and stays if that's declined" {
   is_new = each(true, false)
-  tab = open_beside(lost(Game(:cub, 1)), if is_new { Blueprint() } else { fen_blueprint() })
+  tab = open_beside(lost(Game(:cub, 1)), if is_new { Draft() } else { fen_draft() })
   _ = made_link(tab)
   tab.click(copy_button)
   if not is_new {
@@ -197,8 +197,8 @@ test "a link goes when a copy changes the draft, and stays if that's declined" {
 }
 
 test "a copy doesn't throw away what another tab has typed while the question was up" {
-  tab = open_beside(lost(Game(:cub, 1)), fen_blueprint())
-  newer = json.encode(Blueprint { ..fen_blueprint(), par: "13" })
+  tab = open_beside(lost(Game(:cub, 1)), fen_draft())
+  newer = json.encode(Draft { ..fen_draft(), par: "13" })
   tab.click(copy_button)
   tab.store(:local, "wolf.draft", newer, is_heard: each(true, false))
   tab.click("Replace it")
@@ -206,9 +206,9 @@ test "a copy doesn't throw away what another tab has typed while the question wa
 }
 
 test "a tab that's fallen behind asks about a draft that it hasn't seen" {
-  tab = open_beside(lost(Game(:cub, 1)), Blueprint())
+  tab = open_beside(lost(Game(:cub, 1)), Draft())
   if each(true, false) { copy_unasked(tab) }
-  tab.store(:local, "wolf.draft", json.encode(fen_blueprint()), is_heard: false)
+  tab.store(:local, "wolf.draft", json.encode(fen_draft()), is_heard: false)
   tab.click(copy_button)
   expect tab.is_visible(question) and tab.value("Name of month 1") == "Mud"
   tab.click("Replace it")
@@ -216,7 +216,7 @@ test "a tab that's fallen behind asks about a draft that it hasn't seen" {
 }
 
 test "the largest puzzle is copied whole" {
-  tab = open_beside(lost(game.with_stranger(long_winded())), Blueprint())
+  tab = open_beside(lost(game.with_stranger(long_winded())), Draft())
   copy_unasked(tab)
   expect draft_shown(tab)[1..]
     == ["2/Thundersleet/2/10/50", "MMMMMMMMMMMM/7/Snowdropping/3/12/", "5/MMMMMMMMMMMM/501", "99"]
@@ -224,7 +224,7 @@ test "the largest puzzle is copied whole" {
 }
 
 test "a draft that the browser has no room to save is still asked about, and kept" {
-  tab = open_beside(lost(Game(:cub, 1)), Blueprint())
+  tab = open_beside(lost(Game(:cub, 1)), Draft())
   tab.set_storage_full(true)
   tab.type("Par", "13")
   tab.click(copy_button)

@@ -1,6 +1,6 @@
 // "Make the link", and the game that it gives a friend. Opening links is in sharing.tests.
 import test_tabs { css, open_tab }
-import ../blueprint { Blueprint, fen_blueprint }
+import ../draft { Draft, fen_draft }
 import ../rules/link { fen_code }
 import ../testing/drafts { invent_the_fen, is_held_up, made_link, mistakes, open_draft, total }
 import ../testing/forms { fill, invent_months }
@@ -25,7 +25,7 @@ test "the Fen's link is a first try for a friend, and practice for its inventor"
 }
 
 test "a draft alone doesn't meet its calendar, and a link doesn't spoil a game under way" {
-  tab = open_draft(fen_blueprint())
+  tab = open_draft(fen_draft())
   tab.visit("/#wolf={fen_code}")
   ask(tab, "100")
   tab.click("Be the wolf")
@@ -36,7 +36,7 @@ test "a draft alone doesn't meet its calendar, and a link doesn't spoil a game u
 }
 
 test "any change to the draft takes the link off the screen, even if it's undone" {
-  tab = open_draft(fen_blueprint())
+  tab = open_draft(fen_draft())
   _ = made_link(tab)
   match each(0..7) {
     0 => fill(tab, :workshop, [("Par", "13"), ("Par", "12")])
@@ -85,7 +85,7 @@ test "our own calendar can be invented and played in a narrow window" {
 }
 
 test "two months of one day make a puzzle" {
-  tab = open_draft(Blueprint())
+  tab = open_draft(Draft())
   tab.click("Remove month 3")
   invent_months(tab, [("Tick", 1), ("Tock", 1)])
   fill(tab, :workshop, [("Feast: month", "Tock"), ("Feast: year", "400")])

@@ -1,6 +1,6 @@
 // Names that are blank or repeated, though they weren't typed that way.
 import test_tabs { BrowserTab, css, open_tab }
-import ../blueprint { Blueprint }
+import ../draft { Draft }
 import ../rules/year { Month }
 import ../testing/drafts {
   explanation, is_held_up, made_link, mistakes, open_draft, repeated_name, total,
@@ -12,7 +12,7 @@ with test_tabs
 
 // Two months of 30 days, with the feast on the 5th of the second, in Year 500.
 fn open_two_months(first: Str, second: Str) -> BrowserTab {
-  tab = open_draft(Blueprint { ..Blueprint(), feast_day: "5", feast_month: Month.ordinary(1) })
+  tab = open_draft(Draft { ..Draft(), feast_day: "5", feast_month: Month.ordinary(1) })
   tab.click("Remove month 3")
   invent_months(tab, [(first, 30), (second, 30)])
   tab

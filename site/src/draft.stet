@@ -18,7 +18,7 @@ pub data MonthDraft { name: Text, days: Text }
 // it followed has been removed.
 pub data RuleDraft { days: Text, after: Size?, period: Text = "", skip: Text = "", keep: Text = "" }
 
-pub data Blueprint is Json {
+pub data Draft is Json {
   months: List<MonthDraft>,
   extra_name: Text,
   extra_days: RuleDraft,
@@ -33,8 +33,8 @@ pub data Blueprint is Json {
     and (extra_month.after else 0) < months.size
     and not (feast_month is some(:ordinary(index)) and index >= months.size)
 
-pub fn Blueprint.new() -> Blueprint {
-  Blueprint {
+pub fn Draft.new() -> Draft {
+  Draft {
     months: [
       MonthDraft { name: "Thaw", days: "28" },
       MonthDraft { name: "Bloom", days: "35" },
@@ -51,50 +51,50 @@ pub fn Blueprint.new() -> Blueprint {
 }
 
 // Writes out a game's puzzle as a draft. That tells all of it, so the game has to be over.
-pub fn copy_of(played: Game) -> Blueprint? {
+pub fn copy_of(played: Game) -> Draft? {
   // A copy never gives away a game that's still to be answered.
   claim (result is not none) == (played.stage is :answered(_))
 
   // Left unedited, it's the game's own puzzle. The prover can't judge a regular's names, so a test
   // does.
-  claim if result is some(plan) and played.names().are_allowed() {
-    is_draft_of(plan, played.names(), played.par(), played.puzzle())
+  claim if result is some(draft) and played.names().are_allowed() {
+    is_draft_of(draft, played.names(), played.par(), played.puzzle())
   }
 
   written_out(played.names(), played.par(), try played.solution())
 }
 
-spec fn is_draft_of(plan: Blueprint, called: Names, par: Par, secret: Puzzle) -> Bool {
-  if plan.invention() returns found {
+spec fn is_draft_of(draft: Draft, called: Names, par: Par, secret: Puzzle) -> Bool {
+  if draft.invention() returns found {
     found is some(made) and made.names == called and made.par == par and made.puzzle() == secret
   }
 }
 
-fn written_out(called: Names, par: Par, solved: Puzzle) -> Blueprint {
+fn written_out(called: Names, par: Par, solved: Puzzle) -> Draft {
   require 2 <= called.months.size == solved.calendar.months.size
   claim if called.are_allowed() { is_draft_of(result, called, par, solved) }
 
   (secret, feast) = (solved.calendar, solved.feast)
-  plan = Blueprint {
+  draft = Draft {
     months: List.filled_by(secret.months.size, i => MonthDraft {
       name: called.months[i],
       days: "{secret.months[i]}",
     }),
     extra_name: called.extra,
-    extra_days: written_rule(secret.extra_days) else Blueprint().extra_days,
-    extra_month: written_rule(secret.extra_month) else Blueprint().extra_month,
+    extra_days: written_rule(secret.extra_days) else Draft().extra_days,
+    extra_month: written_rule(secret.extra_month) else Draft().extra_month,
     feast_day: "{feast.day}",
     feast_month: feast.month,
     feast_year: "{feast.year}",
     par: "{par}",
   }
 
-  proof a_calendar_reads_back(plan, secret)
+  proof a_calendar_reads_back(draft, secret)
   proof words.a_number_reads_back(feast.day)
   proof words.a_number_reads_back(feast.year)
   proof words.a_number_reads_back(par)
-  prove if called.are_allowed() and plan.names() returns found { found == called }
-  plan
+  prove if called.are_allowed() and draft.names() returns found { found == called }
+  draft
 }
 
 fn written_rule(leap: Leap?) -> RuleDraft? {
@@ -115,11 +115,11 @@ fn written_exception(period: Period?) -> Text {
 // A field of the workshop that's typed in.
 pub type DraftField = name(Month) | calendar(CalendarField) | feast_day | feast_year | par
 
-pub fn Blueprint.rule(self, kind: RuleKind) -> edit RuleDraft {
+pub fn Draft.rule(self, kind: RuleKind) -> edit RuleDraft {
   if kind == :extra_days { @extra_days } else { @extra_month }
 }
 
-pub fn Blueprint.text(self, field: DraftField) -> edit Text {
+pub fn Draft.text(self, field: DraftField) -> edit Text {
   match field {
     :name(:ordinary(index)) => @months[index].name
     :name(:extra) => @extra_name
@@ -134,17 +134,17 @@ pub fn Blueprint.text(self, field: DraftField) -> edit Text {
   }
 }
 
-pub fn Blueprint.place_rule(edit self, kind: RuleKind, after: Size) {
+pub fn Draft.place_rule(edit self, kind: RuleKind, after: Size) {
   if kind == :extra_days { @extra_days.after = after } else { @extra_month.after = after }
 }
 
-pub fn Blueprint.add_month(edit self) {
+pub fn Draft.add_month(edit self) {
   @months.push(MonthDraft { name: @names().unused_from(@months.size + 1), days: "30" })
 }
 
 // The leaps and the feast stay with their own months, and aren't moved to another if that one goes.
-pub fn Blueprint.remove_month(edit self, removed: Size) {
-  self = Blueprint {
+pub fn Draft.remove_month(edit self, removed: Size) {
+  self = Draft {
     ..self,
     months: @months[..removed] + @months[removed + 1..],
     extra_days: RuleDraft { ..@extra_days, after: place_without(@extra_days.after, removed) },
@@ -162,7 +162,7 @@ fn place_without(place: Size?, removed: Size) -> Size? {
   if index == removed { none } else if index > removed { index - 1 } else { index }
 }
 
-pub fn Blueprint.names(self) -> Names {
+pub fn Draft.names(self) -> Names {
   Names {
     months: @months.map(month => Text(unicode.trim(month.name))),
     extra: unicode.trim(@extra_name),
@@ -198,7 +198,7 @@ pub fn RuleDraft.leap(self) -> Leap?? {
   some(some(Leap { cycle: Cycle { period: years, skip, keep }, after: try @after, days }))
 }
 
-pub fn Blueprint.calendar(self) -> Calendar? {
+pub fn Draft.calendar(self) -> Calendar? {
   claim if result is some(made) {
     made.months.size == @months.size
       and (every index, month in @months { read_days(month.days) == made.months[index] })
@@ -223,18 +223,18 @@ pub fn Blueprint.calendar(self) -> Calendar? {
   calendar.from_parts(months, try @extra_days.leap(), try @extra_month.leap())
 }
 
-pub fn Blueprint.year(self) -> YearNumber? {
+pub fn Draft.year(self) -> YearNumber? {
   number = try read_days(@feast_year)
   if earliest_feast <= number <= latest_feast { number } else { none }
 }
 
 // The date that's been entered, whether or not it exists.
-pub fn Blueprint.feast(self) -> Date? {
+pub fn Draft.feast(self) -> Date? {
   day = try read_days(@feast_day)
   if day == 0 { none } else { Date { year: try @year(), month: try @feast_month, day } }
 }
 
-pub fn Blueprint.invention(self) -> Invention? {
+pub fn Draft.invention(self) -> Invention? {
   // The puzzle is the one in the fields.
   claim if result is some(made) and made.puzzle() returns secret {
     made.names == @names()
@@ -250,7 +250,7 @@ pub fn Blueprint.invention(self) -> Invention? {
 
 pub type Problem = name(NameProblem) | out_of_limits | misfit(Misfit)
 
-pub fn Blueprint.problem(self, field: DraftField) -> Problem? {
+pub fn Draft.problem(self, field: DraftField) -> Problem? {
   text = @text(field)
   is_within_limits = match field {
     :name(_) => return :name(try @names().problem_with(unicode.trim(text)))
@@ -276,7 +276,7 @@ fn exception_problem(text: Str, above: Str) -> Problem? {
 pub fn RuleDraft.lacks_place(self) -> Bool { @after is none and not @period.is_blank() }
 
 // The feast, if the calendar is sound and doesn't have that date.
-pub fn Blueprint.missing_feast(self) -> Date? {
+pub fn Draft.missing_feast(self) -> Date? {
   date = try @feast()
   if (try @calendar()).day_of(date) is none { date } else { none }
 }
@@ -297,16 +297,16 @@ proof fn a_rule_reads_back(leap: Leap?, unused: RuleDraft) {
   }
 }
 
-proof fn a_calendar_reads_back(plan: Blueprint, secret: Calendar) {
-  require plan.months.size == secret.months.size
-  require every index, days in secret.months { plan.months[index].days == "{days}" }
-  require plan.extra_days == (written_rule(secret.extra_days) else Blueprint().extra_days)
-  require plan.extra_month == (written_rule(secret.extra_month) else Blueprint().extra_month)
-  claim if plan.calendar() returns found { found == secret }
+proof fn a_calendar_reads_back(draft: Draft, secret: Calendar) {
+  require draft.months.size == secret.months.size
+  require every index, days in secret.months { draft.months[index].days == "{days}" }
+  require draft.extra_days == (written_rule(secret.extra_days) else Draft().extra_days)
+  require draft.extra_month == (written_rule(secret.extra_month) else Draft().extra_month)
+  claim if draft.calendar() returns found { found == secret }
 
-  a_rule_reads_back(secret.extra_days, Blueprint().extra_days)
-  a_rule_reads_back(secret.extra_month, Blueprint().extra_month)
-  prove every index, month in plan.months {
+  a_rule_reads_back(secret.extra_days, Draft().extra_days)
+  a_rule_reads_back(secret.extra_month, Draft().extra_month)
+  prove every index, month in draft.months {
     if read_days(month.days) returns found { found == secret.months[index] }
   } by {
     words.a_number_reads_back(secret.months[index])

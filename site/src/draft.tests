@@ -3,8 +3,8 @@ import ./rules/link { fen_numbers, forged }
 import ./rules/names { AnyName }
 import ./rules/wolf { regulars }
 
-pub fn fen_blueprint() -> Blueprint {
-  Blueprint {
+pub fn fen_draft() -> Draft {
+  Draft {
     months: [
       MonthDraft { name: "Mud", days: "20" },
       MonthDraft { name: "Reed", days: "61" },
@@ -20,9 +20,9 @@ pub fn fen_blueprint() -> Blueprint {
   }
 }
 
-fn fields_of(plan: Blueprint) -> List<DraftField> {
+fn fields_of(draft: Draft) -> List<DraftField> {
   var found: List<DraftField> = [:name(:extra), :feast_day, :feast_year, :par]
-  for index in 0..plan.months.size {
+  for index in 0..draft.months.size {
     found.extend([:name(:ordinary(index)), :calendar(:month(index))])
   }
 
@@ -37,15 +37,15 @@ fn fields_of(plan: Blueprint) -> List<DraftField> {
   found
 }
 
-fn marked(plan: Blueprint) -> List<DraftField> {
-  fields_of(plan).filter(field => plan.problem(field) is not none)
+fn marked(draft: Draft) -> List<DraftField> {
+  fields_of(draft).filter(field => draft.problem(field) is not none)
 }
 
 test "the first draft is sound, and the Fen's gives the Fen, however it's spaced" {
-  expect Blueprint().invention() is not none
-  var plan = fen_blueprint()
-  for field in fields_of(plan) { plan.text(field) = " {plan.text(field)} " }
-  expect fen_blueprint().invention() == fen() and plan.invention() == fen()
+  expect Draft().invention() is not none
+  var draft = fen_draft()
+  for field in fields_of(draft) { draft.text(field) = " {draft.text(field)} " }
+  expect fen_draft().invention() == fen() and draft.invention() == fen()
 }
 
 test "a mistake marks its own field, and no other" {
@@ -64,40 +64,40 @@ test "a mistake marks its own field, and no other" {
     (:par, "0", :out_of_limits),
     (:par, "100", :out_of_limits),
   )
-  var plan = fen_blueprint()
-  plan.text(field) = text
-  expect marked(plan) == [field] and plan.problem(field) == problem
-  expect plan.missing_feast() is none and plan.invention() is none
+  var draft = fen_draft()
+  draft.text(field) = text
+  expect marked(draft) == [field] and draft.problem(field) == problem
+  expect draft.missing_feast() is none and draft.invention() is none
 }
 
 test "removing a month leaves the leaps and the feast with their own, or with none" {
-  var plan = Blueprint { ..fen_blueprint(), feast_month: Month.ordinary(2) }
+  var draft = Draft { ..fen_draft(), feast_month: Month.ordinary(2) }
   (removed, days_after, month_after, feast_month) = each<(Size, Size?, Size?, Month?)>(
     (0, 0, none, Month.ordinary(1)),
     (1, none, 0, Month.ordinary(1)),
     (2, 1, 0, none),
   )
-  plan.remove_month(removed)
-  expect plan.extra_days.after == days_after and plan.extra_month.after == month_after
-  expect plan.feast_month == feast_month and plan.invention() is none
+  draft.remove_month(removed)
+  expect draft.extra_days.after == days_after and draft.extra_month.after == month_after
+  expect draft.feast_month == feast_month and draft.invention() is none
 
   // A new month doesn't take the old one's part.
-  plan.add_month()
-  expect plan.invention() is none
+  draft.add_month()
+  expect draft.invention() is none
 }
 
 test "a new month has a name that isn't taken" {
-  var plan = Blueprint { ..fen_blueprint(), extra_name: " MONTH 4" }
-  plan.add_month()
-  expect plan.months[3].name == "Month 5" and plan.invention() is not none
+  var draft = Draft { ..fen_draft(), extra_name: " MONTH 4" }
+  draft.add_month()
+  expect draft.months[3].name == "Month 5" and draft.invention() is not none
 }
 
 test "the workshop and a link take names just if each reads as something of its own" (
   drawn: [AnyName; 4],
 ) {
   places = [Month.ordinary(0), :ordinary(1), :ordinary(2), :extra]
-  var plan = fen_blueprint()
-  for index, name in drawn { plan.text(:name(places[index])) = name.typed() }
+  var draft = fen_draft()
+  for index, name in drawn { draft.text(:name(places[index])) = name.typed() }
   for index, name in drawn {
     expected: Problem? = if name.is_blank() {
       :name(:blank)
@@ -107,27 +107,27 @@ test "the workshop and a link take names just if each reads as something of its 
       none
     }
 
-    expect plan.problem(:name(places[index])) == expected
+    expect draft.problem(:name(places[index])) == expected
   }
 
-  expect (plan.invention() is none) == is_marked(plan)
-  expect link.read(forged(fen_numbers, plan.names())) == plan.invention()
-  if plan.invention() is some(made) {
+  expect (draft.invention() is none) == is_marked(draft)
+  expect link.read(forged(fen_numbers, draft.names())) == draft.invention()
+  if draft.invention() is some(made) {
     expect made.names.all() == drawn.map(name => Text(unicode.trim(name.typed())))
   }
 }
 
 test "a new month's name doesn't read as another's, however that was typed" (hidden: AnyName) {
-  var plan = Blueprint { ..fen_blueprint(), extra_name: "Month {hidden.typed()}4" }
-  plan.add_month()
-  expect plan.months[3].name == if hidden.is_blank() { "Month 5" } else { "Month 4" }
+  var draft = Draft { ..fen_draft(), extra_name: "Month {hidden.typed()}4" }
+  draft.add_month()
+  expect draft.months[3].name == if hidden.is_blank() { "Month 5" } else { "Month 4" }
 }
 
-fn is_marked(plan: Blueprint) -> Bool {
-  not marked(plan).is_empty()
-    or RuleKind.all.any(kind => plan.rule(kind).lacks_place())
-    or plan.feast_month is none
-    or plan.missing_feast() is not none
+fn is_marked(draft: Draft) -> Bool {
+  not marked(draft).is_empty()
+    or RuleKind.all.any(kind => draft.rule(kind).lacks_place())
+    or draft.feast_month is none
+    or draft.missing_feast() is not none
 }
 
 const texts: List<Text> = [
@@ -139,21 +139,21 @@ type Edit = type_in(field: u8, text: u8) | add | remove(u8) | place(RuleKind, u8
 test "there's a puzzle just when nothing is marked, and any draft can be saved" (
   edits: List<Edit>,
 ) {
-  var plan = fen_blueprint()
+  var draft = fen_draft()
   for step in edits {
-    (count, fields) = (plan.months.size, fields_of(plan))
+    (count, fields) = (draft.months.size, fields_of(draft))
     match step {
       :type_in(field, text) =>
-        plan.text(fields[Int(field) % fields.size]) = texts[Int(text) % texts.size]
-      :add => if count < 12 { plan.add_month() }
-      :remove(index) => if count > 2 { plan.remove_month(Int(index) % count) }
-      :place(kind, index) => plan.place_rule(kind, Int(index) % count)
+        draft.text(fields[Int(field) % fields.size]) = texts[Int(text) % texts.size]
+      :add => if count < 12 { draft.add_month() }
+      :remove(index) => if count > 2 { draft.remove_month(Int(index) % count) }
+      :place(kind, index) => draft.place_rule(kind, Int(index) % count)
       :move_feast(index) =>
-        plan.feast_month = index.map(i => Month.ordinary(Int(i) % count)) else Month.extra
+        draft.feast_month = index.map(i => Month.ordinary(Int(i) % count)) else Month.extra
     }
 
-    expect is_marked(plan) == (plan.invention() is none)
-    expect json.try_decode<Blueprint>(json.encode(plan)) == plan
+    expect is_marked(draft) == (draft.invention() is none)
+    expect json.try_decode<Draft>(json.encode(draft)) == draft
   }
 }
 
@@ -163,7 +163,7 @@ pub fn lost(take played: Game) -> Game {
   played
 }
 
-fn copied(played: Game) -> Blueprint { copy_of(lost(played)) else panic("the game is over") }
+fn copied(played: Game) -> Draft { copy_of(lost(played)) else panic("the game is over") }
 
 test "there's no copy until the game is answered" {
   var played = each(Game(:cub, 1), Game(:grandmother, 9999), game.with_stranger(fen()))
@@ -176,7 +176,7 @@ test "there's no copy until the game is answered" {
 }
 
 test "a copy's unused rules are a new player's, and its extra month keeps its name" {
-  expect copied(game.with_stranger(fen())) == fen_blueprint()
+  expect copied(game.with_stranger(fen())) == fen_draft()
   expect regulars.map(wolf => copied(Game(wolf, 1)).extra_name)
     == ["Moon", "Moon", "Pudding", "Slumber"]
   plain = copied(game.with_stranger(tick_tock()))
@@ -189,16 +189,16 @@ test "a copy of any numbered puzzle is that puzzle" {
   set_time_limit(120s)
   wolf = each(regulars)
   for number in 1..=9999 {
-    (plan, secret) = (copied(Game(wolf, number)), puzzle.Puzzle(wolf, number))
-    expect plan.invention() == invented(wolf.names(), wolf.par(), secret.calendar, secret.feast)
-    expect not is_marked(plan)
+    (draft, secret) = (copied(Game(wolf, number)), puzzle.Puzzle(wolf, number))
+    expect draft.invention() == invented(wolf.names(), wolf.par(), secret.calendar, secret.feast)
+    expect not is_marked(draft)
   }
 }
 
 test "a copy of an invented puzzle is that puzzle, and can be saved" (drawn: AnyInvention) {
   for made in [drawn.build(), long_winded()] {
-    plan = copied(game.with_stranger(made))
-    expect plan.invention() == made and not is_marked(plan)
-    expect json.try_decode<Blueprint>(json.encode(plan)) == plan
+    draft = copied(game.with_stranger(made))
+    expect draft.invention() == made and not is_marked(draft)
+    expect json.try_decode<Draft>(json.encode(draft)) == draft
   }
 }
