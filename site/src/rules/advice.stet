@@ -14,8 +14,8 @@ const long_month = 45
 
 pub type Advice =
   | measure(month: Size, day: Day)
-  | measure_year(day: Day)
-  | measure_new_year(day: Day)
+  | measure_regulars_year(day: Day)
+  | measure_strangers_year(day: Day)
   | lengthen(date: Date)
   | resize(first: Size, last: Size, drift: Int)
   | look_nearer(day: Day)
@@ -32,8 +32,8 @@ pub type Advice =
 pub fn Advice.question(self) -> Day? {
   match self {
     :measure(_, day)
-      | :measure_year(day)
-      | :measure_new_year(day)
+      | :measure_regulars_year(day)
+      | :measure_strangers_year(day)
       | :look_nearer(day)
       | :look_far(day)
       | :narrow(_, _, day)
@@ -46,16 +46,16 @@ pub fn Advice.question(self) -> Day? {
 pub fn advise(wolf: Wolf, heard: [Heard], guess: Calendar) -> Advice {
   plain = Calendar { months: guess.months }
   first = if wolf == :stranger {
-    about_first_year(heard, plain)
+    about_strangers_months(heard, plain)
   } else {
-    about_months(heard, plain)
+    about_regulars_months(heard, plain)
   }
 
   first else about_drift(heard, guess) else about_untried(heard, guess, far_day(wolf))
 }
 
 // No regular has a leap in the first two years, so those show the months alone.
-fn about_months(heard: [Heard], plain: Calendar) -> Advice? {
+fn about_regulars_months(heard: [Heard], plain: Calendar) -> Advice? {
   early = heard.filter(answer => answer.date.year <= 2)
   if first_slip(early, plain) is some((right, wrong)) {
     drift = wrong.drift else return :lengthen(wrong.theirs)
@@ -73,7 +73,7 @@ fn about_months(heard: [Heard], plain: Calendar) -> Advice? {
   }
 
   if early.any(answer => answer.date.year == 2) { return none }
-  :measure_year(day_after(plain, plain.months.size - 1))
+  :measure_regulars_year(day_after(plain, plain.months.size - 1))
 }
 
 // Aims at the middle of the next month. A wild guess at either length is reined in, or the answer
@@ -95,7 +95,7 @@ fn index_of(month: Month) -> Size {
 
 // The Stranger may leap as soon as the first month of Year 2 ends. So she only trusts the days on
 // which the months start up to that one, which is counted as if it were one more month of Year 1.
-fn about_first_year(heard: [Heard], plain: Calendar) -> Advice? {
+fn about_strangers_months(heard: [Heard], plain: Calendar) -> Advice? {
   count = plain.months.size
   var measured: Size = 0
   for answer in heard {
@@ -109,7 +109,7 @@ fn about_first_year(heard: [Heard], plain: Calendar) -> Advice? {
   for place in 1..=count {
     if heard.any(answer => early_place(answer.date, count) == place) { continue }
     day = day_to_find(heard, plain, place)
-    return if place < count { :measure(place, day) } else { :measure_new_year(day) }
+    return if place < count { :measure(place, day) } else { :measure_strangers_year(day) }
   }
 
   none

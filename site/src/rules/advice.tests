@@ -53,8 +53,10 @@ fn follow_her(wolf: Wolf, secret: Calendar) -> (List<Days>, Int) {
   var asked = List<Day>()
   for _ in 0..300 {
     match advice_after(secret, asked, guess, wolf: wolf) {
-      :measure(_, day) | :measure_year(day) | :measure_new_year(day) | :look_nearer(day) =>
-        asked.push(day)
+      :measure(_, day)
+        | :measure_regulars_year(day)
+        | :measure_strangers_year(day)
+        | :look_nearer(day) => asked.push(day)
       :lengthen(date) => guess.months[index_of(date.month)] = date.day
       :resize(first, last, drift) => {
         // The last month takes as much of the change as a month can.
@@ -130,7 +132,7 @@ fn is_true(told: Advice, secret: Calendar, guess: Calendar) -> Bool {
     :misplaced(date) => secret.date_of(guess.day_of(date) else return false) != date
     :look_far(_) | :try_leap(_, _) | :all_fit => guess.months == secret.months
     :measure(index, _) => guess.months[..index - 1] == secret.months[..index - 1]
-    :measure_year(_) | :measure_new_year(_) =>
+    :measure_regulars_year(_) | :measure_strangers_year(_) =>
       guess.months[..guess.months.size - 1] == secret.months[..guess.months.size - 1]
   }
 }
@@ -182,7 +184,7 @@ test "she doesn't blame the Stranger's months for a leap in Year 2" {
 
   // Year 2 starts on day 90, and the leap takes days 110 to 116.
   (secret, day) = each((longer, 130), (later, 112), (later, 130))
-  expect advice_after(secret, [40, 75, day], plain, wolf: :stranger) == :measure_new_year(100)
+  expect advice_after(secret, [40, 75, day], plain, wolf: :stranger) == :measure_strangers_year(100)
   expect advice_after(secret, [40, 75, 100, 112], plain, wolf: :stranger)
     == :missing(secret.date_of(112))
 }

@@ -15,13 +15,13 @@ const fixed_numbers = 14
 
 const checksum_digits = 8
 
-fn numbers_of(puzzle: Invention) -> List<Int> {
-  (secret, feast) = (puzzle.puzzle().calendar, puzzle.puzzle().feast)
+fn numbers_of(made: Invention) -> List<Int> {
+  (secret, feast) = (made.puzzle().calendar, made.puzzle().feast)
   month = if feast.month is :ordinary(index) { index + 1 } else { 0 }
   secret.months.map(days => Int(days))
     + leap_numbers(secret.extra_days)
     + leap_numbers(secret.extra_month)
-    + [feast.year, month, feast.day, puzzle.par]
+    + [feast.year, month, feast.day, made.par]
 }
 
 fn leap_numbers(leap: Leap?) -> List<Int> {
@@ -86,8 +86,8 @@ fn checksum(body: [u8]) -> Text {
   codec.hex(sum)
 }
 
-fn pack(puzzle: Invention) -> List<u8> {
-  bytes.encode((numbers_of(puzzle), copy puzzle.names.months, puzzle.names.extra))
+fn pack(made: Invention) -> List<u8> {
+  bytes.encode((numbers_of(made), copy made.names.months, made.names.extra))
 }
 
 fn unpack(packed: [u8]) -> Invention? {
@@ -95,73 +95,74 @@ fn unpack(packed: [u8]) -> Invention? {
   from_numbers(numbers, Names { months, extra })
 }
 
-fn seal(packed: [u8]) -> Text {
+// Writes some bytes as a code: scrambled, in base64, and followed by a checksum.
+fn encode(packed: [u8]) -> Text {
   body = codec.base64_with(scramble(packed), codec.base64_url_safe)
   body + checksum(body)
 }
 
-fn unseal(code: [u8]) -> List<u8>? {
+fn decode(code: [u8]) -> List<u8>? {
   if code.size < checksum_digits { return none }
   body = code[..code.size - checksum_digits]
   if checksum(body).bytes != code[body.size..] { return none }
   unscramble(try codec.from_base64_exact(body, codec.base64_url_safe))
 }
 
-pub fn code_of(puzzle: Invention) -> Text { seal(pack(puzzle)) }
+pub fn code_of(made: Invention) -> Text { encode(pack(made)) }
 
 pub fn read(code: Str) -> Invention? {
   // A puzzle is only opened by its own code, to the last character.
-  claim if result is some(puzzle) { code_of(puzzle) == code }
+  claim if result is some(made) { code_of(made) == code }
 
-  puzzle = try unpack(try unseal(code))
-  if code_of(puzzle) == code { puzzle } else { none }
+  made = try unpack(try decode(code))
+  if code_of(made) == code { made } else { none }
 }
 
-pub proof fn a_code_opens_its_puzzle(puzzle: Invention) {
-  claim if code_of(puzzle) returns code {
-    if read(code) returns opened { opened == puzzle }
+pub proof fn a_code_opens_its_puzzle(made: Invention) {
+  claim if code_of(made) returns code {
+    if read(code) returns opened { opened == made }
   }
 
-  if pack(puzzle) returns packed {
-    packing_loses_nothing(puzzle)
-    sealing_loses_nothing(packed)
-  }
-}
-
-proof fn numbers_lose_nothing(puzzle: Invention) {
-  claim if numbers_of(puzzle) returns numbers {
-    if from_numbers(numbers, puzzle.names) returns found { found == puzzle }
+  if pack(made) returns packed {
+    packing_loses_nothing(made)
+    encoding_loses_nothing(packed)
   }
 }
 
-proof fn packing_loses_nothing(puzzle: Invention) {
-  claim if pack(puzzle) returns packed {
-    if unpack(packed) returns found { found == puzzle }
-  }
-
-  numbers_lose_nothing(puzzle)
-}
-
-proof fn sealing_loses_nothing(packed: [u8]) {
-  claim if seal(packed) returns code {
-    if unseal(code) returns found { found is some(same) and same == packed }
+proof fn numbers_lose_nothing(made: Invention) {
+  claim if numbers_of(made) returns numbers {
+    if from_numbers(numbers, made.names) returns found { found == made }
   }
 }
 
-pub proof fn a_changed_code_opens_nothing(puzzle: Invention, code: Str, changed: Str, at: Size) {
-  require code_of(puzzle) returns _ and code_of(puzzle) == code
+proof fn packing_loses_nothing(made: Invention) {
+  claim if pack(made) returns packed {
+    if unpack(packed) returns found { found == made }
+  }
+
+  numbers_lose_nothing(made)
+}
+
+proof fn encoding_loses_nothing(packed: [u8]) {
+  claim if encode(packed) returns code {
+    if decode(code) returns found { found is some(same) and same == packed }
+  }
+}
+
+pub proof fn a_changed_code_opens_nothing(made: Invention, code: Str, changed: Str, at: Size) {
+  require code_of(made) returns _ and code_of(made) == code
   require at < code.size and changed.size == code.size and changed[at] != code[at]
   require changed.bytes == code.bytes.with_item_at(at, changed[at])
   claim if read(changed) returns opened { opened is none }
 
-  a_change_breaks_the_seal(pack(puzzle), code, changed, at)
+  a_change_breaks_the_checksum(pack(made), code, changed, at)
 }
 
-proof fn a_change_breaks_the_seal(packed: [u8], code: [u8], changed: [u8], at: Size) {
-  require seal(packed) returns _ and seal(packed).bytes == code
+proof fn a_change_breaks_the_checksum(packed: [u8], code: [u8], changed: [u8], at: Size) {
+  require encode(packed) returns _ and encode(packed).bytes == code
   require at < code.size and changed.size == code.size and changed[at] != code[at]
   require changed == code.with_item_at(at, changed[at])
-  claim if unseal(changed) returns found { found is none }
+  claim if decode(changed) returns found { found is none }
 
   size = code.size - checksum_digits
   if at < size { crc.crc32_shows_change(0, code[..size], at, changed[at]) }

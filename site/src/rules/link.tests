@@ -28,10 +28,10 @@ test "the Fen's code opens nothing once any character is changed to any other" {
 }
 
 test "a code's length tells nothing but the names" (drawn: AnyInvention) {
-  puzzle = drawn.build()
-  plain = Calendar { months: puzzle.names.months.map(_ => Days(1)) }
-  simplest = invented(puzzle.names, 1, plain, Date { year: 400, month: :ordinary(0), day: 1 })
-  expect code_of(puzzle).size == code_of(simplest).size
+  made = drawn.build()
+  plain = Calendar { months: made.names.months.map(_ => Days(1)) }
+  simplest = invented(made.names, 1, plain, Date { year: 400, month: :ordinary(0), day: 1 })
+  expect code_of(made).size == code_of(simplest).size
 }
 
 test "having no leaps leaves no pattern in a code" {
@@ -42,7 +42,7 @@ test "having no leaps leaves no pattern in a code" {
 
 // Gives a code with a good checksum, whatever it holds.
 pub fn forged(numbers: List<Int>, names: Names) -> Text {
-  seal(bytes.encode((numbers, copy names.months, names.extra)))
+  encode(bytes.encode((numbers, copy names.months, names.extra)))
 }
 
 pub const fen_numbers: List<Int> = [20, 61, 9, 2, 1, 2, 10, 50, 7, 0, 3, 12, 0, 501, 0, 5, 12]
@@ -87,5 +87,5 @@ test "so is one with a name that won't do, or with too few or too many months" {
 test "no numbers in a code make the page panic" (changes: List<(u8, Int)>) {
   var numbers = copy fen_numbers
   for (place, number) in changes { numbers[Int(place) % numbers.size] = number }
-  if read(forged(numbers, fen_names)) is some(puzzle) { expect numbers_of(puzzle) == numbers }
+  if read(forged(numbers, fen_names)) is some(made) { expect numbers_of(made) == numbers }
 }

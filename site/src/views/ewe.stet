@@ -46,8 +46,8 @@ fn say(next: Advice) -> Text {
   match next {
     :measure(index, _) =>
       "Any date in {name(index)} of Year 1 will tell you how long {name(index - 1)} is, dear."
-    :measure_year(_) => "Now a date in Year 2, to measure the last month."
-    :measure_new_year(_) => "Now a date in {name(0)} of Year 2, to measure the last month."
+    :measure_regulars_year(_) => "Now a date in Year 2, to measure the last month."
+    :measure_strangers_year(_) => "Now a date in {name(0)} of Year 2, to measure the last month."
     :lengthen(date) =>
       "Your {names.name_of(date.month)} is too short. The wolf's has at least {date.day} days."
     :resize(first, last, drift) if first == last => "Your {name(first)} needs {amount(drift)}."

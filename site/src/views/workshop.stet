@@ -15,9 +15,9 @@ import ./inputs { NumberInput, period_fields, rule_title }
 import ./wheel { Wheel }
 
 // A month whose name is blank still has to be called something in a list or a sentence.
-live called = with_stand_ins(inventing.draft.names())
+live called = with_blanks_named(inventing.draft.names())
 
-fn with_stand_ins(typed: Names) -> Names {
+fn with_blanks_named(typed: Names) -> Names {
   Names {
     months: List.filled_by(typed.months.size, i => if is_blank(typed.months[i]) {
       "Month {i + 1}"
