@@ -11,8 +11,17 @@ pub type CalendarField =
   | skip(RuleKind)
   | keep(RuleKind)
 
+// The least and the most that a field takes.
 pub fn CalendarField.limits(self) -> (Int, Int) {
-  if self is :month(_) | :length(_) { (1, 99) } else { (2, cycle.longest_period) }
+  // These are just the numbers that the field's type takes.
+  claim every number: Int {
+    (result.0 <= number <= result.1) == match self {
+      :month(_) | :length(_) => Days.of(number) is not none
+      :period(_) | :skip(_) | :keep(_) => Period.of(number) is not none
+    }
+  }
+
+  if self is :month(_) | :length(_) { calendar.days_limits } else { cycle.period_limits }
 }
 
 // Tells the fields apart, for the ids of their explanations.

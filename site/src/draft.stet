@@ -3,7 +3,7 @@
 import json { Json }
 import unicode
 import ./calendar_field { CalendarField, read_length, read_period }
-import ./rules/calendar { Calendar, Date, Leap, YearNumber }
+import ./rules/calendar { Calendar, Date, Days, Leap, YearNumber }
 import ./rules/cycle { Cycle, Period, is_exception_to }
 import ./rules/game { Game }
 import ./rules/invention { Invention, Par, fewest_months, invent }
@@ -20,6 +20,14 @@ pub data MonthDraft { name: Text, days: Text }
 // As on the sheet, a rule does nothing until it has a period. It has no place once the month that
 // it followed has been removed.
 pub data RuleDraft { days: Text, after: Size?, period: Text = "", skip: Text = "", keep: Text = "" }
+
+table first_length(kind: RuleKind) -> Days {
+  :extra_days  => 1
+  :extra_month => 10
+}
+
+// A rule as it is for a new player, and in a copy of a puzzle that doesn't use it.
+fn unused_rule(kind: RuleKind) -> RuleDraft { RuleDraft { days: "{first_length(kind)}", after: 0 } }
 
 pub data Draft is Json {
   months: List<MonthDraft>,
@@ -44,8 +52,8 @@ pub fn Draft.new() -> Draft {
       MonthDraft { name: "Harvest", days: "31" },
     ],
     extra_name: "Moon",
-    extra_days: RuleDraft { days: "1", after: 0 },
-    extra_month: RuleDraft { days: "10", after: 0 },
+    extra_days: unused_rule(:extra_days),
+    extra_month: unused_rule(:extra_month),
     feast_day: "1",
     feast_month: Month.ordinary(0),
     feast_year: "500",

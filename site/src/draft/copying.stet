@@ -32,8 +32,8 @@ fn written_out(called: Names, par: Par, solved: Puzzle) -> Draft {
       days: "{secret.months[i]}",
     }),
     extra_name: called.extra,
-    extra_days: written_rule(secret.extra_days) else Draft().extra_days,
-    extra_month: written_rule(secret.extra_month) else Draft().extra_month,
+    extra_days: written_rule(:extra_days, secret.extra_days),
+    extra_month: written_rule(:extra_month, secret.extra_month),
     feast_day: "{feast.day}",
     feast_month: feast.month,
     feast_year: "{feast.year}",
@@ -48,8 +48,8 @@ fn written_out(called: Names, par: Par, solved: Puzzle) -> Draft {
   draft
 }
 
-fn written_rule(leap: Leap?) -> RuleDraft? {
-  used = try leap
+fn written_rule(kind: RuleKind, leap: Leap?) -> RuleDraft {
+  used = leap else return unused_rule(kind)
   RuleDraft {
     days: "{used.days}",
     after: used.after,
@@ -64,13 +64,10 @@ fn written_exception(period: Period?) -> Text {
 }
 
 // These two say that what a copy writes in the fields is read as what it was written from.
-proof fn a_rule_reads_back(leap: Leap?, unused: RuleDraft) {
-  require unused == RuleDraft { days: "1", after: 0 }
-    or unused == RuleDraft { days: "10", after: 0 }
-  claim (written_rule(leap) else unused).leap() is some(same) and same == leap
+proof fn a_rule_reads_back(kind: RuleKind, leap: Leap?) {
+  claim written_rule(kind, leap).leap() is some(same) and same == leap
 
-  words.a_number_reads_back(1)
-  words.a_number_reads_back(10)
+  words.a_number_reads_back(first_length(kind))
   if leap is some(used) {
     words.a_number_reads_back(used.days)
     words.a_number_reads_back(used.cycle.period)
@@ -82,12 +79,12 @@ proof fn a_rule_reads_back(leap: Leap?, unused: RuleDraft) {
 proof fn a_calendar_reads_back(draft: Draft, secret: Calendar) {
   require draft.months.size == secret.months.size
   require every index, days in secret.months { draft.months[index].days == "{days}" }
-  require draft.extra_days == (written_rule(secret.extra_days) else Draft().extra_days)
-  require draft.extra_month == (written_rule(secret.extra_month) else Draft().extra_month)
+  require draft.extra_days == written_rule(:extra_days, secret.extra_days)
+  require draft.extra_month == written_rule(:extra_month, secret.extra_month)
   claim if draft.calendar() returns found { found == secret }
 
-  a_rule_reads_back(secret.extra_days, Draft().extra_days)
-  a_rule_reads_back(secret.extra_month, Draft().extra_month)
+  a_rule_reads_back(:extra_days, secret.extra_days)
+  a_rule_reads_back(:extra_month, secret.extra_month)
   prove every index, month in draft.months {
     if read_days(month.days) returns found { found == secret.months[index] }
   } by {

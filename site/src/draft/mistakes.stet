@@ -1,6 +1,26 @@
 // What's wrong with a draft that makes no puzzle.
 part of draft
 
+// The least and the most that a field takes, or for a name, its fewest and most characters.
+pub fn DraftField.limits(self) -> (Int, Int) {
+  // These are just the numbers that a par can be, and the days that some month can have.
+  claim every number: Int {
+    match self {
+      :par => (result.0 <= number <= result.1) == (Par.of(number) is not none)
+      :feast_day => (result.0 <= number <= result.1) == (year.Length.of(number) is not none)
+      else => true
+    }
+  }
+
+  match self {
+    :name(_) => (1, names.longest_name)
+    :calendar(field) => field.limits()
+    :feast_day => year.length_limits
+    :feast_year => (earliest_feast, latest_feast)
+    :par => invention.par_limits
+  }
+}
+
 pub type Problem = name(NameProblem) | out_of_limits | misfit(Misfit)
 
 pub fn Draft.problem(self, field: DraftField) -> Problem? {

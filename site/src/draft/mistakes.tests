@@ -23,6 +23,19 @@ test "a mistake marks its own field, and no other" {
   expect draft.missing_feast() is none and draft.invention() is none
 }
 
+test "a number field takes just what its message says that it does" {
+  field = each(fields_of(Draft()).filter(other => other is not :name(_)))
+  (least, most) = field.limits()
+  for number in [least - 1, least, most, most + 1] {
+    var draft = Draft()
+    draft.text(field) = "{number}"
+
+    // A day that no month can have is explained as any other date that doesn't exist.
+    is_taken = least <= number <= most or (field == :feast_day and number > most)
+    expect (draft.problem(field) == :out_of_limits) == not is_taken
+  }
+}
+
 test "the workshop and a link take names just if each reads as something of its own" (
   drawn: [AnyName; 4],
 ) {

@@ -58,7 +58,7 @@ pub fn Draft.calendar(self) -> Calendar? {
     or (@extra_days.leap() returns _ and @extra_days.leap() is none)
     or (@extra_month.leap() returns _ and @extra_month.leap() is none)
 
-  var months = List<calendar.Days>()
+  var months = List<Days>()
   for month in @months { months.push(try read_length(month.days)) }
   calendar.from_parts(months, try @extra_days.leap(), try @extra_month.leap())
 }

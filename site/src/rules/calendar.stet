@@ -11,7 +11,10 @@ pub const last_day = 999_999_999_999_999
 // A number of days from today, which is the first day of Year 1.
 pub type Day = Int where 0 <= it <= last_day
 pub type YearNumber = Int where 1 <= it <= last_day + 1
+
+// The length of a month, or of a leap.
 pub type Days = Int where 1 <= it <= 99, "Choose from 1 to 99 days."
+pub const days_limits = (1, 99)
 
 pub data Date { year: YearNumber, month: Month, day: Int }
 

@@ -7,6 +7,7 @@ pub const longest_period = 9999
 
 // A period is at least 2, so that Year 1 is never a leap year.
 pub type Period = Int where 2 <= it <= longest_period, "Choose from 2 to 9,999 years."
+pub const period_limits = (2, longest_period)
 
 // A leap comes every `period` years, except every `skip` years, unless it's every `keep` years.
 // Our own calendar's cycle is 4, 100 and 400.

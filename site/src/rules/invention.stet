@@ -7,6 +7,7 @@ import ./puzzle { Puzzle }
 pub const fewest_months = 2
 
 pub type Par = Int where 1 <= it <= 99
+pub const par_limits = (1, 99)
 
 // The names and the par are all that the friend is told.
 pub type Invention {

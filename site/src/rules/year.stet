@@ -12,6 +12,7 @@ pub Month is Json
 
 // A month may grow by 99 days in a leap year.
 pub type Length = Int where 1 <= it <= 198
+pub const length_limits = (1, 198)
 
 // The extra month follows `extra_at` ordinary ones. In a year that has none, its length is 0.
 pub data Year { lengths: List<Length>, extra_at: Size = 0, extra_length: u8 = 0 }

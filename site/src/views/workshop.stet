@@ -7,7 +7,6 @@ import ../play
 import ../rules/calendar { Date }
 import ../rules/invention { fewest_months }
 import ../rules/names { Names, is_blank, longest_name }
-import ../rules/puzzle { earliest_feast, latest_feast }
 import ../rules/sheet { RuleKind }
 import ../rules/year { Month, max_months }
 import ../words
@@ -274,16 +273,6 @@ fn mistake_in(field: DraftField) -> HtmlName? {
   }
 }
 
-fn limits_of(field: DraftField) -> (Int, Int) {
-  match field {
-    :name(_) => (1, longest_name)
-    :calendar(part) => part.limits()
-    :feast_day => (1, 198)
-    :feast_year => (earliest_feast, latest_feast)
-    :par => (1, 99)
-  }
-}
-
 view Mistake(field: DraftField, subject: Str) {
   problem = inventing.draft.problem(field) else return
 
@@ -294,7 +283,7 @@ view Mistake(field: DraftField, subject: Str) {
         "Nor do extra spaces or invisible characters."
       }
       :name(_) => "{subject} needs 1 to {longest_name} characters."
-      :out_of_limits => "{words.needs(subject, limits_of(field))}"
+      :out_of_limits => "{words.needs(subject, field.limits())}"
       :misfit(misfit) => if misfit.rule is some(period) {
         "{misfit.exception} doesn't fit, since it isn't a larger multiple of {period}."
       } else {
@@ -319,7 +308,7 @@ view NumberField(field: DraftField, label: Str) {
   <NumberInput
     text={inventing.draft.text(field)}
     label={label}
-    limits={limits_of(field)}
+    limits={field.limits()}
     mistake={mistake_in(field)}
     placeholder={none}
     on.type={inventing.type_in(field, value)}
