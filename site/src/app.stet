@@ -47,7 +47,7 @@ claim never uses Game.answer except [Progress.answer]
 // Nor can it be tried on a copy of the game, which would give up the solution.
 claim never uses Progress.answer except [play.answer]
 
-// A showing can't go around the check for typos.
+// A showing can't go around the check that the sheet is fit to use.
 claim never uses Game.make except [Progress.ask, play.show_calendar]
 
 live has_notebook = play.current.stage == :asking or not play.notes.is_empty()

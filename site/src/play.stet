@@ -38,7 +38,7 @@ pub live guess = @current.sheet.calendar()
 
 // A typo is no part of the game, so it isn't saved.
 pub var typing = Typing {}
-pub live has_typo = @typing.has_typo(@current.sheet)
+pub live flaw = @typing.flaw(@current.sheet)
 pub live count = if @feast is some(date) { @typing.count_to(@current.sheet, date) } else { none }
 
 task drop_typos {
@@ -64,8 +64,9 @@ pub live latest_reply = if @latest_move is some(move) {
   none
 }
 
-// Whether the wolf's last reply is about the calendar that's on the sheet now.
-pub live is_sheet_judged = @latest_move == :showed(@guess) and not @has_typo
+// Whether the wolf's last reply is about the calendar that's on the sheet now. An exception
+// that's left out doesn't make it another calendar, but with a typo it isn't what the player reads.
+pub live is_sheet_judged = @latest_move == :showed(@guess) and @flaw != :typo
 
 // A tab that's been asleep may still show a game that another has changed or put away. What's done
 // there mustn't land on a game that the player hasn't seen, so it's dropped and the tab catches up.
@@ -93,7 +94,7 @@ pub fn place_rule(kind: RuleKind, after: Size) {
 }
 
 pub fn show_calendar() {
-  if not @has_typo { change_shown(it => it.show_sheet()) }
+  if @flaw is none { change_shown(it => it.show_sheet()) }
 }
 
 pub fn break_seal() { change_shown(it => it.break_seal()) }

@@ -10,23 +10,41 @@ pub fn Typing.is_marked(self, sheet: Sheet, field: CalendarField) -> Bool {
   @typed.get(field) is some(text) and change_for(sheet, field, text) is none
 }
 
-pub fn Typing.has_typo(self, sheet: Sheet) -> Bool {
+fn Typing.has_typo(self, sheet: Sheet) -> Bool {
   @typed.any((field, _) => @is_marked(sheet, field))
 }
 
-// The days to the feast by the player's calendar, or why they can't be counted.
-pub type Count = days(Int) | typo | misfit | no_such_date
+// Why the sheet is unfit to be shown to the wolf, or to count by. A typo is the first to be blamed.
+pub type Flaw = typo | misfit
 
-pub fn Typing.count_to(self, sheet: Sheet, feast: Date) -> Count {
-  spec is_readable = is_written_on(sheet.calendar(), sheet) and not @has_typo(sheet)
+// Says that the sheet's calendar is just what the player can read in its fields.
+spec fn is_readable(typed: Typing, sheet: Sheet) -> Bool {
+  is_written_on(sheet.calendar(), sheet) and not typed.has_typo(sheet)
+}
 
-  // There's a count just when the fields can be read as a calendar that has the date, and it's
-  // that calendar's.
-  claim if result is :days(days) { is_readable and sheet.calendar().day_of(feast) == days }
-  claim if is_readable and sheet.calendar().day_of(feast) is some(days) { result == :days(days) }
+pub fn Typing.flaw(self, sheet: Sheet) -> Flaw? {
+  claim (result is none) == is_readable(self, sheet)
+  claim (result == :typo) == @has_typo(sheet)
 
   if @has_typo(sheet) { return :typo }
-  if sheet.has_misfit() { return :misfit }
+  if sheet.has_misfit() { :misfit } else { none }
+}
+
+// The days to the feast by the player's calendar, or why they can't be counted.
+pub type Count = days(Int) | flawed(Flaw) | no_such_date
+
+pub fn Typing.count_to(self, sheet: Sheet, feast: Date) -> Count {
+  // There's a count just when the fields can be read as a calendar that has the date, and it's
+  // that calendar's.
+  claim if result is :days(days) {
+    is_readable(self, sheet) and sheet.calendar().day_of(feast) == days
+  }
+
+  claim if is_readable(self, sheet) and sheet.calendar().day_of(feast) is some(days) {
+    result == :days(days)
+  }
+
+  if @flaw(sheet) is some(flaw) { return :flawed(flaw) }
   :days(sheet.calendar().day_of(feast) else return :no_such_date)
 }
 

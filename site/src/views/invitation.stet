@@ -79,10 +79,10 @@ pub view AnswerForm() {
         <span>"By your calendar, it's {words.days(days)}."</span>
         <button type="button" class="small" on.click={use_count(days)}>"Use that"</button>
       </p>
-      some(:typo) => <p class="count danger">
+      some(:flawed(:typo)) => <p class="count danger">
         "Your calendar can't count the days until you mend what's marked in red."
       </p>
-      some(:misfit) => <p class="count danger">
+      some(:flawed(:misfit)) => <p class="count danger">
         "Your calendar can't count the days until you mend the exception that's left out."
       </p>
       some(:no_such_date) => <p class="count danger">

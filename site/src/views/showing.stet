@@ -14,16 +14,12 @@ fn show() {
 
 pub view ShowButton() {
   <div class="offer">
-    <button disabled={play.has_typo or play.current.sheet.has_misfit()} on.click={show()}>
-      "Show it to the wolf"
-    </button>
+    <button disabled={play.flaw is not none} on.click={show()}>"Show it to the wolf"</button>
     <small>
-      if play.has_typo {
-        "Mend what's marked in red first."
-      } else if play.current.sheet.has_misfit() {
-        "Mend the exception that's left out first."
-      } else {
-        "Counts as {game.showing_cost} questions. You'll hear the first day that's wrong."
+      match play.flaw {
+        some(:typo) => "Mend what's marked in red first."
+        some(:misfit) => "Mend the exception that's left out first."
+        none => "Counts as {game.showing_cost} questions. You'll hear the first day that's wrong."
       }
     </small>
   </div>
