@@ -57,7 +57,7 @@ view Page() {
     <Masthead/>
     <main>
       // The key keeps half-typed text from carrying over to another game.
-      <tabs.Panel id="wolves"><Board key={(play.wolf, play.number, play.invention)}/></tabs.Panel>
+      <tabs.Panel id="wolves"><Board key={play.game_key}/></tabs.Panel>
     </main>
     <Jumps has_notebook={@has_notebook}/>
     if inventing.is_open { <Workshop/> }

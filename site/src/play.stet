@@ -28,7 +28,6 @@ pub live progress = @saved.value
 pub live current = @progress.current
 pub live wolf = @current.wolf
 pub live number = @current.number
-pub live invention = @current.invention
 pub live names = @current.names()
 pub live par = @current.par()
 pub live is_practice = @progress.is_practice()
@@ -36,13 +35,17 @@ pub live feast = @current.feast()
 pub live solution = @current.solution()
 pub live guess = @current.sheet.calendar()
 
+// This changes when another game is put on the table, unless it's a new try at the same puzzle.
+// Whatever was half typed for the last game goes then.
+pub live game_key = (@wolf, @number, @current.invention)
+
 // A typo is no part of the game, so it isn't saved.
 pub var typing = Typing {}
 pub live flaw = @typing.flaw(@current.sheet)
 pub live count = if @feast is some(date) { @typing.count_to(@current.sheet, date) } else { none }
 
 task drop_typos {
-  restart on @wolf, @number, @invention, @current.is_over()
+  restart on @game_key, @current.is_over()
 
   @typing = Typing {}
 }

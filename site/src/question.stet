@@ -49,7 +49,7 @@ pub fn retype(text: Str) {
 }
 
 task clear_for_each_game {
-  restart on play.wolf, play.number, play.invention
+  restart on play.game_key
 
   retype("")
 }
