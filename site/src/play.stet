@@ -75,9 +75,9 @@ pub live is_sheet_judged = @latest_move == :showed(@guess) and @flaw != :typo
 // there mustn't land on a game that the player hasn't seen, so it's dropped and the tab catches up.
 // Returns false in that case.
 fn change_shown(change: pure fn(edit Progress)) -> ignorable Bool {
-  (shown, was_practice) = (@current, @is_practice)
+  shown = @progress.on_table()
   @saved.change(it => {
-    is_shown = it.current == shown and it.is_practice() == was_practice
+    is_shown = it.on_table() == shown
     if is_shown { change(edit it) }
     is_shown
   })

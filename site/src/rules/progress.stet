@@ -92,6 +92,14 @@ pub fn Progress.is_practice(self) -> Bool {
   @has_put_away(@current.wolf, number)
 }
 
+// All that a player sees of the game on the table. While this stays the same, it's still the game
+// that they saw. A first try and a practice game can otherwise be alike in every way.
+pub data OnTable { game: Game, is_practice: Bool }
+
+pub fn Progress.on_table(self) -> OnTable {
+  OnTable { game: @current, is_practice: @is_practice() }
+}
+
 fn Progress.stranger_game(self) -> Game? {
   claim result == game_with(self, :stranger)
 

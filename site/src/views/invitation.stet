@@ -6,7 +6,7 @@ import ../words
 action open_invitation() {
   skip if running
 
-  shown = (play.current, play.is_practice)
+  shown = play.progress.on_table()
   is_sure = await dialog.confirm(
     "Break the seal?",
     detail: "You'll learn the date of the dinner, but the wolf will take no more questions.",
@@ -15,7 +15,7 @@ action open_invitation() {
   )
 
   // Another tab may have changed the game meanwhile, or put a different one on the table.
-  if is_sure and (play.current, play.is_practice) == shown {
+  if is_sure and play.progress.on_table() == shown {
     play.break_seal()
     Window.focus("answer")
   }
