@@ -70,10 +70,18 @@ pub fn needs(subject: Str, limits: (Int, Int)) -> Text {
   "{subject} needs a whole number from {limits.0} to {limits.1.with_commas()}."
 }
 
-pub fn misfit(problem: Misfit) -> Text {
+// The sheet goes on without an exception that doesn't fit.
+pub fn misfit_on_sheet(problem: Misfit) -> Text {
   period =
     problem.rule else return "{problem.exception} is left out until the line above it is filled in."
   "{problem.exception} is left out, since it isn't a larger multiple of {period}."
+}
+
+// The workshop waits for it to be mended.
+pub fn misfit_in_draft(problem: Misfit) -> Text {
+  period = problem.rule
+    else return "{problem.exception} doesn't fit until the period before it is filled in."
+  "{problem.exception} doesn't fit, since it isn't a larger multiple of {period}."
 }
 
 // Reads a number of days, whose digits may be grouped in threes by commas or spaces. Other commas

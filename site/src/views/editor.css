@@ -1,6 +1,6 @@
 .months { grid-template-columns: repeat(4, minmax(0, 1fr)); gap: 0.4rem 0.5rem }
 
-.months .reading { grid-column: 1 / -1 }
+.months :global(.reading) { grid-column: 1 / -1 }
 
 .months label { white-space: nowrap }
 

@@ -1,10 +1,9 @@
 // The sheet on which the player builds a calendar.
-import ../calendar_field { CalendarField }
 import ../play
 import ../rules/sheet { RuleKind }
 import ../rules/wolf { Depth }
 import ../words
-import ./inputs { NumberInput, period_fields, rule_title }
+import ./inputs { FormField, Mistake, NumberField, period_fields, rule_title }
 import ./showing { ShowButton }
 import ./wheel { SheetWheel }
 
@@ -31,11 +30,11 @@ view Months() {
     for index, name in play.names.months key index {
       <label>
         <span class="month-{index}">{name}</span>
-        <NumberField field={:month(index)} label="Days in {name}"/>
+        <NumberField field={:on_sheet(:month(index))} label="Days in {name}"/>
       </label>
     }
     for index, name in play.names.months key index {
-      <Limits field={:month(index)} subject={name}/>
+      <Mistake field={:on_sheet(:month(index))} subject={name}/>
     }
   </fieldset>
 }
@@ -50,7 +49,7 @@ view RuleFields(kind: RuleKind, depth: Depth) {
       if kind == :extra_days { {@title} } else { "{@title}: {play.names.name_of(:extra)}" }
     </legend>
     <p class="clause">
-      <NumberField field={:length(kind)} label="{@title}: how many days"/>
+      <NumberField field={:on_sheet(:length(kind))} label="{@title}: how many days"/>
       <span>
         if @rule.days == 1 { "day " } else { "days " }
         if kind == :extra_days { "at the end of" } else { "long, after" }
@@ -65,47 +64,28 @@ view RuleFields(kind: RuleKind, depth: Depth) {
         }
       </select>
     </p>
-    <Limits field={:length(kind)} subject="The length"/>
+    <Mistake field={:on_sheet(:length(kind))} subject="The length"/>
     <div class="periods">
       for (field, lead) in @periods key field {
         <label>
           <span>{lead}</span>
           <span class="clause">
-            <NumberField field={field} label="{@title}: {lead}" placeholder="?"/>
+            <NumberField field={:on_sheet(field)} label="{@title}: {lead}" placeholder="?"/>
             "years"
           </span>
         </label>
       }
     </div>
-    if @periods.any(((field, _)) => is_marked(field)) {
-      for (field, lead) in @periods key field { <Limits field={field} subject="“{lead}”"/> }
+    if @periods.any(((field, _)) => FormField.on_sheet(field).problem() is not none) {
+      for (field, lead) in @periods key field {
+        <Mistake field={:on_sheet(field)} subject="“{lead}”"/>
+      }
     } else if @rule.misfit() is some(misfit) {
-      <p class="reading danger">{words.misfit(misfit)}</p>
+      <p class="reading danger">{words.misfit_on_sheet(misfit)}</p>
     } else if @rule.leap() is some(leap) {
       <p class="reading">{words.leap_years(leap.cycle)}</p>
     } else {
       <p class="reading">"Not in use until you say how often."</p>
     }
   </fieldset>
-}
-
-fn is_marked(field: CalendarField) -> Bool { play.typing.is_marked(play.current.sheet, field) }
-
-fn limits_id(field: CalendarField) -> HtmlName { "limits-{field.id()}" }
-
-view NumberField(field: CalendarField, label: Str, placeholder: Str? = none) {
-  <NumberInput
-    text={play.typing.text(play.current.sheet, field)}
-    label={label}
-    limits={field.limits()}
-    mistake={if is_marked(field) { limits_id(field) } else { none }}
-    placeholder={placeholder}
-    on.type={play.type_in(field, value)}
-  />
-}
-
-view Limits(field: CalendarField, subject: Str) {
-  if is_marked(field) {
-    <p class="reading danger" id={limits_id(field)}>{words.needs(subject, field.limits())}</p>
-  }
 }

@@ -29,7 +29,7 @@ textarea { min-width: 0; max-height: 12rem; background-color: var(--background);
 
 small { color: var(--faded-ink) }
 
-.reading { overflow-wrap: anywhere }
+.parchment :global(.reading) { overflow-wrap: anywhere }
 
 @media (max-width: 1099px) {
   .bench { grid-template-columns: repeat(2, minmax(0, 1fr)) }

@@ -1,16 +1,15 @@
 // The workshop, where a player invents a puzzle for a friend.
 import icons { Icon }
 import widgets/dialog
-import ../draft { DraftField }
 import ../inventing
 import ../play
 import ../rules/calendar { Date }
 import ../rules/invention { fewest_months }
-import ../rules/names { Names, is_blank, longest_name }
+import ../rules/names { Names, is_blank }
 import ../rules/sheet { RuleKind }
 import ../rules/year { Month, max_months }
 import ../words
-import ./inputs { NumberInput, period_fields, rule_title }
+import ./inputs { Mistake, NameField, NumberField, feast_mistake, period_fields, rule_title }
 import ./wheel { Wheel }
 
 // A month whose name is blank still has to be called something in a list or a sentence.
@@ -81,7 +80,7 @@ view Months() {
       <div class="month">
         <span class="month-{index}">"{index + 1}"</span>
         <NameField month={:ordinary(index)} label="Name of month {index + 1}"/>
-        <NumberField field={:calendar(:month(index))} label="Days in month {index + 1}"/>
+        <NumberField field={:in_draft(:calendar(:month(index)))} label="Days in month {index + 1}"/>
         <button
           class="icon ghost"
           aria-label="Remove month {index + 1}"
@@ -91,8 +90,8 @@ view Months() {
           <Icon name={icons.x}/>
         </button>
       </div>
-      <Mistake field={:name(:ordinary(index))} subject="The name"/>
-      <Mistake field={:calendar(:month(index))} subject="The length"/>
+      <Mistake field={:in_draft(:name(:ordinary(index)))} subject="The name"/>
+      <Mistake field={:in_draft(:calendar(:month(index)))} subject="The length"/>
     }
     <p class="clause">
       <button class="small" disabled={@count == max_months} on.click={inventing.add_month()}>
@@ -114,10 +113,10 @@ view RuleFields(kind: RuleKind) {
       <p class="clause naming">
         <span>"Called"</span><NameField month={:extra} label="{@title}: name"/>
       </p>
-      <Mistake field={:name(:extra)} subject="The name"/>
+      <Mistake field={:in_draft(:name(:extra))} subject="The name"/>
     }
     <p class="clause">
-      <NumberField field={:calendar(:length(kind))} label="{@title}: how many days"/>
+      <NumberField field={:in_draft(:calendar(:length(kind)))} label="{@title}: how many days"/>
       <span>
         if words.read_days(@rule.days) == 1 { "day " } else { "days " }
         if kind == :extra_days { "at the end of" } else { "long, after" }
@@ -130,7 +129,7 @@ view RuleFields(kind: RuleKind) {
         on.choose={inventing.place_rule(kind, value)}
       />
     </p>
-    <Mistake field={:calendar(:length(kind))} subject="The length"/>
+    <Mistake field={:in_draft(:calendar(:length(kind)))} subject="The length"/>
     if @rule.lacks_place() {
       <p class="reading danger" id="mistake-{kind.name}-place">{month_is_gone}</p>
     }
@@ -139,13 +138,15 @@ view RuleFields(kind: RuleKind) {
         <label>
           <span>{lead}</span>
           <span class="clause">
-            <NumberField field={:calendar(part)} label="{@title}: {lead}"/>
+            <NumberField field={:in_draft(:calendar(part))} label="{@title}: {lead}"/>
             "years"
           </span>
         </label>
       }
     </div>
-    for (part, lead) in @periods key part { <Mistake field={:calendar(part)} subject="“{lead}”"/> }
+    for (part, lead) in @periods key part {
+      <Mistake field={:in_draft(:calendar(part))} subject="“{lead}”"/>
+    }
     match @rule.leap() {
       some(some(leap)) => <p class="reading">{words.leap_years(leap.cycle)}</p>
       some(none) => <p class="reading">"Not in use until you say how often."</p>
@@ -166,23 +167,23 @@ view Feast() {
     <legend>"The feast"</legend>
     <p class="clause">
       <span>"Day"</span>
-      <NumberField field={:feast_day} label="Feast: day"/>
+      <NumberField field={:in_draft(:feast_day)} label="Feast: day"/>
       <span>"of"</span>
       <MonthSelect
         label="Feast: month"
         names={@called.all()}
         chosen={@month.map(it => if it is :ordinary(index) { index } else { @count })}
-        mistake={if @is_astray { "mistake-feast" } else { none }}
+        mistake={if @is_astray { feast_mistake } else { none }}
         on.choose={inventing.place_feast(if value < @count { :ordinary(value) } else { :extra })}
       />
     </p>
     <p class="clause">
-      <span>"in Year"</span><NumberField field={:feast_year} label="Feast: year"/>
+      <span>"in Year"</span><NumberField field={:in_draft(:feast_year)} label="Feast: year"/>
     </p>
-    <Mistake field={:feast_day} subject="The day"/>
-    <Mistake field={:feast_year} subject="The year"/>
+    <Mistake field={:in_draft(:feast_day)} subject="The day"/>
+    <Mistake field={:in_draft(:feast_year)} subject="The year"/>
     if @is_astray {
-      <p class="reading danger" id="mistake-feast">
+      <p class="reading danger" id={feast_mistake}>
         if inventing.draft.missing_feast() is some(date) {
           {why_missing(date)}
         } else {
@@ -204,9 +205,9 @@ view Par() {
   <fieldset>
     <legend>"Par"</legend>
     <p class="clause">
-      <NumberField field={:par} label="Par"/><span>"questions, for three bells"</span>
+      <NumberField field={:in_draft(:par)} label="Par"/><span>"questions, for three bells"</span>
     </p>
-    <Mistake field={:par} subject="Par"/>
+    <Mistake field={:in_draft(:par)} subject="Par"/>
   </fieldset>
 }
 
@@ -254,65 +255,6 @@ view Outcome() {
     }
     <small>"Once you've made a link, playing that calendar yourself is only practice."</small>
   </div>
-}
-
-// Gives the id of what explains a field's mistake, if it has one.
-fn mistake_in(field: DraftField) -> HtmlName? {
-  if field is :feast_day | :feast_year and inventing.draft.missing_feast() is not none {
-    return "mistake-feast"
-  }
-
-  if inventing.draft.problem(field) is none { return none }
-  match field {
-    :name(:ordinary(index)) => "mistake-name-{index}"
-    :name(:extra) => "mistake-name"
-    :calendar(part) => "mistake-{part.id()}"
-    :feast_day => "mistake-day"
-    :feast_year => "mistake-year"
-    :par => "mistake-par"
-  }
-}
-
-view Mistake(field: DraftField, subject: Str) {
-  problem = inventing.draft.problem(field) else return
-
-  <p class="reading danger" id={mistake_in(field)}>
-    match problem {
-      :name(:repeated) => {
-        "Another month has that name. Capitals make no difference. "
-        "Nor do extra spaces or invisible characters."
-      }
-      :name(_) => "{subject} needs 1 to {longest_name} characters."
-      :out_of_limits => "{words.needs(subject, field.limits())}"
-      :misfit(misfit) => if misfit.rule is some(period) {
-        "{misfit.exception} doesn't fit, since it isn't a larger multiple of {period}."
-      } else {
-        "{misfit.exception} doesn't fit until the period before it is filled in."
-      }
-    }
-  </p>
-}
-
-view NameField(month: Month, label: Str) {
-  <input
-    autocomplete="off"
-    aria-label={label}
-    aria-invalid={mistake_in(:name(month)) is not none}
-    aria-describedby={mistake_in(:name(month))}
-    value={inventing.draft.text(:name(month))}
-    on.input={inventing.type_in(:name(month), value)}
-  />
-}
-
-view NumberField(field: DraftField, label: Str) {
-  <NumberInput
-    text={inventing.draft.text(field)}
-    label={label}
-    limits={field.limits()}
-    mistake={mistake_in(field)}
-    placeholder={none}
-    on.type={inventing.type_in(field, value)}
-  />
 }
 
 view MonthSelect(label: Str, names: [Text], chosen: Size?, mistake: HtmlName?, on.choose: Size) {
