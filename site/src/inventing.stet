@@ -4,6 +4,7 @@ import storage
 import widgets/dialog
 import ./draft { Draft, DraftField }
 import ./play
+import ./rules/names { Names, is_blank }
 import ./rules/sheet { RuleKind }
 import ./rules/year { Month }
 import ./sharing
@@ -18,6 +19,20 @@ pub live days_left = if @invention is not none and @draft.feast() is some(feast)
   @draft.calendar()?.day_of(feast)
 } else {
   none
+}
+
+// A month whose name is blank still has to be called something in a list or a sentence.
+pub live called = with_blanks_named(@draft.names())
+
+fn with_blanks_named(typed: Names) -> Names {
+  Names {
+    months: List.filled_by(typed.months.size, i => if is_blank(typed.months[i]) {
+      "Month {i + 1}"
+    } else {
+      typed.months[i]
+    }),
+    extra: if is_blank(typed.extra) { "Extra month" } else { typed.extra },
+  }
 }
 
 // The link to the draft as it stands. Until the browser has said, it isn't known if it was copied.

@@ -3,10 +3,11 @@ import test_tabs { BrowserTab, css }
 import ./rules/game
 import ./rules/invention { fen, long_winded, tick_tock }
 import ./rules/wolf
-import ./testing/forms { Form, field, fill, fill_months }
+import ./testing/forms { field, fill, fill_months, selector }
 import ./testing/player { ask, break_seal, tell_the_sheep, visit }
 import ./testing/saves { link_to }
 import ./testing/screens { mouse_window, narrow_window, open_game_on, open_on, tight_screens }
+import ./views/rule_fields { Form }
 
 with test_tabs
 
@@ -47,7 +48,7 @@ fn fill_to_the_limit(tab: BrowserTab, form: Form, months: [Text]) {
   widest.extend([("Feast: day", "198"), ("Feast: year", "999"), ("Par", "99")])
   present = widest.filter(((label, _)) => tab.count(field(form, label)) > 0)
   fill(tab, form, present)
-  expect present.size == tab.count(css("{form.selector} input[inputmode=numeric]"))
+  expect present.size == tab.count(css("{selector(form)} input[inputmode=numeric]"))
 }
 
 fn expect_nothing_cut_off(tab: BrowserTab) {

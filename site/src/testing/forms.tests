@@ -1,13 +1,14 @@
 // Filling in the sheet and the workshop. They have some of the same labels, so a step names its
 // form.
 import test_tabs { BrowserTab, css }
+import ../views/rule_fields { Form }
 
-pub table Form | selector: Str {
-  sheet        | "#sheet"
-  workshop     | ".workshop"
+pub table selector(form: Form) -> Str {
+  :sheet    => "#sheet"
+  :workshop => ".workshop"
 }
 
-pub fn field(form: Form, label: Str) -> Text { css("{form.selector} [aria-label='{label}']") }
+pub fn field(form: Form, label: Str) -> Text { css("{selector(form)} [aria-label='{label}']") }
 
 // Types each text in the field that has its label, in order.
 pub fn fill(tab: BrowserTab, form: Form, fields: [(Text, Text)]) {
@@ -21,7 +22,7 @@ pub fn fill_months(tab: BrowserTab, months: [(Text, Int)]) {
 
 // Whether the fields with these labels are marked, and none of the form's others.
 pub fn marks_just(tab: BrowserTab, form: Form, labels: [Text]) -> Bool {
-  tab.count(css("{form.selector} [aria-invalid=true]")) == labels.size
+  tab.count(css("{selector(form)} [aria-invalid=true]")) == labels.size
     and labels.all(label => tab.attribute(field(form, label), "aria-invalid") == "true")
 }
 

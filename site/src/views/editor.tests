@@ -1,7 +1,7 @@
 import test_tabs { css, open_tab }
 import ../rules/calendar { Calendar }
 import ../rules/game { Game }
-import ../rules/sheet { Rule }
+import ../rules/sheet { Rule, RuleKind }
 import ../testing/forms { fill, fill_months }
 import ../testing/player { ask, break_seal, speech, start_number, tell_the_sheep, visit }
 import ../testing/saves { open_game, saved_game }

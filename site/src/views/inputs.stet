@@ -1,26 +1,12 @@
-// What the sheet and the workshop have in common. Their shared styles are under `.fields` in
-// style.css.
+// The fields of the sheet and the workshop, and how their mistakes are explained. Their styles are
+// under `.fields` in style.css.
 import ../calendar_field { CalendarField }
 import ../draft { DraftField, Problem }
 import ../inventing
 import ../play
 import ../rules/names { longest_name }
-import ../rules/sheet { RuleKind }
-import ../rules/wolf { Depth }
 import ../rules/year { Month }
 import ../words
-
-pub table rule_title(kind: RuleKind) -> Str {
-  :extra_days  => "Extra days"
-  :extra_month => "Extra month"
-}
-
-pub fn period_fields(kind: RuleKind, depth: Depth) -> List<(CalendarField, Text)> {
-  var fields: List<(CalendarField, Text)> = [(:period(kind), "every")]
-  if depth is :with_skip | :with_keep { fields.push((:skip(kind), "except every")) }
-  if depth == :with_keep { fields.push((:keep(kind), "unless every")) }
-  fields
-}
 
 pub type FormField = on_sheet(CalendarField) | in_draft(DraftField)
 
@@ -128,3 +114,24 @@ pub view NameField(month: Month, label: Str) {
     on.input={@field.type_in(value)}
   />
 }
+
+pub view MonthSelect(
+  label: Str,
+  names: [Text],
+  chosen: Size?,
+  mistake: HtmlName?,
+  on.choose: Size,
+) {
+  <select
+    aria-label={label}
+    aria-invalid={mistake is not none}
+    aria-describedby={mistake}
+    value={chosen}
+    on.change={if value is some(index) { on.choose(index) }}
+  >
+    if chosen is none { <option value="">"a month…"</option> }
+    for index, name in names key index { <option value={index}>{name}</option> }
+  </select>
+}
+
+pub const month_is_gone = "Its month has been removed. Choose another."

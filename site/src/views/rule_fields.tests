@@ -1,6 +1,6 @@
 // A leap rule's form, and where the sheet's is meant to differ from the workshop's.
 import test_tabs { BrowserTab, css, open_tab }
-import ../testing/forms { Form, field, fill, marks_just }
+import ../testing/forms { field, fill, marks_just, selector }
 import ../testing/player { break_seal, visit }
 
 with test_tabs
@@ -22,7 +22,7 @@ fn open_form(form: Form) -> BrowserTab {
 }
 
 fn messages(tab: BrowserTab, form: Form) -> List<Text> {
-  tab.texts(css("{form.selector} .rule.extra_days .reading"))
+  tab.texts(css("{selector(form)} .rule.extra_days .reading"))
 }
 
 test "the sheet leaves out an exception that doesn't fit, and blames a typo before it" {
@@ -78,6 +78,6 @@ test "with a typo in a rule's length, the sheet goes by the last good one, and t
   )
   tab = open_form(form)
   fill(tab, form, [("Extra days: every", "4"), ("Extra days: how many days", "1x")])
-  expect tab.texts(css("{form.selector} .rule.extra_days p.clause > span")) == [clause]
+  expect tab.texts(css("{selector(form)} .rule.extra_days p.clause > span")) == [clause]
   expect messages(tab, form) == told
 }

@@ -13,8 +13,6 @@ header { position: sticky; top: 0; z-index: 1; display: flex; align-items: cente
 
 .month span { white-space: nowrap }
 
-.naming :global(input) { flex: 1 }
-
 .outcome { display: grid; gap: 0.6rem; text-align: center }
 
 .outcome :global(svg) { pointer-events: none }

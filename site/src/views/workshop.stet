@@ -5,26 +5,11 @@ import ../inventing
 import ../play
 import ../rules/calendar { Date }
 import ../rules/invention { fewest_months }
-import ../rules/names { Names, is_blank }
-import ../rules/sheet { RuleKind }
-import ../rules/year { Month, max_months }
+import ../rules/year { max_months }
 import ../words
-import ./inputs { Mistake, NameField, NumberField, feast_mistake, period_fields, rule_title }
+import ./inputs { Mistake, MonthSelect, NameField, NumberField, feast_mistake, month_is_gone }
+import ./rule_fields { RuleFields }
 import ./wheel { Wheel }
-
-// A month whose name is blank still has to be called something in a list or a sentence.
-live called = with_blanks_named(inventing.draft.names())
-
-fn with_blanks_named(typed: Names) -> Names {
-  Names {
-    months: List.filled_by(typed.months.size, i => if is_blank(typed.months[i]) {
-      "Month {i + 1}"
-    } else {
-      typed.months[i]
-    }),
-    extra: if is_blank(typed.extra) { "Extra month" } else { typed.extra },
-  }
-}
 
 pub view Workshop() {
   <dialog.Dialog class="workshop" aria-labelledby="workshop-title" on.close={inventing.close()}>
@@ -41,8 +26,8 @@ pub view Workshop() {
       <div class="bench">
         <div class="fields"><Months/></div>
         <div class="fields roomy">
-          <RuleFields kind={:extra_days}/>
-          <RuleFields kind={:extra_month}/>
+          <RuleFields form={:workshop} kind={:extra_days}/>
+          <RuleFields form={:workshop} kind={:extra_month}/>
           <Feast/>
           <Par/>
         </div>
@@ -102,61 +87,6 @@ view Months() {
   </fieldset>
 }
 
-view RuleFields(kind: RuleKind) {
-  live rule = inventing.draft.rule(kind)
-  live title = rule_title(kind)
-  live periods = period_fields(kind, :with_keep)
-
-  <fieldset class="rule {kind.name}">
-    <legend>{@title}</legend>
-    if kind == :extra_month {
-      <p class="clause naming">
-        <span>"Called"</span><NameField month={:extra} label="{@title}: name"/>
-      </p>
-      <Mistake field={:in_draft(:name(:extra))} subject="The name"/>
-    }
-    <p class="clause">
-      <NumberField field={:in_draft(:calendar(:length(kind)))} label="{@title}: how many days"/>
-      <span>
-        if words.read_days(@rule.days) == 1 { "day " } else { "days " }
-        if kind == :extra_days { "at the end of" } else { "long, after" }
-      </span>
-      <MonthSelect
-        label="{@title}: which month"
-        names={@called.months}
-        chosen={@rule.after}
-        mistake={if @rule.lacks_place() { "mistake-{kind.name}-place" } else { none }}
-        on.choose={inventing.place_rule(kind, value)}
-      />
-    </p>
-    <Mistake field={:in_draft(:calendar(:length(kind)))} subject="The length"/>
-    if @rule.lacks_place() {
-      <p class="reading danger" id="mistake-{kind.name}-place">{month_is_gone}</p>
-    }
-    <div class="periods">
-      for (part, lead) in @periods key part {
-        <label>
-          <span>{lead}</span>
-          <span class="clause">
-            <NumberField field={:in_draft(:calendar(part))} label="{@title}: {lead}"/>
-            "years"
-          </span>
-        </label>
-      }
-    </div>
-    for (part, lead) in @periods key part {
-      <Mistake field={:in_draft(:calendar(part))} subject="“{lead}”"/>
-    }
-    match @rule.leap() {
-      some(some(leap)) => <p class="reading">{words.leap_years(leap.cycle)}</p>
-      some(none) => <p class="reading">"Not in use until you say how often."</p>
-      none => {}
-    }
-  </fieldset>
-}
-
-const month_is_gone = "Its month has been removed. Choose another."
-
 view Feast() {
   live count = inventing.draft.months.size
   live month = inventing.draft.feast_month
@@ -171,7 +101,7 @@ view Feast() {
       <span>"of"</span>
       <MonthSelect
         label="Feast: month"
-        names={@called.all()}
+        names={inventing.called.all()}
         chosen={@month.map(it => if it is :ordinary(index) { index } else { @count })}
         mistake={if @is_astray { feast_mistake } else { none }}
         on.choose={inventing.place_feast(if value < @count { :ordinary(value) } else { :extra })}
@@ -196,9 +126,10 @@ view Feast() {
 
 fn why_missing(date: Date) -> Text {
   invented = inventing.draft.calendar() else panic("a feast is only missing from a sound calendar")
-  (name, length) = (@called.name_of(date.month), invented.year(date.year).length_of(date.month))
+  (name, length) =
+    (inventing.called.name_of(date.month), invented.year(date.year).length_of(date.month))
   reason = if length == 0 { "There's no {name}" } else { "{name} has {words.days(length)}" }
-  "The {words.date(@called, date)} doesn't exist. {reason} that year."
+  "The {words.date(inventing.called, date)} doesn't exist. {reason} that year."
 }
 
 view Par() {
@@ -223,7 +154,7 @@ view Outcome() {
     if inventing.draft.calendar() is some(invented) and inventing.draft.year() is some(number) {
       <Wheel
         calendar={invented}
-        names={@called}
+        names={inventing.called}
         number={number}
         hand={if inventing.draft.missing_feast() is none { inventing.draft.feast() } else { none }}
         has_spokes={true}
@@ -255,17 +186,4 @@ view Outcome() {
     }
     <small>"Once you've made a link, playing that calendar yourself is only practice."</small>
   </div>
-}
-
-view MonthSelect(label: Str, names: [Text], chosen: Size?, mistake: HtmlName?, on.choose: Size) {
-  <select
-    aria-label={label}
-    aria-invalid={mistake is not none}
-    aria-describedby={mistake}
-    value={chosen}
-    on.change={if value is some(index) { on.choose(index) }}
-  >
-    if chosen is none { <option value="">"a month…"</option> }
-    for index, name in names key index { <option value={index}>{name}</option> }
-  </select>
 }

@@ -1,0 +1,1 @@
+.naming :global(input) { flex: 1 }
