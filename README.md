@@ -1,8 +1,11 @@
 # What Day Is It, Wolf
 
-A deduction game in a web page. A wolf has invented a calendar, and will name the date for any
-number of days ahead. Work out its uneven months and its leap rules, then say exactly how many days
-remain until the great dinner, so that the sheep can be elsewhere.
+This is a deduction game in a web page. A wolf has invented a calendar, and will name the date for
+any number of days ahead. You work out its uneven months and its leap rules, and then say exactly
+how many days remain until the great dinner, so that the sheep can be elsewhere. You can also invent
+a calendar of your own, and send it to a friend.
+
+## Start it
 
     stet run --watch    # serves it at http://127.0.0.1:8080
     stet test           # runs the tests, some of them in Chromium
@@ -11,215 +14,210 @@ remain until the great dinner, so that the sheep can be elsewhere.
 It's written in Stet, whose pages are experimental. It needs Node 22.15 or later to build, and has
 only been tried in Chromium.
 
-## How to play
+## A short game
 
-1. **Ask** about near days to measure the months, and far ones to find the leaps. Type a number of
-   days, or aim at a month and a year of your own calendar.
-2. **Build** your calendar. Each answer is a dot on the drift chart, and the dots settle on the
-   line as you get it right. The old ewe suggests a next step, from your notes alone.
-3. **Show it to the wolf** if you like, and hear the first day that it gets wrong.
-4. **Break the seal** on the invitation, and give your one answer.
+You begin with the Cub's calendar No. 1. Today is day 0, the 1st of Yip, Year 1.
 
-On a phone, a bar along the bottom leads to the question, the notebook and your calendar. The
-narrowest screen that's supported is 360 pixels wide. From there up, each field shows any number
-that it allows in full, and "How to play" opens at its title.
+1. **Ask about near days to measure the months.** Ask about day 40, and he says that it's the 6th of
+   Nibble. So Nibble starts on day 35, and Yip has 35 days. Three more questions give the rest. Type
+   each length under "Your calendar".
 
-There are four wolves, from the Cub with one leap day to Grandmother, who has extra days, an extra
-month and exceptions to her exceptions. Each has 9,999 numbered calendars. A win within par earns
-three bells. The games and the bells are saved in the browser. A friend's link brings a fifth wolf.
+   | You ask | The Cub says          | So                 |
+   |---------|-----------------------|--------------------|
+   | 40      | 6th of Nibble, Year 1 | Yip has 35 days    |
+   | 70      | 5th of Pounce, Year 1 | Nibble has 31 days |
+   | 100     | 2nd of Snooze, Year 1 | Pounce has 33 days |
+   | 145     | 18th of Yip, Year 2   | Snooze has 29 days |
 
-Only a first try earns bells. A calendar, which is a wolf and a number, is *met* once you've asked
-about it, made a showing or broken its seal, and the page remembers that for good. Starting it again
-gives a practice game, which sets no record. The games in an older save go on as first tries, and
-count as met by the same rule.
+2. **Ask about a far day to find the leap.** Day 1,000,000 is the 4th of Snooze, Year 7,804. The
+   page says that your calendar is "1,114 days short, which is 1 day in 7 years". So under "Extra
+   days", type 7 for "every".
+3. **Press "Show it to the wolf".** He says that it first goes wrong in 803 days, where you have a
+   36th of Yip, Year 7. So the extra day belongs to another month. Ask about day 896, which ends
+   that year. It's the 30th of Snooze, so choose Snooze.
+4. **Break the seal** on the invitation. The dinner is on the 25th of Snooze, Year 959, and by your
+   calendar that's 122,883 days away. Press "Use that", and then "Tell the sheep".
 
-A length is from 1 to 99 days, and a period is blank or from 2 to 9,999 years. A field that holds
-anything else keeps it and is marked, and until it's mended there's no showing and no count of the
-days to the feast. The sheet follows each key, so all else goes by the field's last good value,
-which is 10 if you typed 100. A reload, the final answer or a change of game puts that back in the
-field. There's no showing and no count while an exception is left out, either. You can still type
-an answer of your own.
+The showing counted as three questions, so you've won with nine. The Cub's par is ten, and you earn
+all three bells. If you get stuck in another game, the old ewe suggests a next step.
 
-Once the seal is broken, "Use that" puts your calendar's count in the answer field. It stays only
-while it's the count on offer, and the field is emptied when the count changes or goes. A number
-that you've typed or edited is never touched.
+## What's proved and what's tested
 
-## Be the wolf
+Below, the *sheet* is where you build your calendar, the *feast* is the dinner's date, and the
+*count* is the days to it by your calendar. The *workshop* is where you invent a puzzle, and its
+fields are your *draft*. A friend's link to a puzzle is played against *the Stranger*.
 
-"Be the wolf" opens a workshop, where you invent a puzzle for a friend. It disturbs no game, and its
-draft is saved as you type.
+**These are proved,** for every calendar that a wolf or a player can have.
 
-- **You choose** 2 to 12 months, extra days, an extra month, both or neither, a feast from Year 400
-  to 999, and a par from 1 to 99. Lengths and periods have the sheet's limits, and as on the sheet,
-  a rule is in use once it has a period.
-- **Names** are trimmed, have 1 to 12 characters, and all differ. That includes the extra month's,
-  even when it's unused. An accented letter or an emoji counts as one character.
-  - To judge a name, the characters that Unicode lists as ignorable by default are left out, any run
-    of spaces of any kind is taken as one, and it's trimmed. It's marked as blank if nothing is
-    left, and as repeated if it's then the same as another, ignoring case. It still keeps those
-    characters and spaces, in the draft and in the link, and its length is counted with them.
-  - Names that look alike in any other way are allowed, such as "Moon" with a Latin M and with a
-    Cyrillic one. So an inventor who tries can still make two dates hard to tell apart.
-- **Nothing is corrected for you.** A bad field, an exception that doesn't fit, or a feast that
-  doesn't exist is marked and explained, and until it's mended there's no count and no link. If you
-  remove the month that a leap or the feast is in, you're asked for another.
-- **"Copy from the table"** fills the draft with the puzzle on the table, whichever wolf is there:
-  its names, lengths, leap rules, feast and par. That game has to have been answered, rightly or
-  not, even if it's practice. Until then the button is off, and says why.
-  - A rule that the puzzle doesn't use is as in a new player's draft. The extra month keeps its
-    name even so, and the Cub's and Old Grizzle's is "Moon".
-  - The whole draft is replaced, mistakes and all. The page asks first, unless every field reads as
-    a new player's does, or as the copy's does. If another tab changes the draft while the question
-    is up, nothing is copied.
-  - The copy is an ordinary draft. Copying makes no link, and changes no game and no bells.
-- **"Make the link"** shows it and copies it, and any change to the draft takes it off the screen.
-  It holds the whole puzzle, scrambled, and its length depends on the names alone. One that's cut
-  short, has a character changed, or holds a puzzle that the workshop would refuse changes nothing,
-  and the page says so. Once a link has been dealt with, it leaves the address bar.
+- Every day has exactly one date, and that date leads back to it, in whole numbers that never
+  overflow. The dates run in order, with each leap just where its rule puts it.
+- The feast is on a date that exists, from Year 400 to 999, and its day is the one answer that wins.
+- The wolf never lies. He names each day's true date, and the first day that a wrong calendar gets
+  wrong. The notebook has just the dates that you've paid for, and how far off your calendar is.
+- A showing and a count use the calendar on your sheet. There's a count just when that has the
+  feast's date, no typo is found, and no exception is left out.
+- A game gives out its feast only once the seal is broken, and takes no questions after that. It
+  gives out its solution only once it's answered, and then never changes.
+- Questions and bells are counted as the rules below say, and only a win at a first try sets a
+  record. A calendar that you've met is never forgotten, and a new game is practice exactly when
+  you've met its calendar. The number that's offered is one that you haven't, if there's any left.
+- Each wolf's game waits unchanged while you play another, and the Stranger's own link resumes his.
+- The workshop's puzzle is the one in its fields, and no invented month has a blank or repeated
+  name.
+- A link's code opens exactly its own puzzle, and opens nothing if any one byte is changed.
+- Only an answered game can be copied, and an unedited copy is exactly its puzzle.
+- Breaking a seal, replacing the Stranger's game while it's under way, and copying over a draft that
+  you've worked on each need a yes in a dialog.
 
-A link seats a fifth wolf, **the Stranger**, who plays by the same rules with the inventor's names
-and par. His sheet always offers both leap rules in full, and the ewe takes nothing about his
-calendar for granted. He has a tab once he has a game, and holds just one. Its own link resumes it,
-even if it's finished. Another link replaces it, but asks first if it's begun and unanswered.
+**These are only tested.**
 
-An older save may have a Stranger's game with names that are now blank or repeated. That game goes
-on with its notes, and nothing else in the save changes. Each month whose name is blank, or repeats
-an earlier one, is called by its place, as in "Month 2", or by the next number that's free. The
-game's old link is refused.
+- The page reads what you type, hands the rules the right game, draft or link, shows what comes
+  back, and keeps it all through a reload and across tabs.
+- The page shows no more of a puzzle than the wolf has said.
+- A dialog's yes is for the step that's then taken, on the same game or draft.
+- The right fields are marked, and the right names count as blank or as the same. The workshop
+  accepts a copy of any puzzle, including the regular wolves' names.
+- All 39,996 numbered puzzles are as their wolves describe them. They're as they always have been,
+  and old saves and links still open.
+- A link that's cut short opens nothing, and a link's length depends only on its names.
+- What the ewe says of a nearly right calendar is true.
+- The drawings, the pace of a drift and the aim are right, and the page fits small screens. Some of
+  those are emulated touch screens, and the others are windows with a mouse.
+- The page keeps the other rules below.
 
-A first try's win shows bells by the inventor's par, but the Stranger keeps no record. An invented
-calendar is met as any other is, and also by making a link to it. Two are the same if their lengths
-and leap rules are, and numbered calendars are counted apart. Whether his game is practice is
-settled as its link seats him, and making a link afterward doesn't change that, even before the
-first question. Otherwise, making links would be a free way to try out guesses.
+**These are checked as the page runs.** A save or a draft is checked as it's read, and the sheet
+before each showing. A link's puzzle goes through the workshop's own check, and has to give the same
+code when it's written out again.
 
-## What the brief left open
+The proofs take it that memory doesn't run out, and that pages behave as Stet's experimental model
+says. They tell months apart by their places, and not by how their names look. Arithmetic that isn't
+proved safe, as in the ewe's advice and the drawings, panics rather than go wrong. **Nothing stops a
+cheat,** since a puzzle is worked out in the browser, and a save can be read or edited by hand.
 
-- Today is day 0, and the first day of Year 1. A leap comes in the years that its period divides,
-  and each exception is a larger multiple of the period before it, as with our 4, 100 and 400.
-- "Any number of days" stops at 15 digits, which is nearly three trillion of our years. They may be
-  grouped in threes by commas or spaces, after a first group of one to three that doesn't begin with
-  0.
-- The feast's date is sealed until the questions end. Otherwise a player could home in on it in a
-  few questions, and would never need a calendar.
-- Questions are unlimited. A showing counts as three, and a repeat is free. The pars are a judgment.
-- A win depends on the number alone. If the calendar behind it was wrong, its parting is still
-  shown.
+## The rules
 
-## The rules that it keeps
+### Calendars
 
-### Proved
+- Today is day 0, and the first day of the first month of Year 1.
+- A length is from 1 to 99 days, and a period is from 2 to 9,999 years. A leap rule is in use once
+  it has a period.
+- Extra days lengthen their own month, and an extra month follows its own. A leap comes in the years
+  that its period divides. Each exception is a larger multiple of the period before it, as with our
+  4, 100 and 400.
+- There are four regular wolves, from the Cub with one leap day to Grandmother, who has extra days,
+  an extra month and exceptions to her exceptions. Each has 9,999 numbered calendars, and a par
+  that's our own judgment.
 
-These hold for every calendar that a wolf or a player can have.
+### A game
 
-- **Every day has exactly one date, and that date leads back to it.** The date exists, and no other
-  date leads to that day. All of this is in whole numbers, and none of it overflows.
-- **The dates run in order.** Day 0 is the first of the first month of Year 1, and each day's date
-  is the one after the last. Extra days lengthen their own month, and an extra month follows its
-  own, in just the years that their cycles and exceptions give.
-- **The feast is on a date that exists,** from Year 400 to 999, whether the puzzle came from a
-  number or from a player. Working out a puzzle never panics.
-- **The workshop's puzzle is the one in its fields,** with no exception left out.
-- **No invented month has a blank or a repeated name,** whether it came from the workshop, a link or
-  a save. Which names count as blank or as the same is only tested.
-- **A game can be copied once it's answered, and not before. An unedited copy is exactly its
-  puzzle,** with the same names and par. It's only tested that the workshop accepts the four regular
-  wolves' names, and that it marks nothing in a copy.
-- **Copying needs a yes before it gives up a draft that you've worked on.** The proof doesn't show
-  that the draft which it checks is the one that it then replaces. That's only tested, as is leaving
-  the games and the bells alone.
-- **A link's code opens exactly the puzzle that it was made from,** and with any one byte changed,
-  it opens nothing. That a code which is cut short opens nothing is only tested.
-- **A game is won by one answer alone:** the day for which its wolf would name the feast's date.
-- **The wolf never lies.** He answers a question with that day's date. He answers a wrong calendar
-  with a day on which the two differ, and they agree on every day before it. The search for that day
-  always ends, and only his own calendar is said to have none.
-- **The wolf is shown the calendar on your sheet,** with its months, and each rule's length, place
-  and period. An exception is left out only if the line above it isn't in use, or it isn't a larger
-  multiple of that line. The sheet reports a problem exactly when one is left out.
-- **The days to the feast are counted by the calendar on your sheet,** just when it has that date,
-  no field has a typo and no exception is left out. Finding the typos is only tested.
-- **The notebook has just what was paid for:** each day that you asked about, and for each showing,
-  the first wrong day and the day before it. They come once each, and in order. A drift is how many
-  days too soon your calendar reaches the wolf's date, and is zero exactly when the dates agree.
-- **A game runs one way.** No question is ever struck off, there are none once the seal is broken,
-  and nothing in a game changes once it's answered. A question counts as one, a showing as three,
-  and a repeat as nothing. The page only breaks a seal after a yes in a dialog.
-- **Only a win at a first try sets a record,** and never against the Stranger. A record is the
-  fewest questions in such a win against one wolf. It earns three bells within par, two within twice
-  that, and otherwise one.
-- **A calendar that's been met stays met,** and a new game is practice exactly when its calendar has
-  been met. Making a link meets its calendar, and no other. A first try stays one, and so does a
-  practice game, while you make links or play other wolves. Numbered and invented calendars are
-  counted apart, so playing a friend's copy of a numbered puzzle doesn't meet that number.
-- **The Stranger's own link resumes his game, and any other starts a fresh one.** If his game is
-  begun and unanswered, a link only replaces it after a yes in a dialog. That "New calendar" warns
-  before it throws away another wolf's game is only tested.
-- **The number that's offered for a new calendar** is never the one on the table. It's one that you
-  haven't met, if that wolf has any left.
-- **Each wolf's game waits unchanged** while the player visits another, starts afresh with
-  another, or opens a link to the Stranger.
-- **A game gives out its feast only once the seal is broken, and its solution only once it's
-  answered.** The compiler also stops the page from working out a puzzle for itself, or trying out
-  an answer. But the page needs the wolf's calendar for his replies, and it's only tested that it
-  shows no more of that than he's said.
+- You can type a number of days, or aim at a month and a year of your own calendar. A number has up
+  to 15 digits. They may be grouped in threes by commas or spaces, after a first group of one to
+  three that doesn't begin with 0.
+- Questions are unlimited, and none is ever struck off. A question counts as one, a showing as
+  three, and a repeat as nothing.
+- A showing tells you the first day that your calendar gets wrong, or that there's none. The wolf
+  only praises or faults the calendar on the sheet while it's the one that he was shown.
+- The notebook has each day that you asked about, and for each showing, the first wrong day and the
+  day before it. They come once each, and in order.
+- Each answer is a dot on the chart. Its *drift* is how many days too soon your calendar reaches the
+  wolf's date, which is zero exactly when the dates agree. The ewe's advice comes from your notes
+  alone.
+- Breaking the seal needs a yes. It tells you the feast and ends the questions, since otherwise you
+  could home in on the feast without a calendar.
+- You have one answer, and nothing in the game changes after it. A win depends on the number alone.
+  If the calendar behind it was wrong, you're still shown where it parts from the wolf's.
 
-### Where the proofs stop
+### The sheet
 
-- They're about the rules, which are in rules/, draft.stet and blueprint.stet. It's only tested that
-  the page reads what you type, hands the rules the right game, draft or link, shows what comes
-  back, and keeps it all through a reload.
-- They tell months apart by their places, and know nothing of how a name looks on the page.
-- Where a step needs a yes, they show that some dialog got one. That it asked about that step, and
-  about the same game or draft, is only tested.
-- They take it that memory doesn't run out, and that pages behave as Stet's experimental model says.
-- They don't stop a cheat. A puzzle is worked out in the browser from its number or its link, and
-  a save can be read or edited by hand. Nor do they stop code that goes through JSON, to look inside
-  an invention or to ask a made-up game for its solution.
+- A period may be left blank. A field that holds anything else outside its limits has a *typo*,
+  which stays there and is marked. The sheet follows each key, so all else goes by the field's last
+  good value, which is 10 if you typed 100. A reload, the final answer or a change of game puts that
+  back.
+- An exception is left out if the line above it isn't in use, or it isn't a larger multiple of that
+  line. The sheet says so.
+- While there's a typo or an exception is left out, there's no showing and no count of the days to
+  the feast. There's no count if your calendar lacks the feast's date, either. You can still type an
+  answer of your own.
+- "Use that" puts the count in the answer field, which is emptied if that count changes or goes. A
+  number that you've typed or edited is never touched.
 
-### Checked as it runs
+### Bells and practice
 
-- A save is checked as the page opens, and one that breaks the limits of a calendar, a sheet or a
-  game gives a fresh start, with a notice that stays until it's dismissed. Nothing is salvaged, and
-  the next move puts the old text aside, under the key `wolf.unread`. A save's records, and its
-  lists of questions and of calendars that were met, are taken on trust.
-- A puzzle that's read from a link is written out again, and refused unless that gives the same
-  code. Its names and its feast go through the workshop's own check.
+- A win earns three bells within par, two within twice that, and otherwise one. Each regular wolf
+  keeps your record, which is the fewest questions in a win at a first try.
+- A calendar is *met* once you've asked about it, made a showing or broken its seal, and it stays
+  met for good. An invented one is also met by making a link to it, which would otherwise be a free
+  way to try out guesses.
+- A new game at a calendar that you've met is *practice*, which earns no bells and sets no record.
+  That's settled as the game starts, and making a link afterward doesn't change it, even before the
+  first question.
+- A numbered calendar is a wolf and a number. Two invented ones are the same if their lengths and
+  leap rules are. The two kinds are counted apart, so playing a friend's copy of a numbered puzzle
+  doesn't meet that number.
+- "New calendar" warns before it throws away an unanswered game. The number that's offered is never
+  the one on the table, and is one that you haven't met if that wolf has any left.
+
+### The workshop
+
+- "Be the wolf" opens the workshop. It disturbs no game, and its draft is saved as you type.
+- You choose 2 to 12 months, a feast from Year 400 to 999, and a par from 1 to 99. You can have
+  extra days, an extra month, both or neither.
+- Names are trimmed, have 1 to 12 characters, and all differ. That includes the extra month's, even
+  when it's unused. An accented letter or an emoji counts as one character.
+- To judge whether a name is blank or repeated, the workshop ignores case and the characters that
+  Unicode lists as ignorable by default, takes any run of spaces of any kind as one, and trims
+  what's left. The name still keeps those characters and spaces, in the draft and in the link, and
+  they count toward its length.
+- Names that look alike in any other way are allowed, such as "Moon" with a Latin M and with a
+  Cyrillic one. So an inventor who tries can still make two dates hard to tell apart.
+- Nothing is corrected for you. A bad field, an exception that doesn't fit, or a feast that doesn't
+  exist is marked and explained, and there's no count and no link until it's mended. If you remove
+  the feast's month, or that of a leap rule that's in use, you're asked for another.
+- "Copy from the table" fills the draft with the names, lengths, leap rules, feast and par of the
+  puzzle on the table, whichever wolf is there. That game has to have been answered, rightly or not,
+  even if it's practice. Until then the button is off, and says why.
+- A copy is an ordinary draft, and making one makes no link and changes no game and no bells. A rule
+  that its puzzle doesn't use is as in a new player's draft. The extra month keeps its name even so,
+  and the Cub's and Old Grizzle's is "Moon".
+- A copy replaces the whole draft, mistakes and all. The page asks first, unless every field reads
+  as a new player's does, or as the copy's does. If another tab changes the draft while the question
+  is up, nothing is copied.
+
+### Links and the Stranger
+
+- "Make the link" shows a link and copies it, and any change to the draft takes it off the screen.
+  It holds the whole puzzle, scrambled, and its length depends on the names alone.
+- A link that's cut short, has a character changed, or holds a puzzle that the workshop would refuse
+  changes nothing, and the page says so. Once a link has been dealt with, it leaves the address bar.
+- A good link seats the Stranger, who plays by the same rules with the inventor's names and par. His
+  sheet always offers both leap rules in full, and the ewe takes nothing about his calendar for
+  granted. A win at a first try shows its bells, but he keeps no record.
+- He has a tab once he has a game, and holds just one. Its own link resumes it, even if it's
+  finished. Any other link starts a fresh one, but asks first if his game is begun and unanswered.
+
+### Saving
+
+- The games and the bells are saved in the browser. Each wolf's game waits unchanged while you play
+  another, even by opening a link.
+- A tab may still show a game or a draft that another tab has changed or put away. A change to it
+  there is dropped, and the tab catches up so that you can make it again.
+- A save that can't be read, or that breaks the limits of a calendar, a sheet or a game, gives a
+  fresh start, with a notice that stays until it's dismissed. Nothing is salvaged, and the next move
+  puts the old text aside, under the key `wolf.unread`. A save's records, and its lists of questions
+  and of met calendars, are taken on trust.
 - A draft that can't be read gives a fresh one, and the workshop says so.
-- A showing is refused while a field is marked, and the compiler allows no other way to make one.
-- Arithmetic and indexes that aren't proved safe, as in the ewe's advice and the drawings, panic
-  rather than go wrong.
+- An old save may not list the calendars that were met. Its games go on as first tries, and count as
+  met by the usual rule.
+- An old save may have a Stranger's game with blank or repeated names. Each month whose name is
+  blank, or repeats an earlier one, is then called by its place, as in "Month 2", or by the next
+  number that's free. The game goes on with its notes, and nothing else in the save changes, but its
+  old link is refused.
 
-### Only tested
+### Screens
 
-- That all 39,996 puzzles are as their wolves describe them, and that each number still gives the
-  calendar and the feast that it always has. A dozen are compared with the page's own JavaScript.
-- That nothing on the page gives a secret away. Pairs of puzzles that have given the same answers
-  are played side by side, before and after the seal is broken, and their text, their fields and the
-  main parts of their drawings have to be the same.
-- That names are judged by the rule above, with every character that Unicode has, and that an older
-  save loses nothing but its blank and repeated names.
-- That a link's length depends only on its names, and that the Fen's link is as it always has been.
-- That the workshop marks something just when there's no puzzle to be had, and nothing in a copy of
-  any of the 39,996 puzzles, or of an invented one.
-- That a copy's unused rules are a new player's, that it takes a link off the screen just when it
-  changes the draft, and that it never replaces a draft that another tab has changed unseen.
-- That a tab which still shows a game that another has changed or put away changes nothing in it,
-  and catches up. The step that was tried there is dropped, and has to be taken again.
-- That what the ewe says of a nearly right calendar is true of the wolf's, for numbered and invented
-  calendars, and that the wolf only praises or faults the calendar on the sheet while it's the one
-  that he was shown.
-- That a field is marked just when it has a typo, and that the wolf is shown what the fields read.
-- That a count leaves the answer field just when it's no longer on offer, whichever tab changed the
-  sheet, and that a number of your own stays.
-- The pace of a drift, the pars, where the aim points, and how typed numbers are read.
-- That numbers fit their fields and the help opens at its title, on the tightest screen of each
-  layout. The touch screens are Chromium's emulation.
-- All that the page shows and saves. Page tests play whole games, go on from a save that the first
-  version wrote, and read back the dates, the notebook, the chart and the wheel.
-
-The calendar and the parting are also compared with a plain model that writes out every date, and
-the calendar with our own.
+- The narrowest screen that's supported is 360 pixels wide. From there up, each field shows any
+  number that it allows in full, and "How to play" opens at its title.
+- On a phone, a bar along the bottom leads to the question, the notebook and your calendar.
 
 ## The code
 
@@ -230,17 +228,28 @@ the calendar with our own.
 | rules/names, invention, link | A player's own puzzle, and the code that carries it |
 | rules/sheet, game, progress | The player's calendar, one game, and all that's saved |
 | rules/notebook, advice | The wolf's replies, the drift, and the ewe's reasoning |
-| play, question | The page's state |
-| draft | What's typed in the sheet's fields, which of it is a typo, and the count that it gives |
-| blueprint, inventing | The workshop's draft, its mistakes and a game's copy, and the workshop's state |
+| calendar_field | The number fields that the sheet and the workshop both have |
+| typing | What's typed on the sheet, whether it's fit to use, and the count that it gives |
+| draft, draft/ | The workshop's draft: editing it, reading it, its mistakes, and a game's copy |
+| play, question, inventing | The state of the game, the question and the workshop |
 | sharing | A link's address, and what happens when one is opened |
 | app | The page's layout, and the claims about what any part of it may call |
-| words | Dates and drifts in English |
-| views/ | Each part of the page, with its styles and its tests |
+| words | Dates, drifts and leap rules in English |
+| views/ | Each part of the page, with its styles. The two forms share inputs and rule_fields |
+| testing/ | The page tests' helpers, and the screens that they use |
+
+Tests are beside the code that they test. Those that span the page are in saving.tests,
+other_tabs.tests, secrets.tests and layout.tests. The calendar and the parting are also compared
+with a plain model that writes out every date, and the calendar with our own.
 
 A saved game keeps just its puzzle's number, so a change to how puzzles are invented would change
 the games that people have under way. The fingerprints in rules/puzzle.tests catch that, and mustn't
-be recorded afresh. The same goes for the Fen's code in rules/link.tests, since people keep links.
+be recorded afresh. The same goes for the old saves in saving.tests, and for the code in
+rules/link.tests, since people keep links.
+
+The claims in app.stet stop the page from working out a puzzle for itself, or trying out an answer.
+They don't stop code that goes through JSON, to look inside an invention or to ask a made-up game
+for its solution.
 
 The page uses Stet's look, dialogs, tabs, toasts, icons and data table. It leaves out tooltips,
 since all that's in the chart is in the table too, and undo, since a question can't be unasked and
