@@ -7,7 +7,7 @@ import ./testing/forms { field, fill, fill_months, selector }
 import ./testing/player { ask, break_seal, tell_the_sheep, visit }
 import ./testing/saves { link_to }
 import ./testing/screens { mouse_window, narrow_window, open_game_on, open_on, tight_screens }
-import ./views/rule_fields { Form }
+import ./views/inputs { Form }
 
 with test_tabs
 

@@ -1,7 +1,7 @@
 // Filling in the sheet and the workshop. They have some of the same labels, so a step names its
 // form.
 import test_tabs { BrowserTab, css }
-import ../views/rule_fields { Form }
+import ../views/inputs { Form }
 
 pub table selector(form: Form) -> Str {
   :sheet    => "#sheet"

@@ -8,7 +8,12 @@ import ../rules/names { longest_name }
 import ../rules/year { Month }
 import ../words
 
+pub type Form = sheet | workshop
 pub type FormField = on_sheet(CalendarField) | in_draft(DraftField)
+
+pub fn Form.field(self, field: CalendarField) -> FormField {
+  if self == :sheet { :on_sheet(field) } else { :in_draft(:calendar(field)) }
+}
 
 fn FormField.text(self) -> Text {
   match self {

@@ -7,27 +7,16 @@ import ../rules/cycle { Cycle }
 import ../rules/sheet { Misfit, RuleKind }
 import ../rules/wolf { Depth }
 import ../words
-import ./inputs { FormField, Mistake, MonthSelect, NameField, NumberField, month_is_gone }
-
-pub table Form | blank_period: Str? | can_name_month: Bool {
-  sheet        | "?"                | false
-  workshop     | none               | true
-}
-
-fn Form.field(self, field: CalendarField) -> FormField {
-  if self == :sheet { :on_sheet(field) } else { :in_draft(:calendar(field)) }
-}
-
-fn Form.place_rule(self, kind: RuleKind, after: Size) {
-  if self == :sheet { play.place_rule(kind, after) } else { inventing.place_rule(kind, after) }
-}
+import ./inputs { Form, Mistake, MonthSelect, NameField, NumberField, month_is_gone }
 
 // The line below a rule's periods, which says what they mean.
 type Reading = in_use(Cycle) | not_in_use | left_out(Misfit)
 
 data ShownRule {
   legend: Text,
+  can_name_month: Bool,
   depth: Depth,
+  period_placeholder: Text?,
   is_frozen: Bool,
   days: Int?,
   months: List<Text>,
@@ -48,7 +37,9 @@ fn on_sheet(kind: RuleKind) -> ShownRule {
     } else {
       "{rule_title(kind)}: {play.names.extra}"
     },
+    can_name_month: false,
     depth,
+    period_placeholder: "?",
     is_frozen: play.current.is_over(),
     days: rule.days,
     months: play.names.months,
@@ -71,7 +62,9 @@ fn in_workshop(kind: RuleKind) -> ShownRule {
   rule = inventing.draft.rule(kind)
   ShownRule {
     legend: rule_title(kind),
+    can_name_month: kind == :extra_month,
     depth: :with_keep,
+    period_placeholder: none,
     is_frozen: false,
     days: words.read_days(rule.days),
     months: inventing.called.months,
@@ -85,6 +78,10 @@ fn in_workshop(kind: RuleKind) -> ShownRule {
   }
 }
 
+fn place_rule(form: Form, kind: RuleKind, after: Size) {
+  if form == :sheet { play.place_rule(kind, after) } else { inventing.place_rule(kind, after) }
+}
+
 pub view RuleFields(form: Form, kind: RuleKind) {
   live rule = if form == :sheet { on_sheet(kind) } else { in_workshop(kind) }
   live title = rule_title(kind)
@@ -93,7 +90,7 @@ pub view RuleFields(form: Form, kind: RuleKind) {
 
   <fieldset class="rule {kind.name}" disabled={@rule.is_frozen}>
     <legend>{@rule.legend}</legend>
-    if kind == :extra_month and form.can_name_month {
+    if @rule.can_name_month {
       <p class="clause naming">
         <span>"Called"</span><NameField month={:extra} label="{@title}: name"/>
       </p>
@@ -110,7 +107,7 @@ pub view RuleFields(form: Form, kind: RuleKind) {
         names={@rule.months}
         chosen={@rule.after}
         mistake={@place_mistake}
-        on.choose={form.place_rule(kind, value)}
+        on.choose={place_rule(form, kind, value)}
       />
     </p>
     <Mistake field={form.field(:length(kind))} subject="The length"/>
@@ -125,7 +122,7 @@ pub view RuleFields(form: Form, kind: RuleKind) {
             <NumberField
               field={form.field(field)}
               label="{@title}: {lead}"
-              placeholder={form.blank_period}
+              placeholder={@rule.period_placeholder}
             />
             "years"
           </span>
